@@ -1,0 +1,28 @@
+# Notes
+
+## Open questions
+- **Is a customer one account?** The brief doesn't say, so it is. Two colleagues with their own accounts are two customers, and can't subdivide each other's blocks.
+- **Can an approval be undone?** The brief doesn't say, but a mistaken one would otherwise keep a block from its real holder for good. So the engineer can revoke an approval, with a note.
+- **What does a request take over when it surrounds someone's block?** Nothing, since their more specific route still wins. The desk says so, and approval is still refused, because the blocks overlap.
+- **May the engineer approve her own request?** Yes, since there may be nobody else to. That's also how she protects the provider's own blocks.
+
+## Rules that must always hold
+Who may see and do what:
+- A visitor can sign in or join, and nothing else.
+- Anyone who is signed in can ask for a block with a reason, see their own requests, and withdraw one that's still waiting.
+- The engineer also sees everyone's requests and blocks, decides on them, and manages the accounts.
+
+The rules:
+1. No address is ever approved for two different customers, even if the other approval happened a moment ago.
+2. A refused approval changes nothing.
+3. A customer's own blocks never stand in the way of their request, so they can subdivide them.
+4. Only the engineer approves, declines or revokes. Declining and revoking take a note.
+5. A customer sees only their own requests. Nothing that the form says or does depends on another customer's.
+6. Nobody sends or withdraws a request in another customer's name.
+7. A request never changes once it's sent, so the block that's approved is the block that the engineer saw.
+8. A request is decided once. After that, all that can happen is that an approval is revoked.
+
+## Other rules
+- Only IPv4 blocks are taken, written as an address and a length, such as 203.0.113.0/24.
+- A block that doesn't begin at its first address is refused, and never rounded, since that's what a typo looks like.
+- A request that overlaps someone else's block is accepted like any other, since refusing it would reveal their block.
