@@ -1,0 +1,41 @@
+// IPv4 addresses, and blocks of them such as 203.0.113.0/24.
+
+pub type Address = Int where 0 <= it <= 0xffff_ffff
+
+// How many leading bits a block's addresses have in common. A longer block is smaller, and so more
+// specific.
+pub type Length = Int where 0 <= it <= 32
+
+pub data Block { first: Address, length: Length }
+  where first % size_of(length) == 0, "A block has to begin at its first address."
+
+pub fn size_of(length: Length) -> Int { 1 << (32 - length) }
+
+// Returns the block of this length that has `address` in it.
+pub fn around(address: Address, length: Length) -> Block {
+  claim result.length == length and result.has(address)
+
+  Block { first: address - address % size_of(length), length }
+}
+
+pub fn Block.size(self) -> Int { size_of(@length) }
+pub fn Block.last(self) -> Address { @first + @size() - 1 }
+pub fn Block.has(self, address: Address) -> Bool { @first <= address <= @last() }
+
+pub fn Block.contains(self, other: Block) -> Bool { @has(other.first) and @has(other.last()) }
+
+pub fn Block.overlaps(self, other: Block) -> Bool {
+  // The rules and the code that keeps them both call this, so only this claim would notice a slip.
+  claim result == (any address: Address { @has(address) and other.has(address) })
+
+  @has(other.first) or other.has(@first)
+}
+
+pub fn Block.text(self) -> Text { "{dotted(@first)}/{@length}" }
+
+// The four numbers that an address is written with.
+pub fn octets(address: Address) -> List<Int> {
+  [24, 16, 8, 0].map(shift => (address >> shift) % 256)
+}
+
+pub fn dotted(address: Address) -> Text { octets(address).map(octet => "{octet}").join(".") }
