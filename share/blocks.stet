@@ -33,6 +33,10 @@ pub fn Block.overlaps(self, other: Block) -> Bool {
 
 pub fn Block.text(self) -> Text { "{dotted(@first)}/{@length}" }
 
+pub fn from_octets(a: u8, b: u8, c: u8, d: u8) -> Address {
+  ((Int(a) * 256 + b) * 256 + c) * 256 + d
+}
+
 // The four numbers that an address is written with.
 pub fn octets(address: Address) -> List<Int> {
   [24, 16, 8, 0].map(shift => (address >> shift) % 256)
