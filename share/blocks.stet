@@ -20,6 +20,7 @@ pub fn around(address: Address, length: Length) -> Block {
 
 pub fn Block.size(self) -> Int { size_of(@length) }
 pub fn Block.last(self) -> Address { @first + @size() - 1 }
+pub fn Block.mask(self) -> Address { size_of(0) - @size() }
 pub fn Block.has(self, address: Address) -> Bool { @first <= address <= @last() }
 
 pub fn Block.contains(self, other: Block) -> Bool { @has(other.first) and @has(other.last()) }

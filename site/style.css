@@ -36,6 +36,7 @@ h1 { font-weight: 800 }
 
 .account-link { display: flex; align-items: center; gap: .5rem; color: inherit; text-decoration: none }
 .account-link .wide-only { max-width: 14rem; overflow: hidden; text-overflow: ellipsis; white-space: nowrap }
+.cidr { font-family: var(--font-mono); font-weight: 600; white-space: nowrap }
 .buttons { display: flex; flex-wrap: wrap; justify-content: end; gap: .5rem }
 .short-form { max-width: 30rem }
 

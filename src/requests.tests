@@ -1,5 +1,6 @@
 // What a customer can do by calling the server, with or without the page.
-import server/scenarios { TestClient, anonymous, kill, start }
+import test_tabs { BrowserTab, css }
+import server/scenarios { TestClient, anonymous, kill, start, wait }
 import ../share/blocks { block }
 import ./account { joined }
 import ./main { play }
@@ -36,5 +37,65 @@ test "a request is saved once, even if it's sent again after the server is kille
     start([])
     ask(same_call, "192.0.2.0/24")
     expect listed(ann) == ["1: 192.0.2.0/24"]
+  })
+}
+
+// ## Through the page
+
+pub fn ask_by_form(tab: BrowserTab, text: Str) {
+  tab.type("Address block", text)
+  tab.type("What's it for?", "For our office")
+  tab.click("Send request")
+}
+
+fn spelled_out(tab: BrowserTab) -> List<Text> { tab.texts(css(".spelled-out dd, .size")) }
+
+test "the form spells a block out as it's typed, and sends it" with test_tabs {
+  play(() => {
+    ann = joined("ann")
+    tab = ann.open_tab("/")
+    expect spelled_out(tab) == ["?.?.?.?", "?.?.?.?"]
+    tab.type("Address block", "198.18.4.0/22")
+    expect spelled_out(tab)
+      == ["198.18.4.0", "198.18.7.255", "1,024 addresses, with the mask 255.255.252.0"]
+    tab.type("Address block", "192.0.2.7/32")
+    expect spelled_out(tab)
+      == ["192.0.2.7", "192.0.2.7", "1 address, with the mask 255.255.255.255"]
+    tab.type("Address block", "10.1.0.0/16")
+    expect tab.has_text(css(".preview"), "reserved for private networks")
+
+    ask_by_form(tab, "198.18.4.0/22")
+    expect listed(ann) == ["1: 198.18.4.0/22"]
+    expect tab.value("Address block") == "" and tab.value("What's it for?") == ""
+  })
+}
+
+test "a mistyped block isn't sent, and the customer can pick what they meant" with test_tabs {
+  play(() => {
+    ann = joined("ann")
+    tab = ann.open_tab("/")
+    ask_by_form(tab, "203.0.113.64/24")
+    expect tab.has_text(css(".field-error"), "A /24 can't begin at 203.0.113.64.")
+    expect listed(ann).is_empty() and spelled_out(tab) == ["?.?.?.?", "?.?.?.?"]
+
+    tab.click("203.0.113.64/26")
+    expect not tab.has_text(css("main"), "can't begin")
+    tab.type("What's it for?", " ")
+    tab.click("Send request")
+    expect tab.is_visible("Give a reason of up to 500 characters.")
+    tab.type("What's it for?", "Cameras")
+    tab.click("Send request")
+    expect listed(ann) == ["1: 203.0.113.64/26"]
+  })
+}
+
+test "a request is sent once, whatever the network does" with test_tabs {
+  play(() => {
+    ann = joined("ann")
+    tab = ann.open_tab("/")
+    tab.set_network(each(:lost_request(1), :lost_reply(1), :repeat(5s)))
+    ask_by_form(tab, "192.0.2.0/24")
+    wait(45s)
+    expect listed(ann) == ["1: 192.0.2.0/24"] and tab.value("Address block") == ""
   })
 }

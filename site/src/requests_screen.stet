@@ -1,12 +1,19 @@
-// A customer's screen, with the requests that they've sent.
+// A customer's screen, with the form and the requests that they've sent.
 import ../../src/requests
 import ./layout { Shell }
+import ./request_form { RequestForm }
 
 view RequestsScreen() at "/" in Shell {
   live mine = await Server.requests.mine()
 
-  <h1>"Your requests"</h1>
+  <title>"Your requests"</title>
+  <hgroup>
+    <h1>"Which addresses shall we carry?"</h1>
+    <p>"Type a block, and check that its first and last address are really yours."</p>
+  </hgroup>
+  <RequestForm/>
+  <h2>"Your requests"</h2>
   <ul class="list">
-    for request in @mine { <li>{request.block.text()}</li> }
+    for request in @mine { <li class="cidr">{request.block.text()}</li> }
   </ul>
 }

@@ -1,0 +1,90 @@
+// The form that asks for a block. It spells the block out in the browser, without asking the
+// server, so it can't reveal anyone else's.
+import calls
+import form_state
+import icons { Icon }
+import widgets/toasts
+import ../../share/blocks { Block }
+import ../../src/requests { Reason }
+import ./cautions { caution }
+import ./reading { Problem, read_block }
+import ./spelled_out { SpelledOut }
+
+pub view RequestForm() {
+  var typed = ""
+  live typed_block = read_block(@typed)
+  live block: Block? = if @typed_block is :valid(found) { found } else { none }
+
+  // This sends the very block that's spelled out, and not the text for the server to read again.
+  fn send(reason: Reason) {
+    asked = match copy @typed_block {
+      :valid(found) => found
+      :invalid(problem) => fail calls.invalid(problem.message, field: "block")
+    }
+
+    await Server.requests.send(asked, reason)
+    @typed = ""
+    toasts.show("Sent! {asked.text()} is with our engineer.", kind: :success)
+  }
+
+  <form
+    id="ask"
+    class="card ask"
+    on.submit={
+      await send(form)
+      form.reset()
+    }
+  >
+    <div class="fields">
+      <div>
+        <label>
+          "Address block"
+          <input
+            name="block"
+            value={edit @typed}
+            placeholder="203.0.113.0/24"
+            autocomplete="off"
+            autocapitalize="off"
+            spellcheck="false"
+            required
+          />
+        </label>
+      </div>
+      <div>
+        <label>
+          "What's it for?"
+          <textarea name="reason" placeholder="Mail servers for our new office" required></textarea>
+        </label>
+      </div>
+    </div>
+    <div class="preview" aria-live="polite">
+      <SpelledOut block={@block}/>
+      match @typed_block {
+        :valid(found) => <Advice block={found}/>
+        :invalid(problem) => <Help problem={problem} on.choose={await enter_block(value)}/>
+      }
+    </div>
+    <button class="primary send"><Icon name={icons.send}/>"Send request"</button>
+  </form>
+}
+
+// This counts as typing, so it also clears the field's error.
+fn enter_block(block: Block) { await form_state.enter("ask", "block", block.text()) }
+
+view Advice(block: Block) {
+  if caution(block) is some(message) { <p class="alert warning">{message}</p> }
+}
+
+view Help(problem: Problem, on.choose: Block) {
+  <p id="problem" class={if problem.is_unfinished { "muted" } else { "alert danger" }}>
+    {problem.message}
+  </p>
+  if not problem.guesses.is_empty() {
+    <p class="row">
+      "Did you mean"
+      for guess in problem.guesses key guess.length {
+        <button type="button" class="cidr" on.click={on.choose(guess)}>{guess.text()}</button>
+      }
+    </p>
+  }
+}

@@ -1,0 +1,8 @@
+// Phrases that several screens use.
+import ../../share/blocks { Block, dotted }
+
+pub fn addresses(count: Int) -> Text {
+  if count == 1 { "1 address" } else { "{count.with_commas()} addresses" }
+}
+
+pub fn range(block: Block) -> Text { "{dotted(block.first)} to {dotted(block.last())}" }
