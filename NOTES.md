@@ -26,3 +26,6 @@ The rules:
 - Only IPv4 blocks are taken, written as an address and a length, such as 203.0.113.0/24.
 - A block that doesn't begin at its first address is refused, and never rounded, since that's what a typo looks like.
 - A request that overlaps someone else's block is accepted like any other, since refusing it would reveal their block.
+- A customer can't ask for a block that they already have waiting or approved.
+- A customer can have 50 requests waiting, and send 200 in any 24 hours.
+- The form warns of a private or reserved block, or one larger than a /16, but still sends it.

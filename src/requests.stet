@@ -1,28 +1,78 @@
 // A customer's own requests. Nothing here looks at anyone else's, so no reply or refusal can reveal
 // another customer's blocks.
+import calls
 import server/backend { Tx, User }
 import server/private_rows { Private }
 import ../share/blocks { Block }
+import ../share/statuses { Status }
 import ./access
 import ./state { Request, State }
 
 pub type Reason = state.Reason
 
-pub data OwnRequest { key number: Int, block: Block, reason: Text, sent_at: Moment }
+pub data OwnRequest {
+  key number: Int,
+  block: Block,
+  reason: Text,
+  status: Status,
+  status_since: Moment,
+  note: Text,
+}
+
+// Anyone can join, so these keep one account from burying the engineer or filling the server.
+const max_waiting = 50
+const max_per_day = 200
 
 export query mine(user: User, db: State) -> List<OwnRequest> {
-  access.own_requests(db, user).map(((number, request)) => OwnRequest {
-    number,
-    block: request.block,
-    reason: request.reason,
-    sent_at: request.sent_at,
+  access.own_requests(db, user).map(((number, request)) => {
+    Request { block, reason, status, status_since, note, .. } = request
+    OwnRequest { number, block, reason, status, status_since, note }
   })
 }
 
-export mutation send(edit db: State, edit tx: Tx, block: Block, reason: Reason) {
+export mutation send(user: User, edit db: State, edit tx: Tx, block: Block, reason: Reason) {
+  earlier = access.own_requests(db, user).map(((_, request)) => request)
+  check_is_new(block, earlier)
+  check_limits(earlier, tx.now)
+
   // Each customer's requests are numbered from 1. One count for everyone would tell a customer how
   // many the others have sent.
-  number = db.requests.count_under(tx.user_id) + 1
-  request = Request { block, reason, sent_at: tx.now }
+  number = earlier.size + 1
+  email = tx.members.get(tx.user_id)?.name else fail calls.forbidden("Your account has gone.")
+  request = Request { block, reason, email, sent_at: tx.now, status_since: tx.now }
   db.requests.insert((tx.user_id, number), Private(tx.user_id, request))
+}
+
+fn check_is_new(block: Block, earlier: [Request]) {
+  same =
+    earlier.first_where(request => request.block == block and request.status.is_open()) else return
+  message: Text = match same.status {
+    :approved => "{block.text()} is already approved for you."
+    else => "You've already asked for {block.text()}, and it's waiting for our engineer."
+  }
+
+  fail calls.invalid(message, field: "block")
+}
+
+fn check_limits(earlier: [Request], now: Moment) {
+  if earlier.count(request => request.status is :waiting) >= max_waiting {
+    fail calls.invalid(
+      "You have {max_waiting} requests waiting. Withdraw one, or wait for an answer."
+    )
+  }
+
+  if earlier.count(request => now - request.sent_at < 24h) >= max_per_day {
+    fail calls.invalid("You've sent {max_per_day} requests in a day. Try again tomorrow.")
+  }
+}
+
+export mutation withdraw(user: User, edit db: State, edit tx: Tx, number: Int) {
+  request = access.own_request(db, user, number)
+  if request.status is :withdrawn { return }
+  if request.status is not :waiting {
+    fail calls.invalid("Our engineer has already {request.status.name} {request.block.text()}.")
+  }
+
+  withdrawn = Request { ..request, status: :withdrawn, status_since: tx.now }
+  db.requests.put((tx.user_id, number), Private(tx.user_id, withdrawn))
 }

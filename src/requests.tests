@@ -40,6 +40,52 @@ test "a request is saved once, even if it's sent again after the server is kille
   })
 }
 
+pub fn statuses_of(customer: TestClient) -> List<Status> {
+  customer.send(Server.requests.mine()).map(request => request.status)
+}
+
+test "a customer can withdraw their own request, and nobody else's" {
+  play(() => {
+    (ann, bo) = (joined("ann"), joined("bo"))
+    ask(ann, "192.0.2.0/24")
+    expect bo.send(Server.requests.withdraw(1)) fails e and e.kind is :not_found
+    expect statuses_of(ann) == [:waiting]
+    ann.send(Server.requests.withdraw(1))
+    expect statuses_of(ann) == [:withdrawn]
+  })
+}
+
+test "a customer can't have two open requests for one block, but another customer can ask for it" {
+  play(() => {
+    (ann, bo) = (joined("ann"), joined("bo"))
+    ask(ann, "192.0.2.0/24")
+    expect ask(ann, "192.0.2.0/24") fails e and e.message.starts_with("You've already asked")
+    ask(bo, "192.0.2.0/24")
+    ann.send(Server.requests.withdraw(1))
+    ask(ann, "192.0.2.0/24")
+    expect statuses_of(ann) == [:waiting, :withdrawn]
+  })
+}
+
+test "a customer can have 50 requests waiting, and send 200 in a day" {
+  set_time_limit(2m)
+  play(() => {
+    (ann, bo) = (joined("ann"), joined("bo"))
+    for number in 1..=50 { ask(ann, "192.0.2.{number}/32") }
+    expect ask(ann, "198.51.100.0/24") fails e and e.message.contains("50 requests waiting")
+    for number in 51..=200 {
+      ann.send(Server.requests.withdraw(number - 50))
+      ask(ann, "192.0.2.{number}/32")
+    }
+
+    ann.send(Server.requests.withdraw(200))
+    expect ask(ann, "198.51.100.0/24") fails e and e.message.contains("200 requests in a day")
+    ask(bo, "198.51.100.0/24")
+    wait(24h)
+    ask(ann, "198.51.100.0/24")
+  })
+}
+
 // ## Through the page
 
 pub fn ask_by_form(tab: BrowserTab, text: Str) {
@@ -97,5 +143,26 @@ test "a request is sent once, whatever the network does" with test_tabs {
     ask_by_form(tab, "192.0.2.0/24")
     wait(45s)
     expect listed(ann) == ["1: 192.0.2.0/24"] and tab.value("Address block") == ""
+  })
+}
+
+test "a customer withdraws a request, and starts another from it" with test_tabs {
+  play(() => {
+    tab = joined("ann").open_tab("/")
+    expect tab.has_text(css(".empty"), "Nothing yet")
+    ask_by_form(tab, "192.0.2.0/24")
+    ask_by_form(tab, "203.0.113.128/25")
+    tab.click("Withdraw 192.0.2.0/24")
+    tab.click("Withdraw it")
+    expect tab.texts(css(".request h3")) == ["203.0.113.128/25", "192.0.2.0/24"]
+    expect tab.texts(css(".request .badge")) == ["Waiting", "Withdrawn"]
+    expect tab.texts(css(".request .range")) == [
+      "203.0.113.128 to 203.0.113.255 · 128 addresses",
+      "192.0.2.0 to 192.0.2.255 · 256 addresses",
+    ]
+
+    tab.click("Edit 192.0.2.0/24 and send it again")
+    expect tab.value("Address block") == "192.0.2.0/24"
+    expect tab.value("What's it for?") == "For our office"
   })
 }

@@ -5,6 +5,7 @@ import server/private_rows { Private }
 import server/saved_state
 import server/store
 import ../share/blocks { Block }
+import ../share/statuses { Status }
 import ./roles { Role }
 
 // A form shows the message that follows each `where`.
@@ -14,13 +15,25 @@ pub type UserName = Text
 pub type Reason = Text
   where not it.is_blank() and it.char_count() <= 500, "Give a reason of up to 500 characters."
 
-pub data Request { block: Block, reason: Reason, sent_at: Moment }
+pub data Request {
+  block: Block,
+  reason: Reason,
+  // Anyone can give any name when they join, so the engineer goes by this confirmed address.
+  email: Text,
+  sent_at: Moment,
+  status: Status = :waiting,
+  status_since: Moment,
+  note: Text = "",  // from the engineer to the customer
+}
+
+// The customer's id and the request's number.
+pub type Key = (Text, Int)
 
 pub type State {
   pub names: store.Table<Text, UserName> = store.Table(),  // by account id
 
-  // By customer and number. Only access.stet can look inside one.
-  pub requests: store.Table<(Text, Int), Private<Request>> = store.Table(),
+  // Only access.stet and the rules below can look inside a request.
+  pub requests: store.Table<Key, Private<Request>> = store.Table(),
 }
 
 pub State is store.Tables
@@ -59,5 +72,42 @@ pub State is saved_state.Stored {
     })
 
     tx.guard_rule("nobody sends a request in another customer's name", in_own_name)
+
+    is_as_sent = requests.all_changes(before.requests, (_, old_row, new_row) => {
+      previous = old_row else return true
+      new_row is some(current) and is_same_request(previous, current)
+    })
+
+    tx.guard_rule("a request is never changed or removed once it's sent", is_as_sent)
+
+    is_allowed_step = requests.all_changes(before.requests, (_, old_row, new_row) => {
+      current = new_row else return true
+      may_move(
+        old_row.map(previous => peek(previous).status),
+        peek(current).status,
+        is_owner: current.owner == tx.user_id,
+      )
+    })
+
+    tx.guard_rule("a status only moves on, and only by the right person", is_allowed_step)
   }
+}
+
+// `from` is none for a request that's being sent.
+table may_move(from: Status?, to: Status, is_owner: Bool) -> Bool {
+  none           | :waiting   | _    => true
+  some(:waiting) | :withdrawn | true => true
+  _              | _          | _    => false
+}
+
+fn is_same_request(previous: Private<Request>, current: Private<Request>) -> Bool {
+  Request { status, status_since, note, .. } = peek(current)
+  previous.owner == current.owner
+    and peek(current) == Request { ..peek(previous), status, status_since, note }
+}
+
+// The rules have to read every customer's requests. A claim in main.stet keeps this from other
+// code.
+fn peek(stored: Private<Request>) -> Request {
+  stored.read(private_rows.read_as(stored.owner)) else panic("an owner can read their own row")
 }

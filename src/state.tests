@@ -2,8 +2,16 @@
 // would notice if a rule were weakened or removed.
 import ../share/blocks { block }
 
-fn request(text: Str) -> Request {
-  Request { block: block(text), reason: "For our office", sent_at: Moment.epoch() }
+fn request(text: Str, status: Status = :waiting) -> Request {
+  Request {
+    block: block(text),
+    reason: "For our office",
+    email: "someone@example.com",
+    sent_at: Moment.epoch(),
+    status,
+    status_since: Moment.epoch(),
+    note: if status.needs_note() { "Sorry" } else { "" },
+  }
 }
 
 fn put(edit current: State, customer_id: Str, number: Int, row: Request) {
@@ -30,4 +38,16 @@ test "only the engineer can set someone else's name" {
 test "nobody sends a request in another customer's name" {
   expect is_allowed("ann", current => put(edit current, "ann", 2, request("192.0.2.0/25")))
   expect not is_allowed("bo", current => put(edit current, "ann", 2, request("192.0.2.0/25")))
+}
+
+test "a request is never changed or removed once it's sent" {
+  moved = request("198.51.100.0/24", :withdrawn)
+  expect not is_allowed("ann", current => put(edit current, "ann", 1, moved))
+  expect not is_allowed("ann", current => current.requests.remove(("ann", 1)))
+}
+
+test "only its customer can withdraw a request" {
+  withdrawn = request("192.0.2.0/24", :withdrawn)
+  expect is_allowed("ann", current => put(edit current, "ann", 1, withdrawn))
+  expect not is_allowed("bo", current => put(edit current, "ann", 1, withdrawn))
 }

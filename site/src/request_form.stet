@@ -40,6 +40,7 @@ pub view RequestForm() {
         <label>
           "Address block"
           <input
+            id="block"
             name="block"
             value={edit @typed}
             placeholder="203.0.113.0/24"
@@ -66,6 +67,13 @@ pub view RequestForm() {
     </div>
     <button class="primary send"><Icon name={icons.send}/>"Send request"</button>
   </form>
+}
+
+// Fills the form in from an earlier request, for the customer to correct.
+pub fn start_from(block: Block, reason: Str) {
+  await enter_block(block)
+  await form_state.enter("ask", "reason", reason)
+  Window.focus("block")
 }
 
 // This counts as typing, so it also clears the field's error.

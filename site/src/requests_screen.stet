@@ -1,6 +1,7 @@
 // A customer's screen, with the form and the requests that they've sent.
 import ../../src/requests
 import ./layout { Shell }
+import ./request_card { RequestCard }
 import ./request_form { RequestForm }
 
 view RequestsScreen() at "/" in Shell {
@@ -13,7 +14,12 @@ view RequestsScreen() at "/" in Shell {
   </hgroup>
   <RequestForm/>
   <h2>"Your requests"</h2>
-  <ul class="list">
-    for request in @mine { <li class="cidr">{request.block.text()}</li> }
+  if @mine.is_empty() {
+    <p class="empty">
+      "Nothing yet. What you send appears here, where only you and our engineer see it."
+    </p>
+  }
+  <ul class="request-grid">
+    for request in @mine { <RequestCard request={request}/> }
   </ul>
 }

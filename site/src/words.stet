@@ -5,4 +5,6 @@ pub fn addresses(count: Int) -> Text {
   if count == 1 { "1 address" } else { "{count.with_commas()} addresses" }
 }
 
-pub fn range(block: Block) -> Text { "{dotted(block.first)} to {dotted(block.last())}" }
+pub fn range(block: Block) -> Text {
+  "{dotted(block.first)} to {dotted(block.last())} · {addresses(block.size())}"
+}
