@@ -29,3 +29,4 @@ The rules:
 - A customer can't ask for a block that they already have waiting or approved.
 - A customer can have 50 requests waiting, and send 200 in any 24 hours.
 - The form warns of a private or reserved block, or one larger than a /16, but still sends it.
+- Revoking a block leaves any blocks that were subdivided from it approved.

@@ -1,9 +1,13 @@
 // Who may see what. Requests are private rows, so queries and mutations can only get them from the
 // functions here.
 import calls
-import server/backend { User }
+import server/backend { Staff, User }
 import server/private_rows { Private }
-import ./state { Request, State }
+import ../share/statuses { Status }
+import ./roles { Role }
+import ./state { Key, Request, State }
+
+// ## A customer
 
 // Returns none if the request is someone else's.
 pub fn own(user: User, stored: Private<Request>) -> Request? {
@@ -23,4 +27,23 @@ pub fn own_requests(db: State, user: User) -> List<(Int, Request)> {
 pub fn own_request(db: State, user: User, number: Int) -> Request {
   found = if db.requests.get((user.id, number)) is some(stored) { own(user, stored) } else { none }
   found else fail calls.not_found("You have no request with that number.")
+}
+
+// ## The engineer
+
+fn anyones(staff: Staff, stored: Private<Request>) -> Request {
+  claim if succeeds { staff.role >= Role.engineer.rank() }
+
+  if staff.role < Role.engineer.rank() { fail calls.forbidden("Only the engineer can see that.") }
+  stored.read(private_rows.read_as(stored.owner)) else panic("an owner can read their own row")
+}
+
+pub fn request(db: State, staff: Staff, key: Key) -> Request {
+  anyones(staff, db.requests.get(key) else fail calls.not_found("That request doesn't exist."))
+}
+
+// Every customer's requests that have this status.
+pub fn requests_with(db: State, staff: Staff, status: Status) -> List<(Key, Request)> {
+  rows = db.requests.all_with_key(it => it.status, status.name).to_list()
+  rows.map(((key, stored)) => (key, anyones(staff, stored)))
 }

@@ -2,8 +2,10 @@ import server/access_test { Customer }
 import server/scenarios { anonymous }
 import server/two_worlds
 import ./account { joined, signed_in }
+import ./decisions { asked, granted, refusal, revocation }
 import ./main { play }
 import ./people { invited }
+import ./requests
 
 // This fails if a user can see or change what's another's, or use what's only for the engineer. It
 // finds each export by itself.
@@ -12,6 +14,8 @@ test "each route keeps users apart" with scenarios {
   access_test.run(play, set_up_users, [
     :shared("/_calls/account/join"),
     :shared("/_calls/reset/*"),
+    // Anyone may ask for any block. Refusing one that's taken would reveal that it is.
+    :shared_input("POST /_calls/requests/send", "first"),
   ])
 }
 
@@ -36,10 +40,16 @@ fn set_up_users(name: Str) -> Customer {
   (user, signed_out, engineer) = (joined(name), joined("old-{name}"), signed_in("engineer"))
   expect signed_out.post("/_calls/sign_out", "").status() == 204
   (leaver, leaver_id) = invited("left-{name}", :engineer)
+  octet = if name == access_test.names[0] { 18 } else { 19 }
+  _ = granted(engineer, user, "198.{octet}.0.0/24")
+  engineer.send(revocation(granted(engineer, user, "198.{octet}.1.0/24")))
+  engineer.send(refusal(asked(engineer, user, "198.{octet}.2.0/24")))
+  user.send(Server.requests.withdraw(asked(engineer, user, "198.{octet}.3.0/24").number))
+  _ = asked(engineer, user, "198.{octet}.4.0/24")
   Customer {
     people: [user],
     staff: [copy engineer],  // She may see every customer's data.
-    staff_only: ["/_calls/people/*"],
+    staff_only: ["/_calls/people/*", "/_calls/desk/*", "/_calls/decisions/*"],
     refused: [(signed_out, "/_calls/account/me")],
     leavers: [(leaver, engineer.new_call(Server.people.set_disabled(leaver_id, true)))],
   }

@@ -24,16 +24,25 @@ pub data Request {
   status: Status = :waiting,
   status_since: Moment,
   note: Text = "",  // from the engineer to the customer
-}
+} where status.needs_note() != note.is_blank()
 
 // The customer's id and the request's number.
 pub type Key = (Text, Int)
+
+pub data RequestIndexes { status: store.Index<Text> }
+
+pub RequestIndexes is store.Indexes<Key, Private<Request>> {
+  fn add_keys(edit self, _key: Key, stored: Private<Request>) {
+    status = stored.read_for_index(@status).status
+    @status.add(status.name)
+  }
+}
 
 pub type State {
   pub names: store.Table<Text, UserName> = store.Table(),  // by account id
 
   // Only access.stet and the rules below can look inside a request.
-  pub requests: store.Table<Key, Private<Request>> = store.Table(),
+  pub requests: store.Table<Key, Private<Request>, store.InMemory, RequestIndexes> = store.Table(),
 }
 
 pub State is store.Tables
@@ -86,18 +95,37 @@ pub State is saved_state.Stored {
         old_row.map(previous => peek(previous).status),
         peek(current).status,
         is_owner: current.owner == tx.user_id,
+        is_engineer: tx.role >= Role.engineer.rank(),
       )
     })
 
     tx.guard_rule("a status only moves on, and only by the right person", is_allowed_step)
   }
+
+  // A new release also tests this on all the rows that it starts with.
+  fn invariants(before: State, after: State, edit checks: saved_state.Checks) {
+    is_exclusive = after.requests.all_changes(before.requests, (_, _, new_row) => {
+      stored = new_row else return true
+      peek(stored).status is not :approved or after.is_free_for(stored.owner, peek(stored).block)
+    })
+
+    checks.guard_rule("no address is approved for two different customers", is_exclusive)
+  }
+}
+
+// Whether none of a block's addresses is approved for anyone but this customer.
+fn State.is_free_for(self, customer_id: Str, block: Block) -> Bool {
+  approved = @requests.all_with_key(it => it.status, Status.approved.name).values()
+  approved.all(held => held.owner == customer_id or not peek(held).block.overlaps(block))
 }
 
 // `from` is none for a request that's being sent.
-table may_move(from: Status?, to: Status, is_owner: Bool) -> Bool {
-  none           | :waiting   | _    => true
-  some(:waiting) | :withdrawn | true => true
-  _              | _          | _    => false
+table may_move(from: Status?, to: Status, is_owner: Bool, is_engineer: Bool) -> Bool {
+  none            | :waiting               | _    | _    => true
+  some(:waiting)  | :withdrawn             | true | _    => true
+  some(:waiting)  | :approved or :declined | _    | true => true
+  some(:approved) | :revoked               | _    | true => true
+  _               | _                      | _    | _    => false
 }
 
 fn is_same_request(previous: Private<Request>, current: Private<Request>) -> Bool {

@@ -18,11 +18,16 @@ fn put(edit current: State, customer_id: Str, number: Int, row: Request) {
   current.requests.put((customer_id, number), Private(customer_id, row))
 }
 
-// Returns whether the rules let `user_id` make this edit, starting from a State in which Ann has
-// one request.
+const engineer = Role.engineer.rank()
+
+// Returns whether the rules let `user_id` make this edit. Cy has an approved block, and both Cy and
+// Di are waiting for a part of it. Ann is waiting for one that's free.
 fn is_allowed(user_id: Str, role: Int = 0, make_edit: fn(edit State)) -> Bool {
   var before = State {}
   put(edit before, "ann", 1, request("192.0.2.0/24"))
+  put(edit before, "cy", 1, request("198.18.0.0/22", :approved))
+  put(edit before, "cy", 2, request("198.18.1.0/24"))
+  put(edit before, "di", 1, request("198.18.2.0/24"))
   var after = copy before, tx = saved_state.fake_tx(user_id, Moment.epoch(), role)
   make_edit(edit after)
   saved_state.run_rules(before, after, edit tx)
@@ -32,7 +37,7 @@ fn is_allowed(user_id: Str, role: Int = 0, make_edit: fn(edit State)) -> Bool {
 test "only the engineer can set someone else's name" {
   expect is_allowed("ann", current => current.names.put("ann", "Ann"))
   expect not is_allowed("bo", current => current.names.put("ann", "Ann"))
-  expect is_allowed("bo", Role.engineer.rank(), current => current.names.put("ann", "Ann"))
+  expect is_allowed("eve", engineer, current => current.names.put("ann", "Ann"))
 }
 
 test "nobody sends a request in another customer's name" {
@@ -49,5 +54,27 @@ test "a request is never changed or removed once it's sent" {
 test "only its customer can withdraw a request" {
   withdrawn = request("192.0.2.0/24", :withdrawn)
   expect is_allowed("ann", current => put(edit current, "ann", 1, withdrawn))
-  expect not is_allowed("bo", current => put(edit current, "ann", 1, withdrawn))
+  expect not is_allowed("bo", each(0, engineer), current => put(edit current, "ann", 1, withdrawn))
+}
+
+test "only the engineer decides" {
+  decided = request("192.0.2.0/24", each(:approved, :declined))
+  expect is_allowed("eve", engineer, current => put(edit current, "ann", 1, decided))
+  expect not is_allowed(each("ann", "bo"), current => put(edit current, "ann", 1, decided))
+  expect not is_allowed("ann", current => put(edit current, "ann", 2, decided))
+}
+
+test "all that can happen to an approval is that the engineer revokes it" {
+  for status in Status.all.filter(it => it != :approved) {
+    changed = request("198.18.0.0/22", status)
+    expect is_allowed("eve", engineer, current => put(edit current, "cy", 1, changed))
+      == (status is :revoked)
+    expect not is_allowed("cy", current => put(edit current, "cy", 1, changed))
+  }
+}
+
+test "no address is approved for two different customers" {
+  (cys, dis) = (request("198.18.1.0/24", :approved), request("198.18.2.0/24", :approved))
+  expect is_allowed("eve", engineer, current => put(edit current, "cy", 2, cys))
+  expect not is_allowed("eve", engineer, current => put(edit current, "di", 1, dis))
 }

@@ -1,0 +1,43 @@
+// What the engineer reads.
+import server/backend { Staff }
+import ../share/blocks { Block }
+import ../share/statuses { Status }
+import ./access
+import ./account
+import ./state { State }
+
+pub data Customer { id: Text, name: Text, email: Text }
+
+pub data Entry {
+  customer: Customer,
+  number: Int,
+  block: Block,
+  reason: Text,
+  status: Status,
+  status_since: Moment,
+  note: Text,
+}
+
+// The two lists are read together, so that no request is in both or in neither.
+pub data Overview { waiting: List<Entry>, approved: List<Entry> }
+
+// Those who have waited longest come first.
+export query overview(staff: Staff, db: State) -> Overview {
+  Overview {
+    waiting: entries(db, staff, :waiting).sorted_by(entry => entry.status_since),
+    approved: entries(db, staff, :approved)
+      .sorted_by(entry => (entry.block.first, entry.block.length)),
+  }
+}
+
+fn entries(db: State, staff: Staff, status: Status) -> List<Entry> {
+  access.requests_with(db, staff, status).map((((id, number), request)) => Entry {
+    customer: Customer { id, name: account.name_of(db, id), email: request.email },
+    number,
+    block: request.block,
+    reason: request.reason,
+    status: request.status,
+    status_since: request.status_since,
+    note: request.note,
+  })
+}
