@@ -25,11 +25,11 @@ pub fn Block.has(self, address: Address) -> Bool { @first <= address <= @last() 
 
 pub fn Block.contains(self, other: Block) -> Bool { @has(other.first) and @has(other.last()) }
 
-pub fn Block.overlaps(self, other: Block) -> Bool {
-  // The rules and the code that keeps them both call this, so only this claim would notice a slip.
-  claim result == (any address: Address { @has(address) and other.has(address) })
+pub fn Block.overlaps(self, other: Block) -> Bool { @has(other.first) or other.has(@first) }
 
-  @has(other.first) or other.has(@first)
+// The rules and the code that keeps them both call `overlaps`, so only this would notice a slip.
+pub proof fn overlapping_is_sharing(one: Block, other: Block) {
+  claim one.overlaps(other) == (any address: Address { one.has(address) and other.has(address) })
 }
 
 pub fn Block.text(self) -> Text { "{dotted(@first)}/{@length}" }

@@ -3,6 +3,7 @@
 import calls
 import server/backend { Staff, User }
 import server/private_rows { Private }
+import ../share/blocks { Block }
 import ../share/statuses { Status }
 import ./roles { Role }
 import ./state { Key, Request, State }
@@ -39,11 +40,28 @@ fn anyones(staff: Staff, stored: Private<Request>) -> Request {
 }
 
 pub fn request(db: State, staff: Staff, key: Key) -> Request {
-  anyones(staff, db.requests.get(key) else fail calls.not_found("That request doesn't exist."))
+  stored = db.requests.get(key) else fail calls.not_found("That request doesn't exist.")
+  if stored.owner != key.0 { panic("a request is saved under its customer's id") }
+  anyones(staff, stored)
 }
 
 // Every customer's requests that have this status.
 pub fn requests_with(db: State, staff: Staff, status: Status) -> List<(Key, Request)> {
   rows = db.requests.all_with_key(it => it.status, status.name).to_list()
   rows.map(((key, stored)) => (key, anyones(staff, stored)))
+}
+
+// Finds a block that's approved for another customer and overlaps this one, with its holder's id.
+pub fn clash(db: State, staff: Staff, customer_id: Str, block: Block) -> (Text, Block)? {
+  claim if succeeds { (result is none) == db.has_room_for(customer_id, block) }
+
+  for key in db.requests.all_with_key(it => it.status, Status.approved.name).keys() {
+    stored = db.requests.get(key) else continue
+    held = anyones(staff, stored)
+    if stored.owner != customer_id and held.status is :approved and held.block.overlaps(block) {
+      return (stored.owner, held.block)
+    }
+  }
+
+  none
 }

@@ -6,6 +6,7 @@ import server/private_rows { Private }
 import ../share/statuses { Status }
 import ./access
 import ./account
+import ./roles { Role }
 import ./state { Key, Request, State }
 
 pub type Note = Text
@@ -13,8 +14,7 @@ pub type Note = Text
 
 export mutation approve(staff: Staff, edit db: State, edit tx: Tx, customer_id: Text, number: Int) {
   key: Key = (customer_id, number)
-  request = request_to_decide(db, staff, key, :waiting)
-  check_is_clear(db, staff, key.0, request)
+  request = request_to_approve(db, staff, key)
   record(edit db, key, Request { ..request, status: :approved, status_since: tx.now })
 }
 
@@ -58,15 +58,16 @@ fn request_to_decide(db: State, staff: Staff, key: Key, expected: Status) -> Req
 }
 
 // This runs in the same transaction as the approval, so no other can come between them.
-fn check_is_clear(db: State, staff: Staff, customer_id: Str, request: Request) {
-  for (key, held) in access.requests_with(db, staff, :approved) {
-    if key.0 != customer_id and held.block.overlaps(request.block) {
-      holder = account.name_of(db, key.0)
-      fail calls.invalid(
-        "{request.block.text()} wasn't approved, because it overlaps {held.block.text()}, which is approved for {holder}. Nothing has changed."
-      )
-    }
-  }
+fn request_to_approve(db: State, staff: Staff, key: Key) -> Request {
+  // The rules would all hold if every approval were refused, so this claims exactly when one is.
+  claim if staff.role >= Role.engineer.rank() { succeeds == db.can_approve(key) }
+
+  request = request_to_decide(db, staff, key, :waiting)
+  (holder_id, held) = access.clash(db, staff, key.0, request.block) else return request
+  holder = account.name_of(db, holder_id)
+  fail calls.invalid(
+    "{request.block.text()} wasn't approved, because it overlaps {held.text()}, which is approved for {holder}. Nothing has changed."
+  )
 }
 
 fn record(edit db: State, key: Key, decided: Request) {

@@ -27,6 +27,7 @@ pub view RequestForm() {
     toasts.show("Sent! {asked.text()} is with our engineer.", kind: :success)
   }
 
+  // allow(unchecked-edit): This only adds a request, and never replaces one.
   <form
     id="ask"
     class="card ask"

@@ -1,0 +1,54 @@
+// What it means for two customers' blocks to be kept apart. rules.stet holds every change to this.
+part of state
+
+// The harm that this app exists to prevent, stated without any of the code that prevents it.
+pub spec fn State.gives_no_address_twice(self) -> Bool {
+  every address: Address {
+    every one: Key {
+      every other: Key {
+        if @holder_by(one, address) is some(first) and @holder_by(other, address) is some(second) {
+          first == second
+        }
+      }
+    }
+  }
+}
+
+// The customer for whom this request has the address approved, if it does.
+spec fn State.holder_by(self, key: Key, address: Address) -> Text? {
+  stored = try @requests.row(key)
+  if peek(stored).status is :approved and peek(stored).block.has(address) {
+    stored.owner
+  } else {
+    none
+  }
+}
+
+pub proof fn new_state_gives_no_address_twice() { claim State {}.gives_no_address_twice() }
+
+// Whether no block that's approved for another customer overlaps this one.
+pub spec fn State.has_room_for(self, customer_id: Str, block: Block) -> Bool {
+  every key: Key {
+    if @requests.row(key) is some(held) { not is_in_the_way(held, customer_id, block) }
+  }
+}
+
+pub spec fn State.can_approve(self, key: Key) -> Bool {
+  @requests.row(key) is some(stored)
+    and peek(stored).status is :waiting
+    and @has_room_for(stored.owner, peek(stored).block)
+}
+
+fn State.is_free_for(self, customer_id: Str, block: Block) -> Bool {
+  claim result == @has_room_for(customer_id, block)
+
+  for key in @requests.all_with_key(it => it.status, Status.approved.name).keys() {
+    if @requests.get(key) is some(held) and is_in_the_way(held, customer_id, block) { return false }
+  }
+
+  true
+}
+
+fn is_in_the_way(held: Private<Request>, customer_id: Str, block: Block) -> Bool {
+  held.owner != customer_id and peek(held).status is :approved and peek(held).block.overlaps(block)
+}

@@ -1,0 +1,88 @@
+// The rules that every change has to follow, whichever mutation, job or sign-up made it. If one is
+// broken, nothing is saved. Each `proved require` shows that no mutation would break it.
+part of state
+
+pub State is saved_state.Stored {
+  keeps_members = true
+  keeps_jobs = true
+  staff_role = Role.engineer.rank()  // The lowest rank for an export that takes `Staff`.
+
+  fn rules(before: State, after: State, edit tx: saved_state.Tx) {
+    State { names, requests } = after
+
+    only_own_name = names.all_changes(before.names, (member_id, _, _) => member_id == tx.user_id)
+    kept_names = tx.keeps_rule(
+      "only the engineer can set someone else's name",
+      only_own_name or tx.role >= Role.engineer.rank(),
+    )
+    proved require kept_names
+
+    in_own_name = requests.all_changes(before.requests, (key, old_row, new_row) => {
+      old_row is not none or (key.0 == tx.user_id and new_row?.owner == tx.user_id)
+    })
+
+    kept_in_own_name =
+      tx.keeps_rule("nobody sends a request in another customer's name", in_own_name)
+    proved require kept_in_own_name
+
+    is_as_sent = requests.all_changes(before.requests, (_, old_row, new_row) => {
+      previous = old_row else return true
+      new_row is some(current) and is_same_request(previous, current)
+    })
+
+    kept_is_as_sent =
+      tx.keeps_rule("a request is never changed or removed once it's sent", is_as_sent)
+    proved require kept_is_as_sent
+
+    is_allowed_step = requests.all_changes(before.requests, (_, old_row, new_row) => {
+      current = new_row else return true
+      may_move(
+        old_row.map(previous => peek(previous).status),
+        peek(current).status,
+        is_owner: current.owner == tx.user_id,
+        is_engineer: tx.role >= Role.engineer.rank(),
+      )
+    })
+
+    kept_is_allowed_step =
+      tx.keeps_rule("a status only moves on, and only by the right person", is_allowed_step)
+    proved require kept_is_allowed_step
+
+    if not tx.skips_proof {
+      proved require if before.gives_no_address_twice() { after.gives_no_address_twice() }
+    }
+  }
+
+  // A new release also tests this on all the rows that it starts with.
+  fn invariants(before: State, after: State, edit checks: saved_state.Checks) {
+    is_exclusive = after.requests.all_changes(before.requests, (_, _, new_row) => {
+      stored = new_row else return true
+      peek(stored).status is not :approved or after.is_free_for(stored.owner, peek(stored).block)
+    })
+
+    kept_is_exclusive =
+      checks.keeps_rule("no address is approved for two different customers", is_exclusive)
+    proved require kept_is_exclusive
+  }
+}
+
+// `from` is none for a request that's being sent.
+table may_move(from: Status?, to: Status, is_owner: Bool, is_engineer: Bool) -> Bool {
+  none            | :waiting               | _    | _    => true
+  some(:waiting)  | :withdrawn             | true | _    => true
+  some(:waiting)  | :approved or :declined | _    | true => true
+  some(:approved) | :revoked               | _    | true => true
+  _               | _                      | _    | _    => false
+}
+
+fn is_same_request(previous: Private<Request>, current: Private<Request>) -> Bool {
+  Request { status, status_since, note, .. } = peek(current)
+  previous.owner == current.owner
+    and peek(current) == Request { ..peek(previous), status, status_since, note }
+}
+
+// The rules have to read every customer's requests. A claim in main.stet keeps this from other
+// code.
+fn peek(stored: Private<Request>) -> Request {
+  stored.read(private_rows.read_as(stored.owner)) else panic("an owner can read their own row")
+}
