@@ -1,11 +1,12 @@
 import server/access_test { Customer }
 import server/scenarios { anonymous }
 import server/two_worlds
+import ../share/blocks { block }
 import ./account { joined, signed_in }
 import ./decisions { asked, granted, refusal, revocation }
 import ./main { play }
 import ./people { invited }
-import ./requests
+import ./requests { ask }
 
 // This fails if a user can see or change what's another's, or use what's only for the engineer. It
 // finds each export by itself.
@@ -31,6 +32,26 @@ test "only the engineer can tell what a customer's email address is" with scenar
       () => engineer.post_call(Server.people.invite("Ann", "ann@example.com", :customer)),
       () => engineer.post_call(Server.people.invite("Ann", "amy@example.com", :customer)),
     )
+  })
+}
+
+// Bo tries blocks that are inside, around and the same as Ann's, and then every other call.
+test "nothing that a customer reads or sends tells them of another's requests or blocks"
+    with scenarios {
+  set_time_limit(5m)
+  two_worlds.run(play, worlds => {
+    (engineer, ann, bo) = (signed_in("engineer"), joined("ann"), joined("bo"))
+    _ = granted(engineer, bo, "198.18.0.0/24")
+    _ = worlds.secretly(owner: ann, outsiders: [copy bo, anonymous()], () => {
+      _ = granted(engineer, ann, "198.18.4.0/22")
+      ann.post_call(Server.requests.send(block("192.0.2.0/24"), "A secret project"))
+    })
+
+    for text in ["198.18.4.0/22", "198.18.5.0/24", "198.18.0.0/16", "192.0.2.0/24"] {
+      ask(bo, text)
+    }
+
+    bo.send(Server.requests.withdraw(2))
   })
 }
 

@@ -40,6 +40,25 @@ test "a request is saved once, even if it's sent again after the server is kille
   })
 }
 
+test "a caller who skips the form can't send a malformed block" {
+  play(() => {
+    ann = joined("ann")
+    for (first, length, status) in [
+      (1, 24, 400),
+      (0, 33, 400),
+      (0, -1, 400),
+      (-256, 24, 400),
+      (1 << 32, 24, 400),
+      (256, 24, 200),
+    ] {
+      body: Text = "\{\"block\": \{\"first\": {first}, \"length\": {length}}, \"reason\": \"Mine\"}"
+      expect ann.post("/_calls/requests/send", body).status() == status
+    }
+
+    expect listed(ann) == ["1: 0.0.1.0/24"]
+  })
+}
+
 pub fn statuses_of(customer: TestClient) -> List<Status> {
   customer.send(Server.requests.mine()).map(request => request.status)
 }
