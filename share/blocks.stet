@@ -32,6 +32,19 @@ pub proof fn overlapping_is_sharing(one: Block, other: Block) {
   claim one.overlaps(other) == (any address: Address { one.has(address) and other.has(address) })
 }
 
+// Counts an address once, however many of the blocks have it.
+pub fn count_addresses(blocks: [Block]) -> Int {
+  var count = 0, next = 0
+  for block in blocks.sorted_by(it => (it.first, it.length)) {
+    // Two blocks either nest or are apart, so one that begins in the last one also ends in it.
+    if block.first < next { continue }
+    count += block.size()
+    next = block.last() + 1
+  }
+
+  count
+}
+
 pub fn Block.text(self) -> Text { "{dotted(@first)}/{@length}" }
 
 pub fn from_octets(a: u8, b: u8, c: u8, d: u8) -> Address {

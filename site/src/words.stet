@@ -8,3 +8,9 @@ pub fn addresses(count: Int) -> Text {
 pub fn range(block: Block) -> Text {
   "{dotted(block.first)} to {dotted(block.last())} · {addresses(block.size())}"
 }
+
+// Joins phrases as in "a, b and c".
+pub fn listed(phrases: [Text]) -> Text {
+  if phrases.size <= 1 { return phrases.join("") }
+  "{phrases[..phrases.size - 1].join(", ")} and {phrases[phrases.size - 1]}"
+}
