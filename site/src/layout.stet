@@ -52,14 +52,17 @@ pub view Shell(children: view()) in Layout {
 }
 
 view EngineerLinks() {
-  live section = router.segments().first() else ""
-
   <nav>
-    <a href="/people" aria-current={if @section == "people" { "page" }}>
-      <Icon name={icons.users}/>
-      "People"
-    </a>
+    <Link section="desk"><Icon name={icons.inbox}/>"Desk"</Link>
+    <Link section="requests"><Icon name={icons.send}/>"Ask"</Link>
+    <Link section="people"><Icon name={icons.users}/>"People"</Link>
   </nav>
+}
+
+view Link(section: Str, children: view()) {
+  <a href="/{section}" aria-current={if router.segments().first() == section { "page" }}>
+    children()
+  </a>
 }
 
 pub view Brand() {

@@ -4,7 +4,7 @@ import ./layout { Shell }
 import ./request_card { RequestCard }
 import ./request_form { RequestForm }
 
-view RequestsScreen() at "/" in Shell {
+view RequestsScreen() at "/requests" in Shell {
   live mine = await Server.requests.mine()
 
   <title>"Your requests"</title>

@@ -1,0 +1,37 @@
+// Asks the engineer for the note that goes with declining or revoking.
+import form_state
+import widgets/dialog
+import ../../src/decisions { Note }
+import ../../src/desk { Entry }
+
+pub view NoteDialog(verb: Str, request: Entry, suggestions: [Text], on.send: Note, on.close) {
+  fn send(note: Note) { await on.send(note) }
+
+  <dialog.Dialog aria-label="{verb} {request.block.text()}" on.close={on.close()}>
+    // allow(unchecked-edit): A note is only ever added, and never replaces one.
+    <form id="note-form" key={(request.customer.id, request.number)} on.submit={await send(form)}>
+      <h2>"{verb} " <span class="cidr">{request.block.text()}</span></h2>
+      <div>
+        <label>
+          "Note to the customer"
+          <textarea name="note" required autofocus></textarea>
+        </label>
+      </div>
+      <p class="alert warning">
+        "{request.customer.name} will read this, so leave out other customers' names and blocks."
+      </p>
+      <div class="suggestions">
+        <small class="muted">"Or start from one of these:"</small>
+        for suggestion in suggestions {
+          <button type="button" on.click={await form_state.enter("note-form", "note", suggestion)}>
+            {suggestion}
+          </button>
+        }
+      </div>
+      <footer>
+        <button type="button" on.click={on.close()}>"Cancel"</button>
+        <button class="danger">{verb}</button>
+      </footer>
+    </form>
+  </dialog.Dialog>
+}

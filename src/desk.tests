@@ -1,0 +1,130 @@
+// The engineer's screens, through the page.
+import test_tabs { BrowserTab, css }
+import server/scenarios { becomes_true }
+import ./account { joined, signed_in }
+import ./decisions { approval, asked, granted }
+import ./main { play }
+import ./requests { ask, ask_by_form, statuses_of }
+
+with scenarios, test_tabs
+
+fn headlines(desk: BrowserTab) -> List<Text> { desk.texts(css(".verdict strong")) }
+
+test "the desk lists the oldest request first, with what each would take, and the totals" {
+  play(() => {
+    (engineer, ann, bo) = (signed_in("engineer"), joined("ann"), joined("bo"))
+    desk = engineer.open_tab("/")
+    expect desk.address() == "/desk" and desk.has_text(css(".empty"), "Nothing is waiting")
+    expect desk.texts(css(".totals dd")) == ["0", "0", "0", "0"]
+
+    for text in ["198.18.4.0/22", "198.18.4.0/24"] { _ = granted(engineer, ann, text) }
+    ask(bo, "198.18.4.0/23")
+    ask(ann, "198.18.6.0/25")
+    ask(bo, "192.0.2.0/24")
+    expect becomes_true(15s, () => desk.texts(css(".totals dd")) == ["3", "1", "2", "1,024"])
+    expect desk.texts(css(".desk-card h2")) == ["198.18.4.0/23", "198.18.6.0/25", "192.0.2.0/24"]
+    expect desk.texts(css(".requester strong")) == ["bo", "ann", "bo"]
+    expect desk.texts(css(".requester small"))[1].starts_with("ann@example.com")
+    expect headlines(desk) == [
+      "Would take over 256 addresses from ann.",
+      "Would take over nobody else's addresses.",
+      "Would take over nobody else's addresses.",
+    ]
+    expect desk.is_disabled("Approve 198.18.4.0/23 for bo")
+  })
+}
+
+test "an approval reaches the customer's screen, and rules out a rival request" {
+  play(() => {
+    (ann, bo) = (joined("ann").open_tab("/"), joined("bo"))
+    ask_by_form(ann, "192.0.2.0/24")
+    ask(bo, "192.0.2.64/26")
+    desk = signed_in("engineer").open_tab("/desk")
+    expect desk.texts(css(".rivals"))[0].starts_with("bo is waiting for 192.0.2.64/26")
+
+    desk.click("Approve 192.0.2.0/24 for ann")
+    desk.click("Cancel")
+    expect headlines(desk).size == 2
+    desk.click("Approve 192.0.2.0/24 for ann")
+    desk.click("Approve")
+    expect headlines(desk) == ["Would take over 64 addresses from ann."]
+    expect desk.is_visible("Approved 192.0.2.0/24 for ann.")
+    expect becomes_true(15s, () => ann.texts(css(".request .badge")) == ["Approved"])
+  })
+}
+
+test "declining takes a note, which the customer reads" {
+  play(() => {
+    ann = joined("ann")
+    ask(ann, "192.0.2.0/24")
+    desk = signed_in("engineer").open_tab("/desk")
+    desk.click("Decline 192.0.2.0/24 for ann")
+    desk.type("Note to the customer", "  ")
+    desk.click("Decline")
+    expect desk.is_visible("Write a note of up to 500 characters.")
+      and statuses_of(ann) == [:waiting]
+
+    desk.click("Please send us proof that this block is yours.")
+    desk.click("Decline")
+    expect headlines(desk).is_empty()
+    expect ann.open_tab("/").texts(css(".note"))
+      == ["Our engineer says: Please send us proof that this block is yours."]
+  })
+}
+
+test "an approval that another has just overtaken is refused, and she's told why" {
+  play(() => {
+    (engineer, ann, bo) = (signed_in("engineer"), joined("ann"), joined("bo"))
+    anns = asked(engineer, ann, "192.0.2.0/24")
+    ask(bo, "192.0.2.64/26")
+    desk = engineer.open_tab("/desk")
+    desk.click("Approve 192.0.2.64/26 for bo")
+    desk.set_network(:late_request(2s))
+    desk.click("Approve")
+    engineer.send(approval(anns))
+    expect becomes_true(
+      15s,
+      () => desk.has_text(css("body"), "which is approved for ann. Nothing has changed."),
+    )
+    expect statuses_of(bo) == [:waiting] and not desk.has_text(css("body"), "Approved 192")
+  })
+}
+
+test "a request that's withdrawn while she confirms isn't approved" {
+  play(() => {
+    ann = joined("ann")
+    for text in ["192.0.2.0/24", "198.51.100.0/24"] { ask(ann, text) }
+    desk = signed_in("engineer").open_tab("/desk")
+    desk.click("Approve 192.0.2.0/24 for ann")
+    ann.send(Server.requests.withdraw(1))
+    expect becomes_true(15s, () => desk.count(css(".desk-card")) == 1)
+    expect desk.count(css("dialog")) == 0 and statuses_of(ann) == [:waiting, :withdrawn]
+
+    // This time the withdrawal arrives before her page has heard of it.
+    desk.click("Approve 198.51.100.0/24 for ann")
+    desk.set_network(:late_request(2s))
+    desk.click("Approve")
+    ann.send(Server.requests.withdraw(2))
+    expect becomes_true(15s, () => desk.has_text(css("body"), "has already been withdrawn"))
+    expect statuses_of(ann) == [:withdrawn, :withdrawn]
+  })
+}
+
+test "a long queue is shown twenty at a time" {
+  play(() => {
+    ann = joined("ann")
+    for number in 1..=21 { ask(ann, "192.0.2.{number}/32") }
+    desk = signed_in("engineer").open_tab("/desk")
+    expect headlines(desk).size == 20
+    desk.click("Show more")
+    expect headlines(desk).size == 21 and not desk.is_visible("Show more")
+  })
+}
+
+test "a customer who opens the desk's address sees none of it" {
+  play(() => {
+    ask(joined("ann"), "192.0.2.0/24")
+    tab = joined("bo").open_tab("/desk")
+    expect tab.is_visible("Go to the start") and not tab.screen().contains("192.0.2")
+  })
+}
