@@ -1,6 +1,8 @@
 // IPv4 addresses, and blocks of them such as 203.0.113.0/24.
 
-pub type Address = Int where 0 <= it <= 0xffff_ffff
+pub const highest_address = 0xffff_ffff
+
+pub type Address = Int where 0 <= it <= highest_address
 
 // How many leading bits a block's addresses have in common. A longer block is smaller, and so more
 // specific.

@@ -34,6 +34,26 @@ test "the desk lists the oldest request first, with what each would take, and th
   })
 }
 
+test "a request's bar lies over the part of the approved block that it would take" {
+  play(() => {
+    (engineer, ann, bo) = (signed_in("engineer"), joined("ann"), joined("bo"))
+    _ = granted(engineer, bo, "198.18.3.0/24")
+    _ = granted(engineer, ann, "198.18.4.0/23")
+    _ = granted(engineer, ann, "203.0.113.0/24")
+    ask(bo, "198.18.5.0/24")
+    desk = engineer.open_tab("/desk")
+
+    // The map has four /24s, from 198.18.3.0, so each takes a quarter of it.
+    expect desk.texts(css(".axis span")) == ["198.18.3.0", "198.18.6.255"]
+    expect desk.attribute(css(".asked"), "style") == "left: 50%; width: 25%;"
+    expect desk.attribute(css(".held.own"), "style")
+      == "grid-row-start: 1; margin-left: 0%; width: 25%;"
+    expect desk.attribute(css(".held:not(.own)"), "style")
+      == "grid-row-start: 1; margin-left: 25%; width: 50%;"
+    expect desk.texts(css(".legend li")) == ["198.18.4.0/23 ann", "198.18.3.0/24 their own"]
+  })
+}
+
 test "an approval reaches the customer's screen, and rules out a rival request" {
   play(() => {
     (ann, bo) = (joined("ann").open_tab("/"), joined("bo"))

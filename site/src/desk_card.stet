@@ -6,6 +6,7 @@ import widgets/relative_time { RelativeTime }
 import widgets/toasts
 import ../../src/decisions { Note }
 import ../../src/desk { Entry, Overview }
+import ./address_map { AddressMap }
 import ./cautions { caution }
 import ./impact { is_rival }
 import ./note_dialog { NoteDialog }
@@ -18,6 +19,7 @@ pub view DeskCard(request: Entry, overview: Overview) {
 
   <li class="card desk-card" class.is-clear={@verdict.is_clear} tabindex="-1">
     <Heading request={request}/>
+    <AddressMap request={request} approved={overview.approved} is_clear={@verdict.is_clear}/>
     <div class="outcome">
       <div class="verdict">
         <Icon name={if @verdict.is_clear { icons.circle_check } else { icons.triangle_alert }}/>
