@@ -4,6 +4,7 @@ import ../share/blocks { Block }
 import ../share/statuses { Status }
 import ./access
 import ./account
+import ./samples
 import ./state { State }
 
 pub data Customer { id: Text, name: Text, email: Text }
@@ -19,7 +20,7 @@ pub data Entry {
 }
 
 // The two lists are read together, so that no request is in both or in neither.
-pub data Overview { waiting: List<Entry>, approved: List<Entry> }
+pub data Overview { waiting: List<Entry>, approved: List<Entry>, has_samples: Bool }
 
 // Those who have waited longest come first.
 export query overview(staff: Staff, db: State) -> Overview {
@@ -27,6 +28,7 @@ export query overview(staff: Staff, db: State) -> Overview {
     waiting: entries(db, staff, :waiting).sorted_by(entry => entry.status_since),
     approved: entries(db, staff, :approved)
       .sorted_by(entry => (entry.block.first, entry.block.length)),
+    has_samples: samples.are_loaded(db),
   }
 }
 

@@ -9,38 +9,41 @@ pub State is saved_state.Stored {
 
   fn rules(before: State, after: State, edit tx: saved_state.Tx) {
     State { names, requests } = after
+    is_engineer = tx.role >= Role.engineer.rank()
 
     only_own_name = names.all_changes(before.names, (member_id, _, _) => member_id == tx.user_id)
-    kept_names = tx.keeps_rule(
-      "only the engineer can set someone else's name",
-      only_own_name or tx.role >= Role.engineer.rank(),
-    )
+    kept_names =
+      tx.keeps_rule("only the engineer can set someone else's name", only_own_name or is_engineer)
     proved require kept_names
 
+    // The next three rules let the engineer add and remove the sample customers' requests.
     in_own_name = requests.all_changes(before.requests, (key, old_row, new_row) => {
-      old_row is not none or (key.0 == tx.user_id and new_row?.owner == tx.user_id)
+      old_row is not none
+        or (new_row?.owner == key.0 and (key.0 == tx.user_id or (is_engineer and is_sample(key.0))))
     })
 
     kept_in_own_name =
       tx.keeps_rule("nobody sends a request in another customer's name", in_own_name)
     proved require kept_in_own_name
 
-    is_as_sent = requests.all_changes(before.requests, (_, old_row, new_row) => {
+    is_as_sent = requests.all_changes(before.requests, (key, old_row, new_row) => {
       previous = old_row else return true
-      new_row is some(current) and is_same_request(previous, current)
+      current = new_row else return is_engineer and is_sample(key.0)
+      is_same_request(previous, current)
     })
 
     kept_is_as_sent =
       tx.keeps_rule("a request is never changed or removed once it's sent", is_as_sent)
     proved require kept_is_as_sent
 
-    is_allowed_step = requests.all_changes(before.requests, (_, old_row, new_row) => {
+    is_allowed_step = requests.all_changes(before.requests, (key, old_row, new_row) => {
       current = new_row else return true
+      if old_row is none and is_engineer and is_sample(key.0) { return true }
       may_move(
         old_row.map(previous => peek(previous).status),
         peek(current).status,
         is_owner: current.owner == tx.user_id,
-        is_engineer: tx.role >= Role.engineer.rank(),
+        is_engineer: is_engineer,
       )
     })
 

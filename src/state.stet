@@ -32,6 +32,11 @@ pub data Request {
 // The customer's id and the request's number.
 pub type Key = (Text, Int)
 
+// No account's id begins like this.
+pub const sample_prefix = "sample-"
+
+pub fn is_sample(customer_id: Str) -> Bool { customer_id.starts_with(sample_prefix) }
+
 pub data RequestIndexes { status: store.Index<Text> }
 
 pub RequestIndexes is store.Indexes<Key, Private<Request>> {

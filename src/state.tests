@@ -78,3 +78,22 @@ test "no address is approved for two different customers" {
   expect is_allowed("eve", engineer, current => put(edit current, "cy", 2, cys))
   expect not is_allowed("eve", engineer, current => put(edit current, "di", 1, dis))
 }
+
+test "only the engineer adds a sample, and it can't overlap a real block" {
+  (free, taken) = (request("203.0.113.0/24", :approved), request("198.18.0.0/24", :approved))
+  expect is_allowed("eve", engineer, current => put(edit current, "sample-radio", 1, free))
+  expect not is_allowed(
+    "bo",
+    current => put(edit current, "sample-radio", 1, request("203.0.113.0/24")),
+  )
+  expect not is_allowed("eve", engineer, current => put(edit current, "sample-radio", 1, taken))
+}
+
+test "not even the engineer can add or remove a real customer's request" {
+  expect not is_allowed(
+    "eve",
+    engineer,
+    current => put(edit current, "ann", 2, request("203.0.113.0/24")),
+  )
+  expect not is_allowed("eve", engineer, current => current.requests.remove(("ann", 1)))
+}

@@ -4,6 +4,7 @@ import ../../src/desk { Overview }
 import ./desk_card { DeskCard }
 import ./impact { is_rival }
 import ./layout { Shell }
+import ./sample_controls { SampleControls }
 
 const cards_at_a_time = 20
 
@@ -13,10 +14,13 @@ view DeskScreen() at "/desk" in Shell {
   var card_limit = cards_at_a_time
 
   <title>"Desk"</title>
-  <hgroup>
-    <h1>"Your desk"</h1>
-    <p>"Whose traffic each approval would pull away. Customers never see this screen."</p>
-  </hgroup>
+  <header>
+    <hgroup>
+      <h1>"Your desk"</h1>
+      <p>"Whose traffic each approval would pull away. Customers never see this screen."</p>
+    </hgroup>
+    <SampleControls overview={@overview}/>
+  </header>
   <Totals overview={@overview}/>
   if @waiting.is_empty() {
     <p class="empty">"Nothing is waiting. New requests appear here as they arrive."</p>

@@ -1,0 +1,50 @@
+// Lets the engineer try the desk with made-up customers, and then remove them. They have no
+// accounts, so nobody can sign in as one.
+import calls
+import server/backend { Staff, Tx }
+import server/private_rows { Private }
+import ./access
+import ./sample_data { Sample, samples }
+import ./state { Request, State, is_sample, sample_prefix }
+
+pub fn are_loaded(db: State) -> Bool { db.names.all().with_prefix(sample_prefix).count() > 0 }
+
+export mutation load(staff: Staff, edit db: State, edit tx: Tx) {
+  if are_loaded(db) { return }
+
+  for index, sample in samples {
+    id: Text = "{sample_prefix}{sample.company.name}"
+    if sample.status is :approved and access.clash(db, staff, id, sample.block) is not none {
+      fail calls.invalid(
+        "The samples weren't loaded, because their {sample.block.text()} overlaps a real customer's block."
+      )
+    }
+
+    db.names.put(id, sample.company.title)
+    db.requests.insert((id, index + 1), Private(id, request_for(sample, tx.now)))
+  }
+}
+
+fn request_for(sample: Sample, now: Moment) -> Request {
+  Request {
+    block: sample.block,
+    reason: sample.reason,
+    email: "network@{sample.company.name}.example",
+    sent_at: now - sample.age,
+    status: sample.status,
+    status_since: now - sample.age,
+    note: if sample.status.needs_note() {
+      "Please send us proof that this block is yours."
+    } else {
+      ""
+    },
+  }
+}
+
+export mutation remove(_: Staff, edit db: State) {
+  for key in db.requests.all().keys() {
+    if is_sample(key.0) { db.requests.remove(key) }
+  }
+
+  for id in db.names.all().with_prefix(sample_prefix).keys() { db.names.remove(id) }
+}

@@ -1,0 +1,51 @@
+import test_tabs { css }
+import server/scenarios
+import ./account { joined, signed_in }
+import ./decisions { asked, granted }
+import ./main { play }
+import ./desk
+
+with scenarios
+
+test "the engineer loads the samples from an empty desk, and removes them again" with test_tabs {
+  play(() => {
+    desk = signed_in("engineer").open_tab("/desk")
+    desk.click("Load sample customers")
+    expect desk.texts(css(".totals dd")) == ["6", "3", "8", "7,328"]
+    expect desk.texts(css(".verdict strong")) == [
+      "Would take over 512 addresses from Harbor Light Hospital.",
+      "Would take over nobody else's addresses.",
+      "Overlaps 64 addresses held by Tidewater Radio and 32 addresses held by Okafor & Daughters.",
+      "Would take over nobody else's addresses.",
+      "Would take over nobody else's addresses.",
+      "Would take over 512 addresses from Copperline Hosting.",
+    ]
+
+    desk.click("Remove the samples")
+    expect desk.texts(css(".totals dd")) == ["0", "0", "0", "0"]
+  })
+}
+
+test "loading the samples twice and removing them leaves real requests as they were" {
+  play(() => {
+    (engineer, ann) = (signed_in("engineer"), joined("ann"))
+    _ = (granted(engineer, ann, "198.19.0.0/24"), asked(engineer, ann, "198.18.16.0/24"))
+    before = engineer.send(Server.desk.overview())
+    for _ in 0..2 { engineer.send(Server.samples.load()) }
+    expect engineer.send(Server.desk.overview()).waiting.size == 7
+    expect ann.send(Server.samples.remove()) fails e and e.kind is :forbidden
+    engineer.send(Server.samples.remove())
+    expect engineer.send(Server.desk.overview()) == before
+    expect ann.send(Server.samples.load()) fails e and e.kind is :forbidden
+  })
+}
+
+test "no sample is loaded if one would overlap a real customer's block" {
+  play(() => {
+    engineer = signed_in("engineer")
+    _ = granted(engineer, joined("ann"), "203.0.113.130/32")
+    before = engineer.send(Server.desk.overview())
+    expect engineer.send(Server.samples.load()) fails e and e.message.contains("203.0.113.128/26")
+    expect engineer.send(Server.desk.overview()) == before
+  })
+}
