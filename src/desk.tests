@@ -43,13 +43,13 @@ test "a request's bar lies over the part of the approved block that it would tak
     ask(bo, "198.18.5.0/24")
     desk = engineer.open_tab("/desk")
 
-    // The map has four /24s, from 198.18.3.0, so each takes a quarter of it.
-    expect desk.texts(css(".axis span")) == ["198.18.3.0", "198.18.6.255"]
-    expect desk.attribute(css(".asked"), "style") == "left: 50%; width: 25%;"
+    // The map has Ann's 512 addresses, and 128 on either side.
+    expect desk.texts(css(".axis span")) == ["198.18.3.128", "198.18.6.127"]
+    expect desk.attribute(css(".asked"), "style") == "left: 50%; width: 33.333%;"
     expect desk.attribute(css(".held.own"), "style")
-      == "grid-row-start: 1; margin-left: 0%; width: 25%;"
+      == "grid-row-start: 1; margin-left: 0%; width: 16.667%;"
     expect desk.attribute(css(".held:not(.own)"), "style")
-      == "grid-row-start: 1; margin-left: 25%; width: 50%;"
+      == "grid-row-start: 1; margin-left: 16.667%; width: 66.667%;"
     expect desk.texts(css(".legend li")) == ["198.18.4.0/23 ann", "198.18.3.0/24 their own"]
   })
 }

@@ -2,7 +2,7 @@
 .is-clear { --bright: #ffb300 }
 .own { --held: var(--mint) }
 
-.plot { position: relative; padding-top: 1.5rem }
+.plot { position: relative; isolation: isolate; padding-top: 1.5rem }
 .lanes {
   display: grid;
   grid-template-columns: 100%;
@@ -28,6 +28,9 @@
 }
 .held span { position: relative; z-index: 1; overflow: hidden; padding-inline: .5rem; font-size: .8rem; text-overflow: ellipsis; white-space: nowrap }
 @container (max-width: 4rem) { .held span { display: none } }
+
+/* A more specific route would still win, so it's drawn on top of the request. */
+.more-specific { position: relative; z-index: 1 }
 
 /* A block that goes on past the map's edge ends in a point. */
 .runs-before { --before: .5rem }

@@ -34,6 +34,7 @@ view HeldBar(bar: Bar, request: Entry) {
   <div
     class="held"
     class.own={@held.customer.id == request.customer.id}
+    class.more-specific={@held.block.length > request.block.length}
     class.runs-before={bar.runs_on.0}
     class.runs-after={bar.runs_on.1}
     style.grid-row-start={bar.lane + 1}

@@ -1,6 +1,7 @@
 .desk-card { --tone: var(--coral); display: grid; grid-template-columns: minmax(0, 1fr); gap: 1rem; margin: 0; border-inline-start: .45rem solid var(--tone) }
 .is-clear { --tone: var(--mint) }
 
+p { max-width: none; margin: 0 }
 .heading { display: grid; grid-template-columns: repeat(auto-fit, minmax(min(22rem, 100%), 1fr)); gap: .75rem 2rem }
 h2 { font-size: 1.5rem }
 .range { font-size: .9rem }

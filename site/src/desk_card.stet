@@ -20,6 +20,10 @@ pub view DeskCard(request: Entry, overview: Overview) {
   <li class="card desk-card" class.is-clear={@verdict.is_clear} tabindex="-1">
     <Heading request={request}/>
     <AddressMap request={request} approved={overview.approved} is_clear={@verdict.is_clear}/>
+    if @verdict.is_clear and not @rivals.is_empty() {
+      <p class="alert warning rivals">{rivalry(@rivals)}</p>
+    }
+    if caution(request.block) is some(message) { <p class="alert warning">{message}</p> }
     <div class="outcome">
       <div class="verdict">
         <Icon name={if @verdict.is_clear { icons.circle_check } else { icons.triangle_alert }}/>
@@ -27,10 +31,6 @@ pub view DeskCard(request: Entry, overview: Overview) {
       </div>
       <Buttons request={request} is_clear={@verdict.is_clear}/>
     </div>
-    if @verdict.is_clear and not @rivals.is_empty() {
-      <p class="alert warning rivals">{rivalry(@rivals)}</p>
-    }
-    if caution(request.block) is some(message) { <p class="alert warning">{message}</p> }
   </li>
 }
 

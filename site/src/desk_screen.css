@@ -6,4 +6,4 @@
 dt { font-size: .85rem; font-weight: 600; color: inherit }
 dd { margin: 0; font-size: 1.6rem; font-weight: 800; line-height: 1.2 }
 
-.desk-cards { display: grid; grid-template-columns: minmax(0, 1fr); gap: 1.25rem; padding: 0; list-style: none }
+.desk-cards { display: grid; grid-template-columns: minmax(0, 1fr); gap: 1.25rem; margin-top: 1.5rem; padding: 0; list-style: none }

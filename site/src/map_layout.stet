@@ -34,7 +34,7 @@ fn stretch_around(request: Block, approved: [Entry]) -> (Address, Address) {
   lengths = approved.filter(held => held.block.contains(request)).map(held => held.block.length)
   widest = lengths.min() else request.length
   focus = around(request.first, max(widest, request.length - max_zoom_out))
-  margin = max(focus.size() / 4, request.size())
+  margin = max(1, focus.size() / 4)
   (max(0, focus.first - margin), min(highest_address, focus.last() + margin))
 }
 

@@ -15,7 +15,7 @@ pub fn verdict_on(request: Entry, approved: [Entry]) -> Verdict {
     :takes(takeover) => on_takeover(request, takeover)
     :surrounds(shares) => Verdict {
       headline: "Overlaps {list_shares(shares)}.",
-      detail: "Their more specific routes would still win, so it would only take those over if they went down.",
+      detail: "Their more specific routes would still win, so it would take over none today, but all of them if those routes failed.",
     }
   }
 }
