@@ -31,3 +31,4 @@ The rules:
 - The form warns of a private or reserved block, or one larger than a /16, but still sends it.
 - Revoking a block leaves any blocks that were subdivided from it approved.
 - The engineer can load made-up customers, and remove them again. They're the only requests that she can add for someone else, or remove. None is loaded if one would overlap a real customer's block.
+- If changing one digit would put a block inside one of the customer's own, the form and the desk both say so.

@@ -2,7 +2,8 @@
 import test_tabs { BrowserTab, css }
 import server/scenarios { TestClient, anonymous, kill, start, wait }
 import ../share/blocks { block }
-import ./account { joined }
+import ./account { joined, signed_in }
+import ./decisions { granted }
 import ./main { play }
 
 with scenarios
@@ -183,5 +184,22 @@ test "a customer withdraws a request, and starts another from it" with test_tabs
     tab.click("Edit 192.0.2.0/24 and send it again")
     expect tab.value("Address block") == "192.0.2.0/24"
     expect tab.value("What's it for?") == "For our office"
+  })
+}
+
+test "the form compares a block with the customer's own approved ones, and nobody else's"
+    with test_tabs {
+  play(() => {
+    (engineer, ann, bo) = (signed_in("engineer"), joined("ann"), joined("bo"))
+    _ = granted(engineer, ann, "203.0.113.0/24")
+    ask(bo, "203.0.113.0/24")
+    (anns, bos) = (ann.open_tab("/"), bo.open_tab("/"))
+    anns.type("Address block", "203.0.118.64/26")
+    anns.click("203.0.113.64/26")
+    expect anns.texts(css(".preview .alert")) == ["This subdivides your own 203.0.113.0/24."]
+    for text in ["203.0.118.64/26", "203.0.113.64/26", "203.0.113.0/24"] {
+      bos.type("Address block", text)
+      expect bos.count(css(".preview .alert, .guesses")) == 0
+    }
   })
 }

@@ -20,6 +20,9 @@ test "the engineer loads the samples from an empty desk, and removes them again"
       "Would take over nobody else's addresses.",
       "Would take over 512 addresses from Copperline Hosting.",
     ]
+    expect desk.texts(css(".typo")) == [
+      "A typo? With one digit changed it would be in their own addresses, as 198.18.32.0/23 or 198.18.42.0/23.",
+    ]
 
     desk.click("Remove the samples")
     expect desk.texts(css(".totals dd")) == ["0", "0", "0", "0"]

@@ -10,20 +10,17 @@ import ./address_map { AddressMap }
 import ./cautions { caution }
 import ./impact { is_rival }
 import ./note_dialog { NoteDialog }
+import ./typos { likely_meant }
 import ./verdict { verdict_on }
 import ./words
 
 pub view DeskCard(request: Entry, overview: Overview) {
   live verdict = verdict_on(request, overview.approved)
-  live rivals = overview.waiting.filter(other => is_rival(other, request))
 
   <li class="card desk-card" class.is-clear={@verdict.is_clear} tabindex="-1">
     <Heading request={request}/>
     <AddressMap request={request} approved={overview.approved} is_clear={@verdict.is_clear}/>
-    if @verdict.is_clear and not @rivals.is_empty() {
-      <p class="alert warning rivals">{rivalry(@rivals)}</p>
-    }
-    if caution(request.block) is some(message) { <p class="alert warning">{message}</p> }
+    <Warnings request={request} overview={overview} is_clear={@verdict.is_clear}/>
     <div class="outcome">
       <div class="verdict">
         <Icon name={if @verdict.is_clear { icons.circle_check } else { icons.triangle_alert }}/>
@@ -32,6 +29,21 @@ pub view DeskCard(request: Entry, overview: Overview) {
       <Buttons request={request} is_clear={@verdict.is_clear}/>
     </div>
   </li>
+}
+
+view Warnings(request: Entry, overview: Overview, is_clear: Bool) {
+  live rivals = overview.waiting.filter(other => is_rival(other, request))
+  live own = overview.approved.filter(held => held.customer.id == request.customer.id)
+  live guesses =
+    likely_meant(request.block, @own.map(held => held.block)).map(guess => guess.text())
+
+  if not @guesses.is_empty() {
+    <p class="alert warning typo">
+      "A typo? With one digit changed it would be in their own addresses, as {@guesses.join(" or ")}."
+    </p>
+  }
+  if is_clear and not @rivals.is_empty() { <p class="alert warning rivals">{rivalry(@rivals)}</p> }
+  if caution(request.block) is some(message) { <p class="alert warning">{message}</p> }
 }
 
 fn rivalry(rivals: [Entry]) -> Text {

@@ -25,6 +25,8 @@ textarea { min-height: 5.5rem; font-weight: 400 }
   border-radius: 1rem;
   background: color-mix(in srgb, var(--lilac) 16%, transparent);
 }
+.preview > * { margin: 0 }
+.guesses button { border: 1px solid var(--border); background: var(--card) }
 .send { grid-area: send; justify-self: start; height: auto; margin: 0; padding: .7rem 1.4rem; font-size: 1.05rem; font-weight: 700 }
 
 @media (max-width: 48rem) {

@@ -9,8 +9,10 @@ import ../../src/requests { Reason }
 import ./cautions { caution }
 import ./reading { Problem, read_block }
 import ./spelled_out { SpelledOut }
+import ./typos { likely_meant }
 
-pub view RequestForm() {
+// `own` has the blocks that are approved for this customer.
+pub view RequestForm(own: [Block]) {
   var typed = ""
   live typed_block = read_block(@typed)
   live block: Block? = if @typed_block is :valid(found) { found } else { none }
@@ -62,8 +64,8 @@ pub view RequestForm() {
     <div class="preview" aria-live="polite">
       <SpelledOut block={@block}/>
       match @typed_block {
-        :valid(found) => <Advice block={found}/>
-        :invalid(problem) => <Help problem={problem} on.choose={await enter_block(value)}/>
+        :valid(found) => <Advice block={found} own={own}/>
+        :invalid(problem) => <Help problem={problem}/>
       }
     </div>
     <button class="primary send"><Icon name={icons.send}/>"Send request"</button>
@@ -80,20 +82,35 @@ pub fn start_from(block: Block, reason: Str) {
 // This counts as typing, so it also clears the field's error.
 fn enter_block(block: Block) { await form_state.enter("ask", "block", block.text()) }
 
-view Advice(block: Block) {
+view Advice(block: Block, own: [Block]) {
+  live nearest = own.filter(it => it.contains(block)).max_by(it => it.length)
+  live guesses = likely_meant(block, own)
+
+  if @nearest == block {
+    <p class="alert success">"This block is already approved for you."</p>
+  } else if @nearest is some(wider) {
+    <p class="alert success">"This subdivides your own {wider.text()}."</p>
+  } else if not @guesses.is_empty() {
+    <p class="alert warning">
+      "This isn't in one of your approved blocks, but it's one digit away."
+    </p>
+    <Guesses guesses={@guesses}/>
+  }
   if caution(block) is some(message) { <p class="alert warning">{message}</p> }
 }
 
-view Help(problem: Problem, on.choose: Block) {
-  <p id="problem" class={if problem.is_unfinished { "muted" } else { "alert danger" }}>
+view Help(problem: Problem) {
+  <p class={if problem.is_unfinished { "muted" } else { "alert danger" }}>
     {problem.message}
   </p>
-  if not problem.guesses.is_empty() {
-    <p class="row">
-      "Did you mean"
-      for guess in problem.guesses key guess.length {
-        <button type="button" class="cidr" on.click={on.choose(guess)}>{guess.text()}</button>
-      }
-    </p>
-  }
+  if not problem.guesses.is_empty() { <Guesses guesses={problem.guesses}/> }
+}
+
+view Guesses(guesses: [Block]) {
+  <p class="row guesses">
+    "Did you mean"
+    for guess in guesses key (guess.first, guess.length) {
+      <button type="button" class="cidr" on.click={await enter_block(guess)}>{guess.text()}</button>
+    }
+  </p>
 }

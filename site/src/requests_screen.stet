@@ -6,13 +6,14 @@ import ./request_form { RequestForm }
 
 view RequestsScreen() at "/requests" in Shell {
   live mine = await Server.requests.mine()
+  live approved = @mine.filter(request => request.status is :approved)
 
   <title>"Your requests"</title>
   <hgroup>
     <h1>"Which addresses shall we carry?"</h1>
     <p>"Type a block, and check that its first and last address are really yours."</p>
   </hgroup>
-  <RequestForm/>
+  <RequestForm own={@approved.map(request => request.block)}/>
   <h2>"Your requests"</h2>
   if @mine.is_empty() {
     <p class="empty">
