@@ -26,10 +26,15 @@ pub data Overview { waiting: List<Entry>, approved: List<Entry>, has_samples: Bo
 export query overview(staff: Staff, db: State) -> Overview {
   Overview {
     waiting: entries(db, staff, :waiting).sorted_by(entry => entry.status_since),
-    approved: entries(db, staff, :approved)
-      .sorted_by(entry => (entry.block.first, entry.block.length)),
+    approved: entries(db, staff, :approved),
     has_samples: samples.are_loaded(db),
   }
+}
+
+export query routes(staff: Staff, db: State) -> List<Entry> { entries(db, staff, :approved) }
+
+export query history(staff: Staff, db: State) -> List<Entry> {
+  [Status.approved, :declined, :revoked].flat_map(status => entries(db, staff, status))
 }
 
 fn entries(db: State, staff: Staff, status: Status) -> List<Entry> {

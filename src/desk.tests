@@ -1,8 +1,8 @@
 // The engineer's screens, through the page.
 import test_tabs { BrowserTab, css }
-import server/scenarios { becomes_true }
+import server/scenarios { becomes_true, wait }
 import ./account { joined, signed_in }
-import ./decisions { approval, asked, granted }
+import ./decisions { approval, asked, granted, refusal, revocation }
 import ./main { play }
 import ./requests { ask, ask_by_form, statuses_of }
 
@@ -141,10 +141,70 @@ test "a long queue is shown twenty at a time" {
   })
 }
 
-test "a customer who opens the desk's address sees none of it" {
+test "the routes are in order of address, and the most specific one answers a lookup" {
   play(() => {
-    ask(joined("ann"), "192.0.2.0/24")
-    tab = joined("bo").open_tab("/desk")
+    (engineer, ann, bo) = (signed_in("engineer"), joined("ann"), joined("bo"))
+    tab = engineer.open_tab("/routes")
+    expect tab.is_visible("No block is approved yet.")
+    _ = (granted(engineer, ann, "198.18.100.0/24"), granted(engineer, bo, "198.18.20.0/24"))
+    _ = (granted(engineer, bo, "198.18.20.0/22"), asked(engineer, ann, "198.18.0.0/24"))
+    tab.reload()
+    expect tab.texts(css("td .cidr")) == ["198.18.20.0/22", "198.18.20.0/24", "198.18.100.0/24"]
+
+    for (address, answer) in [
+      ("198.18.20.255", "goes to bo, by 198.18.20.0/24."),
+      ("198.18.21.0", "goes to bo, by 198.18.20.0/22."),
+      ("198.18.0.1", "isn't in any approved block."),
+    ] {
+      tab.type("Who gets this address?", address)
+      expect tab.texts(css(".lookup p")) == ["{address} {answer}"]
+    }
+
+    tab.type("Search", "18.100")
+    wait(1s)
+    expect tab.texts(css("td .cidr")) == ["198.18.100.0/24"]
+  })
+}
+
+test "she revokes a block with a note, which the customer reads" {
+  play(() => {
+    (engineer, ann) = (signed_in("engineer"), joined("ann"))
+    for text in ["192.0.2.0/24", "198.51.100.0/24"] { _ = granted(engineer, ann, text) }
+    tab = engineer.open_tab("/routes")
+    tab.click("Revoke 198.51.100.0/24")
+    tab.type("Note to the customer", "Sold in March.")
+    tab.click("Revoke")
+    expect tab.texts(css("td .cidr")) == ["192.0.2.0/24"] and tab.count(css("dialog")) == 0
+    expect tab.is_visible("Revoked 198.51.100.0/24 for ann.")
+
+    anns = ann.open_tab("/")
+    expect anns.texts(css(".request .badge")) == ["Revoked", "Approved"]
+    expect anns.texts(css(".note")) == ["Our engineer says: Sold in March."]
+  })
+}
+
+test "the history has just her decisions, newest first" {
+  play(() => {
+    (engineer, ann) = (signed_in("engineer"), joined("ann"))
+    first = granted(engineer, ann, "198.18.1.0/24")
+    engineer.send(refusal(asked(engineer, ann, "198.18.2.0/24")))
+    wait(1m)
+    _ = granted(engineer, ann, "198.18.3.0/24")
+    wait(1m)
+    engineer.send(revocation(first))
+    ask(ann, "198.18.4.0/24")
+    tab = engineer.open_tab("/history")
+    expect tab.texts(css("td .cidr")) == ["198.18.1.0/24", "198.18.3.0/24", "198.18.2.0/24"]
+    expect tab.texts(css("td .badge")) == ["Revoked", "Approved", "Declined"]
+    expect tab.texts(css("td .written"))[0] == "“For our office” Your contract has ended."
+  })
+}
+
+test "a customer who opens the address of one of her screens sees none of it" {
+  play(() => {
+    (engineer, ann) = (signed_in("engineer"), joined("ann"))
+    _ = (granted(engineer, ann, "192.0.2.0/24"), asked(engineer, ann, "192.0.2.0/25"))
+    tab = joined("bo").open_tab(each("/desk", "/routes", "/history", "/people"))
     expect tab.is_visible("Go to the start") and not tab.screen().contains("192.0.2")
   })
 }

@@ -4,10 +4,12 @@ import site
 import ./layout { Layout }
 import ./account_screen
 import ./desk_screen
+import ./history_screen
 import ./home_screen
 import ./people_screen
 import ./requests_screen
 import ./reset_screens
+import ./routes_screen
 import ./welcome { Welcome }
 
 const config = site.Config {}

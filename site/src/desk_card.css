@@ -3,7 +3,7 @@
 
 p { max-width: none; margin: 0 }
 .heading { display: grid; grid-template-columns: repeat(auto-fit, minmax(min(22rem, 100%), 1fr)); gap: .75rem 2rem }
-h2 { font-size: 1.5rem }
+h2 { margin: 0; font-size: 1.5rem }
 .range { font-size: .9rem }
 .requester { display: grid; grid-template-columns: auto minmax(0, 1fr); gap: .7rem; align-items: start; overflow-wrap: anywhere }
 

@@ -56,6 +56,8 @@ pub view Shell(children: view()) in Layout {
 view EngineerLinks() {
   <nav>
     <Link section="desk"><Icon name={icons.inbox}/>"Desk"</Link>
+    <Link section="routes"><Icon name={icons.route}/>"Routes"</Link>
+    <Link section="history"><Icon name={icons.history}/>"History"</Link>
     <Link section="requests"><Icon name={icons.send}/>"Ask"</Link>
     <Link section="people"><Icon name={icons.users}/>"People"</Link>
   </nav>

@@ -23,18 +23,20 @@ view PeopleScreen() at "/people" in Shell {
       <p>"Disabling an account signs it out, and leaves its requests and blocks as they are."</p>
     </hgroup>
   </header>
-  <data_table.DataTable class="card" table={@table} label="People">
-    view cell(person, field) {
-      match field {
-        "name" => "{person.name}"
-        "email" => "{person.email}"
-        "role" => <RoleBadges person={person}/>
-        else => if person.may_change {
-          <span class="buttons"><PersonButtons person={person}/></span>
+  <div class="card stack">
+    <data_table.DataTable table={@table} label="People">
+      view cell(person, field) {
+        match field {
+          "name" => "{person.name}"
+          "email" => "{person.email}"
+          "role" => <RoleBadges person={person}/>
+          else => if person.may_change {
+            <span class="buttons"><PersonButtons person={person}/></span>
+          }
         }
       }
-    }
-  </data_table.DataTable>
+    </data_table.DataTable>
+  </div>
   <InviteForm/>
 }
 

@@ -10,5 +10,5 @@ dd { white-space: nowrap; margin: 0 0 .6rem; font: 700 clamp(1.2rem, 5.4vw, 2rem
 .tile:nth-of-type(4) { background: var(--sky) }
 .blank .tile { opacity: .45 }
 
-.size { color: var(--muted-foreground) }
+.size { margin: 0; color: var(--muted-foreground) }
 .size strong { font-size: 1.3rem; color: var(--foreground) }

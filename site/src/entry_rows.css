@@ -1,0 +1,1 @@
+.cell { display: grid; overflow-wrap: anywhere }

@@ -1,0 +1,97 @@
+// The blocks that are approved, where the engineer can look an address up or revoke an approval.
+import locale
+import extra/data_table { column }
+import widgets/toasts
+import ../../share/blocks { around, dotted }
+import ../../src/decisions { Note }
+import ../../src/desk { Entry }
+import ./entry_rows { BlockCell, CustomerCell, row_for, row_id }
+import ./impact { nearest_around }
+import ./layout { Shell }
+import ./note_dialog { NoteDialog }
+import ./reading { read_address }
+
+const revoke_notes: List<Text> = [
+  "We've stopped routing this block, as you asked.",
+  "We approved this block by mistake. Please get in touch.",
+]
+
+view RoutesScreen() at "/routes" in Shell {
+  live approved = await Server.desk.routes()
+  live rows = @approved.map(entry => row_for(entry))
+  live columns = [
+    column("block", "Block"),
+    column("customer", "Customer", also_shows: ["email"]),
+    column("reason", "Reason", sortable: false, cell_class: "wrap"),
+    column("since", "Approved"),
+    data_table.actions_column("Actions", width: 120),
+  ]
+  live table = data_table.table(@rows, row => row.id, @columns, default_sort: "block")
+  var revoking_id: Text? = none
+
+  fn revoke(entry: Entry, note: Note) {
+    await Server.decisions.revoke(entry.customer.id, entry.number, note)
+    @revoking_id = none
+    toasts.show("Revoked {entry.block.text()} for {entry.customer.name}.")
+  }
+
+  <title>"Routes"</title>
+  <hgroup>
+    <h1>"Routes"</h1>
+    <p>"Every block that's approved. Revoking one leaves any that were subdivided from it."</p>
+  </hgroup>
+  <AddressLookup approved={@approved}/>
+  <div class="card stack">
+    <data_table.DataTable table={@table} label="Routes" empty="No block is approved yet.">
+      view cell(row, field) {
+        match field {
+          "block" => <BlockCell row={row}/>
+          "customer" => <CustomerCell row={row}/>
+          "reason" => <span class="written">{row.reason}</span>
+          "since" => "{locale.date_time(row.since)}"
+          else => <button
+            class="small"
+            aria-label="Revoke {row.block}"
+            on.click={@revoking_id = row.id}
+          >
+            "Revoke…"
+          </button>
+        }
+      }
+    </data_table.DataTable>
+  </div>
+  if @approved.first_where(entry => row_id(entry) == @revoking_id) is some(entry) {
+    <NoteDialog
+      verb="Revoke"
+      request={entry}
+      suggestions={revoke_notes}
+      on.send={await revoke(entry, value)}
+      on.close={@revoking_id = none}
+    />
+  }
+}
+
+view AddressLookup(approved: [Entry]) {
+  var typed = ""
+
+  <div class="card lookup">
+    <label>
+      "Who gets this address?"
+      <input
+        class="cidr"
+        value={edit @typed}
+        placeholder="198.18.18.7"
+        autocomplete="off"
+        data-never-store=""
+      />
+    </label>
+    <p role="status">{destination(@typed, approved)}</p>
+  </div>
+}
+
+fn destination(typed: Str, approved: [Entry]) -> Text {
+  address = read_address(typed) else return "Type an address to see which route wins."
+  route = nearest_around(around(address, 32), approved)
+    else return "{dotted(address)} isn't in any approved block."
+  "{dotted(address)} goes to {route.customer.name}, by {route.block.text()}."
+}
