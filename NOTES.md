@@ -32,3 +32,4 @@ The rules:
 - Revoking a block leaves any blocks that were subdivided from it approved.
 - The engineer can load made-up customers, and remove them again. They're the only requests that she can add for someone else, or remove. None is loaded if one would overlap a real customer's block.
 - If changing one digit would put a block inside one of the customer's own, the form and the desk both say so.
+- A customer is emailed each decision, with its note. The note is the engineer's own words, so the app reminds her not to name another customer, but doesn't check.

@@ -6,6 +6,7 @@ import server/private_rows { Private }
 import ../share/statuses { Status }
 import ./access
 import ./account
+import ./decision_mail
 import ./roles { Role }
 import ./state { Key, Request, State }
 
@@ -15,7 +16,7 @@ pub type Note = Text
 export mutation approve(staff: Staff, edit db: State, edit tx: Tx, customer_id: Text, number: Int) {
   key: Key = (customer_id, number)
   request = request_to_approve(db, staff, key)
-  record(edit db, key, Request { ..request, status: :approved, status_since: tx.now })
+  record(edit db, edit tx, key, Request { ..request, status: :approved, status_since: tx.now })
 }
 
 export mutation decline(
@@ -28,7 +29,12 @@ export mutation decline(
 ) {
   key: Key = (customer_id, number)
   request = request_to_decide(db, staff, key, :waiting)
-  record(edit db, key, Request { ..request, status: :declined, status_since: tx.now, note })
+  record(edit db, edit tx, key, Request {
+    ..request,
+    status: :declined,
+    status_since: tx.now,
+    note,
+  })
 }
 
 export mutation revoke(
@@ -41,7 +47,7 @@ export mutation revoke(
 ) {
   key: Key = (customer_id, number)
   request = request_to_decide(db, staff, key, :approved)
-  record(edit db, key, Request { ..request, status: :revoked, status_since: tx.now, note })
+  record(edit db, edit tx, key, Request { ..request, status: :revoked, status_since: tx.now, note })
 }
 
 // Her screen may be out of date, so this refuses a request that doesn't have the expected status.
@@ -70,6 +76,7 @@ fn request_to_approve(db: State, staff: Staff, key: Key) -> Request {
   )
 }
 
-fn record(edit db: State, key: Key, decided: Request) {
+fn record(edit db: State, edit tx: Tx, key: Key, decided: Request) {
   db.requests.put(key, Private(key.0, decided))
+  decision_mail.queue(edit tx, key.0, decided)
 }

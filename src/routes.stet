@@ -3,6 +3,7 @@ import server/backend
 import server/http
 import ./account
 import ./account_mail
+import ./decision_mail
 import ./decisions
 import ./desk
 import ./people
@@ -30,6 +31,7 @@ pub fn add(edit router: backend.Router) {
   backend.add_sign_out(edit router, database)
   router.background(() => account_mail.send_codes(database))
   router.background(() => account_mail.send_links(database))
+  router.background(() => decision_mail.send_queued())
 }
 
 // Says who sent each request.

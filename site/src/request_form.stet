@@ -26,7 +26,10 @@ pub view RequestForm(own: [Block]) {
 
     await Server.requests.send(asked, reason)
     @typed = ""
-    toasts.show("Sent! {asked.text()} is with our engineer.", kind: :success)
+    toasts.show(
+      "Sent! {asked.text()} is with our engineer, and we'll email you the answer.",
+      kind: :success,
+    )
   }
 
   // allow(unchecked-edit): This only adds a request, and never replaces one.

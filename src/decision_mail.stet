@@ -1,0 +1,58 @@
+// Tells a customer by email when the engineer has decided on their request. The mail is queued in
+// the same change as the decision, so a refused approval sends nothing, and a crash loses none.
+import error
+import json { Json }
+import smtp
+import server/jobs
+import server/mail
+import server/saved_state { Tx }
+import ../share/blocks
+import ./mail_settings { Mailer }
+import ./state { Request, database, is_sample }
+
+data Letter { to: Text, subject: Text, text: Text }
+Letter is Json { is_saved = true }
+
+data Letters {}
+
+Letters is jobs.Queue {
+  name = "decision_mail"
+  Value = Letter
+}
+
+pub fn queue(edit tx: Tx, customer_id: Str, decided: Request) {
+  if is_sample(customer_id) { return }
+
+  Letters {}.add(edit tx, customer_id, letter_about(decided))
+}
+
+fn letter_about(decided: Request) -> Letter {
+  Request { block, status, note, email, .. } = decided
+  span: Text = "{blocks.dotted(block.first)} to {blocks.dotted(block.last())}"
+  var text: Text =
+    "Our engineer has {status.name} your block {block.text()}, which runs from {span}.\n\n"
+  if not note.is_empty() { text.add("The engineer's note:\n{note}\n\n") }
+
+  Letter { to: email, subject: "{status.label}: {block.text()}", text }
+}
+
+// Sends the queued mail until the server stops. Without the settings it waits in the queue, and
+// `account_mail.send_links` logs what's wrong with them.
+pub fn send_queued() {
+  (mailer, site_url) = (mail_settings.mailer(), mail_settings.site_url()) catch _ { return }
+  Letters {}.run_calls(database, :one_peer, job => send(mailer, site_url, job))
+}
+
+fn send(mailer: Mailer, site_url: Href, job: jobs.Job<Letter>) {
+  Letter { to, subject, text } = job.value
+  address = smtp.Address.parse_international(to) else fail jobs.give_up(error.other("bad address"))
+  link: Href = "{site_url}/requests"
+  message = smtp.Mail {
+    sender: smtp.Mailbox { name: "Block Party", address: mailer.sender },
+    to: [smtp.Mailbox { name: "", address }],
+    subject,
+    text: "{text}All of your requests are at {link}\n",
+  }
+
+  jobs.require_sent(mail.try_send_smtp(mailer.relay, job.idempotency_key, message))
+}

@@ -1,0 +1,43 @@
+import server/scenarios { becomes_true, checkpoint, last_as_reply, wait }
+import ./account { joined, signed_in }
+import ./decisions { approval, asked, granted, refusal }
+import ./main { play }
+import ./samples
+import ./desk
+
+with scenarios
+
+test "a customer is mailed each decision, but hears nothing of a refused approval" {
+  play(() => {
+    (engineer, ann, bo) = (signed_in("engineer"), joined("ann"), joined("bo"))
+    since = checkpoint()
+    _ = granted(engineer, ann, "198.18.4.0/22")
+    bos = asked(engineer, bo, "198.18.5.0/24")
+    expect engineer.send(approval(bos)) fails _
+    wait(1m)
+    expect since.outgoing_calls("MAIL").size == 1
+    expect last_as_reply(since.outgoing_calls("MAIL ann@example.com"))
+      .contains("approved your block 198.18.4.0/22, which runs from 198.18.4.0 to 198.18.7.255.")
+
+    engineer.send(refusal(bos))
+    expect becomes_true(20s, () => not since.outgoing_calls("MAIL bo@example.com").is_empty())
+    expect last_as_reply(since.outgoing_calls("MAIL bo@example.com")).body.lines() == [
+      "Our engineer has declined your block 198.18.5.0/24, which runs from 198.18.5.0 to 198.18.5.255.",
+      "",
+      "The engineer's note:",
+      "Please check the block.",
+      "",
+      "All of your requests are at https://app.example/requests",
+    ]
+  })
+}
+
+test "sample customers aren't mailed" {
+  play(() => {
+    (engineer, since) = (signed_in("engineer"), checkpoint())
+    engineer.send(Server.samples.load())
+    engineer.send(refusal(engineer.send(Server.desk.overview()).waiting[0]))
+    wait(1m)
+    expect since.outgoing_calls("MAIL").is_empty()
+  })
+}
