@@ -33,6 +33,25 @@ pub spec fn State.has_room_for(self, customer_id: Str, block: Block) -> Bool {
   }
 }
 
+// Whether every approval that's new since `before` has room.
+pub spec fn State.has_room_for_changes(self, before: State) -> Bool {
+  every key: Key {
+    if @requests.row(key) is some(held)
+        and before.requests.row(key) != held
+        and peek(held).status is :approved {
+      @has_room_for(held.owner, peek(held).block)
+    }
+  }
+}
+
+// Overlapping is mutual, so a request that had room doesn't take the room of an earlier one.
+pub proof fn adding_keeps_room(start: State, before: State, after: State, key: Key) {
+  require before.has_room_for_changes(start), after.requests.differs_only_at(before.requests, key)
+  require after.requests.row(key) is some(added)
+    and (peek(added).status is not :approved or before.has_room_for(added.owner, peek(added).block))
+  claim after.has_room_for_changes(start)
+}
+
 pub spec fn State.can_approve(self, key: Key) -> Bool {
   @requests.row(key) is some(stored)
     and peek(stored).status is :waiting

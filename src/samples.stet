@@ -13,6 +13,9 @@ export mutation load(staff: Staff, edit db: State, edit tx: Tx) {
   if are_loaded(db) { return }
 
   for index, sample in samples {
+    invariant if old db.gives_no_address_twice() { db.gives_no_address_twice() }
+    invariant db.has_room_for_changes(old db)
+
     id: Text = "{sample_prefix}{sample.company.name}"
     if sample.status is :approved and access.clash(db, staff, id, sample.block) is not none {
       fail calls.invalid(
@@ -20,8 +23,10 @@ export mutation load(staff: Staff, edit db: State, edit tx: Tx) {
       )
     }
 
+    spec before = db
     db.names.put(id, sample.company.title)
     db.requests.insert((id, index + 1), Private(id, request_for(sample, tx.now)))
+    proof state.adding_keeps_room(old db, before, db, (id, index + 1))
   }
 }
 
