@@ -34,6 +34,11 @@ pub proof fn overlapping_is_sharing(one: Block, other: Block) {
   claim one.overlaps(other) == (any address: Address { one.has(address) and other.has(address) })
 }
 
+// A block has just the addresses that a router would match to it, by their leading bits.
+pub proof fn having_is_matching(block: Block, address: Address) {
+  claim block.has(address) == (address >> (32 - block.length) == block.first >> (32 - block.length))
+}
+
 // Counts an address once, however many of the blocks have it.
 pub fn count_addresses(blocks: [Block]) -> Int {
   var count = 0, next = 0
