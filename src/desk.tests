@@ -54,6 +54,31 @@ test "a request's bar lies over the part of the approved block that it would tak
   })
 }
 
+test "a subdivision is drawn in the lane below its block, and on top of a wider request" {
+  play(() => {
+    (engineer, ann) = (signed_in("engineer"), joined("ann"))
+    for text in ["198.18.4.0/22", "198.18.5.0/24"] { _ = granted(engineer, ann, text) }
+    ask(joined("bo"), "198.18.4.0/23")
+    desk = engineer.open_tab("/desk")
+    expect desk.count(css(".held")) == 2
+    expect desk.attribute(css(".more-specific"), "style")
+      == "grid-row-start: 2; margin-left: 33.333%; width: 16.667%;"
+  })
+}
+
+test "she's warned of a reserved block, and of all the requests that an approval would rule out" {
+  play(() => {
+    (ann, bo) = (joined("ann"), joined("bo"))
+    ask(ann, "10.0.0.0/24")
+    for text in ["10.0.0.0/25", "10.0.0.128/25"] { ask(bo, text) }
+    desk = signed_in("engineer").open_tab("/desk")
+    expect desk.texts(css(".desk-card:first-child .alert")) == [
+      "2 requests from other customers overlap this one. Approving it rules them out.",
+      "10.0.0.0/8 is reserved for private networks, and isn't routed on the internet.",
+    ]
+  })
+}
+
 test "an approval reaches the customer's screen, and rules out a rival request" {
   play(() => {
     (ann, bo) = (joined("ann").open_tab("/"), joined("bo"))

@@ -38,6 +38,17 @@ test "the engineer invites a stand-in, demotes them, and disables them" with sce
   })
 }
 
+test "making someone an engineer has to be confirmed" with scenarios, test_tabs {
+  play(() => {
+    (ann, _) = invited("ann")
+    office = signed_in("engineer").open_tab("/people")
+    office.click("Make ann@example.com engineer")
+    expect ann.send(Server.account.me()).role is :customer
+    office.click("Make engineer")
+    expect ann.send(Server.account.me()).role is :engineer
+  })
+}
+
 test "a customer can't give a role, or change anyone's account" with scenarios {
   play(() => {
     (ann, ann_id) = invited("ann")

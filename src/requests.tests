@@ -197,6 +197,11 @@ test "the form compares a block with the customer's own approved ones, and nobod
     anns.type("Address block", "203.0.118.64/26")
     anns.click("203.0.113.64/26")
     expect anns.texts(css(".preview .alert")) == ["This subdivides your own 203.0.113.0/24."]
+    anns.type("Address block", "203.0.113.0/24")
+    expect anns.texts(css(".preview .alert")) == ["This block is already approved for you."]
+    anns.type("Address block", "203.0.112.0/23")
+    expect anns.count(css(".preview .alert")) == 0
+
     for text in ["203.0.118.64/26", "203.0.113.64/26", "203.0.113.0/24"] {
       bos.type("Address block", text)
       expect bos.count(css(".preview .alert, .guesses")) == 0
