@@ -37,6 +37,8 @@ h1 { font-weight: 800 }
 .account-link { display: flex; align-items: center; gap: .5rem; color: inherit; text-decoration: none }
 .account-link .wide-only { max-width: 14rem; overflow: hidden; text-overflow: ellipsis; white-space: nowrap }
 .cidr { font-family: var(--font-mono); font-weight: 600; white-space: nowrap }
+@media (max-width: 66rem) { .account-link .wide-only { display: none } }
+.refusal { max-width: 36rem; margin: 4rem auto; padding-inline: 1rem }
 .request-grid { display: grid; grid-template-columns: repeat(auto-fill, minmax(min(22rem, 100%), 1fr)); gap: 1rem; padding: 0; list-style: none }
 .written { white-space: pre-line; overflow-wrap: anywhere }
 .buttons { display: flex; flex-wrap: wrap; justify-content: end; gap: .5rem }

@@ -71,6 +71,10 @@ test "she's warned of a reserved block, and of all the requests that an approval
     (ann, bo) = (joined("ann"), joined("bo"))
     ask(ann, "10.0.0.0/24")
     for text in ["10.0.0.0/25", "10.0.0.128/25"] { ask(bo, text) }
+
+    // This one is already ruled out, by a block of Ann's.
+    ask(bo, "10.0.0.0/16")
+    _ = granted(signed_in("engineer"), ann, "10.0.1.0/24")
     desk = signed_in("engineer").open_tab("/desk")
     expect desk.texts(css(".desk-card:first-child .alert")) == [
       "2 requests from other customers overlap this one. Approving it rules them out.",

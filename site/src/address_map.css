@@ -13,7 +13,7 @@
   border-radius: .5rem;
   background: var(--muted);
 }
-.vacant { align-self: center; padding-inline: .8rem; font-size: .8rem; color: var(--muted-foreground) }
+.vacant { z-index: 1; place-self: center; margin: 0; padding-inline: .8rem; font-size: .8rem; color: var(--muted-foreground) }
 
 .held {
   container-type: inline-size;
@@ -26,8 +26,11 @@
   background: var(--held);
   box-shadow: inset 0 0 0 1px #23144738;
 }
-.held span { position: relative; z-index: 1; overflow: hidden; padding-inline: .5rem; font-size: .8rem; text-overflow: ellipsis; white-space: nowrap }
-@container (max-width: 4rem) { .held span { display: none } }
+
+/* Half an address would mislead, so one that doesn't fit wraps out of sight. */
+.label { z-index: 1; display: flex; flex-wrap: wrap; column-gap: .4rem; height: 1.25rem; overflow: hidden; padding-inline: .5rem; font-size: .8rem; line-height: 1.25rem; white-space: nowrap }
+.label b { overflow: hidden; text-overflow: ellipsis }
+@container (max-width: 4rem) { .label { display: none } }
 
 /* A more specific route would still win, so it's drawn on top of the request. */
 .more-specific { position: relative; z-index: 1 }

@@ -42,7 +42,7 @@ view HeldBar(bar: Bar, request: Entry) {
     style.width="{percent(bar.span.width)}%"
     data-tip="{@held.block.text()}, approved for {@held.customer.name} ({@held.customer.email})"
   >
-    <span><b>{@held.customer.name}</b>" {@held.block.text()}"</span>
+    <div class="label"><b>{@held.customer.name}</b><span>{@held.block.text()}</span></div>
   </div>
 }
 

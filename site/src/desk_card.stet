@@ -8,7 +8,7 @@ import ../../src/decisions { Note }
 import ../../src/desk { Entry, Overview }
 import ./address_map { AddressMap }
 import ./cautions { caution }
-import ./impact { is_rival }
+import ./impact { is_blocked, is_rival }
 import ./note_dialog { NoteDialog }
 import ./typos { likely_meant }
 import ./verdict { verdict_on }
@@ -32,7 +32,10 @@ pub view DeskCard(request: Entry, overview: Overview) {
 }
 
 view Warnings(request: Entry, overview: Overview, is_clear: Bool) {
-  live rivals = overview.waiting.filter(other => is_rival(other, request))
+  // One that can't be approved anyway is no rival.
+  live rivals = overview.waiting.filter(
+    other => is_rival(other, request) and not is_blocked(other, overview.approved)
+  )
   live own = overview.approved.filter(held => held.customer.id == request.customer.id)
   live guesses =
     likely_meant(request.block, @own.map(held => held.block)).map(guess => guess.text())

@@ -2,7 +2,7 @@
 import ../../share/blocks { count_addresses }
 import ../../src/desk { Overview }
 import ./desk_card { DeskCard }
-import ./impact { is_rival }
+import ./impact { is_blocked }
 import ./layout { Shell }
 import ./sample_controls { SampleControls }
 
@@ -37,8 +37,7 @@ view DeskScreen() at "/desk" in Shell {
 }
 
 view Totals(overview: Overview) {
-  live overlapping =
-    overview.waiting.count(request => overview.approved.any(held => is_rival(held, request)))
+  live overlapping = overview.waiting.count(request => is_blocked(request, overview.approved))
   live routed = count_addresses(overview.approved.map(held => held.block))
 
   <dl class="totals">

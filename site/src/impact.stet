@@ -37,6 +37,10 @@ pub fn is_rival(one: Entry, other: Entry) -> Bool {
   one.customer.id != other.customer.id and one.block.overlaps(other.block)
 }
 
+pub fn is_blocked(request: Entry, approved: [Entry]) -> Bool {
+  approved.any(held => is_rival(held, request))
+}
+
 // The most specific of these that has all of the block in it.
 pub fn nearest_around(block: Block, entries: [Entry]) -> Entry? {
   entries.filter(entry => entry.block.contains(block)).max_by(entry => entry.block.length)

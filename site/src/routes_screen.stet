@@ -1,6 +1,6 @@
 // The blocks that are approved, where the engineer can look an address up or revoke an approval.
-import locale
 import extra/data_table { column }
+import widgets/relative_time { RelativeTime }
 import widgets/toasts
 import ../../share/blocks { around, dotted }
 import ../../src/decisions { Note }
@@ -48,7 +48,7 @@ view RoutesScreen() at "/routes" in Shell {
           "block" => <BlockCell row={row}/>
           "customer" => <CustomerCell row={row}/>
           "reason" => <span class="written">{row.reason}</span>
-          "since" => "{locale.date_time(row.since)}"
+          "since" => <RelativeTime at={row.since} is_past={true}/>
           else => <button
             class="small"
             aria-label="Revoke {row.block}"
