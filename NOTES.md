@@ -10,7 +10,7 @@
 Who may see and do what:
 - A visitor can sign in or join, and nothing else.
 - Anyone who is signed in can ask for a block with a reason, see their own requests, and withdraw one that's still waiting.
-- The engineer also sees everyone's requests and blocks, decides on them, and manages the accounts.
+- The engineer also sees everyone's waiting and decided requests, decides on them, and manages the accounts.
 
 The rules:
 1. No address is ever approved for two different customers, even if the other approval happened a moment ago.
@@ -18,7 +18,7 @@ The rules:
 3. A customer's own blocks never stand in the way of their request, so they can subdivide them.
 4. Only the engineer approves, declines or revokes. Declining and revoking take a note.
 5. A customer sees only their own requests. Nothing that the form says or does depends on another customer's.
-6. Nobody sends or withdraws a request in another customer's name.
+6. Nobody sends or withdraws a request in another customer's name, apart from the samples (below).
 7. A request never changes once it's sent, so the block that's approved is the block that the engineer saw.
 8. A request is decided once. After that, all that can happen is that an approval is revoked.
 

@@ -11,7 +11,7 @@ import ./state { Key, Request, State }
 // ## A customer
 
 // Returns none if the request is someone else's.
-pub fn own(user: User, stored: Private<Request>) -> Request? {
+fn own(user: User, stored: Private<Request>) -> Request? {
   claim if result is not none { stored.owner == user.id }
 
   stored.read(private_rows.read_as(user.id))
