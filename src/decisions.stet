@@ -13,7 +13,14 @@ import ./state { Key, Request, State }
 pub type Note = Text
   where not it.is_blank() and it.char_count() <= 500, "Write a note of up to 500 characters."
 
+// The rules would all hold if every decision were refused or dropped. So each of these claims
+// exactly when it succeeds, and what it has saved then.
 export mutation approve(staff: Staff, edit db: State, edit tx: Tx, customer_id: Text, number: Int) {
+  spec chosen = (customer_id, number)
+  claim succeeds == (is_engineer(staff) and (old db).can_approve(chosen))
+  claim if succeeds { db.has_moved_only(old db, chosen, :approved) }
+  claim if fails { identical(db, old db) and identical(tx, old tx) }
+
   key: Key = (customer_id, number)
   request = request_to_approve(db, staff, key)
   record(edit db, edit tx, key, Request { ..request, status: :approved, status_since: tx.now })
@@ -27,6 +34,12 @@ export mutation decline(
   number: Int,
   note: Note,
 ) {
+  spec chosen = (customer_id, number)
+  claim succeeds == (is_engineer(staff) and (old db).request_at(chosen)?.status == some(:waiting))
+  claim if succeeds { db.has_moved_only(old db, chosen, :declined) }
+  claim if succeeds { db.request_at(chosen)?.note == note }
+  claim if fails { identical(db, old db) and identical(tx, old tx) }
+
   key: Key = (customer_id, number)
   request = request_to_decide(db, staff, key, :waiting)
   record(edit db, edit tx, key, Request {
@@ -45,10 +58,18 @@ export mutation revoke(
   number: Int,
   note: Note,
 ) {
+  spec chosen = (customer_id, number)
+  claim succeeds == (is_engineer(staff) and (old db).request_at(chosen)?.status == some(:approved))
+  claim if succeeds { db.has_moved_only(old db, chosen, :revoked) }
+  claim if succeeds { db.request_at(chosen)?.note == note }
+  claim if fails { identical(db, old db) and identical(tx, old tx) }
+
   key: Key = (customer_id, number)
   request = request_to_decide(db, staff, key, :approved)
   record(edit db, edit tx, key, Request { ..request, status: :revoked, status_since: tx.now, note })
 }
+
+spec fn is_engineer(staff: Staff) -> Bool { staff.role >= Role.engineer.rank() }
 
 // Her screen may be out of date, so this refuses a request that doesn't have the expected status.
 fn request_to_decide(db: State, staff: Staff, key: Key, expected: Status) -> Request {
@@ -65,8 +86,7 @@ fn request_to_decide(db: State, staff: Staff, key: Key, expected: Status) -> Req
 
 // This runs in the same transaction as the approval, so no other can come between them.
 fn request_to_approve(db: State, staff: Staff, key: Key) -> Request {
-  // The rules would all hold if every approval were refused, so this claims exactly when one is.
-  claim if staff.role >= Role.engineer.rank() { succeeds == db.can_approve(key) }
+  claim if is_engineer(staff) { succeeds == db.can_approve(key) }
 
   request = request_to_decide(db, staff, key, :waiting)
   (holder_id, held) = access.clash(db, staff, key.0, request.block) else return request

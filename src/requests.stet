@@ -31,6 +31,12 @@ export query mine(user: User, db: State) -> List<OwnRequest> {
 }
 
 export mutation send(user: User, edit db: State, edit tx: Tx, block: Block, reason: Reason) {
+  claim if succeeds {
+    any number: Int {
+      db.has_added_only(old db, (tx.user_id, number), block, reason)
+    }
+  }
+
   earlier = access.own_requests(db, user).map(((_, request)) => request)
   check_is_new(block, earlier)
   check_limits(earlier, tx.now)
@@ -67,6 +73,10 @@ fn check_limits(earlier: [Request], now: Moment) {
 }
 
 export mutation withdraw(user: User, edit db: State, edit tx: Tx, number: Int) {
+  claim if succeeds and user.id == tx.user_id {
+    db.has_moved_only(old db, (user.id, number), :withdrawn)
+  }
+
   request = access.own_request(db, user, number)
   if request.status is :withdrawn { return }
   if request.status is not :waiting {
