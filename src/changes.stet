@@ -16,10 +16,10 @@ pub spec fn State.has_added_only(self, before: State, key: Key, block: Block, re
 // Whether all that's happened since `before` is that this request has reached this status.
 pub spec fn State.has_moved_only(self, before: State, key: Key, status: Status) -> Bool {
   @differs_only_at(before, key)
-    and before.request_at(key) is some(previous)
-    and @request_at(key) is some(current)
-    and current.block == previous.block
-    and current.status == status
+    and before.requests.row(key) is some(previous)
+    and @requests.row(key) is some(current)
+    and is_same_request(previous, current)
+    and peek(current).status == status
 }
 
 // Whether every other request, and every other table, is as it was.

@@ -21,12 +21,25 @@ Letters is jobs.Queue {
 }
 
 pub fn queue(edit tx: Tx, customer_id: Str, decided: Request) {
+  claim before post(_, _, letter) { letter == letter_about(decided) }
+  claim post.calls.size == if is_sample(customer_id) { 0 } else { 1 }
+  claim never uses jobs.Queue.add except [post]
+
   if is_sample(customer_id) { return }
 
-  Letters {}.add(edit tx, customer_id, letter_about(decided))
+  post(edit tx, customer_id, letter_about(decided))
 }
 
+// A claim can't read the letter that's passed to a generic `add`, so the ones above name this.
+fn post(edit tx: Tx, customer_id: Str, letter: Letter) {
+  Letters {}.add(edit tx, customer_id, letter)
+}
+
+// This is given just the one request, so it can't tell of another.
 fn letter_about(decided: Request) -> Letter {
+  claim result.to == decided.email
+  claim result.subject == "{decided.status.label}: {decided.block.text()}"
+
   Request { block, status, note, email, .. } = decided
   span: Text = "{blocks.dotted(block.first)} to {blocks.dotted(block.last())}"
   var text: Text =
@@ -44,6 +57,17 @@ pub fn send_queued() {
 }
 
 fn send(mailer: Mailer, site_url: Href, job: jobs.Job<Letter>) {
+  claim before mail.try_send_smtp(_, _, message) {
+    message.to is [only]
+      and some(only.address) == smtp.Address.parse_international(job.value.to)
+      and message.cc.is_empty()
+      and message.bcc.is_empty()
+      and message.subject == job.value.subject
+      and message.text.starts_with(job.value.text)
+  }
+
+  claim never uses saved_state.Store  // So it can't add anything from another request.
+
   Letter { to, subject, text } = job.value
   address = smtp.Address.parse_international(to) else fail jobs.give_up(error.other("bad address"))
   link: Href = "{site_url}/requests"

@@ -1,6 +1,6 @@
 import server/scenarios { becomes_true, checkpoint, last_as_reply, wait }
 import ./account { joined, signed_in }
-import ./decisions { approval, asked, granted, refusal }
+import ./decisions { approval, asked, granted, refusal, revocation }
 import ./main { play }
 import ./samples
 import ./desk
@@ -29,6 +29,30 @@ test "a customer is mailed each decision, but hears nothing of a refused approva
       "",
       "All of your requests are at https://app.example/requests",
     ]
+  })
+}
+
+// Both customers' requests have the same numbers, and their blocks overlap.
+test "each kind of decision is mailed to that customer alone, and names no other block" {
+  play(() => {
+    (engineer, ann, bo) = (signed_in("engineer"), joined("ann"), joined("bo"))
+    (anns, bos) = (asked(engineer, ann, "198.18.4.0/22"), asked(engineer, bo, "198.18.5.0/24"))
+    bos_second = asked(engineer, bo, "198.18.6.0/24")
+    for (decision, name, news) in [
+      (approval(anns), "ann", "approved your block 198.18.4.0/22"),
+      (refusal(bos), "bo", "declined your block 198.18.5.0/24"),
+      (revocation(anns), "ann", "revoked your block 198.18.4.0/22"),
+      (approval(bos_second), "bo", "approved your block 198.18.6.0/24"),
+    ] {
+      since = checkpoint()
+      engineer.send(decision)
+      wait(1m)
+      expect since.outgoing_calls("MAIL").size == 1
+      body = last_as_reply(since.outgoing_calls("MAIL {name}@example.com")).body
+
+      // The three addresses are the block's own, and its first and last.
+      expect body.contains(news) and body.split_text("198.18.").list().size == 1 + 3
+    }
   })
 }
 

@@ -19,6 +19,7 @@ export mutation approve(staff: Staff, edit db: State, edit tx: Tx, customer_id: 
   spec chosen = (customer_id, number)
   claim succeeds == (is_engineer(staff) and (old db).can_approve(chosen))
   claim if succeeds { db.has_moved_only(old db, chosen, :approved) }
+  claim if succeeds { has_told_only(db, chosen) }
   claim if fails { identical(db, old db) and identical(tx, old tx) }
 
   key: Key = (customer_id, number)
@@ -38,6 +39,7 @@ export mutation decline(
   claim succeeds == (is_engineer(staff) and (old db).request_at(chosen)?.status == some(:waiting))
   claim if succeeds { db.has_moved_only(old db, chosen, :declined) }
   claim if succeeds { db.request_at(chosen)?.note == note }
+  claim if succeeds { has_told_only(db, chosen) }
   claim if fails { identical(db, old db) and identical(tx, old tx) }
 
   key: Key = (customer_id, number)
@@ -62,6 +64,7 @@ export mutation revoke(
   claim succeeds == (is_engineer(staff) and (old db).request_at(chosen)?.status == some(:approved))
   claim if succeeds { db.has_moved_only(old db, chosen, :revoked) }
   claim if succeeds { db.request_at(chosen)?.note == note }
+  claim if succeeds { has_told_only(db, chosen) }
   claim if fails { identical(db, old db) and identical(tx, old tx) }
 
   key: Key = (customer_id, number)
@@ -70,6 +73,14 @@ export mutation revoke(
 }
 
 spec fn is_engineer(staff: Staff) -> Bool { staff.role >= Role.engineer.rank() }
+
+// Whether one mail was asked for, about this request as it's now saved.
+spec fn has_told_only(db: State, key: Key) -> Bool {
+  decision_mail.queue.calls.size == 1
+    and (every decision_mail.queue(_, customer_id, told) returned _ {
+      customer_id == key.0 and db.request_at(key) == told
+    })
+}
 
 // Her screen may be out of date, so this refuses a request that doesn't have the expected status.
 fn request_to_decide(db: State, staff: Staff, key: Key, expected: Status) -> Request {

@@ -13,6 +13,8 @@ import server/http
 import server/private_rows
 import server/saved_state
 import ./access
+import ./decision_mail
+import ./decisions
 import ./people
 import ./routes
 import ./state { database }
@@ -24,6 +26,9 @@ claim never uses private_rows.read_as except [
   state.State.rules,
   state.State.invariants,
 ]
+
+// Only a decision queues mail about a request, and each of them claims what it queues.
+claim never uses decision_mail.queue except [decisions.approve, decisions.decline, decisions.revoke]
 
 fn main() {
   system.private_file_modes()  // so that this machine's other users can't read what it saves

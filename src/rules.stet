@@ -16,6 +16,17 @@ pub State is saved_state.Stored {
       tx.keeps_rule("only the engineer can set someone else's name", only_own_name or is_engineer)
     proved require kept_names
 
+    // A decision is mailed to the address in its request.
+    has_own_address = requests.all_changes(before.requests, (key, old_row, new_row) => {
+      account = tx.members.get(key.0) else return true
+      added = new_row else return true
+      old_row is not none or peek(added).email == account.name
+    })
+
+    kept_own_address =
+      tx.keeps_rule("a request has the email address of its customer's account", has_own_address)
+    proved require kept_own_address
+
     // The next three rules let the engineer add and remove the sample customers' requests.
     in_own_name = requests.all_changes(before.requests, (key, old_row, new_row) => {
       old_row is not none

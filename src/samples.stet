@@ -17,6 +17,10 @@ export mutation load(staff: Staff, edit db: State, edit tx: Tx) {
     invariant db.has_room_for_changes(old db)
 
     id: Text = "{sample_prefix}{sample.company.name}"
+    if tx.members.get(id) is not none {
+      fail calls.invalid("The samples weren't loaded, because an account has one of their ids.")
+    }
+
     if sample.status is :approved and access.clash(db, staff, id, sample.block) is not none {
       fail calls.invalid(
         "The samples weren't loaded, because their {sample.block.text()} overlaps a real customer's block."

@@ -97,3 +97,25 @@ test "not even the engineer can add or remove a real customer's request" {
   )
   expect not is_allowed("eve", engineer, current => current.requests.remove(("ann", 1)))
 }
+
+// Returns the rule that this edit breaks. Ann has an account and a request, and the edit is given
+// her id. It's made by her, or else by the engineer.
+fn broken_rule(is_by_ann: Bool, make_edit: fn(edit State, Str)) -> Text? {
+  var tx = saved_state.fake_tx("eve", Moment.epoch(), if is_by_ann { 0 } else { engineer })
+  ann = members.add_account(edit tx, "someone@example.com", members.no_password(), database)
+  if is_by_ann { saved_state.act_as(edit tx, ann.id) }
+  var before = State {}
+  put(edit before, ann.id, 1, request("192.0.2.0/24"))
+  var after = copy before
+  make_edit(edit after, ann.id)
+  saved_state.run_rules(before, after, edit tx)
+  tx.broken_rule.map(rule => Text(rule.text()))
+}
+
+test "a request has the email address of its customer's account" {
+  own = request("203.0.113.0/24")
+  misaddressed = Request { ..own, email: "someone.else@example.com" }
+  expect broken_rule(is_by_ann: true, (current, ann) => put(edit current, ann, 2, own)) is none
+  expect broken_rule(is_by_ann: true, (current, ann) => put(edit current, ann, 2, misaddressed))
+    == "a request has the email address of its customer's account"
+}
