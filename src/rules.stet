@@ -27,6 +27,18 @@ pub State is saved_state.Stored {
       tx.keeps_rule("a request has the email address of its customer's account", has_own_address)
     proved require kept_own_address
 
+    // This makes no exception for the samples, so it holds whatever an account's id looks like.
+    spares_accounts = requests.all_changes(before.requests, (key, old_row, new_row) => {
+      tx.members.get(key.0) is none
+        or (new_row is not none and (old_row is not none or key.0 == tx.user_id))
+    })
+
+    kept_spares_accounts = tx.keeps_rule(
+      "only its owner adds to an account's requests, and none is removed",
+      spares_accounts,
+    )
+    proved require kept_spares_accounts
+
     // The next three rules let the engineer add and remove the sample customers' requests.
     in_own_name = requests.all_changes(before.requests, (key, old_row, new_row) => {
       old_row is not none

@@ -50,10 +50,12 @@ fn request_for(sample: Sample, now: Moment) -> Request {
   }
 }
 
-export mutation remove(_: Staff, edit db: State) {
+export mutation remove(_: Staff, edit db: State, edit tx: Tx) {
   for key in db.requests.all().keys() {
-    if is_sample(key.0) { db.requests.remove(key) }
+    if is_sample(key.0) and tx.members.get(key.0) is none { db.requests.remove(key) }
   }
 
-  for id in db.names.all().with_prefix(sample_prefix).keys() { db.names.remove(id) }
+  for id in db.names.all().with_prefix(sample_prefix).keys() {
+    if tx.members.get(id) is none { db.names.remove(id) }
+  }
 }

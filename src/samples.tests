@@ -4,6 +4,7 @@ import ./account { joined, signed_in }
 import ./decisions { asked, granted }
 import ./main { play }
 import ./desk
+import ./people { invited }
 
 with scenarios
 
@@ -50,5 +51,14 @@ test "no sample is loaded if one would overlap a real customer's block" {
     before = engineer.send(Server.desk.overview())
     expect engineer.send(Server.samples.load()) fails e and e.message.contains("203.0.113.128/26")
     expect engineer.send(Server.desk.overview()) == before
+  })
+}
+
+// An account with such an id wouldn't be mailed its decisions.
+test "no account is taken for a sample customer, however it was made" {
+  play(() => {
+    _ = (joined("sample-radio"), invited("sample-library"))
+    accounts = signed_in("engineer").send(Server.people.list())
+    expect accounts.size == 3 and not accounts.any(person => is_sample(person.id))
   })
 }

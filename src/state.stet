@@ -33,7 +33,7 @@ pub data Request {
 // The customer's id and the request's number.
 pub type Key = (Text, Int)
 
-// No account's id begins like this.
+// The sample customers' ids begin like this. Accounts' ids don't, but the rules don't rely on that.
 pub const sample_prefix = "sample-"
 
 pub fn is_sample(customer_id: Str) -> Bool { customer_id.starts_with(sample_prefix) }

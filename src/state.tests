@@ -119,3 +119,11 @@ test "a request has the email address of its customer's account" {
   expect broken_rule(is_by_ann: true, (current, ann) => put(edit current, ann, 2, misaddressed))
     == "a request has the email address of its customer's account"
 }
+
+// The rule that's named comes before those that go by the samples' ids.
+test "whatever its id, the engineer can't add to an account's requests or remove one" {
+  rule = "only its owner adds to an account's requests, and none is removed"
+  added = request("203.0.113.0/24")
+  expect broken_rule(is_by_ann: false, (current, ann) => put(edit current, ann, 2, added)) == rule
+  expect broken_rule(each(true, false), (current, ann) => current.requests.remove((ann, 1))) == rule
+}
