@@ -1,12 +1,14 @@
 import server/access_test { Customer }
-import server/scenarios { anonymous }
+import server/scenarios { TestClient, anonymous, checkpoint }
 import server/two_worlds
 import ../share/blocks { block }
-import ./account { joined, signed_in }
+import ../share/statuses { Status }
+import ./account { joined, mailed_code, signed_in }
 import ./decisions { asked, granted, refusal, revocation }
 import ./main { play }
 import ./people { invited }
-import ./requests { ask }
+import ./requests { ask, statuses_of }
+import ./reset
 
 // This fails if a user can see or change what's another's, or use what's only for the engineer. It
 // finds each export by itself.
@@ -35,24 +37,49 @@ test "only the engineer can tell what a customer's email address is" with scenar
   })
 }
 
-// Bo tries blocks that are inside, around and the same as Ann's, and then every other call.
+// Ann has a request with each status. Bo tries blocks that are inside, around and the same as
+// those, and her requests' numbers, and then every other call.
 test "nothing that a customer reads or sends tells them of another's requests or blocks"
     with scenarios {
   set_time_limit(5m)
   two_worlds.run(play, worlds => {
     (engineer, ann, bo) = (signed_in("engineer"), joined("ann"), joined("bo"))
-    _ = granted(engineer, bo, "198.18.0.0/24")
+    _ = granted(engineer, bo, "198.19.0.0/24")
     _ = worlds.secretly(owner: ann, outsiders: [copy bo, anonymous()], () => {
-      _ = granted(engineer, ann, "198.18.4.0/22")
+      ask_with_each_status(engineer, ann, "198.18")
       ann.post_call(Server.requests.send(block("192.0.2.0/24"), "A secret project"))
     })
 
-    for text in ["198.18.4.0/22", "198.18.5.0/24", "198.18.0.0/16", "192.0.2.0/24"] {
-      ask(bo, text)
+    for number in 1..=7 { _ = bo.post_call(Server.requests.withdraw(number)) }
+    for third in 0..=4 {
+      for text in ["198.18.{third}.0/24", "198.18.{third}.128/25"] { ask(bo, text) }
     }
 
+    for text in ["198.18.0.0/16", "192.0.2.0/24"] { ask(bo, text) }
     bo.send(Server.requests.withdraw(2))
+
+    // A decision shows him nothing more, even on a block that she once had or asked for.
+    engineer.send(refusal(asked(engineer, bo, "198.18.0.0/25")))
+    for third in 1..=4 { _ = granted(engineer, bo, "198.18.{third}.0/25") }
+
+    // The test can't make this call by itself, since it takes a mailed code.
+    for (outsider, name) in [(anonymous(), "cy"), (copy bo, "di")] {
+      _ = joined(name)
+      since = checkpoint()
+      outsider.send(Server.reset.send_link("{name}@example.com"))
+      outsider.send(Server.reset.set_password(mailed_code(name, since), "another-password"))
+    }
   })
+}
+
+// In order, the five /24s in this /16 are approved, revoked, declined, withdrawn and waiting.
+fn ask_with_each_status(engineer: TestClient, customer: TestClient, network: Str) {
+  _ = granted(engineer, customer, "{network}.0.0/24")
+  engineer.send(revocation(granted(engineer, customer, "{network}.1.0/24")))
+  engineer.send(refusal(asked(engineer, customer, "{network}.2.0/24")))
+  customer.send(Server.requests.withdraw(asked(engineer, customer, "{network}.3.0/24").number))
+  _ = asked(engineer, customer, "{network}.4.0/24")
+  expect Status.all.all(status => statuses_of(customer).has(status))
 }
 
 // This is called for each of two users, on one server. If the test can't make an export work, it
@@ -61,12 +88,8 @@ fn set_up_users(name: Str) -> Customer {
   (user, signed_out, engineer) = (joined(name), joined("old-{name}"), signed_in("engineer"))
   expect signed_out.post("/_calls/sign_out", "").status() == 204
   (leaver, leaver_id) = invited("left-{name}", :engineer)
-  octet = if name == access_test.names[0] { 18 } else { 19 }
-  _ = granted(engineer, user, "198.{octet}.0.0/24")
-  engineer.send(revocation(granted(engineer, user, "198.{octet}.1.0/24")))
-  engineer.send(refusal(asked(engineer, user, "198.{octet}.2.0/24")))
-  user.send(Server.requests.withdraw(asked(engineer, user, "198.{octet}.3.0/24").number))
-  _ = asked(engineer, user, "198.{octet}.4.0/24")
+  network = if name == access_test.names[0] { "198.18" } else { "198.19" }
+  ask_with_each_status(engineer, user, network)
   Customer {
     people: [user],
     staff: [copy engineer],  // She may see every customer's data.

@@ -5,6 +5,7 @@ import server/scenarios { TestClient, anonymous, kill, start }
 import ./account { joined, signed_in }
 import ./desk { Entry }
 import ./main { play }
+import ./people { invited }
 import ./requests { ask, statuses_of }
 
 with scenarios
@@ -109,6 +110,27 @@ test "only the engineer decides, or sees the desk" {
     }
 
     expect ann.send(Server.desk.overview()) fails e and e.kind is :forbidden
+    expect statuses_of(ann) == [:waiting, :approved]
+  })
+}
+
+test "a stand-in who has been demoted or disabled can't decide, or see the desk" {
+  play(() => {
+    (engineer, ann, (bo, bo_id)) = (signed_in("engineer"), joined("ann"), invited("bo", :engineer))
+    (held, entry) = (granted(bo, ann, "198.18.0.0/24"), asked(bo, ann, "192.0.2.0/24"))
+    is_demoted = each(true, false)
+    if is_demoted {
+      engineer.send(Server.people.set_role(bo_id, :customer))
+    } else {
+      engineer.send(Server.people.set_disabled(bo_id, true))
+    }
+
+    kind: calls.CallErrorKind = if is_demoted { :forbidden } else { :signed_out }
+    for call in [approval(entry), refusal(entry), revocation(held)] {
+      expect bo.send(call) fails e and e.kind == kind
+    }
+
+    expect bo.send(Server.desk.overview()) fails e and e.kind == kind
     expect statuses_of(ann) == [:waiting, :approved]
   })
 }
