@@ -1,12 +1,7 @@
-// Who may see what. Requests are private rows, so queries and mutations can only get them from the
-// functions here.
-import calls
-import server/backend { Staff, User }
-import server/private_rows { Private }
-import ../share/blocks { Block }
-import ../share/statuses { Status }
-import ./roles { Role }
-import ./state { Key, Request, State }
+// Who may see what. The table of requests is private to this module, so queries and mutations can
+// only reach it through the functions here. That covers its keys, counts and index as well as its
+// rows.
+part of state
 
 // ## A customer
 
@@ -18,16 +13,28 @@ fn own(user: User, stored: Private<Request>) -> Request? {
 }
 
 // The user's requests with their numbers, newest first.
-pub fn own_requests(db: State, user: User) -> List<(Int, Request)> {
-  newest_first = db.requests.all().under(user.id).reversed().to_list()
+pub fn State.own_requests(self, user: User) -> List<(Int, Request)> {
+  newest_first = @requests.all().under(user.id).reversed().to_list()
   newest_first.filter_map(((key, stored)) => own(user, stored).map(request => (key.1, request)))
 }
 
 // A number only ever names one of the user's own requests, so there's no way to ask about
 // another's.
-pub fn own_request(db: State, user: User, number: Int) -> Request {
-  found = if db.requests.get((user.id, number)) is some(stored) { own(user, stored) } else { none }
+pub fn State.own_request(self, user: User, number: Int) -> Request {
+  found = if @requests.get((user.id, number)) is some(stored) { own(user, stored) } else { none }
   found else fail calls.not_found("You have no request with that number.")
+}
+
+pub fn State.add_own_request(edit self, tx: saved_state.Tx, number: Int, take request: Request) {
+  @requests.insert((tx.user_id, number), Private(tx.user_id, request))
+}
+
+// This tells its caller nothing, and the rules say who may change what.
+pub fn State.replace_request(edit self, key: Key, take request: Request) {
+  claim @differs_only_at(old self, key)
+  claim @requests.row(key) is some(saved) and saved.owner == key.0 and peek(saved) == old request
+
+  @requests.put(key, Private(key.0, request))
 }
 
 // ## The engineer
@@ -39,24 +46,29 @@ fn anyones(staff: Staff, stored: Private<Request>) -> Request {
   stored.read(private_rows.read_as(stored.owner)) else panic("an owner can read their own row")
 }
 
-pub fn request(db: State, staff: Staff, key: Key) -> Request {
-  stored = db.requests.get(key) else fail calls.not_found("That request doesn't exist.")
+pub fn State.request(self, staff: Staff, key: Key) -> Request {
+  claim succeeds == (staff.role >= Role.engineer.rank() and @requests.row(key) is not none)
+  claim if succeeds {
+    @requests.row(key) is some(row) and row.owner == key.0 and peek(row) == result
+  }
+
+  stored = @requests.get(key) else fail calls.not_found("That request doesn't exist.")
   if stored.owner != key.0 { panic("a request is saved under its customer's id") }
   anyones(staff, stored)
 }
 
 // Every customer's requests that have this status.
-pub fn requests_with(db: State, staff: Staff, status: Status) -> List<(Key, Request)> {
-  rows = db.requests.all_with_key(it => it.status, status.name).to_list()
+pub fn State.requests_with(self, staff: Staff, status: Status) -> List<(Key, Request)> {
+  rows = @requests.all_with_key(it => it.status, status.name).to_list()
   rows.map(((key, stored)) => (key, anyones(staff, stored)))
 }
 
 // Finds a block that's approved for another customer and overlaps this one, with its holder's id.
-pub fn clash(db: State, staff: Staff, customer_id: Str, block: Block) -> (Text, Block)? {
-  claim if succeeds { (result is none) == db.has_room_for(customer_id, block) }
+pub fn State.clash(self, staff: Staff, customer_id: Str, block: Block) -> (Text, Block)? {
+  claim if succeeds { (result is none) == @has_room_for(customer_id, block) }
 
-  for key in db.requests.all_with_key(it => it.status, Status.approved.name).keys() {
-    stored = db.requests.get(key) else continue
+  for key in @requests.all_with_key(it => it.status, Status.approved.name).keys() {
+    stored = @requests.get(key) else continue
     held = anyones(staff, stored)
     if stored.owner != customer_id and held.status is :approved and held.block.overlaps(block) {
       return (stored.owner, held.block)
@@ -64,4 +76,14 @@ pub fn clash(db: State, staff: Staff, customer_id: Str, block: Block) -> (Text, 
   }
 
   none
+}
+
+pub fn State.add_sample(edit self, _: Staff, key: Key, take request: Request) {
+  @requests.insert(key, Private(key.0, request))
+}
+
+pub fn State.remove_samples(edit self, _: Staff, tx: saved_state.Tx) {
+  for key in @requests.all().keys() {
+    if is_sample(key.0) and tx.members.get(key.0) is none { @requests.remove(key) }
+  }
 }

@@ -2,9 +2,7 @@
 // status, so its customer and number are enough to say what she saw.
 import calls
 import server/backend { Staff, Tx }
-import server/private_rows { Private }
 import ../share/statuses { Status }
-import ./access
 import ./account
 import ./decision_mail
 import ./roles { Role }
@@ -84,7 +82,7 @@ spec fn has_told_only(db: State, key: Key) -> Bool {
 
 // Her screen may be out of date, so this refuses a request that doesn't have the expected status.
 fn request_to_decide(db: State, staff: Staff, key: Key, expected: Status) -> Request {
-  request = access.request(db, staff, key)
+  request = db.request(staff, key)
   if request.status == expected { return request }
 
   message: Text = match request.status {
@@ -100,7 +98,7 @@ fn request_to_approve(db: State, staff: Staff, key: Key) -> Request {
   claim if is_engineer(staff) { succeeds == db.can_approve(key) }
 
   request = request_to_decide(db, staff, key, :waiting)
-  (holder_id, held) = access.clash(db, staff, key.0, request.block) else return request
+  (holder_id, held) = db.clash(staff, key.0, request.block) else return request
   holder = account.name_of(db, holder_id)
   fail calls.invalid(
     "{request.block.text()} wasn't approved, because it overlaps {held.text()}, which is approved for {holder}. Nothing has changed."
@@ -108,6 +106,6 @@ fn request_to_approve(db: State, staff: Staff, key: Key) -> Request {
 }
 
 fn record(edit db: State, edit tx: Tx, key: Key, decided: Request) {
-  db.requests.put(key, Private(key.0, decided))
+  db.replace_request(key, decided)
   decision_mail.queue(edit tx, key.0, decided)
 }

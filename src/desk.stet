@@ -2,7 +2,6 @@
 import server/backend { Staff }
 import ../share/blocks { Block }
 import ../share/statuses { Status }
-import ./access
 import ./account
 import ./samples
 import ./state { State }
@@ -38,7 +37,7 @@ export query history(staff: Staff, db: State) -> List<Entry> {
 }
 
 fn entries(db: State, staff: Staff, status: Status) -> List<Entry> {
-  access.requests_with(db, staff, status).map((((id, number), request)) => Entry {
+  db.requests_with(staff, status).map((((id, number), request)) => Entry {
     customer: Customer { id, name: account.name_of(db, id), email: request.email },
     number,
     block: request.block,

@@ -12,7 +12,6 @@ import server/earlier_pages
 import server/http
 import server/private_rows
 import server/saved_state
-import ./access
 import ./decision_mail
 import ./decisions
 import ./people
@@ -21,8 +20,8 @@ import ./state { database }
 
 // Only these can look inside a saved request.
 claim never uses private_rows.read_as except [
-  access.own,
-  access.anyones,
+  state.own,
+  state.anyones,
   state.State.rules,
   state.State.invariants,
 ]

@@ -2,10 +2,8 @@
 // another customer's blocks.
 import calls
 import server/backend { Tx, User }
-import server/private_rows { Private }
 import ../share/blocks { Block }
 import ../share/statuses { Status }
-import ./access
 import ./state { Request, State }
 
 pub type Reason = state.Reason
@@ -24,7 +22,7 @@ const max_waiting = 50
 const max_per_day = 200
 
 export query mine(user: User, db: State) -> List<OwnRequest> {
-  access.own_requests(db, user).map(((number, request)) => {
+  db.own_requests(user).map(((number, request)) => {
     Request { block, reason, status, status_since, note, .. } = request
     OwnRequest { number, block, reason, status, status_since, note }
   })
@@ -37,7 +35,7 @@ export mutation send(user: User, edit db: State, edit tx: Tx, block: Block, reas
     }
   }
 
-  earlier = access.own_requests(db, user).map(((_, request)) => request)
+  earlier = db.own_requests(user).map(((_, request)) => request)
   check_is_new(block, earlier)
   check_limits(earlier, tx.now)
 
@@ -46,7 +44,7 @@ export mutation send(user: User, edit db: State, edit tx: Tx, block: Block, reas
   number = earlier.size + 1
   email = tx.members.get(tx.user_id)?.name else fail calls.forbidden("Your account has gone.")
   request = Request { block, reason, email, sent_at: tx.now, status_since: tx.now }
-  db.requests.insert((tx.user_id, number), Private(tx.user_id, request))
+  db.add_own_request(tx, number, request)
 }
 
 fn check_is_new(block: Block, earlier: [Request]) {
@@ -77,12 +75,12 @@ export mutation withdraw(user: User, edit db: State, edit tx: Tx, number: Int) {
     db.has_moved_only(old db, (user.id, number), :withdrawn)
   }
 
-  request = access.own_request(db, user, number)
+  request = db.own_request(user, number)
   if request.status is :withdrawn { return }
   if request.status is not :waiting {
     fail calls.invalid("Our engineer has already {request.status.name} {request.block.text()}.")
   }
 
   withdrawn = Request { ..request, status: :withdrawn, status_since: tx.now }
-  db.requests.put((tx.user_id, number), Private(tx.user_id, withdrawn))
+  db.replace_request((tx.user_id, number), withdrawn)
 }

@@ -2,10 +2,8 @@
 // accounts, so nobody can sign in as one.
 import calls
 import server/backend { Staff, Tx }
-import server/private_rows { Private }
-import ./access
 import ./sample_data { Sample, samples }
-import ./state { Request, State, is_sample, sample_prefix }
+import ./state { Key, Request, State, sample_prefix }
 
 pub fn are_loaded(db: State) -> Bool { db.names.all().with_prefix(sample_prefix).count() > 0 }
 
@@ -21,16 +19,17 @@ export mutation load(staff: Staff, edit db: State, edit tx: Tx) {
       fail calls.invalid("The samples weren't loaded, because an account has one of their ids.")
     }
 
-    if sample.status is :approved and access.clash(db, staff, id, sample.block) is not none {
+    if sample.status is :approved and db.clash(staff, id, sample.block) is not none {
       fail calls.invalid(
         "The samples weren't loaded, because their {sample.block.text()} overlaps a real customer's block."
       )
     }
 
+    key: Key = (id, index + 1)
     spec before = db
     db.names.put(id, sample.company.title)
-    db.requests.insert((id, index + 1), Private(id, request_for(sample, tx.now)))
-    proof state.adding_keeps_room(old db, before, db, (id, index + 1))
+    db.add_sample(staff, key, request_for(sample, tx.now))
+    proof state.adding_keeps_room(old db, before, db, key)
   }
 }
 
@@ -50,11 +49,8 @@ fn request_for(sample: Sample, now: Moment) -> Request {
   }
 }
 
-export mutation remove(_: Staff, edit db: State, edit tx: Tx) {
-  for key in db.requests.all().keys() {
-    if is_sample(key.0) and tx.members.get(key.0) is none { db.requests.remove(key) }
-  }
-
+export mutation remove(staff: Staff, edit db: State, edit tx: Tx) {
+  db.remove_samples(staff, tx)
   for id in db.names.all().with_prefix(sample_prefix).keys() {
     if tx.members.get(id) is none { db.names.remove(id) }
   }

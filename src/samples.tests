@@ -5,6 +5,7 @@ import ./decisions { asked, granted }
 import ./main { play }
 import ./desk
 import ./people { invited }
+import ./state { is_sample }
 
 with scenarios
 

@@ -1,9 +1,12 @@
 // What the server saves. Rows are held in memory, and each change is synced to a log on disk before
 // the reply is sent.
+part access
 part changes
 part overlaps
 part rules
 
+import calls
+import server/backend { Staff, User }
 import server/members
 import server/private_rows { Private }
 import server/saved_state
@@ -50,8 +53,9 @@ pub RequestIndexes is store.Indexes<Key, Private<Request>> {
 pub type State {
   pub names: store.Table<Text, UserName> = store.Table(),  // by account id
 
-  // Only access.stet and the rules can look inside a request.
-  pub requests: store.Table<Key, Private<Request>, store.InMemory, RequestIndexes> = store.Table(),
+  // This isn't `pub`, since even a key or a count would tell one customer of another's requests.
+  // Other modules go through access.stet.
+  requests: store.Table<Key, Private<Request>, store.InMemory, RequestIndexes> = store.Table(),
 }
 
 pub State is store.Tables

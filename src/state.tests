@@ -18,7 +18,7 @@ fn put(edit current: State, customer_id: Str, number: Int, row: Request) {
   current.requests.put((customer_id, number), Private(customer_id, row))
 }
 
-const engineer = Role.engineer.rank()
+const engineer_rank = Role.engineer.rank()
 
 // Returns whether the rules let `user_id` make this edit. Cy has an approved block, and both Cy and
 // Di are waiting for a part of it. Ann is waiting for one that's free.
@@ -37,7 +37,7 @@ fn is_allowed(user_id: Str, role: Int = 0, make_edit: fn(edit State)) -> Bool {
 test "only the engineer can set someone else's name" {
   expect is_allowed("ann", current => current.names.put("ann", "Ann"))
   expect not is_allowed("bo", current => current.names.put("ann", "Ann"))
-  expect is_allowed("eve", engineer, current => current.names.put("ann", "Ann"))
+  expect is_allowed("eve", engineer_rank, current => current.names.put("ann", "Ann"))
 }
 
 test "nobody sends a request in another customer's name" {
@@ -54,12 +54,16 @@ test "a request is never changed or removed once it's sent" {
 test "only its customer can withdraw a request" {
   withdrawn = request("192.0.2.0/24", :withdrawn)
   expect is_allowed("ann", current => put(edit current, "ann", 1, withdrawn))
-  expect not is_allowed("bo", each(0, engineer), current => put(edit current, "ann", 1, withdrawn))
+  expect not is_allowed(
+    "bo",
+    each(0, engineer_rank),
+    current => put(edit current, "ann", 1, withdrawn),
+  )
 }
 
 test "only the engineer decides" {
   decided = request("192.0.2.0/24", each(:approved, :declined))
-  expect is_allowed("eve", engineer, current => put(edit current, "ann", 1, decided))
+  expect is_allowed("eve", engineer_rank, current => put(edit current, "ann", 1, decided))
   expect not is_allowed(each("ann", "bo"), current => put(edit current, "ann", 1, decided))
   expect not is_allowed("ann", current => put(edit current, "ann", 2, decided))
 }
@@ -67,7 +71,7 @@ test "only the engineer decides" {
 test "all that can happen to an approval is that the engineer revokes it" {
   for status in Status.all.filter(it => it != :approved) {
     changed = request("198.18.0.0/22", status)
-    expect is_allowed("eve", engineer, current => put(edit current, "cy", 1, changed))
+    expect is_allowed("eve", engineer_rank, current => put(edit current, "cy", 1, changed))
       == (status is :revoked)
     expect not is_allowed("cy", current => put(edit current, "cy", 1, changed))
   }
@@ -75,33 +79,37 @@ test "all that can happen to an approval is that the engineer revokes it" {
 
 test "no address is approved for two different customers" {
   (cys, dis) = (request("198.18.1.0/24", :approved), request("198.18.2.0/24", :approved))
-  expect is_allowed("eve", engineer, current => put(edit current, "cy", 2, cys))
-  expect not is_allowed("eve", engineer, current => put(edit current, "di", 1, dis))
+  expect is_allowed("eve", engineer_rank, current => put(edit current, "cy", 2, cys))
+  expect not is_allowed("eve", engineer_rank, current => put(edit current, "di", 1, dis))
 }
 
 test "only the engineer adds a sample, and it can't overlap a real block" {
   (free, taken) = (request("203.0.113.0/24", :approved), request("198.18.0.0/24", :approved))
-  expect is_allowed("eve", engineer, current => put(edit current, "sample-radio", 1, free))
+  expect is_allowed("eve", engineer_rank, current => put(edit current, "sample-radio", 1, free))
   expect not is_allowed(
     "bo",
     current => put(edit current, "sample-radio", 1, request("203.0.113.0/24")),
   )
-  expect not is_allowed("eve", engineer, current => put(edit current, "sample-radio", 1, taken))
+  expect not is_allowed(
+    "eve",
+    engineer_rank,
+    current => put(edit current, "sample-radio", 1, taken),
+  )
 }
 
 test "not even the engineer can add or remove a real customer's request" {
   expect not is_allowed(
     "eve",
-    engineer,
+    engineer_rank,
     current => put(edit current, "ann", 2, request("203.0.113.0/24")),
   )
-  expect not is_allowed("eve", engineer, current => current.requests.remove(("ann", 1)))
+  expect not is_allowed("eve", engineer_rank, current => current.requests.remove(("ann", 1)))
 }
 
 // Returns the rule that this edit breaks. Ann has an account and a request, and the edit is given
 // her id. It's made by her, or else by the engineer.
 fn broken_rule(is_by_ann: Bool, make_edit: fn(edit State, Str)) -> Text? {
-  var tx = saved_state.fake_tx("eve", Moment.epoch(), if is_by_ann { 0 } else { engineer })
+  var tx = saved_state.fake_tx("eve", Moment.epoch(), if is_by_ann { 0 } else { engineer_rank })
   ann = members.add_account(edit tx, "someone@example.com", members.no_password(), database)
   if is_by_ann { saved_state.act_as(edit tx, ann.id) }
   var before = State {}
