@@ -14,8 +14,38 @@ fn own(user: User, stored: Private<Request>) -> Request? {
 
 // The user's requests with their numbers, newest first.
 pub fn State.own_requests(self, user: User) -> List<(Int, Request)> {
-  newest_first = @requests.all().under(user.id).reversed().to_list()
+  newest_first = @rows_under(user.id).reversed()
   newest_first.filter_map(((key, stored)) => own(user, stored).map(request => (key.1, request)))
+}
+
+// These claims leave only one possible answer, which other customers' rows play no part in.
+fn State.rows_under(self, customer_id: Str) -> List<(Key, Private<Request>)> {
+  claim every i in 1..result.size { result[i - 1].0 < result[i].0 }
+  claim every (key, stored) in result {
+    key.0 == customer_id and identical(@requests.row(key), some(stored))
+  }
+
+  claim every key: Key {
+    if key.0 == customer_id and @requests.row(key) is some(stored) {
+      any row in result { identical(row, (key, stored)) }
+    }
+  }
+
+  @requests.all().under(customer_id).to_list()
+}
+
+// Whether two States have the same requests for this customer, whatever they have for any other.
+pub spec fn State.agrees_with(self, other: State, customer_id: Str) -> Bool {
+  every key: Key {
+    if key.0 == customer_id { identical(@requests.row(key), other.requests.row(key)) }
+  }
+}
+
+pub proof fn own_requests_ignore_others(one: State, other: State, user: User) {
+  require one.agrees_with(other, user.id)
+  claim identical(one.own_requests(user), other.own_requests(user))
+
+  same_members_sorted(one.rows_under(user.id), other.rows_under(user.id), (a, b) => a.0 < b.0)
 }
 
 // A number only ever names one of the user's own requests, so there's no way to ask about

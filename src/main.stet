@@ -15,6 +15,7 @@ import server/saved_state
 import ./decision_mail
 import ./decisions
 import ./people
+import ./privacy
 import ./routes
 import ./state { database }
 

@@ -29,6 +29,10 @@ export query mine(user: User, db: State) -> List<OwnRequest> {
 }
 
 export mutation send(user: User, edit db: State, edit tx: Tx, block: Block, reason: Reason) {
+  // Refusing everything would keep every secret too, so this claims exactly when it's accepted.
+  claim succeeds
+    == (tx.members.get(tx.user_id) is not none
+      and may_send((old db).own_requests(user).map(((_, request)) => request), block, tx.now))
   claim if succeeds {
     any number: Int {
       db.has_added_only(old db, (tx.user_id, number), block, reason)
@@ -45,6 +49,14 @@ export mutation send(user: User, edit db: State, edit tx: Tx, block: Block, reas
   email = tx.members.get(tx.user_id)?.name else fail calls.forbidden("Your account has gone.")
   request = Request { block, reason, email, sent_at: tx.now, status_since: tx.now }
   db.add_own_request(tx, number, request)
+}
+
+spec fn may_send(earlier: [Request], block: Block, now: Moment) -> Bool {
+  (every request in earlier {
+    request.block != block or request.status is not :waiting | :approved
+  })
+    and earlier.count(request => request.status is :waiting) < 50
+    and earlier.count(request => now - request.sent_at < 24h) < 200
 }
 
 fn check_is_new(block: Block, earlier: [Request]) {
