@@ -1,4 +1,5 @@
 // IPv4 addresses, and blocks of them such as 203.0.113.0/24.
+part counting
 
 pub const highest_address = 0xffff_ffff
 
@@ -37,19 +38,6 @@ pub proof fn overlapping_is_sharing(one: Block, other: Block) {
 // A block has just the addresses that a router would match to it, by their leading bits.
 pub proof fn having_is_matching(block: Block, address: Address) {
   claim block.has(address) == (address >> (32 - block.length) == block.first >> (32 - block.length))
-}
-
-// Counts an address once, however many of the blocks have it.
-pub fn count_addresses(blocks: [Block]) -> Int {
-  var count = 0, next = 0
-  for block in blocks.sorted_by(it => (it.first, it.length)) {
-    // Two blocks either nest or are apart, so one that begins in the last one also ends in it.
-    if block.first < next { continue }
-    count += block.size()
-    next = block.last() + 1
-  }
-
-  count
 }
 
 pub fn Block.text(self) -> Text { "{dotted(@first)}/{@length}" }

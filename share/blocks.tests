@@ -25,3 +25,12 @@ test "blocks agree with the standard library's networks" (
   expect one.overlaps(other) == as_net(one).overlaps(as_net(other))
   expect one.contains(other) == as_net(one).contains_net(as_net(other))
 }
+
+test "nested, repeated and unsorted blocks are counted once" {
+  texts = [
+    "10.0.1.0/24", "255.255.255.255/32", "10.0.0.0/24", "10.0.0.0/8", "10.0.0.0/8", "0.0.0.0/31",
+  ]
+  expect count_addresses(texts.map(text => block(text))) == 16_777_216 + 1 + 2
+  expect count_addresses([block("128.0.0.0/1"), block("0.0.0.0/0")]) == 4_294_967_296
+  expect count_addresses([]) == 0
+}
