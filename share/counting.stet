@@ -65,3 +65,21 @@ proof fn all_between(from: Int, to: Int, blocks: [Block]) {
 
   range_list_join(0, from, to)
 }
+
+// An address that's in the block either passes the test or doesn't.
+pub proof fn splits(block: Block, test: fn(Int) -> Bool) {
+  claim count_all(address => is_in(address, block) and test(address))
+      + count_all(address => is_in(address, block) and not test(address))
+    == block.size()
+
+  none_between(0, block.first, [block])
+  all_between(block.first, block.last() + 1, [block])
+  none_between(block.last() + 1, highest_address + 1, [block])
+}
+
+pub proof fn same_count(one: fn(Int) -> Bool, other: fn(Int) -> Bool) {
+  require every address in 0..=highest_address { one(address) == other(address) }
+  claim count_all(one) == count_all(other)
+
+  count_same(range_list(0, highest_address + 1), one, other)
+}
