@@ -89,8 +89,32 @@ pub fn State.request(self, staff: Staff, key: Key) -> Request {
 
 // Every customer's requests that have this status.
 pub fn State.requests_with(self, staff: Staff, status: Status) -> List<(Key, Request)> {
+  claim if succeeds {
+    every (key, request) in result { @request_at(key) == request and request.status == status }
+  }
+
+  claim if succeeds {
+    every key: Key {
+      if @request_at(key)?.status == some(status) {
+        any row in result { row.0 == key }
+      }
+    }
+  }
+
   rows = @requests.all_with_key(it => it.status, status.name).to_list()
-  rows.map(((key, stored)) => (key, anyones(staff, stored)))
+  prove every key: Key {
+    if @request_at(key)?.status == some(status) { rows.map(row => row.0).has(key) }
+  }
+
+  prove every key: Key {
+    if @request_at(key)?.status == some(status) {
+      any row in rows { row.0 == key }
+    }
+  }
+
+  found = rows.map(((key, stored)) => (key, anyones(staff, stored)))
+  prove every i in 0..rows.size { found[i].0 == rows[i].0 }
+  found
 }
 
 // Finds a block that's approved for another customer and overlaps this one, with its holder's id.

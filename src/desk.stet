@@ -4,7 +4,7 @@ import ../share/blocks { Block }
 import ../share/statuses { Status }
 import ./account
 import ./samples
-import ./state { State }
+import ./state { Key, State }
 
 pub data Customer { id: Text, name: Text, email: Text }
 
@@ -23,6 +23,10 @@ pub data Overview { waiting: List<Entry>, approved: List<Entry>, has_samples: Bo
 
 // Those who have waited longest come first.
 export query overview(staff: Staff, db: State) -> Overview {
+  // What the page proves of a request's impact is only as good as the lists that it's given.
+  claim if succeeds { are_all_with(:waiting, result.waiting, db) }
+  claim if succeeds { are_all_with(:approved, result.approved, db) }
+
   Overview {
     waiting: entries(db, staff, :waiting).sorted_by(entry => entry.status_since),
     approved: entries(db, staff, :approved),
@@ -37,6 +41,8 @@ export query history(staff: Staff, db: State) -> List<Entry> {
 }
 
 fn entries(db: State, staff: Staff, status: Status) -> List<Entry> {
+  claim if succeeds { are_all_with(status, result, db) }
+
   db.requests_with(staff, status).map((((id, number), request)) => Entry {
     customer: Customer { id, name: account.name_of(db, id), email: request.email },
     number,
@@ -46,4 +52,20 @@ fn entries(db: State, staff: Staff, status: Status) -> List<Entry> {
     status_since: request.status_since,
     note: request.note,
   })
+}
+
+// Whether these are just the requests that have the status, each with its own block and customer.
+spec fn are_all_with(status: Status, listed: [Entry], db: State) -> Bool {
+  (every entry in listed {
+    db.request_at((entry.customer.id, entry.number)) is some(request)
+      and request.status == status
+      and request.block == entry.block
+      and request.email == entry.customer.email
+      and entry.customer.name == account.name_of(db, entry.customer.id)
+  })
+    and (every key: Key {
+      if db.request_at(key)?.status == some(status) {
+        any entry in listed { entry.customer.id == key.0 and entry.number == key.1 }
+      }
+    })
 }

@@ -6,6 +6,14 @@ import ./words { addresses }
 pub data Verdict { headline: Text, detail: Text, is_clear: Bool = false }
 
 pub fn verdict_on(request: Entry, approved: [Entry]) -> Verdict {
+  claim result.is_clear == (impact_of(request, approved) is :clear)
+  claim match impact_of(request, approved) {
+    :clear => result.headline == "Would take over nobody else's addresses."
+    :takes(found) =>
+      result.headline.ends_with(" {addresses(found.taken)} from {found.holder.name}.")
+    :surrounds(found) => result.headline == "Overlaps {list_shares(found)}."
+  }
+
   match impact_of(request, approved) {
     :clear => Verdict {
       headline: "Would take over nobody else's addresses.",

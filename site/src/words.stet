@@ -2,6 +2,8 @@
 import ../../share/blocks { Block, dotted }
 
 pub fn addresses(count: Int) -> Text {
+  claim result.starts_with(decimal_with_commas(count) + " address")
+
   if count == 1 { "1 address" } else { "{count.with_commas()} addresses" }
 }
 
