@@ -40,15 +40,30 @@ pub proof fn having_is_matching(block: Block, address: Address) {
   claim block.has(address) == (address >> (32 - block.length) == block.first >> (32 - block.length))
 }
 
-pub fn Block.text(self) -> Text { "{dotted(@first)}/{@length}" }
+// The one way to write a block. `ip_dotted` is the standard library's definition.
+pub spec fn Block.spelling(self) -> [u8] { ip_dotted(@first) + "/" + signed_decimal(@length) }
+
+pub fn Block.text(self) -> Text {
+  claim result == @spelling()
+
+  "{dotted(@first)}/{@length}"
+}
 
 pub fn from_octets(a: u8, b: u8, c: u8, d: u8) -> Address {
+  claim ip_dotted(result) == "{a}.{b}.{c}.{d}"
+
   ((Int(a) * 256 + b) * 256 + c) * 256 + d
 }
 
 // The four numbers that an address is written with.
 pub fn octets(address: Address) -> List<Int> {
+  claim result is [a, b, c, d] and "{a}.{b}.{c}.{d}" == ip_dotted(address)
+
   [24, 16, 8, 0].map(shift => (address >> shift) % 256)
 }
 
-pub fn dotted(address: Address) -> Text { octets(address).map(octet => "{octet}").join(".") }
+pub fn dotted(address: Address) -> Text {
+  claim result == ip_dotted(address)
+
+  octets(address).map(octet => "{octet}").join(".")
+}

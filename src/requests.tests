@@ -1,7 +1,8 @@
 // What a customer can do by calling the server, with or without the page.
+import addr
 import test_tabs { BrowserTab, css }
 import server/scenarios { TestClient, anonymous, kill, start, wait }
-import ../share/blocks { block }
+import ../share/blocks { around, block }
 import ./account { joined, signed_in }
 import ./decisions { granted }
 import ./main { play }
@@ -133,6 +134,22 @@ test "the form spells a block out as it's typed, and sends it" with test_tabs {
     ask_by_form(tab, "198.18.4.0/22")
     expect listed(ann) == ["1: 198.18.4.0/22"]
     expect tab.value("Address block") == "" and tab.value("What's it for?") == ""
+  })
+}
+
+// The standard library says where each block begins and ends.
+test "a block of any length is spelled out and saved as it was typed" with test_tabs {
+  play(() => {
+    ann = joined("ann")
+    tab = ann.open_tab("/")
+    for length in 0..=32 {
+      text = around(0xd9_6b_2d_f7, length).text()
+      net = addr.parse_net(text) else panic("it's misspelled")
+      tab.type("Address block", " {text} ")
+      expect spelled_out(tab)[..2] == ["{net.first}", "{net.last()}"]
+      ask_by_form(tab, " {text} ")
+      expect listed(ann)[0] == "{length + 1}: {text}"
+    }
   })
 }
 

@@ -1,18 +1,23 @@
 // The page. Each screen is a view with an address, in one of the files that's imported here.
 import calls { CallError }
 import site
+import ../../src/requests
 import ./layout { Layout }
 import ./account_screen
 import ./desk_screen
 import ./history_screen
 import ./home_screen
 import ./people_screen
+import ./request_form
 import ./requests_screen
 import ./reset_screens
 import ./routes_screen
 import ./welcome { Welcome }
 
 const config = site.Config {}
+
+// Only this sends a request, and it claims which block it sends.
+claim never uses requests.send except [request_form.send_as_typed]
 
 // This takes a screen's place if there's no such address, or if a query that the screen awaits is
 // refused.

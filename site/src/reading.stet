@@ -9,6 +9,11 @@ pub data Problem { message: Text, is_unfinished: Bool = false, guesses: List<Blo
 pub type Reading = valid(Block) | invalid(Problem)
 
 pub fn read_block(typed: Str) -> Reading {
+  claim if result is :valid(found) { found.spelling() == unicode.trim(typed) }
+  claim every block: Block {
+    if block.spelling() == unicode.trim(typed) { result == :valid(block) }
+  }
+
   :valid(parse_block(unicode.trim(typed)) catch problem { return :invalid(problem) })
 }
 
@@ -17,6 +22,11 @@ pub fn read_address(typed: Str) -> Address? {
 }
 
 fn parse_block(text: Str) -> Block {
+  claim if succeeds { result.spelling() == text }
+  claim every block: Block {
+    if block.spelling() == text { succeeds and result == block }
+  }
+
   if text.has(':') {
     fail wrong("We only take IPv4 blocks, such as 203.0.113.0/24.")
   }
@@ -31,6 +41,11 @@ fn parse_block(text: Str) -> Block {
 
 // `is_last` says that nothing has been typed after the address.
 fn parse_address(text: Str, is_last: Bool) -> Address {
+  claim if succeeds { ip_dotted(result) == text }
+  claim every address: Address {
+    if ip_dotted(address) == text { succeeds and result == address }
+  }
+
   parts = text.split('.').list()
   numbers = parts.filter(part => not part.is_empty()).map(part => parse_octet(part))
   if parts.size == 4 and numbers is [a, b, c, d] { return blocks.from_octets(a, b, c, d) }
@@ -43,15 +58,26 @@ fn parse_address(text: Str, is_last: Bool) -> Address {
 }
 
 fn parse_octet(text: Str) -> u8 {
+  claim if succeeds and not text.is_empty() { signed_decimal(result) == text }
+  claim every octet: u8 {
+    if signed_decimal(octet) == text { succeeds and result == octet }
+  }
+
   if not text.bytes.all(byte => byte.is_digit()) { fail wrong("“{text}” isn't a number.") }
 
   // Some routers read 010 as eight, and others as ten.
   if text.size > 1 and text.starts_with("0") { fail wrong("Write {text} without a zero in front.") }
 
+  proof one_decimal(text.bytes)
   u8.of(text.to_int() else 256) else fail wrong("{text} is too big. Each number goes up to 255.")
 }
 
 fn parse_length(text: Str) -> Length {
+  claim if succeeds { signed_decimal(result) == text }
+  claim every length: Length {
+    if signed_decimal(length) == text { succeeds and result == length }
+  }
+
   if text.is_empty() {
     fail Problem { message: "End with the block's length, such as /24.", is_unfinished: true }
   }

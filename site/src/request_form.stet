@@ -3,6 +3,7 @@
 import calls
 import form_state
 import icons { Icon }
+import unicode
 import widgets/toasts
 import ../../share/blocks { Block }
 import ../../src/requests { Reason }
@@ -17,14 +18,10 @@ pub view RequestForm(own: [Block]) {
   live typed_block = read_block(@typed)
   live block: Block? = if @typed_block is :valid(found) { found } else { none }
 
-  // This sends the very block that's spelled out, and not the text for the server to read again.
-  fn send(reason: Reason) {
-    asked = match copy @typed_block {
-      :valid(found) => found
-      :invalid(problem) => fail calls.invalid(problem.message, field: "block")
-    }
+  tested claim if @block is some(shown) { shown.text() == unicode.trim(@typed) }
 
-    await Server.requests.send(asked, reason)
+  fn send(reason: Reason) {
+    asked = await send_as_typed(copy @typed, reason)
     @typed = ""
     toasts.show(
       "Sent! {asked.text()} is with our engineer, and we'll email you the answer.",
@@ -73,6 +70,21 @@ pub view RequestForm(own: [Block]) {
     </div>
     <button class="primary send"><Icon name={icons.send}/>"Send request"</button>
   </form>
+}
+
+// This sends the very block that's spelled out, and not the text for the server to read again.
+fn send_as_typed(typed: Text, reason: Reason) -> Block {
+  claim before Server.requests.send(sent, why) {
+    sent.spelling() == unicode.trim(typed) and why == reason
+  }
+
+  asked = match read_block(typed) {
+    :valid(found) => found
+    :invalid(problem) => fail calls.invalid(problem.message, field: "block")
+  }
+
+  await Server.requests.send(asked, reason)
+  asked
 }
 
 // Fills the form in from an earlier request, for the customer to correct.
