@@ -35,6 +35,12 @@ pub proof fn overlapping_is_sharing(one: Block, other: Block) {
   claim one.overlaps(other) == (any address: Address { one.has(address) and other.has(address) })
 }
 
+// The same goes for `contains`, which the desk and its claims both call.
+pub proof fn containing_is_having_all(one: Block, other: Block) {
+  claim one.contains(other)
+    == (every address: Address { not other.has(address) or one.has(address) })
+}
+
 // A block has just the addresses that a router would match to it, by their leading bits.
 pub proof fn having_is_matching(block: Block, address: Address) {
   claim block.has(address) == (address >> (32 - block.length) == block.first >> (32 - block.length))

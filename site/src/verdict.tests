@@ -35,6 +35,9 @@ test "a request around other customers' blocks says how much of each it overlaps
     .starts_with("Overlaps 256 addresses held by Bo. Their more specific")
   expect said("Cy", "198.18.0.0/18")
     .starts_with("Overlaps 4,096 addresses held by Ann and 256 addresses held by Bo. ")
+  expect said("Di", "0.0.0.0/0").starts_with(
+    "Overlaps 4,096 addresses held by Ann, 256 addresses held by Bo, 64 addresses held by Cy and 1 address held by Ed. "
+  )
   expect said("Flo", "0.0.0.0/0").starts_with(
     "Overlaps 4,096 addresses held by Ann, 256 addresses held by Bo, 64 addresses held by Cy and 5 addresses held by 2 other customers. "
   )
