@@ -62,8 +62,6 @@ proof fn none_between(from: Int, to: Int, blocks: [Block]) {
 proof fn all_between(from: Int, to: Int, blocks: [Block]) {
   require 0 <= from <= to, every address in from..to { is_in_any(address, blocks) }
   claim count_below(to, blocks) == count_below(from, blocks) + to - from
-
-  range_list_join(0, from, to)
 }
 
 // An address that's in the block either passes the test or doesn't.
@@ -80,6 +78,4 @@ pub proof fn splits(block: Block, test: fn(Int) -> Bool) {
 pub proof fn same_count(one: fn(Int) -> Bool, other: fn(Int) -> Bool) {
   require every address in 0..=highest_address { one(address) == other(address) }
   claim count_all(one) == count_all(other)
-
-  count_same(range_list(0, highest_address + 1), one, other)
 }

@@ -34,6 +34,8 @@ export mutation load(staff: Staff, edit db: State, edit tx: Tx) {
 }
 
 fn request_for(sample: Sample, now: Moment) -> Request {
+  claim result.block == sample.block and result.status == sample.status
+
   Request {
     block: sample.block,
     reason: sample.reason,

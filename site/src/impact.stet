@@ -115,9 +115,5 @@ fn share_of(block: Block, held: [Entry]) -> Share {
 
   common = held.map(entry => if entry.block.contains(block) { block } else { entry.block })
   proof all_nest(block, held)
-  proof blocks.same_count(
-    address => is_in_any(address, common),
-    address => is_in(address, block) and is_routed(address, held),
-  )
   Share { holder: held[0].customer, count: count_addresses(common) }
 }
