@@ -21,6 +21,10 @@ The rules:
 6. Nobody sends or withdraws a request in another customer's name, apart from the samples (below).
 7. A request never changes once it's sent, so the block that's approved is the block that the engineer saw.
 8. A request is decided once. After that, all that can happen is that an approval is revoked.
+9. A decision is saved, and leaves every other request as it was.
+10. A decision's mail goes only to that request's customer, and tells only of that request.
+11. The block that the form spells out and sends is the one that was typed.
+12. The desk names the right holder of the addresses that a request would take over, and counts each address once.
 
 ## Other rules
 - Only IPv4 blocks are taken, written as an address and a length, such as 203.0.113.0/24.
@@ -30,6 +34,6 @@ The rules:
 - A customer can have 50 requests waiting, and send 200 in any 24 hours.
 - The form warns of a private or reserved block, or one larger than a /16, but still sends it.
 - Revoking a block leaves any blocks that were subdivided from it approved.
-- The engineer can load made-up customers, and remove them again. They're the only requests that she can add for someone else, or remove. None is loaded if one would overlap a real customer's block.
+- The engineer can load made-up customers, and remove them again. They're the only requests that she can add for someone else, or remove, and never under an id that an account has. None is loaded if one would overlap a real customer's block.
 - If changing one digit would put a block inside one of the customer's own, the form and the desk both say so.
 - A customer is emailed each decision, with its note. The note is the engineer's own words, so the app reminds her not to name another customer, but doesn't check.

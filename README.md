@@ -19,27 +19,56 @@ Open http://127.0.0.1:8081, sign in with those as the engineer, and press **Load
     stet test --thorough --scripts     # runs the tests, some of which need Chromium and Python 3
 
 ## What's proved
-These hold for every change that the server can make, including ones that are added later. They take Stet's store and sign-in on trust.
+The proofs take Stet's store, sign-in and mail on trust, and that a call reaches the server with its real caller and arguments. They say nothing of a call that panics.
+
+**For every change that the server can make,** including ones that are added later (src/rules.stet):
 - No address is ever approved for two different customers.
 - Only an engineer approves, declines or revokes, and only a request's own customer withdraws it. A request is decided once, and after that an approval can only be revoked.
-- Nobody sends a request in another's name, and its block and reason never change. Nor is it removed. The exception is that an engineer can add and remove the sample customers' requests.
+- Nobody sends a request in another's name, and its block and reason never change. Nor is it removed. The exception is that an engineer can add and remove requests under a sample's id, and only if no account has that id.
+- An account's new request has that account's email address.
 
-These are about single functions:
-- The check before an approval passes exactly when the request is waiting and overlaps no other customer's approved block, so a customer can always subdivide their own. That the approval is then saved is only tested.
-- Outside the rules, only two functions can look inside a saved request. One opens it only for its owner, and the other only for an engineer. What the queries then send is only tested.
-- Two blocks count as overlapping exactly when they have an address in common.
-- The desk finds a request clear exactly when it overlaps no other customer's block in the list that the page was given.
+**What each call saves** (src/decisions.stet, src/requests.stet):
+- An engineer's approval succeeds exactly when the request is waiting and overlaps no other customer's approved block, so a customer can always subdivide their own. She can always decline a waiting request, and revoke an approved one.
+- A decision that succeeds gives that request its status, and her note if it takes one. Every other request stays as it was. A decision that's refused changes nothing and queues no mail.
+- A request is accepted exactly when its sender has an account, is within the limits, and doesn't have that block waiting or approved. It's saved with the block and reason that were sent. Sending and withdrawing touch no other request.
+
+**What a customer can learn** (src/privacy.stet):
+- Listing, sending and withdrawing give a customer the same replies and refusals, whatever requests anyone else has, of any status. That doesn't cover timing, or the calls about accounts. Nor does it cover what the engineer does: her note is her own words, and an approval shows that nobody else had the block.
+- The compiler keeps other modules from the table of requests, with its keys, counts and index. They go through src/access.stet, where a row is only opened for its owner or an engineer. A function that's added there needs a proof of its own.
+
+**Mail** (src/decision_mail.stet):
+- A decision queues one letter, to the address in that request, and made from that request alone. A sample customer gets none, and nothing but a decision calls the code that queues them.
+- A letter is sent to its own address and no other, with its own subject and text. That it arrives, and the wording of its text, are only tested.
+
+**The desk** (site/src/routing.stet):
+- The page is sent just the waiting and approved requests that are saved, each with its own block and customer.
+- A request is found clear exactly when it overlaps no other customer's approved block.
+- If it would take addresses over, the holder is right, and the count is what asking about every address in turn would give. An address is taken if it's another customer's and no approved route for it is more specific. This assumes that the page's list keeps customers apart, as the first rule does.
+- If it only surrounds other customers' blocks, it takes nothing, and each of them is found once, with the right count. Nested blocks' addresses are counted once, here and in the total.
+- A takeover's sentence ends with that count and that holder's name. The wording of a list of holders, and of the line after the headline, is only tested.
+
+**The form** (site/src/reading.stet):
+- A text is read as a block exactly when it's that block's one spelling, apart from spaces around it. The page only sends a block that spells the text that it read.
+- A block's first and last address are those that a router would match, and each is split into the right four numbers. Two blocks overlap exactly when they have an address in common.
+
+No proof covers what a view draws, or passes to these functions.
+
+## What's checked as it runs
+The first group of rules is also checked on every change. A new release checks the rows that it starts with for an address that's approved twice. The other rules are about changes, so they say nothing of rows that an earlier release saved.
 
 ## What's only tested
-- A customer learns nothing of another's blocks. One test compares all of their replies with and without the other's requests. It doesn't compare timing, and an engineer's note is her own words.
-- A refused approval changes nothing and mails nobody. Decisions survive races, lost replies, crashes and restarts.
-- The number of addresses that a request would take over is compared with a model that routes each address. Reading a typed block is compared with the standard library's parser.
+- That the form shows and sends the text that's in its field, for a block of each length. Its messages, guesses and warnings are only tested too.
+- That a customer's list has all of their requests, and that a waiting one can be withdrawn.
+- That the whole server keeps customers apart. One test compares all of a customer's replies with and without another's requests, one of each status. It doesn't compare timing.
+- That no account's id looks like a sample's. One that did would lose its mail, but not its requests.
+- That decisions survive races, lost replies, crashes and restarts. test/busy_desk.py races 2,000 approvals through the built server.
 - Page tests read back the sentences, the totals, the tables and where the bars are drawn.
-- test/busy_desk.py races 2,000 approvals through the built server.
+
+Beside their proofs, the desk's counts are compared with a model router, and reading a block with the standard library's parser.
 
 ## Where things are
-- src/ is the server. Start with state.stet, rules.stet and overlaps.stet, and then access.stet, which says who may see what.
-- site/src/ is the page. impact.stet works out what a request would take over, and map_layout.stet places the bars.
+- src/ is the server. Start with state.stet, rules.stet and overlaps.stet, and then access.stet, which says who may see what. changes.stet and privacy.stet are only for proofs.
+- site/src/ is the page. impact.stet works out what a request would take over, routing.stet says what its answer has to be, and map_layout.stet places the bars.
 - share/ has the arithmetic of blocks, which both sides use.
 
 The page uses Stet's look, data table, dialogs, toasts, tooltips and icons. It leaves out extra/zoomable, since each map already zooms to its request, extra/tree_view, since the routes need sorting and searching more than folding, and the combobox, since a note's three suggestions fit as buttons.

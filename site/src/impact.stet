@@ -86,6 +86,8 @@ fn shares(request: Entry, approved: [Entry]) -> List<Share> {
   claim are_true_shares(result, request, approved)
 
   by_holder = rivals(request, approved).group_by(held => held.customer.id)
+
+  // A group has all of its holder's blocks that matter, so counting it gives their whole share.
   prove every id, held in by_holder {
     is_true_share(share_of(request.block, held), request, approved)
   } by {
@@ -96,6 +98,8 @@ fn shares(request: Entry, approved: [Entry]) -> List<Share> {
   }
 
   found = by_holder.map((_, held) => share_of(request.block, held))
+
+  // Sorting keeps each of these true.
   prove every share in found { is_true_share(share, request, approved) }
   prove found.all_distinct(share => share.holder.id)
   prove every held in approved {

@@ -37,6 +37,8 @@ spec fn takes_nothing(request: Entry, approved: [Entry]) -> Bool {
   every address: Int { not is_taken(address, request, approved) }
 }
 
+// The holder is the only customer whose blocks the request overlaps, and `source` is the most
+// specific of them that it lies in.
 spec fn is_true_takeover(found: Takeover, request: Entry, approved: [Entry]) -> Bool {
   found.taken > 0
     and found.taken == count_all(address => is_taken(address, request, approved))
@@ -52,6 +54,7 @@ spec fn is_true_takeover(found: Takeover, request: Entry, approved: [Entry]) -> 
     })
 }
 
+// Each other customer whose blocks the request overlaps is listed once, with the largest first.
 spec fn are_true_shares(found: [Share], request: Entry, approved: [Entry]) -> Bool {
   found.all_distinct(share => share.holder.id)
     and (every i in 1..found.size { found[i - 1].count >= found[i].count })
