@@ -45,10 +45,19 @@ pub spec fn State.has_room_for_changes(self, before: State) -> Bool {
 }
 
 // Overlapping is mutual, so a request that had room doesn't take the room of an earlier one.
-pub proof fn adding_keeps_room(start: State, before: State, after: State, key: Key) {
+pub proof fn adding_keeps_room(
+  start: State,
+  before: State,
+  after: State,
+  key: Key,
+  customer_id: Str,
+  block: Block,
+) {
   require before.has_room_for_changes(start), after.requests.differs_only_at(before.requests, key)
   require after.requests.row(key) is some(added)
-    and (peek(added).status is not :approved or before.has_room_for(added.owner, peek(added).block))
+    and added.owner == customer_id
+    and peek(added).block == block
+    and (peek(added).status is not :approved or before.has_room_for(customer_id, block))
   claim after.has_room_for_changes(start)
 }
 

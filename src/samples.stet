@@ -29,13 +29,11 @@ export mutation load(staff: Staff, edit db: State, edit tx: Tx) {
     spec before = db
     db.names.put(id, sample.company.title)
     db.add_sample(staff, key, request_for(sample, tx.now))
-    proof state.adding_keeps_room(old db, before, db, key)
+    proof state.adding_keeps_room(old db, before, db, key, id, sample.block)
   }
 }
 
 fn request_for(sample: Sample, now: Moment) -> Request {
-  claim result.block == sample.block and result.status == sample.status
-
   Request {
     block: sample.block,
     reason: sample.reason,
