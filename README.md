@@ -34,11 +34,11 @@ The proofs take Stet's store, sign-in and mail on trust, and that a call reaches
 
 **What a customer can learn** (src/privacy.stet):
 - Listing, sending and withdrawing give a customer the same replies and refusals, whatever requests anyone else has, of any status. That doesn't cover timing, or the calls about accounts. Nor does it cover what the engineer does: her note is her own words, and an approval shows that nobody else had the block.
-- The compiler keeps other modules from the table of requests, with its keys, counts and index. They go through src/access.stet, where a row is only opened for its owner or an engineer. A function that's added there needs a proof of its own.
+- The compiler keeps other modules from the table of requests, with its keys, counts and index. They go through src/access.stet, which only opens a row for its owner or an engineer. A function that's added there needs a proof of its own.
 
 **Mail** (src/decision_mail.stet):
-- A decision queues one letter, to the address in that request, and made from that request alone. A sample customer gets none, and nothing but a decision calls the code that queues them.
-- A letter is sent to its own address and no other, with its own subject and text. That it arrives, and the wording of its text, are only tested.
+- A decision queues one letter, to the address in that request, and made from that request alone. A sample customer gets none. Outside that file, only a decision can queue one.
+- A letter is sent to its own address and no other, with its own subject, and nothing is added to it from the store. That it arrives, and the wording of its text, are only tested.
 
 **The desk** (site/src/routing.stet):
 - The page is sent just the waiting and approved requests that are saved, each with its own block and customer.
