@@ -1,4 +1,4 @@
-import server/scenarios { becomes_true, checkpoint, last_as_reply, wait }
+import server/scenarios { becomes_true, checkpoint, last_as_reply, set_peer, wait }
 import ./account { joined, signed_in }
 import ./decisions { approval, asked, granted, refusal, revocation }
 import ./main { play }
@@ -53,6 +53,21 @@ test "each kind of decision is mailed to that customer alone, and names no other
       // The three addresses are the block's own, and its first and last.
       expect body.contains(news) and body.split_text("198.18.").list().size == 1 + 3
     }
+  })
+}
+
+test "an approval's mail that was held up doesn't arrive after its revocation's" {
+  play(() => {
+    (engineer, ann) = (signed_in("engineer"), joined("ann"))
+    since = checkpoint()
+    set_peer("smtp", :down)
+    anns = granted(engineer, ann, "198.18.4.0/22")
+    wait(30m)
+    set_peer("smtp", :ok)
+    engineer.send(revocation(anns))
+    wait(1h)
+    expect last_as_reply(since.outgoing_calls("MAIL ann@example.com"))
+      .contains("revoked your block 198.18.4.0/22")
   })
 }
 
