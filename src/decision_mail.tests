@@ -1,4 +1,7 @@
-import server/scenarios { becomes_true, checkpoint, last_as_reply, set_peer, wait }
+import server/scenarios {
+  TestClient, becomes_true, checkpoint, kill, last_as_reply, set_peer, start, wait,
+}
+import ../share/statuses { Status }
 import ./account { joined, signed_in }
 import ./decisions { approval, asked, granted, refusal, revocation }
 import ./main { play }
@@ -69,6 +72,77 @@ test "an approval's mail that was held up doesn't arrive after its revocation's"
     expect last_as_reply(since.outgoing_calls("MAIL ann@example.com"))
       .contains("revoked your block 198.18.4.0/22")
   })
+}
+
+// Ann's two blocks begin at the same address, and Bo's is Ann's smaller one.
+table Subject | customer: Str | block: Str {
+  anns_whole  | "ann"         | "198.18.4.0/22"
+  anns_part   | "ann"         | "198.18.4.0/24"
+  bos         | "bo"          | "198.18.4.0/24"
+}
+
+type Relay = up | down | slow | stalled
+type Pause = no_pause | minutes | restart
+
+data Round { subject: Subject, is_welcome: Bool, relay: Relay, pause: Pause }
+
+test "whatever the relay does, the last mail about a block tells of the last decision on it" (
+  rounds: [Round; 5],
+) {
+  set_time_limit(2m)
+  play(() => {
+    (engineer, ann, bo) = (signed_in("engineer"), joined("ann"), joined("bo"))
+    since = checkpoint()
+    var latest = Map<Subject, Status>()
+    for round in rounds {
+      set_relay(round.relay)
+      customer = if round.subject is :bos { bo } else { ann }
+      latest[round.subject] = decide(engineer, customer, round)
+      match round.pause {
+        :no_pause => {}
+        :minutes => wait(5m)
+        :restart => {
+          kill()
+          start([])
+        }
+      }
+    }
+
+    set_relay(:up)
+    wait(30m)
+    for subject, status in latest {
+      about_it = since.outgoing_calls("MAIL {subject.customer}@example.com")
+        .filter(mail => mail.contains("your block {subject.block},"))
+      expect last_as_reply(about_it).contains("has {status.name} your block")
+    }
+  })
+}
+
+fn set_relay(relay: Relay) {
+  response: scenarios.PeerResponse = match relay {
+    :up => :ok
+    :down => :down
+    :slow => :slow(5s)
+    :stalled => :stall
+  }
+
+  set_peer("smtp", response, optional: true)
+}
+
+// Revokes the customer's block if it's approved. Otherwise they ask for it, and get an answer.
+fn decide(engineer: TestClient, customer: TestClient, round: Round) -> Status {
+  routes = engineer.send(Server.desk.routes())
+  theirs = routes.filter(it => it.customer.email == "{round.subject.customer}@example.com")
+  if theirs.first_where(it => it.block.text() == round.subject.block) is some(held) {
+    engineer.send(revocation(held))
+    return :revoked
+  }
+
+  entry = asked(engineer, customer, round.subject.block)
+  is_approved = round.is_welcome and engineer.post_call(approval(entry)).status() == 200
+  if is_approved { return :approved }
+  engineer.send(refusal(entry))
+  :declined
 }
 
 test "sample customers aren't mailed" {
