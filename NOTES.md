@@ -22,7 +22,7 @@ The rules:
 7. A request never changes once it's sent, so the block that's approved is the block that the engineer saw.
 8. A request is decided once. After that, all that can happen is that an approval is revoked.
 9. A decision is saved, and leaves every other request as it was.
-10. A decision's mail goes only to that request's customer, and tells only of that request.
+10. A decision's mail goes only to that request's customer, and tells only of that request. It never follows the mail of a later decision on the same block.
 11. The block that the form spells out and sends is the one that was typed.
 12. The desk names the right holder of the addresses that a request would take over, and counts each address once.
 
@@ -36,4 +36,4 @@ The rules:
 - Revoking a block leaves any blocks that were subdivided from it approved.
 - The engineer can load made-up customers, and remove them again. They're the only requests that she can add for someone else, or remove, and never under an id that an account has. None is loaded if one would overlap a real customer's block.
 - If changing one digit would put a block inside one of the customer's own, the form and the desk both say so.
-- A customer is emailed each decision, with its note. The note is the engineer's own words, so the app reminds her not to name another customer, but doesn't check.
+- A customer is emailed each decision, with its note. If that mail is still unsent when their same block is decided again, only the later one goes. The note is the engineer's own words, so the app reminds her not to name another customer, but doesn't check.

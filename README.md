@@ -60,6 +60,7 @@ The first group of rules is also checked on every change. A new release checks t
 - That the form shows and sends the text that's in its field, for a block of each length. Its messages, guesses and warnings are only tested too.
 - That a customer's list has all of their requests, and that a waiting one can be withdrawn.
 - That the whole server keeps customers apart. One test compares all of a customer's replies with and without another's requests, one of each status. It doesn't compare timing.
+- That a customer's last mail about a block tells of the last decision on it, while the relay fails and the server restarts.
 - That no account's id looks like a sample's. One that did would lose its mail, but not its requests.
 - That decisions survive races, lost replies, crashes and restarts. test/busy_desk.py races 2,000 approvals through the built server.
 - Page tests read back the sentences, the totals, the tables and where the bars are drawn.

@@ -27,12 +27,14 @@ pub fn queue(edit tx: Tx, customer_id: Str, decided: Request) {
 
   if is_sample(customer_id) { return }
 
-  post(edit tx, customer_id, letter_about(decided))
+  post(edit tx, "{customer_id} {decided.block.text()}", letter_about(decided))
 }
 
-// A claim can't read the letter that's passed to a generic `add`, so the ones above name this.
-fn post(edit tx: Tx, customer_id: Str, letter: Letter) {
-  Letters {}.add(edit tx, customer_id, letter)
+// Letters are retried in any order, so this one replaces any on its topic that hasn't gone yet.
+// Otherwise a customer's last mail could say that a revoked block is approved.
+fn post(edit tx: Tx, topic: Str, letter: Letter) {
+  Letters {}.remove_for(edit tx, topic)
+  Letters {}.add(edit tx, topic, letter)
 }
 
 // This is given just the one request, so it can't tell of another.
@@ -53,7 +55,10 @@ fn letter_about(decided: Request) -> Letter {
 // `account_mail.send_links` logs what's wrong with them.
 pub fn send_queued() {
   (mailer, site_url) = (mail_settings.mailer(), mail_settings.site_url()) catch _ { return }
-  Letters {}.run_calls(database, :one_peer, job => send(mailer, site_url, job))
+
+  // A letter that's already on its way can't be replaced, so the next on its topic waits for it.
+  options = jobs.Options { max_concurrent_per_owner: 1 }
+  Letters {}.run_calls(database, :one_peer, job => send(mailer, site_url, job), options: options)
 }
 
 fn send(mailer: Mailer, site_url: Href, job: jobs.Job<Letter>) {

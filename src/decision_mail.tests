@@ -74,6 +74,21 @@ test "an approval's mail that was held up doesn't arrive after its revocation's"
   })
 }
 
+test "a revocation's mail waits for the relay to take the approval's" {
+  play(() => {
+    (engineer, ann) = (signed_in("engineer"), joined("ann"))
+    since = checkpoint()
+    set_peer("smtp", :slow(20s))
+    anns = granted(engineer, ann, "198.18.4.0/22")
+    wait(1s)
+    engineer.send(revocation(anns))
+    wait(10s)
+    expect since.outgoing_calls("MAIL").size == 1
+    wait(1m)
+    expect last_as_reply(since.outgoing_calls("MAIL")).contains("revoked your block")
+  })
+}
+
 // Ann's two blocks begin at the same address, and Bo's is Ann's smaller one.
 table Subject | customer: Str | block: Str {
   anns_whole  | "ann"         | "198.18.4.0/22"
