@@ -1,7 +1,7 @@
 // The engineer's screens, through the page.
 import test_tabs { BrowserTab, css }
 import server/scenarios { becomes_true, wait }
-import ./account { joined, signed_in }
+import ./account { joined, joined_as, signed_in }
 import ./decisions { approval, asked, granted, refusal, revocation }
 import ./main { play }
 import ./requests { ask, ask_by_form, statuses_of }
@@ -156,6 +156,17 @@ test "a request that's withdrawn while she confirms isn't approved" {
     ann.send(Server.requests.withdraw(2))
     expect becomes_true(15s, () => desk.has_text(css("body"), "has already been withdrawn"))
     expect statuses_of(ann) == [:withdrawn, :withdrawn]
+  })
+}
+
+// U+202E makes a browser draw the rest of the line from right to left.
+test "a customer's name can't turn around the address or the block that follows it" {
+  play(() => {
+    ask(joined("ann"), "192.0.2.0/24")
+    ask(joined_as("bo", company: "Acme\u{202e}"), "192.0.2.0/25")
+    desk = signed_in("engineer").open_tab("/desk")
+    expect desk.texts(css(".requester strong")) == ["ann", "Acme"]
+    expect not desk.screen().contains("\u{202e}")
   })
 }
 
