@@ -1,6 +1,7 @@
 // Joining, signing in, and a user's own account.
 import calls
 import server/backend { Password, Session, User }
+import ../share/customers { ShownName }
 import ../share/joining { anyone_may_join }
 import ./account_mail
 import ./roles { Role }
@@ -8,9 +9,9 @@ import ./state { database, State }
 
 pub type UserName = state.UserName
 
-pub fn name_of(db: State, user_id: Str) -> Text { db.names.get(user_id) else "" }
+pub fn name_of(db: State, user_id: Str) -> ShownName { db.names.get(user_id) else "" }
 
-pub data Me { name: Text, role: Role }
+pub data Me { name: ShownName, role: Role }
 
 export query me(user: User, db: State) -> Me {
   Me { name: name_of(db, user.id), role: roles.with_rank(user.role) }

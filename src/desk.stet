@@ -1,12 +1,13 @@
 // What the engineer reads.
 import server/backend { Staff }
 import ../share/blocks { Block }
+import ../share/customers { ShownName }
 import ../share/statuses { Status }
 import ./account
 import ./samples
 import ./state { Key, State }
 
-pub data Customer { id: Text, name: Text, email: Text }
+pub data Customer { id: Text, name: ShownName, email: Text }
 
 pub data Entry {
   customer: Customer,

@@ -7,6 +7,7 @@ import fields
 import server/backend { After, Staff, Tx }
 import server/members
 import server/password_reset
+import ../share/customers { ShownName }
 import ./account
 import ./account { UserName }
 import ./account_mail
@@ -28,7 +29,7 @@ pub fn add_first_engineer() {
 
 pub data Person {
   key id: Text,
-  name: Text,
+  name: ShownName,
   email: Text,
   role: Role,
   is_invited: Bool,

@@ -1,0 +1,10 @@
+// How the engineer is told who someone is.
+
+// A name is put into sentences, beside addresses and blocks, so it mustn't change how they're
+// drawn.
+pub type ShownName = Text where not it.chars.any(steers_direction)
+
+// Unicode's Bidi_Control characters, which can turn around the rest of the line.
+fn steers_direction(char: Char) -> Bool {
+  char is '\u{61c}' | '\u{200e}' | '\u{200f}' | '\u{202a}'..='\u{202e}' | '\u{2066}'..='\u{2069}'
+}
