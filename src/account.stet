@@ -1,7 +1,7 @@
 // Joining, signing in, and a user's own account.
 import calls
 import server/backend { Password, Session, User }
-import ../share/customers { ShownName }
+import ../share/customers { ShownName, shown_name }
 import ../share/joining { anyone_may_join }
 import ./account_mail
 import ./roles { Role }
@@ -9,7 +9,7 @@ import ./state { database, State }
 
 pub type UserName = state.UserName
 
-pub fn name_of(db: State, user_id: Str) -> ShownName { db.names.get(user_id) else "" }
+pub fn name_of(db: State, user_id: Str) -> ShownName { shown_name(db.names.get(user_id) else "") }
 
 pub data Me { name: ShownName, role: Role }
 
