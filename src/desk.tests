@@ -159,6 +159,20 @@ test "a request that's withdrawn while she confirms isn't approved" {
   })
 }
 
+test "the sentence says which of two customers with one name would lose the addresses" {
+  play(() => {
+    engineer = signed_in("engineer")
+    (ann, bo) = (joined_as("ann", company: "Acme"), joined_as("bo", company: "Acme"))
+    _ = (granted(engineer, ann, "198.18.1.0/24"), granted(engineer, bo, "198.18.2.0/24"))
+    cy = joined("cy")
+    for text in ["198.18.1.0/25", "198.18.2.0/25"] { ask(cy, text) }
+    expect headlines(engineer.open_tab("/desk")) == [
+      "Would take over 128 addresses from Acme (ann@example.com).",
+      "Would take over 128 addresses from Acme (bo@example.com).",
+    ]
+  })
+}
+
 // U+202E makes a browser draw the rest of the line from right to left.
 test "a customer's name can't turn around the address or the block that follows it" {
   play(() => {
