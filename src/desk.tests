@@ -173,6 +173,48 @@ test "the sentence says which of two customers with one name would lose the addr
   })
 }
 
+// Returns what follows each "Acme" on the screen that has no email address after it. An avatar and
+// a bar on the map are let off, since the heading and the legend say who they are.
+fn unaddressed(tab: BrowserTab) -> List<Text> {
+  screen = tab.screen().replace("(Acme)", "").replace("Acme198.", "")
+  expect screen.contains("Acme")
+  following = screen.split_text("Acme").list()[1..].map(rest => Text(rest.first_bytes(20)))
+  following.filter(rest => not rest.contains("@example.com"))
+}
+
+test "wherever the engineer is told a customer's name, she's told their address too" {
+  play(() => {
+    engineer = signed_in("engineer")
+    (ann, bo) = (joined_as("ann", company: "Acme"), joined_as("bo", company: "Acme"))
+    _ = granted(engineer, ann, "198.18.4.0/22")
+
+    // These lie in her block, are her block, surround it, and are rivals for a free one.
+    for text in ["198.18.5.0/24", "198.18.4.0/22", "198.18.0.0/16"] { ask(bo, text) }
+    (_, bos) = (asked(engineer, ann, "192.0.2.0/24"), asked(engineer, bo, "192.0.2.0/25"))
+    tab = engineer.open_tab("/desk")
+    tab.resize(each(900, 1400), 900)
+    expect unaddressed(tab) == []
+    tab.click(css(".desk-card:nth-child(4) button", text: "Approve"))
+    expect unaddressed(tab) == []
+    tab.click("Approve")
+    expect tab.screen().contains("Approved 192.0.2.0/24") and unaddressed(tab) == []
+    expect engineer.send(approval(bos)) fails e and e.message.contains("Acme (ann@example.com)")
+    tab.click(css(".desk-card:first-child button", text: "Decline…"))
+    expect unaddressed(tab) == []
+
+    tab.visit("/routes")
+    tab.type("Who gets this address?", "198.18.4.1")
+    tab.click("Revoke 192.0.2.0/24")
+    tab.type("Note to the customer", "Sold in March.")
+    tab.click("Revoke")
+    expect tab.screen().contains("Revoked 192.0.2.0/24") and unaddressed(tab) == []
+    for screen in ["/history", "/people"] {
+      tab.visit(screen)
+      expect unaddressed(tab) == []
+    }
+  })
+}
+
 // U+202E makes a browser draw the rest of the line from right to left.
 test "a customer's name can't turn around the address or the block that follows it" {
   play(() => {
