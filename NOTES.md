@@ -25,6 +25,7 @@ The rules:
 10. A decision's mail goes only to that request's customer, and tells only of that request. It never follows the mail of a later decision on the same block.
 11. The block that the form spells out and sends is the one that was typed.
 12. The desk names the right holder of the addresses that a request would take over, and counts each address once.
+13. Wherever the engineer is told who a customer is, she's told their confirmed email address, since anyone can join under any name.
 
 ## Other rules
 - Only IPv4 blocks are taken, written as an address and a length, such as 203.0.113.0/24.

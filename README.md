@@ -45,7 +45,7 @@ The proofs take Stet's store, sign-in and mail on trust, and that a call reaches
 - A request is found clear exactly when it overlaps no other customer's approved block.
 - If it would take addresses over, the holder is right, and the count is what asking about every address in turn would give. An address is taken if it's another customer's and no approved route for it is more specific. This assumes that the page's list keeps customers apart, as the first rule does.
 - If it only surrounds other customers' blocks, it takes nothing, and each of them is found once, with the right count. Nested blocks' addresses are counted once, here and in the total.
-- A takeover's sentence ends with that count and that holder's name. The wording of a list of holders, and of the line after the headline, is only tested.
+- A takeover's sentence ends with that count and that holder's name and email address. The wording of a list of holders, and of the line after the headline, is only tested.
 
 **The form** (site/src/reading.stet):
 - A text is read as a block exactly when it's that block's one spelling, apart from spaces around it. The page only sends a block that spells the text that it read.
@@ -63,6 +63,7 @@ The first group of rules is also checked on every change. A new release checks t
 - That a customer's last mail about a block tells of the last decision on it, while the relay fails and the server restarts.
 - That no account's id looks like a sample's. One that did would lose its mail, but not its requests.
 - That decisions survive races, lost replies, crashes and restarts. test/busy_desk.py races 2,000 approvals through the built server.
+- That each other name on the engineer's screens has its email address beside it.
 - Page tests read back the sentences, the totals, the tables and where the bars are drawn.
 
 Beside their proofs, the desk's counts are compared with a model router, and reading a block with the standard library's parser.

@@ -1,5 +1,10 @@
 // How the engineer is told who someone is.
 
+pub data Customer { id: Text, name: ShownName, email: Text }
+
+// Anyone can join under any name, so a name never goes without the confirmed address.
+pub fn Customer.label(self) -> Text { "{@name} ({@email})" }
+
 // A name is put into sentences, beside addresses and blocks, so it mustn't change how they're
 // drawn.
 pub type ShownName = Text where not it.chars.any(steers_direction)

@@ -41,6 +41,10 @@ h1 { font-weight: 800 }
 .refusal { max-width: 36rem; margin: 4rem auto; padding-inline: 1rem }
 .request-grid { display: grid; grid-template-columns: repeat(auto-fill, minmax(min(22rem, 100%), 1fr)); gap: 1rem; padding: 0; list-style: none }
 .written { white-space: pre-line; overflow-wrap: anywhere }
+
+/* The end of an email address says whose it is, so a long one mustn't be cut off. */
+dialog h2, .alert, .lookup p { overflow-wrap: anywhere }
+
 .buttons { display: flex; flex-wrap: wrap; justify-content: end; gap: .5rem }
 .short-form { max-width: 30rem }
 

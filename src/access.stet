@@ -117,15 +117,16 @@ pub fn State.requests_with(self, staff: Staff, status: Status) -> List<(Key, Req
   found
 }
 
-// Finds a block that's approved for another customer and overlaps this one, with its holder's id.
-pub fn State.clash(self, staff: Staff, customer_id: Str, block: Block) -> (Text, Block)? {
+// Finds a request that's approved for another customer and overlaps this block, with its holder's
+// id.
+pub fn State.clash(self, staff: Staff, customer_id: Str, block: Block) -> (Text, Request)? {
   claim if succeeds { (result is none) == @has_room_for(customer_id, block) }
 
   for key in @requests.all_with_key(it => it.status, Status.approved.name).keys() {
     stored = @requests.get(key) else continue
     held = anyones(staff, stored)
     if stored.owner != customer_id and held.status is :approved and held.block.overlaps(block) {
-      return (stored.owner, held.block)
+      return (stored.owner, held)
     }
   }
 

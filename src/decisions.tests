@@ -45,7 +45,9 @@ test "a block that overlaps another customer's is refused, and nothing changes" 
       entry = asked(engineer, bo, text)
       before = (engineer.send(Server.desk.overview()), bo.send(Server.requests.mine()))
       expect engineer.send(approval(entry)) fails e
-        and e.message.contains("it overlaps 198.18.4.0/22, which is approved for ann.")
+        and e.message.contains(
+          "it overlaps 198.18.4.0/22, which is approved for ann (ann@example.com)."
+        )
       expect (engineer.send(Server.desk.overview()), bo.send(Server.requests.mine())) == before
     }
 

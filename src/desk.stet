@@ -1,13 +1,11 @@
 // What the engineer reads.
 import server/backend { Staff }
 import ../share/blocks { Block }
-import ../share/customers { ShownName }
+import ../share/customers { Customer }
 import ../share/statuses { Status }
 import ./account
 import ./samples
 import ./state { Key, State }
-
-pub data Customer { id: Text, name: ShownName, email: Text }
 
 pub data Entry {
   customer: Customer,

@@ -26,11 +26,11 @@ test "the desk lists the oldest request first, with what each would take, and th
     expect desk.texts(css(".requester strong")) == ["bo", "ann", "bo"]
     expect desk.texts(css(".requester small"))[1].starts_with("ann@example.com")
     expect headlines(desk) == [
-      "Would take over 256 addresses from ann.",
+      "Would take over 256 addresses from ann (ann@example.com).",
       "Would take over nobody else's addresses.",
       "Would take over nobody else's addresses.",
     ]
-    expect desk.is_disabled("Approve 198.18.4.0/23 for bo")
+    expect desk.is_disabled("Approve 198.18.4.0/23 for bo (bo@example.com)")
   })
 }
 
@@ -50,7 +50,8 @@ test "a request's bar lies over the part of the approved block that it would tak
       == "grid-row-start: 1; margin-left: 0%; width: 16.667%;"
     expect desk.attribute(css(".held:not(.own)"), "style")
       == "grid-row-start: 1; margin-left: 16.667%; width: 66.667%;"
-    expect desk.texts(css(".legend li")) == ["198.18.4.0/23 ann", "198.18.3.0/24 their own"]
+    expect desk.texts(css(".legend li"))
+      == ["198.18.4.0/23 ann (ann@example.com)", "198.18.3.0/24 their own"]
   })
 }
 
@@ -89,15 +90,16 @@ test "an approval reaches the customer's screen, and rules out a rival request" 
     ask_by_form(ann, "192.0.2.0/24")
     ask(bo, "192.0.2.64/26")
     desk = signed_in("engineer").open_tab("/desk")
-    expect desk.texts(css(".rivals"))[0].starts_with("bo is waiting for 192.0.2.64/26")
+    expect desk.texts(css(".rivals"))[0]
+      .starts_with("bo (bo@example.com) is waiting for 192.0.2.64/26")
 
-    desk.click("Approve 192.0.2.0/24 for ann")
+    desk.click("Approve 192.0.2.0/24 for ann (ann@example.com)")
     desk.click("Cancel")
     expect headlines(desk).size == 2
-    desk.click("Approve 192.0.2.0/24 for ann")
+    desk.click("Approve 192.0.2.0/24 for ann (ann@example.com)")
     desk.click("Approve")
-    expect headlines(desk) == ["Would take over 64 addresses from ann."]
-    expect desk.is_visible("Approved 192.0.2.0/24 for ann.")
+    expect headlines(desk) == ["Would take over 64 addresses from ann (ann@example.com)."]
+    expect desk.is_visible("Approved 192.0.2.0/24 for ann (ann@example.com).")
     expect becomes_true(15s, () => ann.texts(css(".request .badge")) == ["Approved"])
   })
 }
@@ -107,7 +109,7 @@ test "declining takes a note, which the customer reads" {
     ann = joined("ann")
     ask(ann, "192.0.2.0/24")
     desk = signed_in("engineer").open_tab("/desk")
-    desk.click("Decline 192.0.2.0/24 for ann")
+    desk.click("Decline 192.0.2.0/24 for ann (ann@example.com)")
     desk.type("Note to the customer", "  ")
     desk.click("Decline")
     expect desk.is_visible("Write a note of up to 500 characters.")
@@ -127,13 +129,16 @@ test "an approval that another has just overtaken is refused, and she's told why
     anns = asked(engineer, ann, "192.0.2.0/24")
     ask(bo, "192.0.2.64/26")
     desk = engineer.open_tab("/desk")
-    desk.click("Approve 192.0.2.64/26 for bo")
+    desk.click("Approve 192.0.2.64/26 for bo (bo@example.com)")
     desk.set_network(:late_request(2s))
     desk.click("Approve")
     engineer.send(approval(anns))
     expect becomes_true(
       15s,
-      () => desk.has_text(css("body"), "which is approved for ann. Nothing has changed."),
+      () => desk.has_text(
+        css("body"),
+        "which is approved for ann (ann@example.com). Nothing has changed.",
+      ),
     )
     expect statuses_of(bo) == [:waiting] and not desk.has_text(css("body"), "Approved 192")
   })
@@ -144,13 +149,13 @@ test "a request that's withdrawn while she confirms isn't approved" {
     ann = joined("ann")
     for text in ["192.0.2.0/24", "198.51.100.0/24"] { ask(ann, text) }
     desk = signed_in("engineer").open_tab("/desk")
-    desk.click("Approve 192.0.2.0/24 for ann")
+    desk.click("Approve 192.0.2.0/24 for ann (ann@example.com)")
     ann.send(Server.requests.withdraw(1))
     expect becomes_true(15s, () => desk.count(css(".desk-card")) == 1)
     expect desk.count(css("dialog")) == 0 and statuses_of(ann) == [:waiting, :withdrawn]
 
     // This time the withdrawal arrives before her page has heard of it.
-    desk.click("Approve 198.51.100.0/24 for ann")
+    desk.click("Approve 198.51.100.0/24 for ann (ann@example.com)")
     desk.set_network(:late_request(2s))
     desk.click("Approve")
     ann.send(Server.requests.withdraw(2))
@@ -190,24 +195,24 @@ test "wherever the engineer is told a customer's name, she's told their address 
 
     // These lie in her block, are her block, surround it, and are rivals for a free one.
     for text in ["198.18.5.0/24", "198.18.4.0/22", "198.18.0.0/16"] { ask(bo, text) }
-    (_, bos) = (asked(engineer, ann, "192.0.2.0/24"), asked(engineer, bo, "192.0.2.0/25"))
+    (_, bos) = (asked(engineer, ann, "198.19.0.0/24"), asked(engineer, bo, "198.19.0.0/25"))
     tab = engineer.open_tab("/desk")
     tab.resize(each(900, 1400), 900)
     expect unaddressed(tab) == []
     tab.click(css(".desk-card:nth-child(4) button", text: "Approve"))
     expect unaddressed(tab) == []
     tab.click("Approve")
-    expect tab.screen().contains("Approved 192.0.2.0/24") and unaddressed(tab) == []
+    expect tab.screen().contains("Approved 198.19.0.0/24") and unaddressed(tab) == []
     expect engineer.send(approval(bos)) fails e and e.message.contains("Acme (ann@example.com)")
     tab.click(css(".desk-card:first-child button", text: "Decline…"))
     expect unaddressed(tab) == []
 
     tab.visit("/routes")
     tab.type("Who gets this address?", "198.18.4.1")
-    tab.click("Revoke 192.0.2.0/24")
+    tab.click("Revoke 198.19.0.0/24")
     tab.type("Note to the customer", "Sold in March.")
     tab.click("Revoke")
-    expect tab.screen().contains("Revoked 192.0.2.0/24") and unaddressed(tab) == []
+    expect tab.screen().contains("Revoked 198.19.0.0/24") and unaddressed(tab) == []
     for screen in ["/history", "/people"] {
       tab.visit(screen)
       expect unaddressed(tab) == []
@@ -248,8 +253,8 @@ test "the routes are in order of address, and the most specific one answers a lo
     expect tab.texts(css("td .cidr")) == ["198.18.20.0/22", "198.18.20.0/24", "198.18.100.0/24"]
 
     for (address, answer) in [
-      ("198.18.20.255", "goes to bo, by 198.18.20.0/24."),
-      ("198.18.21.0", "goes to bo, by 198.18.20.0/22."),
+      ("198.18.20.255", "goes to bo (bo@example.com), by 198.18.20.0/24."),
+      ("198.18.21.0", "goes to bo (bo@example.com), by 198.18.20.0/22."),
       ("198.18.0.1", "isn't in any approved block."),
     ] {
       tab.type("Who gets this address?", address)
@@ -271,7 +276,7 @@ test "she revokes a block with a note, which the customer reads" {
     tab.type("Note to the customer", "Sold in March.")
     tab.click("Revoke")
     expect tab.texts(css("td .cidr")) == ["192.0.2.0/24"] and tab.count(css("dialog")) == 0
-    expect tab.is_visible("Revoked 198.51.100.0/24 for ann.")
+    expect tab.is_visible("Revoked 198.51.100.0/24 for ann (ann@example.com).")
 
     anns = ann.open_tab("/")
     expect anns.texts(css(".request .badge")) == ["Revoked", "Approved"]

@@ -15,12 +15,12 @@ test "the engineer loads the samples from an empty desk, and removes them again"
     desk.click("Load sample customers")
     expect desk.texts(css(".totals dd")) == ["6", "3", "8", "7,328"]
     expect desk.texts(css(".verdict strong")) == [
-      "Would take over 512 addresses from Harbor Light Hospital.",
+      "Would take over 512 addresses from Harbor Light Hospital (network@hospital.example).",
       "Would take over nobody else's addresses.",
-      "Overlaps 64 addresses held by Tidewater Radio and 32 addresses held by Okafor & Daughters.",
+      "Overlaps 64 addresses held by Tidewater Radio (network@radio.example) and 32 addresses held by Okafor & Daughters (network@okafor.example).",
       "Would take over nobody else's addresses.",
       "Would take over nobody else's addresses.",
-      "Would take over 512 addresses from Copperline Hosting.",
+      "Would take over 512 addresses from Copperline Hosting (network@copperline.example).",
     ]
     expect desk.texts(css(".typo")) == [
       "A typo? With one digit changed it would be in their own addresses, as 198.18.32.0/23 or 198.18.42.0/23.",

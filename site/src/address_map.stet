@@ -40,7 +40,7 @@ view HeldBar(bar: Bar, request: Entry) {
     style.grid-row-start={bar.lane + 1}
     style.margin-left="{percent(bar.span.left)}%"
     style.width="{percent(bar.span.width)}%"
-    data-tip="{@held.block.text()}, approved for {@held.customer.name} ({@held.customer.email})"
+    data-tip="{@held.block.text()}, approved for {@held.customer.label()}"
   >
     <div class="label"><b>{@held.customer.name}</b><span>{@held.block.text()}</span></div>
   </div>
@@ -63,7 +63,11 @@ view Legend(entries: [Entry], request: Entry) {
     for held in @ordered[..min(@ordered.size, max_in_legend)] key (held.customer.id, held.number) {
       <li class.own={held.customer.id == request.customer.id}>
         <span class="cidr">{held.block.text()}</span>
-        if held.customer.id == request.customer.id { " their own" } else { " {held.customer.name}" }
+        if held.customer.id == request.customer.id {
+          " their own"
+        } else {
+          " {held.customer.label()}"
+        }
       </li>
     }
     if @ordered.size > max_in_legend {

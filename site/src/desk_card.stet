@@ -51,7 +51,7 @@ view Warnings(request: Entry, overview: Overview, is_clear: Bool) {
 
 fn rivalry(rivals: [Entry]) -> Text {
   if rivals is [only] {
-    return "{only.customer.name} is waiting for {only.block.text()}, which overlaps this. Only one of the two can be approved."
+    return "{only.customer.label()} is waiting for {only.block.text()}, which overlaps this. Only one of the two can be approved."
   }
 
   "{rivals.size} requests from other customers overlap this one. Approving it rules them out."
@@ -86,7 +86,7 @@ const decline_notes: List<Text> = [
 ]
 
 view Buttons(request: Entry, is_clear: Bool) {
-  live what: Text = "{request.block.text()} for {request.customer.name}"
+  live what: Text = "{request.block.text()} for {request.customer.label()}"
   var is_declining = false
 
   // Cards move up as others are decided, so this asks about the very one that was pressed.

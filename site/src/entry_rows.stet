@@ -36,7 +36,7 @@ pub fn row_for(entry: Entry) -> EntryRow {
 
 pub view BlockCell(row: EntryRow) {
   <div class="cell">
-    <span class="cidr">{row.block}</span><small class="muted">{row.range}</small>
+    <span class="cidr">{row.block}</span><small class="range muted">{row.range}</small>
   </div>
 }
 

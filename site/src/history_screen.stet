@@ -11,7 +11,7 @@ view HistoryScreen() at "/history" in Shell {
   live rows = @decided.map(entry => row_for(entry))
   live columns = [
     column("block", "Block"),
-    column("customer", "Customer", also_shows: ["email"]),
+    column("customer", "Customer", cell_class: "wrap", also_shows: ["email"]),
     column("status", "Decision", filter: true),
     column("note", "Reason and note", sortable: false, cell_class: "wrap", also_shows: ["reason"]),
     column("since", "When"),

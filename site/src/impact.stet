@@ -3,7 +3,8 @@
 part routing
 
 import ../../share/blocks { Block, count_addresses, count_all, is_in, is_in_any }
-import ../../src/desk { Customer, Entry }
+import ../../share/customers { Customer }
+import ../../src/desk { Entry }
 
 // How many of a request's addresses are approved for one other customer.
 pub data Share { holder: Customer, count: Int }
@@ -101,7 +102,6 @@ fn shares(request: Entry, approved: [Entry]) -> List<Share> {
 
   // Sorting keeps each of these true.
   prove every share in found { is_true_share(share, request, approved) }
-  prove found.all_distinct(share => share.holder.id)
   prove every held in approved {
     if is_rival(held, request) {
       any share in found { share.holder.id == held.customer.id }

@@ -18,7 +18,7 @@ pub view NoteDialog(verb: Str, request: Entry, suggestions: [Text], on.send: Not
         </label>
       </div>
       <p class="alert warning">
-        "{request.customer.name} will read this, so leave out other customers' names and blocks."
+        "{request.customer.label()} will read this, so leave out other customers' names and blocks."
       </p>
       <div class="suggestions">
         <small class="muted">"Or start from one of these:"</small>

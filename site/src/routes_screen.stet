@@ -21,7 +21,7 @@ view RoutesScreen() at "/routes" in Shell {
   live rows = @approved.map(entry => row_for(entry))
   live columns = [
     column("block", "Block"),
-    column("customer", "Customer", also_shows: ["email"]),
+    column("customer", "Customer", cell_class: "wrap", also_shows: ["email"]),
     column("reason", "Reason", sortable: false, cell_class: "wrap"),
     column("since", "Approved"),
     data_table.actions_column("Actions", width: 120),
@@ -32,7 +32,7 @@ view RoutesScreen() at "/routes" in Shell {
   fn revoke(entry: Entry, note: Note) {
     await Server.decisions.revoke(entry.customer.id, entry.number, note)
     @revoking_id = none
-    toasts.show("Revoked {entry.block.text()} for {entry.customer.name}.")
+    toasts.show("Revoked {entry.block.text()} for {entry.customer.label()}.")
   }
 
   <title>"Routes"</title>
@@ -93,5 +93,5 @@ fn destination(typed: Str, approved: [Entry]) -> Text {
   address = read_address(typed) else return "Type an address to see which route wins."
   route = nearest_around(around(address, 32), approved)
     else return "{dotted(address)} isn't in any approved block."
-  "{dotted(address)} goes to {route.customer.name}, by {route.block.text()}."
+  "{dotted(address)} goes to {route.customer.label()}, by {route.block.text()}."
 }

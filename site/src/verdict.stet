@@ -9,8 +9,9 @@ pub fn verdict_on(request: Entry, approved: [Entry]) -> Verdict {
   claim result.is_clear == (impact_of(request, approved) is :clear)
   claim match impact_of(request, approved) {
     :clear => result.headline == "Would take over nobody else's addresses."
-    :takes(found) =>
-      result.headline.ends_with(" {addresses(found.taken)} from {found.holder.name} ({found.holder.email}).")
+    :takes(found) => result.headline.ends_with(
+      " {addresses(found.taken)} from {found.holder.name} ({found.holder.email})."
+    )
     :surrounds(found) => result.headline == "Overlaps {list_shares(found)}."
   }
 
@@ -49,13 +50,13 @@ fn on_takeover(request: Entry, takeover: Takeover) -> Verdict {
 
   if source == request.block {
     return Verdict {
-      headline: "Would take over up to {addresses(taken)} from {holder.name}.",
+      headline: "Would take over up to {addresses(taken)} from {holder.label()}.",
       detail: "They have this very block, so the two routes would compete.{rest}",
     }
   }
 
   Verdict {
-    headline: "Would take over {addresses(taken)} from {holder.name}.",
+    headline: "Would take over {addresses(taken)} from {holder.label()}.",
     detail: "It's more specific than their {source.text()}, so it would win.{rest}",
   }
 }
@@ -64,7 +65,7 @@ fn on_takeover(request: Entry, takeover: Takeover) -> Verdict {
 fn list_shares(shares: [Share]) -> Text {
   named = if shares.size > 4 { 3 } else { shares.size }
   var parts: List<Text> =
-    shares[..named].map(share => "{addresses(share.count)} held by {share.holder.name}")
+    shares[..named].map(share => "{addresses(share.count)} held by {share.holder.label()}")
   rest = shares[named..]
   if not rest.is_empty() {
     parts.push("{addresses(rest.sum(share => share.count))} held by {rest.size} other customers")
