@@ -123,6 +123,23 @@ test "declining takes a note, which the customer reads" {
   })
 }
 
+test "a slip of the hand doesn't throw away a note that she's writing" {
+  play(() => {
+    ask(joined("ann"), "192.0.2.0/24")
+    desk = signed_in("engineer").open_tab("/desk")
+    desk.click("Decline 192.0.2.0/24 for ann (ann@example.com)")
+    desk.type("Note to the customer", "The registry has this under another name.")
+    if each(true, false) {
+      desk.click("This block is larger than we agreed.")
+    } else {
+      desk.press("escape")
+    }
+
+    expect desk.count(css("textarea")) == 1
+    expect desk.value(css("textarea")) == "The registry has this under another name."
+  })
+}
+
 test "an approval that another has just overtaken is refused, and she's told why" {
   play(() => {
     (engineer, ann, bo) = (signed_in("engineer"), joined("ann"), joined("bo"))

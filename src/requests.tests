@@ -204,6 +204,18 @@ test "a customer withdraws a request, and starts another from it" with test_tabs
   })
 }
 
+test "starting from an earlier request doesn't throw away one that's being written" with test_tabs {
+  play(() => {
+    ann = joined("ann")
+    ask(ann, "192.0.2.0/24")
+    ann.send(Server.requests.withdraw(1))
+    tab = ann.open_tab("/")
+    tab.type("What's it for?", "Our second data center")
+    tab.click("Edit 192.0.2.0/24 and send it again")
+    expect tab.value(css("textarea")) == "Our second data center"
+  })
+}
+
 test "the form compares a block with the customer's own approved ones, and nobody else's"
     with test_tabs {
   play(() => {
