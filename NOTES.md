@@ -37,5 +37,6 @@ The rules:
 - Revoking a block leaves any blocks that were subdivided from it approved.
 - The engineer can load made-up customers, and remove them again. They're the only requests that she can add for someone else, or remove, and never under an id that an account has. None is loaded if one would overlap a real customer's block.
 - If changing one digit would put a block inside one of the customer's own, the form and the desk both say so.
+- The page asks before a suggestion, Escape or a click outside discards the engineer's note, and before "Edit and send again" replaces what's in the form.
 - A name is shown without Unicode's direction controls, which could turn around the address or block after it.
 - A customer is emailed each decision, with its note. If that mail is still unsent when their same block is decided again, only the later one goes. The note is the engineer's own words, so the app reminds her not to name another customer, but doesn't check.

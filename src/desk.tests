@@ -129,14 +129,24 @@ test "a slip of the hand doesn't throw away a note that she's writing" {
     desk = signed_in("engineer").open_tab("/desk")
     desk.click("Decline 192.0.2.0/24 for ann (ann@example.com)")
     desk.type("Note to the customer", "The registry has this under another name.")
-    if each(true, false) {
-      desk.click("This block is larger than we agreed.")
-    } else {
-      desk.press("escape")
+    suggestion = "This block is larger than we agreed."
+    is_by_escape = each(false, true)
+    for answer in ["Keep it", "Discard it"] {
+      if is_by_escape { desk.press("escape") } else { desk.click(suggestion) }
+      expect desk.count(css("textarea")) == 1
+      expect desk.value(css("textarea")) == "The registry has this under another name."
+      desk.click(answer)
     }
 
-    expect desk.count(css("textarea")) == 1
-    expect desk.value(css("textarea")) == "The registry has this under another name."
+    if is_by_escape {
+      expect desk.count(css("dialog")) == 0
+      return
+    }
+
+    // A suggestion that she hasn't changed is no loss.
+    expect desk.value(css("textarea")) == suggestion
+    desk.press("escape")
+    expect desk.count(css("dialog")) == 0
   })
 }
 

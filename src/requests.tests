@@ -213,6 +213,9 @@ test "starting from an earlier request doesn't throw away one that's being writt
     tab.type("What's it for?", "Our second data center")
     tab.click("Edit 192.0.2.0/24 and send it again")
     expect tab.value(css("textarea")) == "Our second data center"
+    tab.click("Discard it")
+    expect tab.value("Address block") == "192.0.2.0/24"
+    expect tab.value("What's it for?") == "For our office"
   })
 }
 

@@ -3,18 +3,33 @@ import form_state
 import widgets/dialog
 import ../../src/decisions { Note }
 import ../../src/desk { Entry }
+import ./discarding { may_discard }
 
 pub view NoteDialog(verb: Str, request: Entry, suggestions: [Text], on.send: Note, on.close) {
+  var typed = ""
+  live has_own_words = not @typed.is_blank() and not suggestions.has(@typed)
+
   fn send(note: Note) { await on.send(note) }
 
-  <dialog.Dialog aria-label="{verb} {request.block.text()}" on.close={on.close()}>
+  fn start_from(suggestion: Str) {
+    if @has_own_words and not await may_discard("your note") { return }
+    await form_state.enter("note-form", "note", suggestion)
+  }
+
+  // This is for Escape and a click outside. Cancel is deliberate, so it doesn't ask.
+  fn dismiss() {
+    if @has_own_words and not await may_discard("your note") { return }
+    await on.close()
+  }
+
+  <dialog.Dialog aria-label="{verb} {request.block.text()}" on.close={await dismiss()}>
     // allow(unchecked-edit): A note is only ever added, and never replaces one.
     <form id="note-form" key={(request.customer.id, request.number)} on.submit={await send(form)}>
       <h2>"{verb} " <span class="cidr">{request.block.text()}</span></h2>
       <div>
         <label>
           "Note to the customer"
-          <textarea name="note" required autofocus></textarea>
+          <textarea name="note" value={edit @typed} required autofocus></textarea>
         </label>
       </div>
       <p class="alert warning">
@@ -23,9 +38,7 @@ pub view NoteDialog(verb: Str, request: Entry, suggestions: [Text], on.send: Not
       <div class="suggestions">
         <small class="muted">"Or start from one of these:"</small>
         for suggestion in suggestions {
-          <button type="button" on.click={await form_state.enter("note-form", "note", suggestion)}>
-            {suggestion}
-          </button>
+          <button type="button" on.click={await start_from(suggestion)}>{suggestion}</button>
         }
       </div>
       <footer>

@@ -8,6 +8,7 @@ import widgets/toasts
 import ../../share/blocks { Block }
 import ../../src/requests { Reason }
 import ./cautions { caution }
+import ./discarding { may_discard }
 import ./reading { Problem, read_block }
 import ./spelled_out { SpelledOut }
 import ./typos { likely_meant }
@@ -89,6 +90,8 @@ fn send_as_typed(typed: Text, reason: Reason) -> Block {
 
 // Fills the form in from an earlier request, for the customer to correct.
 pub fn start_from(block: Block, reason: Str) {
+  if form_state.is_dirty("ask") and not await may_discard("what's in the form") { return }
+
   await enter_block(block)
   await form_state.enter("ask", "reason", reason)
   Window.focus("block")
