@@ -31,6 +31,7 @@ The proofs take Stet's store, sign-in and mail on trust, and that a call reaches
 - An engineer's approval succeeds exactly when the request is waiting and overlaps no other customer's approved block, so a customer can always subdivide their own. She can always decline a waiting request, and revoke an approved one.
 - A decision that succeeds gives that request its status, and her note if it takes one. Every other request stays as it was. A decision that's refused changes nothing and queues no mail.
 - A request is accepted exactly when its sender has an account, is within the limits, and doesn't have that block waiting or approved. It's saved with the block and reason that were sent. Sending and withdrawing touch no other request.
+- A customer can always withdraw their waiting request. Their list has all of their requests and no others, each with its saved block, reason, status and note.
 
 **What a customer can learn** (src/privacy.stet):
 - Listing, sending and withdrawing give a customer the same replies and refusals, whatever requests anyone else has, of any status. That doesn't cover timing, or the calls about accounts. Nor does it cover what the engineer does: her note is her own words, and an approval shows that nobody else had the block.
@@ -58,7 +59,6 @@ The first group of rules is also checked on every change. A new release checks t
 
 ## What's only tested
 - That the form shows and sends the text that's in its field, for a block of each length. Its messages, guesses and warnings are only tested too.
-- That a customer's list has all of their requests, and that a waiting one can be withdrawn.
 - That the whole server keeps customers apart. One test compares all of a customer's replies with and without another's requests, one of each status. It doesn't compare timing.
 - That a customer's last mail about a block tells of the last decision on it, while the relay fails and the server restarts.
 - That no account's id looks like a sample's. One that did would lose its mail, but not its requests.

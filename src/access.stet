@@ -14,6 +14,13 @@ fn own(user: User, stored: Private<Request>) -> Request? {
 
 // The user's requests with their numbers, newest first.
 pub fn State.own_requests(self, user: User) -> List<(Int, Request)> {
+  claim every (number, request) in result { @request_of(user.id, number) == request }
+  claim every number: Int {
+    if @request_of(user.id, number) is not none {
+      any row in result { row.0 == number }
+    }
+  }
+
   newest_first = @rows_under(user.id).reversed()
   newest_first.filter_map(((key, stored)) => own(user, stored).map(request => (key.1, request)))
 }

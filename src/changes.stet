@@ -3,6 +3,12 @@ part of state
 
 pub spec fn State.request_at(self, key: Key) -> Request? { peek(try @requests.row(key)) }
 
+// A customer's request, if it's saved under their id and is theirs.
+pub spec fn State.request_of(self, customer_id: Str, number: Int) -> Request? {
+  stored = try @requests.row((customer_id, number))
+  if stored.owner == customer_id { peek(stored) } else { none }
+}
+
 // Whether all that's happened since `before` is that this request has been sent.
 pub spec fn State.has_added_only(self, before: State, key: Key, block: Block, reason: Str) -> Bool {
   @differs_only_at(before, key)

@@ -22,10 +22,28 @@ const max_waiting = 50
 const max_per_day = 200
 
 export query mine(user: User, db: State) -> List<OwnRequest> {
+  // The privacy proof would hold of a list that left requests out, or had them wrong.
+  claim succeeds and every listed in result {
+    db.request_of(user.id, listed.number) is some(saved) and shows(listed, saved)
+  }
+
+  claim succeeds and every number: Int {
+    if db.request_of(user.id, number) is not none {
+      any listed in result { listed.number == number }
+    }
+  }
+
   db.own_requests(user).map(((number, request)) => {
     Request { block, reason, status, status_since, note, .. } = request
     OwnRequest { number, block, reason, status, status_since, note }
   })
+}
+
+spec fn shows(listed: OwnRequest, saved: Request) -> Bool {
+  listed.block == saved.block
+    and listed.reason == saved.reason
+    and listed.status == saved.status
+    and listed.note == saved.note
 }
 
 export mutation send(user: User, edit db: State, edit tx: Tx, block: Block, reason: Reason) {
@@ -83,6 +101,8 @@ fn check_limits(earlier: [Request], now: Moment) {
 }
 
 export mutation withdraw(user: User, edit db: State, edit tx: Tx, number: Int) {
+  claim succeeds
+    == ((old db).request_of(user.id, number)?.status is some(:waiting) | some(:withdrawn))
   claim if succeeds and user.id == tx.user_id {
     db.has_moved_only(old db, (user.id, number), :withdrawn)
   }
