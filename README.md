@@ -42,9 +42,9 @@ The proofs take Stet's store, sign-in and mail on trust, and that a call reaches
 - A letter is sent to its own address and no other, with its own subject, and nothing is added to it from the store. That it arrives, and the wording of its text, are only tested.
 
 **The desk** (site/src/routing.stet):
-- The page is sent just the waiting and approved requests that are saved, each with its own block and customer.
+- The page is sent just the waiting and approved requests that are saved, each with its own block and customer. No two customers' approved blocks in that list overlap, given the first rule.
 - A request is found clear exactly when it overlaps no other customer's approved block.
-- If it would take addresses over, the holder is right, and the count is what asking about every address in turn would give. An address is taken if it's another customer's and no approved route for it is more specific. This assumes that the page's list keeps customers apart, as the first rule does.
+- If it would take addresses over, the holder is right, and the count is what asking about every address in turn would give. An address is taken if it's another customer's and no approved route for it is more specific. This rests on the list keeping customers apart, which the server and the page each state for themselves.
 - If it only surrounds other customers' blocks, it takes nothing, and each of them is found once, with the right count. Nested blocks' addresses are counted once, here and in the total.
 - A takeover's sentence ends with that count and that holder's name and email address. The wording of a list of holders, and of the line after the headline, is only tested.
 

@@ -25,7 +25,15 @@ export query overview(staff: Staff, db: State) -> Overview {
   // What the page proves of a request's impact is only as good as the lists that it's given.
   claim if succeeds { are_all_with(:waiting, result.waiting, db) }
   claim if succeeds { are_all_with(:approved, result.approved, db) }
+  claim if succeeds and db.gives_no_address_twice() and db.is_filed_by_owner() {
+    every one in result.approved {
+      every other in result.approved {
+        one.customer.id == other.customer.id or not one.block.overlaps(other.block)
+      }
+    }
+  }
 
+  proof state.approvals_are_apart(db)
   Overview {
     waiting: entries(db, staff, :waiting).sorted_by(entry => entry.status_since),
     approved: entries(db, staff, :approved),

@@ -24,7 +24,32 @@ spec fn State.holder_by(self, key: Key, address: Address) -> Text? {
   }
 }
 
-pub proof fn new_state_gives_no_address_twice() { claim State {}.gives_no_address_twice() }
+// The rule above goes by a row's owner, and the desk by its key, so the two have to agree.
+pub spec fn State.is_filed_by_owner(self) -> Bool {
+  every key: Key {
+    if @requests.row(key) is some(stored) { stored.owner == key.0 }
+  }
+}
+
+pub proof fn new_state_gives_no_address_twice() {
+  claim State {}.gives_no_address_twice() and State {}.is_filed_by_owner()
+}
+
+pub proof fn approvals_are_apart(db: State) {
+  claim every one: Key {
+    every other: Key {
+      if db.gives_no_address_twice()
+          and db.is_filed_by_owner()
+          and db.request_at(one) is some(first)
+          and db.request_at(other) is some(second)
+          and first.status is :approved
+          and second.status is :approved
+          and first.block.overlaps(second.block) {
+        one.0 == other.0
+      }
+    }
+  }
+}
 
 // Whether no block that's approved for another customer overlaps this one.
 pub spec fn State.has_room_for(self, customer_id: Str, block: Block) -> Bool {

@@ -76,6 +76,7 @@ pub State is saved_state.Stored {
 
     if not tx.skips_proof {
       proved require if before.gives_no_address_twice() { after.gives_no_address_twice() }
+      proved require if before.is_filed_by_owner() { after.is_filed_by_owner() }
     }
   }
 

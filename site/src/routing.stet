@@ -2,7 +2,7 @@
 // compiled.
 part of impact
 
-// The server proves this of the blocks that it has approved.
+// The server's `desk.overview` claims this of the list that it sends.
 pub spec fn are_kept_apart(approved: [Entry]) -> Bool {
   every one in approved {
     every other in approved {
