@@ -1,3 +1,4 @@
+import tasks
 import test_tabs { open_tab }
 import server/scenarios { TestClient, anonymous, checkpoint }
 import ./account { mailed_code, signed_in }
@@ -67,5 +68,25 @@ test "an engineer can disable another, even the first, but not themselves" with 
     ann.send(Server.people.set_disabled(id_of(ann, "engineer"), true))
     expect first.send(Server.people.list()) fails e and e.kind is :signed_out
     expect ann.send(Server.people.set_disabled(ann_id, true)) fails e and e.kind is :forbidden
+  })
+}
+
+test "if two engineers remove each other at once, one of them is left" with scenarios {
+  play(() => {
+    ((ann, ann_id), first) = (invited("ann", :engineer), signed_in("engineer"))
+    rivals = [(copy ann, id_of(ann, "engineer")), (copy first, ann_id)]
+    is_demotion = each(true, false)
+    simulate(only: [], () => {
+      _ = tasks.map_index(2, i => {
+        (engineer, other_id) = rivals[i]
+        if is_demotion {
+          engineer.post_call(Server.people.set_role(other_id, :customer))
+        } else {
+          engineer.post_call(Server.people.set_disabled(other_id, true))
+        }
+      })
+
+      expect [ann, first].count(it => it.post_call(Server.people.list()).status() == 200) == 1
+    })
   })
 }

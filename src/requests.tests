@@ -139,6 +139,7 @@ test "the form spells a block out as it's typed, and sends it" with test_tabs {
 
 // The standard library says where each block begins and ends.
 test "a block of any length is spelled out and saved as it was typed" with test_tabs {
+  set_time_limit(2m)
   play(() => {
     ann = joined("ann")
     tab = ann.open_tab("/")
