@@ -8,13 +8,11 @@ import ./people { invited }
 
 // `Server.FILE.NAME(…)` makes the call that the page would. A client's `send` sends it and returns
 // the result, or fails as it would on the page. `post_call` returns the whole reply.
-pub fn joined(name: Str) -> TestClient {
-  if not anyone_may_join { return invited(name).0 }
-  joined_as(name, company: name)
-}
+pub fn joined(name: Str) -> TestClient { joined_as(name, company: name) }
 
 // Their address is made from `name`, and they say that they're `company`.
 pub fn joined_as(name: Str, company: Str) -> TestClient {
+  if not anyone_may_join { return invited(name, company: company).0 }
   since = checkpoint()
   _ = post_join(name, company, none)
   as_user(name).with_login(post_join(name, company, mailed_code(name, since)))

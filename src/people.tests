@@ -8,9 +8,9 @@ import ./reset
 import ./roles { Role }
 
 // Returns someone whom the engineer has invited, and their account's id.
-pub fn invited(name: Str, role: Role = :customer) -> (TestClient, Text) {
+pub fn invited(name: Str, role: Role = :customer, company: Str? = none) -> (TestClient, Text) {
   (engineer, since) = (signed_in("engineer"), checkpoint())
-  engineer.send(Server.people.invite(name, "{name}@example.com", role))
+  engineer.send(Server.people.invite(company else name, "{name}@example.com", role))
   anonymous().send(Server.reset.set_password(mailed_code(name, since), "a-password"))
   (signed_in(name), id_of(engineer, name))
 }
