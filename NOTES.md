@@ -5,6 +5,10 @@
 - **Can an approval be undone?** The brief doesn't say, but a mistaken one would otherwise keep a block from its real holder for good. So the engineer can revoke an approval, with a note.
 - **What does a request take over when it surrounds someone's block?** Nothing, since their more specific route still wins. The desk says so, and approval is still refused, because the blocks overlap.
 - **May the engineer approve her own request?** Yes, since there may be nobody else to. That's also how she protects the provider's own blocks.
+- **Should a note that names another customer's block be refused?** It isn't. The dialog reminds the engineer, but if she copies the desk's sentence into her note, the customer reads it. Refusing a note that has another customer's block or email address in it would stop that, but not a paraphrase.
+- **How long should a decision's mail be tried?** It's tried for three days, or until the relay refuses it, and then only the log says that it was dropped. Trying for ever would outlast any outage, but would also keep writing to a closed mailbox.
+- **Should disabling an account clear its waiting requests?** It doesn't, and the desk doesn't mark them. Anyone can join, so a stranger can leave 50 for each account, which the engineer has to decline one at a time.
+- **Should email addresses be limited to ASCII?** They aren't, so someone with a look-alike domain, such as one with a Cyrillic "е", can look just like a customer. Limiting them would shut out customers who really have such an address.
 
 ## Rules that must always hold
 Who may see and do what:

@@ -38,11 +38,12 @@ The proofs take Stet's store, sign-in and mail on trust, and that a call reaches
 - The compiler keeps other modules from the table of requests, with its keys, counts and index. They go through src/access.stet, which only opens a row for its owner or an engineer. A function that's added there needs a proof of its own.
 
 **Mail** (src/decision_mail.stet):
-- A decision queues one letter, to the address in that request, and made from that request alone. A sample customer gets none. Outside that file, only a decision can queue one.
+- A decision queues one letter, to the address in that request, and made from that request alone. Which unsent letter it replaces is only tested. A sample customer gets none. Outside that file, only a decision can queue one.
 - A letter is sent to its own address and no other, with its own subject, and nothing is added to it from the store. That it arrives, and the wording of its text, are only tested.
 
 **The desk** (site/src/routing.stet):
 - The page is sent just the waiting and approved requests that are saved, each with its own block and customer. No two customers' approved blocks in that list overlap, given the first rule.
+- No customer's name in that list has one of Unicode's direction controls, which could turn around the text after it.
 - A request is found clear exactly when it overlaps no other customer's approved block.
 - If it would take addresses over, the holder is right, and the count is what asking about every address in turn would give. An address is taken if it's another customer's and no approved route for it is more specific. This rests on the list keeping customers apart, which the server and the page each state for themselves.
 - If it only surrounds other customers' blocks, it takes nothing, and each of them is found once, with the right count. Nested blocks' addresses are counted once, here and in the total.
@@ -64,6 +65,7 @@ The first group of rules is also checked on every change. A new release checks t
 - That no account's id looks like a sample's. One that did would lose its mail, but not its requests.
 - That decisions survive races, lost replies, crashes and restarts. test/busy_desk.py races 2,000 approvals through the built server.
 - That each other name on the engineer's screens has its email address beside it.
+- That the page asks before it discards a note or a request that's being written.
 - Page tests read back the sentences, the totals, the tables and where the bars are drawn.
 
 Beside their proofs, the desk's counts are compared with a model router, and reading a block with the standard library's parser.
@@ -71,7 +73,7 @@ Beside their proofs, the desk's counts are compared with a model router, and rea
 ## Where things are
 - src/ is the server. Start with state.stet, rules.stet and overlaps.stet, and then access.stet, which says who may see what. changes.stet and privacy.stet are only for proofs.
 - site/src/ is the page. impact.stet works out what a request would take over, routing.stet says what its answer has to be, and map_layout.stet places the bars.
-- share/ has the arithmetic of blocks, which both sides use.
+- share/ has what both sides use: the arithmetic of blocks, and how a customer is named.
 
 The page uses Stet's look, data table, dialogs, toasts, tooltips and icons. It leaves out extra/zoomable, since each map already zooms to its request, extra/tree_view, since the routes need sorting and searching more than folding, and the combobox, since a note's three suggestions fit as buttons.
 
