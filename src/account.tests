@@ -1,10 +1,12 @@
 // Scenes get their users from `joined`, `signed_in` and `join_by_form`, and from people.tests.
+import smtp
 import test_tabs { BrowserTab, open_tab }
 import server/scenarios {
   Checkpoint, Reply, TestClient, anonymous, as_user, becomes_true, checkpoint, last_as_reply,
 }
 import ./main { play }
 import ./people { invited }
+import ./reset
 
 // `Server.FILE.NAME(…)` makes the call that the page would. A client's `send` sends it and returns
 // the result, or fails as it would on the page. `post_call` returns the whole reply.
@@ -12,29 +14,44 @@ pub fn joined(name: Str) -> TestClient { joined_as(name, company: name) }
 
 // Their address is made from `name`, and they say that they're `company`.
 pub fn joined_as(name: Str, company: Str) -> TestClient {
-  if not anyone_may_join { return invited(name, company: company).0 }
-  since = checkpoint()
-  _ = post_join(name, company, none)
-  as_user(name).with_login(post_join(name, company, mailed_code(name, since)))
+  joined_from("{name}@example.com", company: company)
 }
 
-fn post_join(name: Str, company: Str, code: Text?) -> Reply {
-  anonymous().post_call(Server.account.join(company, "{name}@example.com", "a-password", code))
+pub fn joined_from(email: Str, company: Str) -> TestClient {
+  since = checkpoint()
+  if not anyone_may_join {
+    signed_in("engineer").send(Server.people.invite(company, email, :customer))
+    anonymous().send(Server.reset.set_password(code_sent_to(email, since), "a-password"))
+    return signed_in_from(email)
+  }
+
+  _ = post_join(email, company, none)
+  as_user(email).with_login(post_join(email, company, code_sent_to(email, since)))
+}
+
+fn post_join(email: Str, company: Str, code: Text?) -> Reply {
+  anonymous().post_call(Server.account.join(company, email, "a-password", code))
+}
+
+pub fn mailed_code(name: Str, since: Checkpoint) -> Text {
+  code_sent_to("{name}@example.com", since)
 }
 
 // Returns the code in the newest mail to them, which starts with that or with a link that ends in
 // it.
-pub fn mailed_code(name: Str, since: Checkpoint) -> Text {
-  to_them: Text = "MAIL {name.lower_ascii()}@example.com"
+fn code_sent_to(email: Str, since: Checkpoint) -> Text {
+  address = smtp.Address.parse_international(email.lower_ascii()) else panic("it can't be mailed")
+  to_them: Text = "MAIL {address.with_ascii_domain().as_str()}"
   expect becomes_true(20s, () => not since.outgoing_calls(to_them).is_empty())
   line = copy last_as_reply(since.outgoing_calls(to_them)).body.lines()[0]
   Text(line.cut('#').1 else line)
 }
 
 // The settings in `play` add the engineer, who is `signed_in("engineer")`.
-pub fn signed_in(name: Str) -> TestClient {
-  signing_in = Server.account.sign_in("{name}@example.com", "a-password")
-  as_user(name).with_login(anonymous().post_call(signing_in))
+pub fn signed_in(name: Str) -> TestClient { signed_in_from("{name}@example.com") }
+
+fn signed_in_from(email: Str) -> TestClient {
+  as_user(email).with_login(anonymous().post_call(Server.account.sign_in(email, "a-password")))
 }
 
 pub fn join_by_form(tab: BrowserTab, name: Str) {
@@ -76,10 +93,10 @@ test "signing in takes the right password, which its owner can change" with scen
 test "nobody joins without the code that was mailed to their address" with scenarios {
   play(() => {
     since = checkpoint()
-    _ = post_join("ann", "ann", none)
+    _ = post_join("ann@example.com", "ann", none)
     code = if anyone_may_join { mailed_code("ann", since) } else { "" }
     refusal = if anyone_may_join { "That code is wrong" } else { "You need an invitation" }
-    expect post_join("bo", "bo", code).contains(refusal)
+    expect post_join("bo@example.com", "bo", code).contains(refusal)
     expect anonymous().send(Server.account.sign_in("bo@example.com", "a-password")) fails _
   })
 }

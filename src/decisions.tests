@@ -2,7 +2,7 @@
 import calls { ExportCall }
 import tasks
 import server/scenarios { TestClient, anonymous, kill, start }
-import ./account { joined, signed_in }
+import ./account { joined, joined_as, joined_from, signed_in }
 import ./desk { Entry }
 import ./main { play }
 import ./people { invited }
@@ -21,6 +21,17 @@ pub fn granted(engineer: TestClient, customer: TestClient, text: Str) -> Entry {
   entry = asked(engineer, customer, text)
   engineer.send(approval(entry))
   entry
+}
+
+// Acme has 198.18.0.0/22 approved, and Bo's request, `bos`, is waiting for a part of it.
+pub data Provider { engineer: TestClient, acme: TestClient, bo: TestClient, bos: Entry }
+
+pub fn with_acme_and_bo() -> Provider {
+  engineer = signed_in("engineer")
+  (acme, bo) = (joined_from("noc@acme.example", company: "Acme"), joined_as("bo", company: "Bo"))
+  _ = granted(engineer, acme, "198.18.0.0/22")
+  bos = asked(engineer, bo, "198.18.1.0/24")
+  Provider { engineer, acme, bo, bos }
 }
 
 pub fn approval(entry: Entry) -> ExportCall<()> {

@@ -1,0 +1,40 @@
+// The engineer can tell apart two email addresses that look the same.
+import test_tabs { css }
+import server/scenarios { checkpoint, last_as_reply, wait }
+import ./account { joined_from, signed_in }
+import ./decisions { Provider, granted, with_acme_and_bo }
+import ./main { play }
+import ./requests { ask }
+
+with scenarios, test_tabs
+
+test "a stranger with a Cyrillic letter in their address doesn't pass for the customer" {
+  play(() => {
+    Provider { engineer, .. } = with_acme_and_bo()
+    ask(joined_from("noc@acm\u{435}.example", company: "Acme"), "198.18.2.0/24")
+    tab = engineer.open_tab("/desk")
+    expect tab.texts(css(".requester small"))[1].starts_with("noc@acm[U+0435].example ")
+    expect tab.texts(css(".verdict strong"))[1]
+      == "Would take over 256 addresses from Acme (noc@acme.example)."
+    tab.visit("/people")
+    expect tab.is_visible("noc@acme.example") and tab.is_visible("noc@acm[U+0435].example")
+  })
+}
+
+test "a customer's address outside ASCII is spelled out for her, and still gets their mail" {
+  play(() => {
+    (engineer, buch) = (signed_in("engineer"), joined_from("noc@bücher.example", company: "Buch"))
+    since = checkpoint()
+    _ = granted(engineer, buch, "198.19.4.0/24")
+    wait(1m)
+
+    // That's how a relay is given bücher.example.
+    expect last_as_reply(since.outgoing_calls("MAIL noc@xn--bcher-kva.example"))
+      .contains("approved your block 198.19.4.0/24")
+
+    tab = engineer.open_tab("/routes")
+    tab.type("Who gets this address?", "198.19.4.1")
+    expect tab.texts(css(".lookup p"))
+      == ["198.19.4.1 goes to Buch (noc@b[U+00FC]cher.example), by 198.19.4.0/24."]
+  })
+}
