@@ -1,9 +1,12 @@
 // How the engineer is told who someone is.
 
-pub data Customer { id: Text, name: ShownName, email: Text }
+pub data Customer { id: Text, name: ShownName, email: ShownEmail }
 
 // Anyone can join under any name, so a name never goes without the confirmed address.
 pub fn Customer.label(self) -> Text { "{@name} ({@email})" }
+
+// Many letters outside ASCII look just like one inside it, or like each other.
+pub type ShownEmail = Text where it.is_ascii()
 
 // A name is put into sentences, beside addresses and blocks, so it mustn't change how they're
 // drawn.

@@ -1,6 +1,6 @@
 // The engineer's screens, through the page.
 import test_tabs { BrowserTab, css }
-import server/scenarios { becomes_true, wait }
+import server/scenarios { TestClient, becomes_true, wait }
 import ./account { joined, joined_as, signed_in }
 import ./decisions { approval, asked, granted, refusal, revocation }
 import ./main { play }
@@ -214,36 +214,50 @@ fn unaddressed(tab: BrowserTab) -> List<Text> {
   following.filter(rest => not rest.contains("@example.com"))
 }
 
+// Takes the engineer to everything that tells her who Ann or Bo is, and calls `look` at each stop.
+// Returns the refusal that names Ann.
+pub fn tour(ann: TestClient, bo: TestClient, width: Int, look: fn(BrowserTab)) -> Text {
+  engineer = signed_in("engineer")
+  _ = granted(engineer, ann, "198.18.4.0/22")
+
+  // These lie in her block, are her block, surround it, and are rivals for a free one.
+  for text in ["198.18.5.0/24", "198.18.4.0/22", "198.18.0.0/16"] { ask(bo, text) }
+  (_, bos) = (asked(engineer, ann, "198.19.0.0/24"), asked(engineer, bo, "198.19.0.0/25"))
+  tab = engineer.open_tab("/desk")
+  tab.resize(width, 900)
+  look(tab)
+  tab.click(css(".desk-card:nth-child(4) button", text: "Approve"))
+  look(tab)
+  tab.click("Approve")
+  expect tab.screen().contains("Approved 198.19.0.0/24")
+  look(tab)
+  tab.click(css(".desk-card:first-child button", text: "Decline…"))
+  look(tab)
+
+  refused = engineer.post_call(approval(bos))
+  expect refused.status() == 400
+  tab.visit("/routes")
+  tab.type("Who gets this address?", "198.18.4.1")
+  tab.click("Revoke 198.19.0.0/24")
+  tab.type("Note to the customer", "Sold in March.")
+  tab.click("Revoke")
+  expect tab.screen().contains("Revoked 198.19.0.0/24")
+  look(tab)
+  for screen in ["/history", "/people"] {
+    tab.visit(screen)
+    look(tab)
+  }
+
+  tab.click(css("tbody tr:first-child button", text: "Make engineer"))
+  look(tab)
+  refused.text_at("message")
+}
+
 test "wherever the engineer is told a customer's name, she's told their address too" {
   play(() => {
-    engineer = signed_in("engineer")
     (ann, bo) = (joined_as("ann", company: "Acme"), joined_as("bo", company: "Acme"))
-    _ = granted(engineer, ann, "198.18.4.0/22")
-
-    // These lie in her block, are her block, surround it, and are rivals for a free one.
-    for text in ["198.18.5.0/24", "198.18.4.0/22", "198.18.0.0/16"] { ask(bo, text) }
-    (_, bos) = (asked(engineer, ann, "198.19.0.0/24"), asked(engineer, bo, "198.19.0.0/25"))
-    tab = engineer.open_tab("/desk")
-    tab.resize(each(900, 1400), 900)
-    expect unaddressed(tab) == []
-    tab.click(css(".desk-card:nth-child(4) button", text: "Approve"))
-    expect unaddressed(tab) == []
-    tab.click("Approve")
-    expect tab.screen().contains("Approved 198.19.0.0/24") and unaddressed(tab) == []
-    expect engineer.send(approval(bos)) fails e and e.message.contains("Acme (ann@example.com)")
-    tab.click(css(".desk-card:first-child button", text: "Decline…"))
-    expect unaddressed(tab) == []
-
-    tab.visit("/routes")
-    tab.type("Who gets this address?", "198.18.4.1")
-    tab.click("Revoke 198.19.0.0/24")
-    tab.type("Note to the customer", "Sold in March.")
-    tab.click("Revoke")
-    expect tab.screen().contains("Revoked 198.19.0.0/24") and unaddressed(tab) == []
-    for screen in ["/history", "/people"] {
-      tab.visit(screen)
-      expect unaddressed(tab) == []
-    }
+    refused = tour(ann, bo, each(900, 1400), tab => { expect unaddressed(tab) == [] })
+    expect refused.contains("Acme (ann@example.com)")
   })
 }
 

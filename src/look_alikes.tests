@@ -3,6 +3,7 @@ import test_tabs { css }
 import server/scenarios { checkpoint, last_as_reply, wait }
 import ./account { joined_from, signed_in }
 import ./decisions { Provider, granted, with_acme_and_bo }
+import ./desk { tour }
 import ./main { play }
 import ./requests { ask }
 
@@ -36,5 +37,20 @@ test "a customer's address outside ASCII is spelled out for her, and still gets 
     tab.type("Who gets this address?", "198.19.4.1")
     expect tab.texts(css(".lookup p"))
       == ["198.19.4.1 goes to Buch (noc@b[U+00FC]cher.example), by 198.19.4.0/24."]
+  })
+}
+
+// Each address has a letter from outside ASCII on both sides of its @.
+test "every email address that the engineer is shown is in plain ASCII" {
+  play(() => {
+    ann = joined_from("\u{430}nn@ex\u{430}mple.com", company: "Acme")
+    bo = joined_from("b\u{43e}@example.c\u{43e}m", company: "Acme")
+    refused = tour(ann, bo, 1400, tab => {
+      addresses = tab.screen().words().list().filter(word => word.has('@'))
+      expect addresses.any(address => address.contains("[U+04"))
+      expect addresses.filter(address => not address.is_ascii()) == []
+    })
+
+    expect refused.contains("Acme ([U+0430]nn@ex[U+0430]mple.com)")
   })
 }

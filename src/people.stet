@@ -7,7 +7,7 @@ import fields
 import server/backend { After, Staff, Tx }
 import server/members
 import server/password_reset
-import ../share/customers { ShownName }
+import ../share/customers { ShownEmail, ShownName }
 import ./account
 import ./account { UserName }
 import ./account_mail
@@ -30,7 +30,7 @@ pub fn add_first_engineer() {
 pub data Person {
   key id: Text,
   name: ShownName,
-  email: Text,
+  email: ShownEmail,
   role: Role,
   is_invited: Bool,
   is_disabled: Bool,
