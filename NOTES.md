@@ -8,7 +8,6 @@
 - **Should a note that names another customer's block be refused?** It isn't. The dialog reminds the engineer, but if she copies the desk's sentence into her note, the customer reads it. Refusing a note that has another customer's block or email address in it would stop that, but not a paraphrase.
 - **How long should a decision's mail be tried?** It's tried for three days, or until the relay refuses it, and then only the log says that it was dropped. Trying for ever would outlast any outage, but would also keep writing to a closed mailbox.
 - **Should disabling an account clear its waiting requests?** It doesn't, and the desk doesn't mark them. Anyone can join, so a stranger can leave 50 for each account, which the engineer has to decline one at a time.
-- **Should email addresses be limited to ASCII?** They aren't, so someone with a look-alike domain, such as one with a Cyrillic "е", can look just like a customer. Limiting them would shut out customers who really have such an address.
 
 ## Rules that must always hold
 Who may see and do what:
@@ -30,6 +29,7 @@ The rules:
 11. The block that the form spells out and sends is the one that was typed.
 12. The desk names the right holder of the addresses that a request would take over, and counts each address once.
 13. Wherever the engineer is told who a customer is, she's told their confirmed email address, since anyone can join under any name.
+14. Every email address that the engineer's screens give for a person is drawn in plain ASCII.
 
 ## Other rules
 - Only IPv4 blocks are taken, written as an address and a length, such as 203.0.113.0/24.
@@ -43,4 +43,5 @@ The rules:
 - If changing one digit would put a block inside one of the customer's own, the form and the desk both say so.
 - The page asks before a suggestion, Escape or a click outside discards the engineer's note, and before "Edit and send again" replaces what's in the form.
 - A name is shown without Unicode's direction controls, which could turn around the address or block after it.
+- An email address may have characters outside ASCII, and its mail goes to it as it is. The engineer is shown each of those as its code point, in at least four capital hex digits, as in noc@acm[U+0435].example.
 - A customer is emailed each decision, with its note. If that mail is still unsent when their same block is decided again, only the later one goes. The note is the engineer's own words, so the app reminds her not to name another customer, but doesn't check.

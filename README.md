@@ -6,6 +6,8 @@ Customers ask a small internet provider to carry their IPv4 address blocks, and 
 - **The engineer's desk** draws each request as a bright bar over the approved blocks, and says whose addresses it would take over and how many. She approves it, or declines with a note.
 - **Her other screens** list the routes, where she can look an address up or revoke an approval, her past decisions, and the accounts. She can make a stand-in an engineer, and any engineer can demote or disable another.
 
+She's shown each character of an email address that's outside ASCII as its code point, as in noc@acm[U+0435].example. Look-alikes within ASCII, such as "rn" for "m", aren't caught.
+
 The app records decisions, and doesn't configure routers. NOTES.md has the rules and the open questions.
 
 ## Starting it
@@ -44,6 +46,7 @@ The proofs take Stet's store, sign-in and mail on trust, and that a call reaches
 **The desk** (site/src/routing.stet):
 - The page is sent just the waiting and approved requests that are saved, each with its own block and customer. No two customers' approved blocks in that list overlap, given the first rule.
 - No customer's name in that list has one of Unicode's direction controls, which could turn around the text after it.
+- Every customer's email address in that list is plain ASCII.
 - A request is found clear exactly when it overlaps no other customer's approved block.
 - If it would take addresses over, the holder is right, and the count is what asking about every address in turn would give. An address is taken if it's another customer's and no approved route for it is more specific. This rests on the list keeping customers apart, which the server and the page each state for themselves.
 - If it only surrounds other customers' blocks, it takes nothing, and each of them is found once, with the right count. Nested blocks' addresses are counted once, here and in the total.
@@ -64,7 +67,7 @@ The first group of rules is also checked on every change. A new release checks t
 - That a customer's last mail about a block tells of the last decision on it, while the relay fails and the server restarts.
 - That no account's id looks like a sample's. One that did would lose its mail, but not its requests.
 - That decisions survive races, lost replies, crashes and restarts. test/busy_desk.py races 2,000 approvals through the built server.
-- That each other name on the engineer's screens has its email address beside it.
+- That each other name on the engineer's screens has its email address beside it, that every address there is plain ASCII, and how one outside ASCII is spelled.
 - That the page asks before it discards a note or a request that's being written.
 - Page tests read back the sentences, the totals, the tables and where the bars are drawn.
 

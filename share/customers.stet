@@ -8,6 +8,24 @@ pub fn Customer.label(self) -> Text { "{@name} ({@email})" }
 // Many letters outside ASCII look just like one inside it, or like each other.
 pub type ShownEmail = Text where it.is_ascii()
 
+// Spells each character outside ASCII as its code point, as in noc@acm[U+0435].example. No
+// account's address has a square bracket, so no two are spelled alike.
+pub fn shown_email(address: Str) -> ShownEmail {
+  claim if address.is_ascii() { result == address }
+
+  if address.is_ascii() { return address }
+
+  var shown = ""
+  for char in address.chars {
+    invariant shown.is_ascii()
+
+    code = Int(u32(char))
+    if code < 128 { shown.push_char(char) } else { shown.add("[U+{code.hex(4).upper_ascii()}]") }
+  }
+
+  shown
+}
+
 // A name is put into sentences, beside addresses and blocks, so it mustn't change how they're
 // drawn.
 pub type ShownName = Text where not it.chars.any(steers_direction)

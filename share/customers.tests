@@ -8,3 +8,7 @@ test "a name loses each of Unicode's direction controls, and nothing else" {
     expect shown_name("é{char}ש") == if is_control { "éש" } else { "é{char}ש" }
   }
 }
+
+expect shown_email("NOC+1@Acme.example") == "NOC+1@Acme.example"
+expect shown_email("~\u{80}@b\u{fc}cher.example") == "~[U+0080]@b[U+00FC]cher.example"
+expect shown_email("\u{1d41a}@u\u{308}.\u{ff45}x") == "[U+1D41A]@u[U+0308].[U+FF45]x"

@@ -2,7 +2,7 @@
 // status, so its customer and number are enough to say what she saw.
 import calls
 import server/backend { Staff, Tx }
-import ../share/customers { Customer }
+import ../share/customers { Customer, shown_email }
 import ../share/statuses { Status }
 import ./account
 import ./decision_mail
@@ -100,7 +100,12 @@ fn request_to_approve(db: State, staff: Staff, key: Key) -> Request {
 
   request = request_to_decide(db, staff, key, :waiting)
   (holder_id, held) = db.clash(staff, key.0, request.block) else return request
-  holder = Customer { id: holder_id, name: account.name_of(db, holder_id), email: held.email }
+  holder = Customer {
+    id: holder_id,
+    name: account.name_of(db, holder_id),
+    email: shown_email(held.email),
+  }
+
   fail calls.invalid(
     "{request.block.text()} wasn't approved, because it overlaps {held.block.text()}, which is approved for {holder.label()}. Nothing has changed."
   )

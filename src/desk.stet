@@ -1,7 +1,7 @@
 // What the engineer reads.
 import server/backend { Staff }
 import ../share/blocks { Block }
-import ../share/customers { Customer }
+import ../share/customers { Customer, shown_email }
 import ../share/statuses { Status }
 import ./account
 import ./samples
@@ -51,7 +51,7 @@ fn entries(db: State, staff: Staff, status: Status) -> List<Entry> {
   claim if succeeds { are_all_with(status, result, db) }
 
   db.requests_with(staff, status).map((((id, number), request)) => Entry {
-    customer: Customer { id, name: account.name_of(db, id), email: request.email },
+    customer: Customer { id, name: account.name_of(db, id), email: shown_email(request.email) },
     number,
     block: request.block,
     reason: request.reason,
@@ -67,7 +67,7 @@ spec fn are_all_with(status: Status, listed: [Entry], db: State) -> Bool {
     db.request_at((entry.customer.id, entry.number)) is some(request)
       and request.status == status
       and request.block == entry.block
-      and request.email == entry.customer.email
+      and entry.customer.email == shown_email(request.email)
       and entry.customer.name == account.name_of(db, entry.customer.id)
   })
     and (every key: Key {

@@ -1,11 +1,12 @@
 // The engineer can tell apart two email addresses that look the same.
 import test_tabs { css }
-import server/scenarios { checkpoint, last_as_reply, wait }
+import server/scenarios { anonymous, checkpoint, last_as_reply, wait }
 import ./account { joined_from, signed_in }
 import ./decisions { Provider, granted, with_acme_and_bo }
 import ./desk { tour }
 import ./main { play }
 import ./requests { ask }
+import ./people
 
 with scenarios, test_tabs
 
@@ -52,5 +53,13 @@ test "every email address that the engineer is shown is in plain ASCII" {
     })
 
     expect refused.contains("Acme ([U+0430]nn@ex[U+0430]mple.com)")
+  })
+}
+
+test "nobody can take another's spelling as their own address" {
+  play(() => {
+    spelled = each("n[U+043E]c@acme.example", "noc@acm[U+0435].example")
+    expect anonymous().send(Server.account.join("Acme", spelled, "a-password", none)) fails _
+    expect signed_in("engineer").send(Server.people.invite("Acme", spelled, :customer)) fails _
   })
 }

@@ -7,7 +7,7 @@ import fields
 import server/backend { After, Staff, Tx }
 import server/members
 import server/password_reset
-import ../share/customers { ShownEmail, ShownName }
+import ../share/customers { ShownEmail, ShownName, shown_email }
 import ./account
 import ./account { UserName }
 import ./account_mail
@@ -43,7 +43,7 @@ export query list(staff: Staff) -> List<Person> {
   database.members().list().items.map(member => Person {
     id: member.id,
     name: account.name_of(database.state(), member.id),
-    email: member.name,
+    email: shown_email(member.name),
     role: roles.with_rank(member.role),
     is_invited: member.invited,
     is_disabled: member.disabled,

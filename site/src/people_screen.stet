@@ -10,7 +10,7 @@ view PeopleScreen() at "/people" in Shell {
   live everyone = await Server.people.list()
   live columns = [
     column("name", "Name"),
-    column("email", "Email"),
+    column("email", "Email", cell_class: "wrap"),
     column("role", "Role"),
     data_table.actions_column("Actions", width: 320),
   ]
@@ -28,7 +28,7 @@ view PeopleScreen() at "/people" in Shell {
       view cell(person, field) {
         match field {
           "name" => "{person.name}"
-          "email" => "{person.email}"
+          "email" => <span class="written">{person.email}</span>
           "role" => <RoleBadges person={person}/>
           else => if person.may_change {
             <span class="buttons"><PersonButtons person={person}/></span>
