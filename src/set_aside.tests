@@ -1,0 +1,67 @@
+// While an account is disabled, its waiting requests are set aside.
+import test_tabs { BrowserTab, css }
+import server/scenarios { becomes_true, checkpoint, kill, start, wait }
+import ./account { joined_as, signed_in }
+import ./decisions { Provider, approval, asked, disabling, enabling, granted, with_acme_and_bo }
+import ./main { play }
+import ./requests { ask, statuses_of }
+import ./desk
+
+with scenarios, test_tabs
+
+fn cards(desk: BrowserTab) -> List<Text> { desk.texts(css(".desk-card h2")) }
+
+test "a disabled account's requests leave an open desk, and come back in their old places" {
+  play(() => {
+    Provider { engineer, bo, .. } = with_acme_and_bo()
+    _ = granted(engineer, bo, "198.19.0.0/24")
+    ask(bo, "198.19.1.0/24")
+    cy = joined_as("cy", company: "Cy")
+    for text in ["198.19.1.0/25", "198.19.0.0/25"] { ask(cy, text) }
+    (desk, office) = (engineer.open_tab("/desk"), engineer.open_tab("/people"))
+    all_four: List<Text> = ["198.18.1.0/24", "198.19.1.0/24", "198.19.1.0/25", "198.19.0.0/25"]
+    expect cards(desk) == all_four
+    expect desk.has_text(css(".desk-card:nth-child(3) .rivals"), "Bo (bo@example.com) is waiting")
+    wait(1m)
+    (since, history) = (checkpoint(), engineer.send(Server.desk.history()))
+
+    office.click("Disable bo@example.com")
+    expect becomes_true(5s, () => cards(desk) == ["198.19.1.0/25", "198.19.0.0/25"])
+    expect desk.texts(css(".totals dd")) == ["2", "1", "2", "1,280"]
+    expect desk.count(css(".rivals")) == 0
+    expect desk.texts(css(".verdict strong"))[1]
+      == "Would take over 128 addresses from Bo (bo@example.com)."
+    expect office.texts(css(".set-aside")) == ["2 set aside"]
+    expect office.has_text(css("tbody tr:nth-child(2)"), "bo@example.com")
+      and office.has_text(css("tbody tr:nth-child(2)"), "2 set aside")
+
+    office.click("Enable bo@example.com")
+    expect becomes_true(5s, () => cards(desk) == all_four)
+    expect office.count(css(".set-aside")) == 0
+    wait(1m)
+    expect since.outgoing_calls("MAIL").is_empty()
+    expect engineer.send(Server.desk.history()) == history
+  })
+}
+
+test "an approval that arrives just after its account is disabled is refused until it's enabled" {
+  play(() => {
+    Provider { engineer, bo, .. } = with_acme_and_bo()
+    free = asked(engineer, bo, "198.19.1.0/24")
+    desk = engineer.open_tab("/desk")
+    desk.click("Approve 198.19.1.0/24 for Bo (bo@example.com)")
+    desk.set_network(:late_request(2s))
+    desk.click("Approve")
+    engineer.send(disabling(free))
+    expect becomes_true(15s, () => desk.has_text(css("body"), "Bo (bo@example.com) is disabled"))
+    desk.close()
+
+    kill()
+    start([])
+    expect engineer.send(approval(free)) fails e and e.message.contains("is disabled")
+    expect engineer.send(Server.desk.overview()).waiting.is_empty()
+    engineer.send(enabling(free))
+    engineer.send(approval(free))
+    expect statuses_of(signed_in("bo")) == [:approved, :waiting]
+  })
+}
