@@ -74,6 +74,16 @@ pub State is saved_state.Stored {
       tx.keeps_rule("a status only moves on, and only by the right person", is_allowed_step)
     proved require kept_is_allowed_step
 
+    // This sees only the rows that changed, so it lets earlier approvals stand.
+    approves_only_enabled = requests.all_changes(before.requests, (key, _, new_row) => {
+      current = new_row else return true
+      peek(current).status is not :approved or not is_disabled(tx.members, key.0)
+    })
+
+    kept_approves_only_enabled =
+      tx.keeps_rule("no request is approved while its account is disabled", approves_only_enabled)
+    proved require kept_approves_only_enabled
+
     if not tx.skips_proof {
       proved require if before.gives_no_address_twice() { after.gives_no_address_twice() }
       proved require if before.is_filed_by_owner() { after.is_filed_by_owner() }

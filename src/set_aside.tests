@@ -1,8 +1,8 @@
 // While an account is disabled, its waiting requests are set aside.
 import test_tabs { BrowserTab, css }
 import server/scenarios { becomes_true, checkpoint, kill, start, wait }
-import ./account { joined_as, signed_in }
-import ./decisions { Provider, approval, asked, disabling, enabling, granted, with_acme_and_bo }
+import ./account { joined, joined_as, signed_in }
+import ./decisions { Provider, approval, asked, disabling, enabling, granted, refusal, with_acme_and_bo }
 import ./main { play }
 import ./requests { ask, statuses_of }
 import ./desk
@@ -63,5 +63,49 @@ test "an approval that arrives just after its account is disabled is refused unt
     engineer.send(enabling(free))
     engineer.send(approval(free))
     expect statuses_of(signed_in("bo")) == [:approved, :waiting]
+  })
+}
+
+type Name = ann | bo
+type Deed = ask | approve | decline | disable | enable
+data Step { name: Name, deed: Deed }
+
+// Each request is for a block of its own, so only a disabled account can stand in its way.
+test "whatever happens, the desk has just the enabled accounts' waiting requests, oldest first" (
+  steps: [Step; 8],
+) {
+  set_time_limit(2m)
+  play(() => {
+    engineer = signed_in("engineer")
+    var waiting = Name.all.map(name => asked(engineer, joined(name.name), "198.19.{Int(name)}.0/24"))
+    firsts = copy waiting
+    var disabled = Set<Text>()
+    for at, step in steps {
+      first = firsts[Int(step.name)]
+      id = first.customer.id
+      oldest = waiting.find_where(entry => entry.customer.id == id)
+      match step.deed {
+        :ask => if not disabled.has(id) {
+          waiting.push(asked(engineer, signed_in(step.name.name), "198.18.{at}.0/24"))
+        }
+        :approve => if oldest is some(place) {
+          expect engineer.post_call(approval(waiting[place])).status()
+            == if disabled.has(id) { 400 } else { 200 }
+          if not disabled.has(id) { _ = waiting.remove(place) }
+        }
+        :decline => if oldest is some(place) { engineer.send(refusal(waiting.remove(place))) }
+        :disable => {
+          engineer.send(disabling(first))
+          _ = disabled.add(id)
+        }
+        :enable => {
+          engineer.send(enabling(first))
+          _ = disabled.swap_remove(id)
+        }
+      }
+
+      expect engineer.send(Server.desk.overview()).waiting
+        == waiting.filter(entry => not disabled.has(entry.customer.id))
+    }
   })
 }

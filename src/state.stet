@@ -7,7 +7,7 @@ part rules
 
 import calls
 import server/backend { Staff, User }
-import server/members
+import server/members { Members }
 import server/private_rows { Private }
 import server/saved_state
 import server/store
@@ -40,6 +40,11 @@ pub type Key = (Text, Int)
 pub const sample_prefix = "sample-"
 
 pub fn is_sample(customer_id: Str) -> Bool { customer_id.starts_with(sample_prefix) }
+
+// A sample customer has no account, and so is never disabled.
+pub fn is_disabled(accounts: Members, customer_id: Str) -> Bool {
+  accounts.get(customer_id) is some(account) and account.disabled
+}
 
 pub data RequestIndexes { status: store.Index<Text> }
 

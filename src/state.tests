@@ -135,3 +135,22 @@ test "whatever its id, the engineer can't add to an account's requests or remove
   expect broken_rule(is_by_ann: false, (current, ann) => put(edit current, ann, 2, added)) == rule
   expect broken_rule(each(true, false), (current, ann) => current.requests.remove((ann, 1))) == rule
 }
+
+test "no request is approved while its account is disabled" {
+  var tx = saved_state.fake_tx("eve", Moment.epoch(), engineer_rank)
+  ann = members.add_account(edit tx, "someone@example.com", members.no_password(), database)
+  members.disable(edit tx, ann.id, members.allowed_by_app(), database)
+  var before = State {}
+  put(edit before, ann.id, 1, request("192.0.2.0/24"))
+  put(edit before, ann.id, 2, request("198.18.0.0/24", :approved))
+  var after = copy before
+  status: Status = each(:approved, :declined)
+  put(edit after, ann.id, 1, request("192.0.2.0/24", status))
+  saved_state.run_rules(before, after, edit tx)
+  expect tx.broken_rule.map(rule => Text(rule.text()))
+    == if status is :approved {
+      "no request is approved while its account is disabled"
+    } else {
+      none
+    }
+}
