@@ -7,7 +7,6 @@
 - **May the engineer approve her own request?** Yes, since there may be nobody else to. That's also how she protects the provider's own blocks.
 - **Should a note that names another customer's block be refused?** It isn't. The dialog reminds the engineer, but if she copies the desk's sentence into her note, the customer reads it. Refusing a note that has another customer's block or email address in it would stop that, but not a paraphrase.
 - **How long should a decision's mail be tried?** It's tried for three days, or until the relay refuses it, and then only the log says that it was dropped. Trying for ever would outlast any outage, but would also keep writing to a closed mailbox.
-- **Should disabling an account clear its waiting requests?** It doesn't, and the desk doesn't mark them. Anyone can join, so a stranger can leave 50 for each account, which the engineer has to decline one at a time.
 
 ## Rules that must always hold
 Who may see and do what:
@@ -30,6 +29,7 @@ The rules:
 12. The desk names the right holder of the addresses that a request would take over, and counts each address once.
 13. Wherever the engineer is told who a customer is, she's told their confirmed email address, since anyone can join under any name.
 14. Every email address that the engineer's screens give for a person is drawn in plain ASCII.
+15. No request is approved while its account is disabled, even if that happened a moment ago. Disabling and enabling change no request.
 
 ## Other rules
 - Only IPv4 blocks are taken, written as an address and a length, such as 203.0.113.0/24.
@@ -38,6 +38,9 @@ The rules:
 - A customer can't ask for a block that they already have waiting or approved.
 - A customer can have 50 requests waiting, and send 200 in any 24 hours.
 - The form warns of a private or reserved block, or one larger than a /16, but still sends it.
+- While an account is disabled, its waiting requests are set aside. They're off the desk, its totals and its warnings, and the People screen counts them. One can still be declined from an old screen. Enabling the account puts them back in their old places. Neither step sends mail or adds history.
+- A disabled account's approved blocks stay approved, still stand in others' way, and can be revoked.
+- An open desk shows someone else's change within about two seconds.
 - Revoking a block leaves any blocks that were subdivided from it approved.
 - The engineer can load made-up customers, and remove them again. They're the only requests that she can add for someone else, or remove, and never under an id that an account has. None is loaded if one would overlap a real customer's block.
 - If changing one digit would put a block inside one of the customer's own, the form and the desk both say so.

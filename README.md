@@ -4,7 +4,7 @@ Customers ask a small internet provider to carry their IPv4 address blocks, and 
 
 - **Customers** join with a code that's mailed to them. Their form spells out a block's first and last address, and names any mistake in it. They follow their own requests, and are emailed each decision.
 - **The engineer's desk** draws each request as a bright bar over the approved blocks, and says whose addresses it would take over and how many. She approves it, or declines with a note.
-- **Her other screens** list the routes, where she can look an address up or revoke an approval, her past decisions, and the accounts. She can make a stand-in an engineer, and any engineer can demote or disable another.
+- **Her other screens** list the routes, where she can look an address up or revoke an approval, her past decisions, and the accounts. She can make a stand-in an engineer, and any engineer can demote or disable another. Disabling an account sets its waiting requests aside until it's enabled.
 
 She's shown each character of an email address that's outside ASCII as its code point, as in noc@acm[U+0435].example. Look-alikes within ASCII, such as "rn" for "m", aren't caught.
 
@@ -27,11 +27,13 @@ The proofs take Stet's store, sign-in and mail on trust, and that a call reaches
 - No address is ever approved for two different customers.
 - Only an engineer approves, declines or revokes, and only a request's own customer withdraws it. A request is decided once, and after that an approval can only be revoked.
 - Nobody sends a request in another's name, and its block and reason never change. Nor is it removed. The exception is that an engineer can add and remove requests under a sample's id, and only if no account has that id.
+- No request is approved while its account is disabled.
 - An account's new request has that account's email address.
 
-**What each call saves** (src/decisions.stet, src/requests.stet):
-- An engineer's approval succeeds exactly when the request is waiting and overlaps no other customer's approved block, so a customer can always subdivide their own. She can always decline a waiting request, and revoke an approved one.
+**What each call saves** (src/decisions.stet, src/requests.stet, src/people.stet):
+- An engineer's approval succeeds exactly when the request is waiting, its account isn't disabled, and it overlaps no other customer's approved block, so a customer can subdivide their own. She can always decline a waiting request, and revoke an approved one.
 - A decision that succeeds gives that request its status, and her note if it takes one. Every other request stays as it was. A decision that's refused changes nothing and queues no mail.
+- Disabling or enabling an account changes no request.
 - A request is accepted exactly when its sender has an account, is within the limits, and doesn't have that block waiting or approved. It's saved with the block and reason that were sent. Sending and withdrawing touch no other request.
 - A customer can always withdraw their waiting request. Their list has all of their requests and no others, each with its saved block, reason, status and note.
 
@@ -44,7 +46,7 @@ The proofs take Stet's store, sign-in and mail on trust, and that a call reaches
 - A letter is sent to its own address and no other, with its own subject, and nothing is added to it from the store. That it arrives, and the wording of its text, are only tested.
 
 **The desk** (site/src/routing.stet):
-- The page is sent just the waiting and approved requests that are saved, each with its own block and customer. No two customers' approved blocks in that list overlap, given the first rule.
+- The desk's list has just the approved requests, and the waiting ones of accounts that aren't disabled, each with its own block and customer. That it's made from the current requests and accounts, and sent as it is, is only tested. No two customers' approved blocks in that list overlap, given the first rule.
 - No customer's name in that list has one of Unicode's direction controls, which could turn around the text after it.
 - Every customer's email address in that list is plain ASCII.
 - A request is found clear exactly when it overlaps no other customer's approved block.
@@ -67,6 +69,7 @@ The first group of rules is also checked on every change. A new release checks t
 - That a customer's last mail about a block tells of the last decision on it, while the relay fails and the server restarts.
 - That no account's id looks like a sample's. One that did would lose its mail, but not its requests.
 - That decisions survive races, lost replies, crashes and restarts. test/busy_desk.py races 2,000 approvals through the built server.
+- That an open desk follows an account that's disabled or enabled, that its requests return to their places, and the People screen's count of them.
 - That each other name on the engineer's screens has its email address beside it, that every address there is plain ASCII, and how one outside ASCII is spelled.
 - That the page asks before it discards a note or a request that's being written.
 - Page tests read back the sentences, the totals, the tables and where the bars are drawn.

@@ -124,6 +124,10 @@ pub fn State.requests_with(self, staff: Staff, status: Status) -> List<(Key, Req
   found
 }
 
+pub fn State.count_waiting(self, staff: Staff, customer_id: Str) -> Int {
+  @rows_under(customer_id).count(((_, stored)) => anyones(staff, stored).status is :waiting)
+}
+
 // Finds a request that's approved for another customer and overlaps this block, with its holder's
 // id.
 pub fn State.clash(self, staff: Staff, customer_id: Str, block: Block) -> (Text, Request)? {

@@ -2,12 +2,13 @@
 // status, so its customer and number are enough to say what she saw.
 import calls
 import server/backend { Staff, Tx }
+import server/members { Members }
 import ../share/customers { Customer, shown_email }
 import ../share/statuses { Status }
 import ./account
 import ./decision_mail
 import ./roles { Role }
-import ./state { Key, Request, State }
+import ./state { Key, Request, State, is_disabled }
 
 pub type Note = Text
   where not it.is_blank() and it.char_count() <= 500, "Write a note of up to 500 characters."
@@ -16,13 +17,13 @@ pub type Note = Text
 // exactly when it succeeds, and what it has saved then.
 export mutation approve(staff: Staff, edit db: State, edit tx: Tx, customer_id: Text, number: Int) {
   spec chosen = (customer_id, number)
-  claim succeeds == (is_engineer(staff) and (old db).can_approve(chosen))
+  claim succeeds == (is_engineer(staff) and (old db).can_approve((old tx).members, chosen))
   claim if succeeds { db.has_moved_only(old db, chosen, :approved) }
   claim if succeeds { has_told_only(db, chosen) }
   claim if fails { identical(db, old db) and identical(tx, old tx) }
 
   key: Key = (customer_id, number)
-  request = request_to_approve(db, staff, key)
+  request = request_to_approve(db, staff, tx.members, key)
   record(edit db, edit tx, key, Request { ..request, status: :approved, status_since: tx.now })
 }
 
@@ -94,21 +95,25 @@ fn request_to_decide(db: State, staff: Staff, key: Key, expected: Status) -> Req
   fail calls.invalid(message)
 }
 
-// This runs in the same transaction as the approval, so no other can come between them.
-fn request_to_approve(db: State, staff: Staff, key: Key) -> Request {
-  claim if is_engineer(staff) { succeeds == db.can_approve(key) }
+// This runs in the same transaction as the approval, so no other change can come between them.
+fn request_to_approve(db: State, staff: Staff, accounts: Members, key: Key) -> Request {
+  claim if is_engineer(staff) { succeeds == db.can_approve(accounts, key) }
 
   request = request_to_decide(db, staff, key, :waiting)
-  (holder_id, held) = db.clash(staff, key.0, request.block) else return request
-  holder = Customer {
-    id: holder_id,
-    name: account.name_of(db, holder_id),
-    email: shown_email(held.email),
+  if is_disabled(accounts, key.0) {
+    fail calls.invalid(
+      "{request.block.text()} wasn't approved, because the account of {label_of(db, key.0, request)} is disabled. Nothing has changed."
+    )
   }
 
+  (holder_id, held) = db.clash(staff, key.0, request.block) else return request
   fail calls.invalid(
-    "{request.block.text()} wasn't approved, because it overlaps {held.block.text()}, which is approved for {holder.label()}. Nothing has changed."
+    "{request.block.text()} wasn't approved, because it overlaps {held.block.text()}, which is approved for {label_of(db, holder_id, held)}. Nothing has changed."
   )
+}
+
+fn label_of(db: State, id: Str, theirs: Request) -> Text {
+  Customer { id, name: account.name_of(db, id), email: shown_email(theirs.email) }.label()
 }
 
 fn record(edit db: State, edit tx: Tx, key: Key, decided: Request) {

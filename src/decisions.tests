@@ -34,9 +34,13 @@ pub fn with_acme_and_bo() -> Provider {
   Provider { engineer, acme, bo, bos }
 }
 
-pub fn disabling(entry: Entry) -> ExportCall<()> { Server.people.set_disabled(entry.customer.id, true) }
+pub fn disabling(entry: Entry) -> ExportCall<()> {
+  Server.people.set_disabled(entry.customer.id, true)
+}
 
-pub fn enabling(entry: Entry) -> ExportCall<()> { Server.people.set_disabled(entry.customer.id, false) }
+pub fn enabling(entry: Entry) -> ExportCall<()> {
+  Server.people.set_disabled(entry.customer.id, false)
+}
 
 pub fn approval(entry: Entry) -> ExportCall<()> {
   Server.decisions.approve(entry.customer.id, entry.number)

@@ -86,9 +86,10 @@ pub proof fn adding_keeps_room(
   claim after.has_room_for_changes(start)
 }
 
-pub spec fn State.can_approve(self, key: Key) -> Bool {
+pub spec fn State.can_approve(self, accounts: Members, key: Key) -> Bool {
   @requests.row(key) is some(stored)
     and peek(stored).status is :waiting
+    and not is_disabled(accounts, key.0)
     and @has_room_for(stored.owner, peek(stored).block)
 }
 

@@ -34,6 +34,7 @@ pub data Person {
   role: Role,
   is_invited: Bool,
   is_disabled: Bool,
+  set_aside: Int,  // how many of their waiting requests are off the desk
   may_change: Bool,
 }
 
@@ -47,6 +48,7 @@ export query list(staff: Staff) -> List<Person> {
     role: roles.with_rank(member.role),
     is_invited: member.invited,
     is_disabled: member.disabled,
+    set_aside: if member.disabled { database.state().count_waiting(staff, member.id) } else { 0 },
     may_change: member.id != staff.id,
   })
 }
@@ -79,7 +81,8 @@ export mutation set_role(staff: Staff, edit _db: State, edit tx: Tx, id: Text, r
   members.set_role(edit tx, id, role.rank(), members.as_staff(staff), database)
 }
 
-// For someone who has left. They're signed out and can't sign in, and their rows stay.
+// For someone who has left, or isn't trusted. They're signed out and can't sign in. Their requests
+// stay as they are, and the desk leaves out those that are waiting.
 export mutation set_disabled(
   staff: Staff,
   edit _db: State,

@@ -1,11 +1,15 @@
 // While an account is disabled, its waiting requests are set aside.
+import tasks
 import test_tabs { BrowserTab, css }
 import server/scenarios { becomes_true, checkpoint, kill, start, wait }
 import ./account { joined, joined_as, signed_in }
-import ./decisions { Provider, approval, asked, disabling, enabling, granted, refusal, with_acme_and_bo }
+import ./decisions {
+  Provider, approval, asked, disabling, enabling, granted, refusal, revocation, with_acme_and_bo,
+}
 import ./main { play }
 import ./requests { ask, statuses_of }
 import ./desk
+import ./people
 
 with scenarios, test_tabs
 
@@ -66,6 +70,35 @@ test "an approval that arrives just after its account is disabled is refused unt
   })
 }
 
+test "a disabled account's blocks stay in others' way until she revokes them" {
+  play(() => {
+    Provider { engineer, bos, .. } = with_acme_and_bo()
+    acmes = engineer.send(Server.desk.routes())[0]
+    engineer.send(disabling(acmes))
+    expect engineer.send(Server.desk.routes()) == [acmes]
+    expect engineer.send(approval(bos)) fails e and e.message.contains("overlaps 198.18.0.0/22")
+    engineer.send(revocation(acmes))
+    engineer.send(approval(bos))
+  })
+}
+
+test "if disabling races an approval, the request is either approved or set aside" {
+  play(() => {
+    engineer = signed_in("engineer")
+    anns = asked(engineer, joined("ann"), "192.0.2.0/24")
+    simulate(only: [], () => {
+      statuses = tasks.map_index(2, i => {
+        engineer.post_call(if i == 0 { approval(anns) } else { disabling(anns) }).status()
+      })
+
+      overview = engineer.send(Server.desk.overview())
+      set_aside = engineer.send(Server.people.list()).sum(person => person.set_aside)
+      expect statuses[1] == 200 and overview.waiting.is_empty()
+      expect (statuses[0], overview.approved.size, set_aside) is (200, 1, 0) | (400, 0, 1)
+    })
+  })
+}
+
 type Name = ann | bo
 type Deed = ask | approve | decline | disable | enable
 data Step { name: Name, deed: Deed }
@@ -77,7 +110,8 @@ test "whatever happens, the desk has just the enabled accounts' waiting requests
   set_time_limit(2m)
   play(() => {
     engineer = signed_in("engineer")
-    var waiting = Name.all.map(name => asked(engineer, joined(name.name), "198.19.{Int(name)}.0/24"))
+    var waiting =
+      Name.all.map(name => asked(engineer, joined(name.name), "198.19.{Int(name)}.0/24"))
     firsts = copy waiting
     var disabled = Set<Text>()
     for at, step in steps {
@@ -106,6 +140,10 @@ test "whatever happens, the desk has just the enabled accounts' waiting requests
 
       expect engineer.send(Server.desk.overview()).waiting
         == waiting.filter(entry => not disabled.has(entry.customer.id))
+      for person in engineer.send(Server.people.list()) {
+        expect person.set_aside
+          == waiting.count(entry => entry.customer.id == person.id and disabled.has(person.id))
+      }
     }
   })
 }

@@ -20,7 +20,9 @@ view PeopleScreen() at "/people" in Shell {
   <header>
     <hgroup>
       <h1>"People"</h1>
-      <p>"Disabling an account signs it out, and leaves its requests and blocks as they are."</p>
+      <p>
+        "Disabling an account signs it out, and sets its waiting requests aside. Its approved blocks stay."
+      </p>
     </hgroup>
   </header>
   <div class="card stack">
@@ -45,6 +47,9 @@ view RoleBadges(person: Person) {
     <span class="badge" class.primary={person.role is :engineer}>{person.role.name}</span>
     if person.is_invited { <span class="badge warning">"invited"</span> }
     if person.is_disabled { <span class="badge danger">"disabled"</span> }
+    if person.set_aside > 0 {
+      <span class="badge set-aside">"{person.set_aside} set aside"</span>
+    }
   </span>
 }
 
