@@ -1,0 +1,114 @@
+// The engineer's note can't give a customer another's block or email address.
+import calls { ExportCall }
+import test_tabs { css }
+import server/scenarios { checkpoint, wait }
+import ./account { joined_as, joined_from }
+import ./decisions { Provider, asked, granted, with_acme_and_bo }
+import ./desk { Entry }
+import ./main { play }
+import ./requests { ask, statuses_of }
+import ./samples
+
+with scenarios, test_tabs
+
+fn declining(entry: Entry, note: Str) -> ExportCall<()> {
+  Server.decisions.decline(entry.customer.id, entry.number, note)
+}
+
+test "a note with another customer's block or address is refused, and stays in its dialog" {
+  play(() => {
+    Provider { engineer, bo, .. } = with_acme_and_bo()
+    since = checkpoint()
+    desk = engineer.open_tab("/desk")
+    desk.click("Decline 198.18.1.0/24 for Bo (bo@example.com)")
+    for (note, found) in [
+      ("It's more specific than their 198.18.0.0/22, so it would win.", "198.18.0.0/22"),
+      ("Ask (NOC@Acme.example).", "noc@acme.example"),
+      (
+        "Would take over 256 addresses from Acme (noc@acme.example). It's in their 198.18.0.0/22.",
+        "198.18.0.0/22, noc@acme.example",
+      ),
+    ] {
+      desk.type("Note to the customer", note)
+      desk.click("Decline")
+      wait(1m)
+      expect desk.has_text(css("dialog"), "would give another customer away. Leave out {found}.")
+      expect desk.value(css("textarea")) == note and statuses_of(bo) == [:waiting]
+      expect since.outgoing_calls("MAIL bo@example.com").is_empty()
+    }
+
+    desk.type("Note to the customer", "Please check 198.18.1.0/24 for a typo.")
+    desk.click("Decline")
+    expect desk.count(css("dialog")) == 0
+    expect bo.send(Server.requests.mine())[0].note == "Please check 198.18.1.0/24 for a typo."
+  })
+}
+
+test "a note may name the very block that's being decided" {
+  play(() => {
+    Provider { engineer, bo, bos, .. } = with_acme_and_bo()
+    note = "We can't route 198.18.0.0/22 for you."
+    engineer.send(declining(asked(engineer, bo, "198.18.0.0/22"), note))
+    expect engineer.send(declining(bos, note)) fails e and e.message.contains("198.18.0.0/22")
+    expect statuses_of(bo) == [:declined, :waiting]
+  })
+}
+
+test "a note may have a longer block or address, and an engineer's address but not her block" {
+  play(() => {
+    Provider { engineer, bo, bos, .. } = with_acme_and_bo()
+    _ = granted(engineer, engineer, "192.0.2.0/24")
+    _ = granted(engineer, joined_as("cy", company: "Cy"), "98.19.0.0/24")
+    for text in ["98.19.0.0/24", "192.0.2.0/24"] {
+      expect engineer.send(declining(bos, "Did you mean {text}?")) fails e
+        and e.message.contains(text)
+    }
+
+    engineer.send(
+      declining(
+        bos,
+        "Did you mean 198.19.0.0/24? Write to engineer@example.com or to thenoc@acme.example.",
+      )
+    )
+    expect statuses_of(bo) == [:declined]
+  })
+}
+
+test "revoking with such a note is refused too" {
+  play(() => {
+    Provider { engineer, bo, .. } = with_acme_and_bo()
+    _ = granted(engineer, bo, "198.19.0.0/24")
+    tab = engineer.open_tab("/routes")
+    tab.click("Revoke 198.19.0.0/24")
+    tab.type("Note to the customer", "This goes to noc@acme.example.")
+    tab.click("Revoke")
+    expect tab.has_text(css("dialog"), "Leave out noc@acme.example.")
+    expect tab.value(css("textarea")) == "This goes to noc@acme.example."
+    expect statuses_of(bo) == [:approved, :waiting]
+
+    tab.type("Note to the customer", "Your contract has ended.")
+    tab.click("Revoke")
+    expect statuses_of(bo) == [:revoked, :waiting]
+  })
+}
+
+test "an address is found as it was typed and as the desk spells it, and is named in ASCII" {
+  play(() => {
+    Provider { engineer, bos, .. } = with_acme_and_bo()
+    ask(joined_from("noc@acm\u{435}.example", company: "Acme"), "198.18.2.0/24")
+    for note in ["Ask noc@acm[U+0435].example.", "Ask noc@acm\u{435}.example."] {
+      expect engineer.send(declining(bos, note)) fails e
+        and e.message.ends_with("Leave out noc@acm[U+0435].example.")
+    }
+  })
+}
+
+test "a sample counts as a customer" {
+  play(() => {
+    Provider { engineer, bos, .. } = with_acme_and_bo()
+    engineer.send(Server.samples.load())
+    for secret in ["198.18.16.0/21", "network@hospital.example"] {
+      expect engineer.send(declining(bos, secret)) fails e and e.message.contains(secret)
+    }
+  })
+}
