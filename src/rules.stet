@@ -84,6 +84,20 @@ pub State is saved_state.Stored {
       tx.keeps_rule("no request is approved while its account is disabled", approves_only_enabled)
     proved require kept_approves_only_enabled
 
+    // Nobody can sign in as a sample, so the note that one is loaded with is let off.
+    has_discreet_note = requests.all_changes(before.requests, (key, old_row, new_row) => {
+      current = new_row else return true
+      if old_row is none and is_sample(key.0) { return true }
+      Request { block, status, note, .. } = peek(current)
+      not status.needs_note() or after.is_discreet(tx.members, current.owner, block, Wording(note))
+    })
+
+    kept_has_discreet_note = tx.keeps_rule(
+      "no new note has another customer's approved block or email address",
+      has_discreet_note,
+    )
+    proved require kept_has_discreet_note
+
     if not tx.skips_proof {
       proved require if before.gives_no_address_twice() { after.gives_no_address_twice() }
       proved require if before.is_filed_by_owner() { after.is_filed_by_owner() }

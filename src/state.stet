@@ -4,6 +4,7 @@ part access
 part changes
 part overlaps
 part rules
+part secrets
 
 import calls
 import server/backend { Staff, User }
@@ -13,6 +14,7 @@ import server/saved_state
 import server/store
 import ../share/blocks { Address, Block }
 import ../share/statuses { Status }
+import ./mentions { Wording }
 import ./roles { Role }
 
 // A form shows the message that follows each `where`.

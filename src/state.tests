@@ -154,3 +154,15 @@ test "no request is approved while its account is disabled" {
       none
     }
 }
+
+test "no new note has another customer's approved block or email address" {
+  for (note, is_discreet) in [
+    ("198.18.0.0/22 is taken", false),
+    ("Ask someone@example.com", false),
+    ("198.18.1.0/24 is only asked for", true),
+  ] {
+    declined = Request { ..request("198.18.2.0/24", :declined), note }
+    expect is_allowed("eve", engineer_rank, current => put(edit current, "di", 1, declined))
+      == is_discreet
+  }
+}
