@@ -5,7 +5,6 @@
 - **Can an approval be undone?** The brief doesn't say, but a mistaken one would otherwise keep a block from its real holder for good. So the engineer can revoke an approval, with a note.
 - **What does a request take over when it surrounds someone's block?** Nothing, since their more specific route still wins. The desk says so, and approval is still refused, because the blocks overlap.
 - **May the engineer approve her own request?** Yes, since there may be nobody else to. That's also how she protects the provider's own blocks.
-- **Should a note that names another customer's block be refused?** It isn't. The dialog reminds the engineer, but if she copies the desk's sentence into her note, the customer reads it. Refusing a note that has another customer's block or email address in it would stop that, but not a paraphrase.
 - **How long should a decision's mail be tried?** It's tried for three days, or until the relay refuses it, and then only the log says that it was dropped. Trying for ever would outlast any outage, but would also keep writing to a closed mailbox.
 
 ## Rules that must always hold
@@ -30,6 +29,7 @@ The rules:
 13. Wherever the engineer is told who a customer is, she's told their confirmed email address, since anyone can join under any name.
 14. Every email address that the engineer's screens give for a person is drawn in plain ASCII.
 15. No request is approved while its account is disabled, even if that happened a moment ago. Disabling and enabling change no request.
+16. No new note gives a customer another's approved block or email address, as the rules below define them, and a refused note changes nothing.
 
 ## Other rules
 - Only IPv4 blocks are taken, written as an address and a length, such as 203.0.113.0/24.
@@ -47,4 +47,7 @@ The rules:
 - The page asks before a suggestion, Escape or a click outside discards the engineer's note, and before "Edit and send again" replaces what's in the form.
 - A name is shown without Unicode's direction controls, which could turn around the address or block after it.
 - An email address may have characters outside ASCII, and its mail goes to it as it is. The engineer is shown each of those as its code point, in at least four capital hex digits, as in noc@acm[U+0435].example.
-- A customer is emailed each decision, with its note. If that mail is still unsent when their same block is decided again, only the later one goes. The note is the engineer's own words, so the app reminds her not to name another customer, but doesn't check.
+- A customer is emailed each decision, with its note. If that mail is still unsent when their same block is decided again, only the later one goes.
+- Declining or revoking is refused if the note has a block that's approved for another customer, written as an address and a length, unless it's the very block being decided. The same goes for the email address of another customer who has a request waiting, set aside or approved, in any capitals, as it was typed or as the desk spells it. Samples count as customers. An engineer's address is always allowed, but her approved blocks are like anyone's.
+- Only a whole block or address counts in a note, whatever punctuation is around it. A block is part of a longer one only if a digit touches it. An address is if a letter or a digit touches it, or is joined to it by one `.` or `-`, or in front by one `_`, `+` or `'`.
+- The refusal of a note lists all that was found, and the dialog keeps the note. Saved notes stay as they are. A name or a paraphrase isn't caught, so the dialog still reminds her.

@@ -6,6 +6,8 @@ Customers ask a small internet provider to carry their IPv4 address blocks, and 
 - **The engineer's desk** draws each request as a bright bar over the approved blocks, and says whose addresses it would take over and how many. She approves it, or declines with a note.
 - **Her other screens** list the routes, where she can look an address up or revoke an approval, her past decisions, and the accounts. She can make a stand-in an engineer, and any engineer can demote or disable another. Disabling an account sets its waiting requests aside until it's enabled.
 
+A note is refused if it has another customer's approved block or email address in it. A name or a paraphrase isn't caught, so the dialog reminds the engineer to leave those out.
+
 She's shown each character of an email address that's outside ASCII as its code point, as in noc@acm[U+0435].example. Look-alikes within ASCII, such as "rn" for "m", aren't caught.
 
 The app records decisions, and doesn't configure routers. NOTES.md has the rules and the open questions.
@@ -28,17 +30,18 @@ The proofs take Stet's store, sign-in and mail on trust, and that a call reaches
 - Only an engineer approves, declines or revokes, and only a request's own customer withdraws it. A request is decided once, and after that an approval can only be revoked.
 - Nobody sends a request in another's name, and its block and reason never change. Nor is it removed. The exception is that an engineer can add and remove requests under a sample's id, and only if no account has that id.
 - No request is approved while its account is disabled.
+- No new note is saved in which another customer's approved block is found, other than the block being decided. Nor is one with the email address of another customer who has a request waiting or approved, unless they're an engineer. Finding a block or an address in the text is only tested. The samples are loaded with a fixed note, which isn't checked.
 - An account's new request has that account's email address.
 
 **What each call saves** (src/decisions.stet, src/requests.stet, src/people.stet):
-- An engineer's approval succeeds exactly when the request is waiting, its account isn't disabled, and it overlaps no other customer's approved block, so a customer can subdivide their own. She can always decline a waiting request, and revoke an approved one.
+- An engineer's approval succeeds exactly when the request is waiting, its account isn't disabled, and it overlaps no other customer's approved block, so a customer can subdivide their own. She can decline a waiting request, or revoke an approved one, exactly when her note passes the rule above.
 - A decision that succeeds gives that request its status, and her note if it takes one. Every other request stays as it was. A decision that's refused changes nothing and queues no mail.
 - Disabling or enabling an account changes no request.
 - A request is accepted exactly when its sender has an account, is within the limits, and doesn't have that block waiting or approved. It's saved with the block and reason that were sent. Sending and withdrawing touch no other request.
 - A customer can always withdraw their waiting request. Their list has all of their requests and no others, each with its saved block, reason, status and note.
 
 **What a customer can learn** (src/privacy.stet):
-- Listing, sending and withdrawing give a customer the same replies and refusals, whatever requests anyone else has, of any status. That doesn't cover timing, or the calls about accounts. Nor does it cover what the engineer does: her note is her own words, and an approval shows that nobody else had the block.
+- Listing, sending and withdrawing give a customer the same replies and refusals, whatever requests anyone else has, of any status. That doesn't cover timing, or the calls about accounts. Nor does it cover what the engineer does: her note may still have a name or a paraphrase, and an approval shows that nobody else had the block.
 - The compiler keeps other modules from the table of requests, with its keys, counts and index. They go through src/access.stet, which only opens a row for its owner or an engineer. A function that's added there needs a proof of its own.
 
 **Mail** (src/decision_mail.stet):
@@ -69,6 +72,7 @@ The first group of rules is also checked on every change. A new release checks t
 - That a customer's last mail about a block tells of the last decision on it, while the relay fails and the server restarts.
 - That no account's id looks like a sample's. One that did would lose its mail, but not its requests.
 - That decisions survive races, lost replies, crashes and restarts. test/busy_desk.py races 2,000 approvals through the built server.
+- Finding a whole block or address in a note (src/mentions.stet), and what the refusal says that it found.
 - That an open desk follows an account that's disabled or enabled, that its requests return to their places, and the People screen's count of them.
 - That each other name on the engineer's screens has its email address beside it, that every address there is plain ASCII, and how one outside ASCII is spelled.
 - That the page asks before it discards a note or a request that's being written.
@@ -77,7 +81,7 @@ The first group of rules is also checked on every change. A new release checks t
 Beside their proofs, the desk's counts are compared with a model router, and reading a block with the standard library's parser.
 
 ## Where things are
-- src/ is the server. Start with state.stet, rules.stet and overlaps.stet, and then access.stet, which says who may see what. changes.stet and privacy.stet are only for proofs.
+- src/ is the server. Start with state.stet, rules.stet, overlaps.stet and secrets.stet, and then access.stet, which says who may see what. changes.stet and privacy.stet are only for proofs.
 - site/src/ is the page. impact.stet works out what a request would take over, routing.stet says what its answer has to be, and map_layout.stet places the bars.
 - share/ has what both sides use: the arithmetic of blocks, and how a customer is named.
 

@@ -144,6 +144,47 @@ pub fn State.clash(self, staff: Staff, customer_id: Str, block: Block) -> (Text,
   none
 }
 
+// Finds the other customers' blocks and email addresses that this customer can't be told in a note
+// about `block`.
+pub fn State.secrets_in(
+  self,
+  staff: Staff,
+  accounts: Members,
+  customer_id: Str,
+  block: Block,
+  note: Wording,
+) -> List<Text> {
+  claim if staff.role >= Role.engineer.rank() { succeeds }
+  claim if succeeds {
+    result.is_empty() == @keeps_secrets(accounts, customer_id, block, note)
+  }
+
+  var found = List<Text>()
+  keys = @open_keys()
+  for at, key in keys {
+    invariant found.is_empty() == (every i in 0..at {
+      if @requests.row(keys[i]) is some(earlier) and earlier.owner != customer_id {
+        not gives_away(note, earlier, block, accounts)
+      }
+    })
+
+    stored = @requests.get(key) else continue
+    if stored.owner == customer_id { continue }
+    theirs = anyones(staff, stored)
+    if theirs.status is :approved and theirs.block != block and note.has_block(theirs.block) {
+      found.push_unique(theirs.block.text())
+    }
+
+    if theirs.status.is_open()
+        and not is_engineer_account(accounts, stored.owner)
+        and note.has_email(theirs.email) {
+      found.push_unique(shown_email(theirs.email))
+    }
+  }
+
+  found
+}
+
 pub fn State.add_sample(edit self, _: Staff, key: Key, take request: Request) {
   @requests.insert(key, Private(key.0, request))
 }

@@ -28,6 +28,14 @@ pub spec fn State.has_moved_only(self, before: State, key: Key, status: Status) 
     and peek(current).status == status
 }
 
+// Whether every request that has changed since `before` is a new sample.
+pub spec fn State.has_added_only_samples(self, before: State) -> Bool {
+  every key: Key {
+    @requests.row(key) == before.requests.row(key)
+      or (before.requests.row(key) is none and is_sample(key.0))
+  }
+}
+
 // Whether every other request, and every other table, is as it was.
 spec fn State.differs_only_at(self, before: State, key: Key) -> Bool {
   identical(self, State { ..before, requests: @requests })

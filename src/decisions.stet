@@ -3,10 +3,12 @@
 import calls
 import server/backend { Staff, Tx }
 import server/members { Members }
+import ../share/blocks { Block }
 import ../share/customers { Customer, shown_email }
 import ../share/statuses { Status }
 import ./account
 import ./decision_mail
+import ./mentions { Wording }
 import ./roles { Role }
 import ./state { Key, Request, State, is_disabled }
 
@@ -36,7 +38,8 @@ export mutation decline(
   note: Note,
 ) {
   spec chosen = (customer_id, number)
-  claim succeeds == (is_engineer(staff) and (old db).request_at(chosen)?.status == some(:waiting))
+  claim succeeds
+    == (is_engineer(staff) and can_explain(old db, (old tx).members, chosen, :waiting, note))
   claim if succeeds { db.has_moved_only(old db, chosen, :declined) }
   claim if succeeds { db.request_at(chosen)?.note == note }
   claim if succeeds { has_told_only(db, chosen) }
@@ -44,6 +47,7 @@ export mutation decline(
 
   key: Key = (customer_id, number)
   request = request_to_decide(db, staff, key, :waiting)
+  check_note(db, staff, tx.members, key.0, request.block, note)
   record(edit db, edit tx, key, Request {
     ..request,
     status: :declined,
@@ -61,7 +65,8 @@ export mutation revoke(
   note: Note,
 ) {
   spec chosen = (customer_id, number)
-  claim succeeds == (is_engineer(staff) and (old db).request_at(chosen)?.status == some(:approved))
+  claim succeeds
+    == (is_engineer(staff) and can_explain(old db, (old tx).members, chosen, :approved, note))
   claim if succeeds { db.has_moved_only(old db, chosen, :revoked) }
   claim if succeeds { db.request_at(chosen)?.note == note }
   claim if succeeds { has_told_only(db, chosen) }
@@ -69,10 +74,18 @@ export mutation revoke(
 
   key: Key = (customer_id, number)
   request = request_to_decide(db, staff, key, :approved)
+  check_note(db, staff, tx.members, key.0, request.block, note)
   record(edit db, edit tx, key, Request { ..request, status: :revoked, status_since: tx.now, note })
 }
 
 spec fn is_engineer(staff: Staff) -> Bool { staff.role >= Role.engineer.rank() }
+
+// Whether the request has this status, and the note gives its customer nobody else's secret.
+spec fn can_explain(db: State, accounts: Members, key: Key, status: Status, note: Str) -> Bool {
+  db.request_at(key) is some(request)
+    and request.status == status
+    and db.keeps_secrets(accounts, key.0, request.block, Wording(note))
+}
 
 // Whether one mail was asked for, about this request as it's now saved.
 spec fn has_told_only(db: State, key: Key) -> Bool {
@@ -109,6 +122,26 @@ fn request_to_approve(db: State, staff: Staff, accounts: Members, key: Key) -> R
   (holder_id, held) = db.clash(staff, key.0, request.block) else return request
   fail calls.invalid(
     "{request.block.text()} wasn't approved, because it overlaps {held.block.text()}, which is approved for {label_of(db, holder_id, held)}. Nothing has changed."
+  )
+}
+
+fn check_note(
+  db: State,
+  staff: Staff,
+  accounts: Members,
+  customer_id: Str,
+  block: Block,
+  note: Str,
+) {
+  claim if is_engineer(staff) {
+    succeeds == db.keeps_secrets(accounts, customer_id, block, Wording(note))
+  }
+
+  found = db.secrets_in(staff, accounts, customer_id, block, Wording(note))
+  if found.is_empty() { return }
+  fail calls.invalid(
+    "This note would give another customer away. Leave out {found.join(", ")}.",
+    field: "note",
   )
 }
 

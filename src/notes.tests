@@ -2,8 +2,11 @@
 import calls { ExportCall }
 import test_tabs { css }
 import server/scenarios { checkpoint, wait }
+import ../share/statuses { Status }
 import ./account { joined_as, joined_from }
-import ./decisions { Provider, asked, granted, with_acme_and_bo }
+import ./decisions {
+  Provider, approval, asked, disabling, granted, refusal, revocation, with_acme_and_bo,
+}
 import ./desk { Entry }
 import ./main { play }
 import ./requests { ask, statuses_of }
@@ -110,5 +113,48 @@ test "a sample counts as a customer" {
     for secret in ["198.18.16.0/21", "network@hospital.example"] {
       expect engineer.send(declining(bos, secret)) fails e and e.message.contains(secret)
     }
+  })
+}
+
+test "only another's approved block is a secret, and their address while a request is open" {
+  play(() => {
+    Provider { engineer, bos, .. } = with_acme_and_bo()
+    cy = joined_as("cy", company: "Cy")
+    cys = asked(engineer, cy, "198.19.0.0/24")
+    status = each(Status.all)
+    if status is :approved | :revoked { engineer.send(approval(cys)) }
+    if status is :revoked { engineer.send(revocation(cys)) }
+    if status is :declined { engineer.send(refusal(cys)) }
+    if status is :withdrawn { cy.send(Server.requests.withdraw(1)) }
+
+    // Setting a request aside doesn't give up its customer's privacy.
+    if each(false, true) { engineer.send(disabling(cys)) }
+    reply = engineer.post_call(declining(bos, "198.19.0.0/24, cy@example.com or CY@example.com"))
+    match status {
+      :approved => expect reply.contains("Leave out 198.19.0.0/24, cy@example.com.")
+      :waiting => expect reply.contains("Leave out cy@example.com.")
+      else => expect reply.status() == 200
+    }
+  })
+}
+
+test "a customer can be told their own blocks and address, and the note stays once they're another's" {
+  play(() => {
+    Provider { engineer, acme, bo, bos } = with_acme_and_bo()
+    held = granted(engineer, bo, "198.19.0.0/24")
+    note = "We already route 198.19.0.0/24 for bo@example.com."
+    engineer.send(declining(bos, note))
+    engineer.send(revocation(held))
+    _ = granted(engineer, acme, "198.19.0.0/24")
+    expect bo.send(Server.requests.mine())[1].note == note
+  })
+}
+
+test "an address is named once, however many requests it has" {
+  play(() => {
+    Provider { engineer, acme, bos, .. } = with_acme_and_bo()
+    ask(acme, "198.19.0.0/24")
+    expect engineer.send(declining(bos, "noc@acme.example")) fails e
+      and e.message.ends_with("Leave out noc@acme.example.")
   })
 }

@@ -12,7 +12,7 @@ export mutation load(staff: Staff, edit db: State, edit tx: Tx) {
 
   for index, sample in samples {
     invariant if old db.gives_no_address_twice() { db.gives_no_address_twice() }
-    invariant db.has_room_for_changes(old db)
+    invariant db.has_room_for_changes(old db) and db.has_added_only_samples(old db)
 
     id: Text = "{sample_prefix}{sample.company.name}"
     if tx.members.get(id) is not none {

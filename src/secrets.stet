@@ -25,19 +25,22 @@ fn State.is_discreet(
 ) -> Bool {
   claim result == @keeps_secrets(accounts, customer_id, block, note)
 
-  approved = @requests.all_with_key(it => it.status, Status.approved.name).keys()
-  waiting = @requests.all_with_key(it => it.status, Status.waiting.name).keys()
-  open = approved + waiting
-  prove every key: Key {
-    if @request_at(key)?.status is some(:approved) | some(:waiting) { open.has(key) }
-  }
-
-  for key in open {
+  for key in @open_keys() {
     held = @requests.get(key) else continue
     if held.owner != customer_id and gives_away(note, held, block, accounts) { return false }
   }
 
   true
+}
+
+// The keys of the requests that are approved or waiting.
+fn State.open_keys(self) -> List<Key> {
+  claim every key: Key {
+    if @request_at(key)?.status is some(:approved) | some(:waiting) { result.has(key) }
+  }
+
+  @requests.all_with_key(it => it.status, Status.approved.name).keys()
+    + @requests.all_with_key(it => it.status, Status.waiting.name).keys()
 }
 
 // The customer already knows the block that's being decided, so a note may name that.

@@ -13,6 +13,7 @@ import server/private_rows { Private }
 import server/saved_state
 import server/store
 import ../share/blocks { Address, Block }
+import ../share/customers { shown_email }
 import ../share/statuses { Status }
 import ./mentions { Wording }
 import ./roles { Role }
