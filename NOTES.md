@@ -1,11 +1,7 @@
 # Notes
 
 ## Open questions
-- **Is a customer one account?** The brief doesn't say, so it is. Two colleagues with their own accounts are two customers, and can't subdivide each other's blocks.
-- **Can an approval be undone?** The brief doesn't say, but a mistaken one would otherwise keep a block from its real holder for good. So the engineer can revoke an approval, with a note.
-- **What does a request take over when it surrounds someone's block?** Nothing, since their more specific route still wins. The desk says so, and approval is still refused, because the blocks overlap.
-- **May the engineer approve her own request?** Yes, since there may be nobody else to. That's also how she protects the provider's own blocks.
-- **How long should a decision's mail be tried?** It's tried for three days, or until the relay refuses it, and then only the log says that it was dropped. Trying for ever would outlast any outage, but would also keep writing to a closed mailbox.
+There are none.
 
 ## Rules that must always hold
 Who may see and do what:
@@ -32,22 +28,26 @@ The rules:
 16. No new note gives a customer another's approved block or email address, as the rules below define them, and a refused note changes nothing.
 
 ## Other rules
+- A customer is one account. Two colleagues with their own accounts are two customers, and can't subdivide each other's blocks.
 - Only IPv4 blocks are taken, written as an address and a length, such as 203.0.113.0/24.
 - A block that doesn't begin at its first address is refused, and never rounded, since that's what a typo looks like.
 - A request that overlaps someone else's block is accepted like any other, since refusing it would reveal their block.
+- A request that surrounds someone's block takes nothing, since their more specific route still wins. The desk says so, and approval is still refused.
+- An engineer may approve her own request, which is how she protects the provider's own blocks.
 - A customer can't ask for a block that they already have waiting or approved.
 - A customer can have 50 requests waiting, and send 200 in any 24 hours.
 - The form warns of a private or reserved block, or one larger than a /16, but still sends it.
 - While an account is disabled, its waiting requests are set aside. They're off the desk, its totals and its warnings, and the People screen counts them. One can still be declined from an old screen. Enabling the account puts them back in their old places. Neither step sends mail or adds history.
 - A disabled account's approved blocks stay approved, still stand in others' way, and can be revoked.
 - An open desk shows someone else's change within about two seconds.
-- Revoking a block leaves any blocks that were subdivided from it approved.
+- An approval can be revoked, with a note. That leaves any blocks that were subdivided from it approved.
 - The engineer can load made-up customers, and remove them again. They're the only requests that she can add for someone else, or remove, and never under an id that an account has. None is loaded if one would overlap a real customer's block.
 - If changing one digit would put a block inside one of the customer's own, the form and the desk both say so.
 - The page asks before a suggestion, Escape or a click outside discards the engineer's note, and before "Edit and send again" replaces what's in the form.
 - A name is shown without Unicode's direction controls, which could turn around the address or block after it.
 - An email address may have characters outside ASCII, and its mail goes to it as it is. The engineer is shown each of those as its code point, in at least four capital hex digits, as in noc@acm[U+0435].example.
 - A customer is emailed each decision, with its note. If that mail is still unsent when their same block is decided again, only the later one goes.
+- A decision's mail is tried for three days, or until the relay refuses it. Then it's dropped, and only the log says so.
 - Declining or revoking is refused if the note has a block that's approved for another customer, written as an address and a length, unless it's the very block being decided. The same goes for the email address of another customer who has a request waiting, set aside or approved, in any capitals, as it was typed or as the desk spells it. Samples count as customers. An engineer's address is always allowed, but her approved blocks are like anyone's.
 - Only a whole block or address counts in a note, whatever punctuation is around it. A block is part of a longer one only if a digit touches it. An address is if a letter or a digit touches it, or is joined to it by one `.` or `-`, or in front by one `_`, `+` or `'`.
 - The refusal of a note lists all that was found, and the dialog keeps the note. Saved notes stay as they are. A name or a paraphrase isn't caught, so the dialog still reminds her.

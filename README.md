@@ -2,7 +2,7 @@
 
 Customers ask a small internet provider to carry their IPv4 address blocks, and its engineer privately sees whose traffic each approval would pull away.
 
-- **Customers** join with a code that's mailed to them. Their form spells out a block's first and last address, and names any mistake in it. They follow their own requests, and are emailed each decision.
+- **Customers** join with a code that's mailed to them. Their form spells out a block's first and last address, and names any mistake in it. They follow their own requests, and are emailed each decision. That mail is tried for three days, and their page has the decision either way.
 - **The engineer's desk** draws each request as a bright bar over the approved blocks, and says whose addresses it would take over and how many. She approves it, or declines with a note.
 - **Her other screens** list the routes, where she can look an address up or revoke an approval, her past decisions, and the accounts. She can make a stand-in an engineer, and any engineer can demote or disable another. Disabling an account sets its waiting requests aside until it's enabled.
 
@@ -10,7 +10,7 @@ A note is refused if it has another customer's approved block or email address i
 
 She's shown each character of an email address that's outside ASCII as its code point, as in noc@acm[U+0435].example. Look-alikes within ASCII, such as "rn" for "m", aren't caught.
 
-The app records decisions, and doesn't configure routers. NOTES.md has the rules and the open questions.
+The app records decisions, and doesn't configure routers. NOTES.md has the rules.
 
 ## Starting it
 It's written in Stet, and needs Node 22.15 or later.
