@@ -3,6 +3,7 @@
 
 Twenty customers, in pairs, each ask for 100 blocks that overlap their partner's. All 2,000
 approvals are sent from eight threads, and Python's own arithmetic then checks what was saved.
+Last, the longest note is checked against those blocks, and a full account is set aside.
 """
 import http.client
 import ipaddress
@@ -79,6 +80,27 @@ def race_round(engineer, customers, numbers):
         assert call(engineer, "decisions/decline", **request, note="Taken")[0] == 200
 
 
+def refuse_and_set_aside(engineer, stranger, approved):
+    for number in range(50):
+        assert call(stranger, "requests/send", block={"first": number, "length": 32}, reason="Spam")[0] == 200
+    stranger_id = call(engineer, "desk/overview")[1]["waiting"][0]["customer"]["id"]
+    request = {"customer_id": stranger_id, "number": 1}
+
+    secrets = [str(approved[0]), str(approved[-1])]
+    near_misses = " ".join(f"xcustomer{index}@example.com" for index in range(CUSTOMERS))
+    note = f"{secrets[0]} {secrets[1]} {near_misses}"[:500]
+    started = time.monotonic()
+    status, refusal, _ = call(engineer, "decisions/decline", **request, note=note)
+    print(f"a note of {len(note)} characters was checked in {time.monotonic() - started:.3f} s")
+    assert status == 400 and "@" not in refusal["message"], refusal
+    assert all(secret in refusal["message"] for secret in secrets), refusal
+
+    assert call(engineer, "people/set_disabled", id=stranger_id, is_disabled=True)[0] == 200
+    assert call(engineer, "desk/overview")[1]["waiting"] == []
+    assert call(engineer, "decisions/decline", **request, note=near_misses[:500])[0] == 200
+    assert sum(person["set_aside"] for person in call(engineer, "people/list")[1]) == 49
+
+
 def main():
     engineer = wait_for(sign_in_engineer)
     customers = [join(f"customer{index}") for index in range(CUSTOMERS)]
@@ -90,6 +112,7 @@ def main():
     print(f"{len(approved)} blocks were read in {time.monotonic() - started:.3f} s")
     assert len(approved) == CUSTOMERS * BLOCKS_EACH // 2
     assert not any(one.overlaps(other) for one, other in zip(approved, approved[1:]))
+    refuse_and_set_aside(engineer, join("stranger"), approved)
 
 
 with open("server.log", "w") as log:
