@@ -1,13 +1,13 @@
 # Notes
 
 ## Open questions
-There are none.
+- Should saving be refused if a line has changed its kind since the preview, without becoming a problem? For now it's saved, since the ticket only refuses problems. So if another engineer revokes a block that the preview called already here, saving enters it again, and she hasn't seen the warning. The notice after saving gives the true totals.
 
 ## Rules that must always hold
 Who may see and do what:
 - A visitor can sign in or join, and nothing else.
 - Anyone who is signed in can ask for a block with a reason, see their own requests, and withdraw one that's still waiting.
-- The engineer also sees everyone's waiting and decided requests, decides on them, and manages the accounts.
+- The engineer also sees everyone's waiting and decided requests, decides on them, enters the routes that are already carried, and manages the accounts.
 
 The rules:
 1. No address is ever approved for two different customers, even if the other approval happened a moment ago.
@@ -15,39 +15,58 @@ The rules:
 3. A customer's own blocks never stand in the way of their request, so they can subdivide them.
 4. Only the engineer approves, declines or revokes. Declining and revoking take a note.
 5. A customer sees only their own requests. Nothing that the form says or does depends on another customer's.
-6. Nobody sends or withdraws a request in another customer's name, apart from the samples (below).
-7. A request never changes once it's sent, so the block that's approved is the block that the engineer saw.
+6. Nobody sends or withdraws a request in another customer's name, apart from the samples (below) and an entered route, which is never a waiting request.
+7. A request never changes once it's sent, so the block that's approved is the block that the engineer saw. An entered route only passes to its holder's account, when they join.
 8. A request is decided once. After that, all that can happen is that an approval is revoked.
 9. A decision is saved, and leaves every other request as it was.
 10. A decision's mail goes only to that request's customer, and tells only of that request. It never follows the mail of a later decision on the same block.
 11. The block that the form spells out and sends is the one that was typed.
 12. The desk names the right holder of the addresses that a request would take over, and counts each address once.
-13. Wherever the engineer is told who a customer is, she's told their confirmed email address, since anyone can join under any name.
+13. Wherever the engineer is told who a customer is, she's told their email address, since anyone can join under any name. It's a confirmed one, or else it's marked "not joined".
 14. Every email address that the engineer's screens give for a person is drawn in plain ASCII.
 15. No request is approved while its account is disabled, even if that happened a moment ago. Disabling and enabling change no request.
 16. No new note gives a customer another's approved block or email address, as the rules below define them, and a refused note changes nothing.
+17. Only an engineer previews or saves a list of routes. A preview changes nothing, and a list is saved whole or not at all. Rule 1 holds even if another list came a moment ago.
+18. An entered route is seen only by engineers, and by the account that has confirmed its email address. Until then, joining, signing in and resetting a password reveal nothing of it.
+19. No entered route is lost, doubled or given to someone else by joining, an invitation, a withdrawn invitation, a restart, or saving the same list twice.
 
 ## Other rules
-- A customer is one account. Two colleagues with their own accounts are two customers, and can't subdivide each other's blocks.
+- A customer is one account, or one email address that has entered routes and hasn't joined. Two colleagues with their own accounts are two customers, and can't subdivide each other's blocks.
 - Only IPv4 blocks are taken, written as an address and a length, such as 203.0.113.0/24.
 - A block that doesn't begin at its first address is refused, and never rounded, since that's what a typo looks like.
 - A request that overlaps someone else's block is accepted like any other, since refusing it would reveal their block.
 - A request that surrounds someone's block takes nothing, since their more specific route still wins. The desk says so, and approval is still refused.
 - An engineer may approve her own request, which is how she protects the provider's own blocks.
 - A customer can't ask for a block that they already have waiting or approved.
-- A customer can have 50 requests waiting, and send 200 in any 24 hours.
+- A customer can have 50 requests waiting, and send 200 in any 24 hours. Entered routes count toward neither.
 - The form warns of a private or reserved block, or one larger than a /16, but still sends it.
 - While an account is disabled, its waiting requests are set aside. They're off the desk, its totals and its warnings, and the People screen counts them. One can still be declined from an old screen. Enabling the account puts them back in their old places. Neither step sends mail or adds history.
 - A disabled account's approved blocks stay approved, still stand in others' way, and can be revoked.
 - An open desk shows someone else's change within about two seconds.
 - An approval can be revoked, with a note. That leaves any blocks that were subdivided from it approved.
-- The engineer can load made-up customers, and remove them again. They're the only requests that she can add for someone else, or remove, and never under an id that an account has. None is loaded if one would overlap a real customer's block.
+- The engineer can load made-up customers, and remove them again. They're the only requests that she can remove, and are never under an id that an account has. None is loaded if one would overlap a real customer's block.
 - If changing one digit would put a block inside one of the customer's own, the form and the desk both say so.
 - The page asks before a suggestion, Escape or a click outside discards the engineer's note, and before "Edit and send again" replaces what's in the form.
 - A name is shown without Unicode's direction controls, which could turn around the address or block after it.
 - An email address may have characters outside ASCII, and its mail goes to it as it is. The engineer is shown each of those as its code point, in at least four capital hex digits, as in noc@acm[U+0435].example.
-- A customer is emailed each decision, with its note. If that mail is still unsent when their same block is decided again, only the later one goes.
+- A customer who has joined is emailed each decision, with its note. If that mail is still unsent when their same block is decided again, only the later one goes.
 - A decision's mail is tried for three days, or until the relay refuses it. Then it's dropped, and only the log says so.
 - Declining or revoking is refused if the note has a block that's approved for another customer, written as an address and a length, unless it's the very block being decided. The same goes for the email address of another customer who has a request waiting, set aside or approved, in any capitals, as it was typed or as the desk spells it. Samples count as customers. An engineer's address is always allowed, but her approved blocks are like anyone's.
 - Only a whole block or address counts in a note, whatever punctuation is around it. A block is part of a longer one only if a digit touches it. An address is if a letter or a digit touches it, or is joined to it by one `.` or `-`, or in front by one `_`, `+` or `'`.
 - The refusal of a note lists all that was found, and the dialog keeps the note. Saved notes stay as they are. A name or a paraphrase isn't caught, so the dialog still reminds her.
+
+## Rules for a list of routes
+- A list has up to 2,000 routes, one to a line: a block, the holder's email address and their name. Each of the first two fields ends at a comma or a tab, and the name is the rest of the line, so quotes mean nothing. Each field has to be one that the request form or joining would accept.
+- Spaces around a field, blank lines, and lines that begin with # after any spaces are ignored. Every other line counts toward the 2,000.
+- A line is the first of these that fits:
+  1. A problem, if a field is bad or missing.
+  2. Already here, if that holder has that very block approved, or on an earlier line. It's skipped.
+  3. A problem, if the holder's account is disabled, or the block overlaps another holder's that's approved or on any line. An approved one is named first.
+  4. Approves a request, if that holder has that very block waiting. That's an ordinary approval, with its mail.
+  5. New, with a warning if that block was ever revoked from that holder. The old entry stays revoked.
+- A line that lacks only a good name still counts as that holder's block for the other lines.
+- Saving takes the text that was previewed, and checks it all again. With any problem it saves nothing, the page shows the problems, and the text stays.
+- A new route is an approved block like any other, with the reason "Entered by our engineer". Entering it sends no mail.
+- The holder is whoever has that email address, matched as at sign-in. An account keeps its own name. A sample customer has no account, so is never the holder.
+- A holder who hasn't joined keeps the name and the spelling of the address that the engineer first gave, in a list or in an invitation that's still open. They're mailed no decision, then or later. Someone who is invited hasn't joined until they accept.
+- When a holder joins, accepts an invitation or is added by ADMIN_EMAIL, all their routes pass to that account, with any that were revoked and their notes.
