@@ -49,7 +49,7 @@ The proofs take Stet's store, sign-in and mail on trust, and that a call reaches
 - A letter is sent to its own address and no other, with its own subject, and nothing is added to it from the store. That it arrives, and the wording of its text, are only tested.
 
 **The desk** (site/src/routing.stet):
-- The desk's list has just the approved requests, and the waiting ones of accounts that aren't disabled, each with its own block and customer. That it's made from the current requests and accounts, and sent as it is, is only tested. No two customers' approved blocks in that list overlap, given the first rule.
+- The very reply that the desk gets has just the approved requests, and the waiting ones of accounts that aren't disabled, each with its own block and customer. The accounts are read a moment before the requests. No two customers' approved blocks in that list overlap, given the first rule.
 - No customer's name in that list has one of Unicode's direction controls, which could turn around the text after it.
 - Every customer's email address in that list is plain ASCII.
 - A request is found clear exactly when it overlaps no other customer's approved block.

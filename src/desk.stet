@@ -1,6 +1,7 @@
 // What the engineer reads.
 import server/backend { Request, Staff }
 import server/members { Members }
+import server/saved_state
 import ../share/blocks { Block }
 import ../share/customers { Customer, shown_email }
 import ../share/statuses { Status }
@@ -24,8 +25,22 @@ pub data Overview { waiting: List<Entry>, approved: List<Entry>, has_samples: Bo
 // A query that takes `db` can't read the accounts. So this one doesn't, and an open desk has it run
 // every two seconds, and not after each save.
 export query overview(staff: Staff, request: Request) -> Overview {
+  // The reply is just what `overview_of` made, so its claims hold of what the page gets.
+  claim if succeeds {
+    any overview_of(_, _, _) returned made { identical(made, result) }
+  }
+
+  // It's given the accounts and the requests as the store handed them over.
+  claim before overview_of(_, _, given) {
+    any saved_state.Database<State>.members(_) returned current { identical(given, current.value) }
+  }
+
   accounts = database.members()
-  database.read(request, db => overview_of(db, staff, accounts))
+  database.read(request, db => {
+    claim before overview_of(given, _, _) { identical(given, db) }
+
+    overview_of(db, staff, accounts)
+  })
 }
 
 // Those who have waited longest come first. A disabled account's waiting requests are set aside.
