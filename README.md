@@ -57,7 +57,7 @@ The proofs take Stet's store, sign-in and mail on trust, and that a call reaches
 - If it only surrounds other customers' blocks, it takes nothing, and each of them is found once, with the right count. Nested blocks' addresses are counted once, here and in the total.
 - A takeover's sentence ends with that count and that holder's name and email address. The wording of a list of holders, and of the line after the headline, is only tested.
 
-**The form** (site/src/reading.stet):
+**The form** (share/reading.stet):
 - A text is read as a block exactly when it's that block's one spelling, apart from spaces around it. The page only sends a block that spells the text that it read.
 - A block's first and last address are those that a router would match, and each is split into the right four numbers. Two blocks overlap exactly when they have an address in common.
 
@@ -83,7 +83,7 @@ Beside their proofs, the desk's counts are compared with a model router, and rea
 ## Where things are
 - src/ is the server. Start with state.stet, rules.stet, overlaps.stet and secrets.stet, and then access.stet, which says who may see what. changes.stet and privacy.stet are only for proofs.
 - site/src/ is the page. impact.stet works out what a request would take over, routing.stet says what its answer has to be, and map_layout.stet places the bars.
-- share/ has what both sides use: the arithmetic of blocks, and how a customer is named.
+- share/ has what both sides use: the arithmetic of blocks, reading one, and how a customer is named.
 
 The page uses Stet's look, data table, dialogs, toasts, tooltips and icons. It leaves out extra/zoomable, since each map already zooms to its request, extra/tree_view, since the routes need sorting and searching more than folding, and the combobox, since a note's three suggestions fit as buttons.
 

@@ -6,10 +6,10 @@ import icons { Icon }
 import unicode
 import widgets/toasts
 import ../../share/blocks { Block }
+import ../../share/reading { Problem, read_block }
 import ../../src/requests { Reason }
 import ./cautions { caution }
 import ./discarding { may_discard }
-import ./reading { Problem, read_block }
 import ./spelled_out { SpelledOut }
 import ./typos { likely_meant }
 

@@ -3,13 +3,13 @@ import extra/data_table { column }
 import widgets/relative_time { RelativeTime }
 import widgets/toasts
 import ../../share/blocks { around, dotted }
+import ../../share/reading { read_address }
 import ../../src/decisions { Note }
 import ../../src/desk { Entry }
 import ./entry_rows { BlockCell, CustomerCell, row_for, row_id }
 import ./impact { nearest_around }
 import ./layout { Shell }
 import ./note_dialog { NoteDialog }
-import ./reading { read_address }
 
 const revoke_notes: List<Text> = [
   "We've stopped routing this block, as you asked.",

@@ -1,7 +1,7 @@
 // Spots a block that's one digit away from lying in one of the customer's own. It's only ever given
 // their own blocks, so a suggestion can't reveal anyone else's.
 import ../../share/blocks { Block, dotted }
-import ./reading { read_block }
+import ../../share/reading { read_block }
 
 const max_guesses = 3
 

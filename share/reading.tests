@@ -1,5 +1,5 @@
 import addr
-import ../../share/blocks { block }
+import ./blocks { block }
 
 fn problem(typed: Str) -> Problem {
   :invalid(found) = read_block(typed) else panic("it was accepted")

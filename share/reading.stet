@@ -1,7 +1,7 @@
 // Reads a block as someone types it, and says exactly what's wrong if it isn't one. Nothing is
 // guessed or rounded, since a block that's nearly right is somebody else's.
 import unicode
-import ../../share/blocks { Address, Block, Length, around, dotted, size_of }
+import ./blocks { Address, Block, Length, around, dotted, size_of }
 
 // `is_unfinished` means that typing more could mend it. `guesses` are blocks that they may mean.
 pub data Problem { message: Text, is_unfinished: Bool = false, guesses: List<Block> = [] }
