@@ -46,6 +46,13 @@ pub proof fn having_is_matching(block: Block, address: Address) {
   claim block.has(address) == (address >> (32 - block.length) == block.first >> (32 - block.length))
 }
 
+// An address is in just one block of each length.
+pub proof fn one_of_each_length(address: Address, length: Length) {
+  claim every block: Block {
+    if block.length == length and block.has(address) { block == around(address, length) }
+  }
+}
+
 // The one way to write a block. `ip_dotted` is the standard library's definition.
 pub spec fn Block.spelling(self) -> [u8] { ip_dotted(@first) + "/" + signed_decimal(@length) }
 

@@ -133,7 +133,7 @@ pub fn State.count_waiting(self, staff: Staff, customer_id: Str) -> Int {
 pub fn State.clash(self, staff: Staff, customer_id: Str, block: Block) -> (Text, Request)? {
   claim if succeeds { (result is none) == @has_room_for(customer_id, block) }
 
-  for key in @requests.all_with_key(it => it.status, Status.approved.name).keys() {
+  for key in @approved_near(block).sorted() {
     stored = @requests.get(key) else continue
     held = anyones(staff, stored)
     if stored.owner != customer_id and held.status is :approved and held.block.overlaps(block) {

@@ -96,11 +96,63 @@ pub spec fn State.can_approve(self, accounts: Members, key: Key) -> Bool {
 fn State.is_free_for(self, customer_id: Str, block: Block) -> Bool {
   claim result == @has_room_for(customer_id, block)
 
-  for key in @requests.all_with_key(it => it.status, Status.approved.name).keys() {
+  for key in @approved_near(block) {
     if @requests.get(key) is some(held) and is_in_the_way(held, customer_id, block) { return false }
   }
 
   true
+}
+
+// Finds the approvals that could overlap this block without reading the rest, since one change may
+// have to ask about thousands. Each begins inside it, or where a larger block around it would.
+fn State.approved_near(self, block: Block) -> List<Key> {
+  claim every key: Key {
+    if @request_at(key) is some(held) and held.status is :approved and held.block.overlaps(block) {
+      result.has(key)
+    }
+  }
+
+  var near = @approved_beginning_in(block)
+  for length in 0..block.length {
+    invariant every key: Key {
+      if @request_at(key) is some(held)
+          and held.status is :approved
+          and (block.has(held.block.first)
+            or (held.block.length < length and held.block.has(block.first))) {
+        near.has(key)
+      }
+    }
+
+    proof blocks.one_of_each_length(block.first, length)
+    near.append(@requests.all_with_key(it => it.approved, around(block.first, length).first).keys())
+  }
+
+  prove every key: Key {
+    if @request_at(key) is some(held) and held.block.overlaps(block) {
+      block.has(held.block.first) or held.block.length < block.length
+    }
+  } by {
+    if @request_at(key) is some(held) { blocks.nest_or_are_apart(held.block, block) }
+  }
+
+  near
+}
+
+fn State.approved_beginning_in(self, block: Block) -> List<Key> {
+  claim every key: Key {
+    if @request_at(key) is some(held) and held.status is :approved and block.has(held.block.first) {
+      result.has(key)
+    }
+  }
+
+  found = @requests.all_by(it => it.approved).from(block.first).through(block.last()).keys()
+  prove every key: Key {
+    if @request_at(key) is some(held) and held.status is :approved {
+      @requests.rows_with(it => it.approved, held.block.first).get(key) is not none
+    }
+  }
+
+  found
 }
 
 fn is_in_the_way(held: Private<Request>, customer_id: Str, block: Block) -> Bool {

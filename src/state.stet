@@ -12,7 +12,7 @@ import server/members { Members }
 import server/private_rows { Private }
 import server/saved_state
 import server/store
-import ../share/blocks { Address, Block }
+import ../share/blocks { Address, Block, around }
 import ../share/customers { shown_email }
 import ../share/statuses { Status }
 import ./mentions { Wording }
@@ -49,12 +49,16 @@ pub fn is_disabled(accounts: Members, customer_id: Str) -> Bool {
   accounts.get(customer_id) is some(account) and account.disabled
 }
 
-pub data RequestIndexes { status: store.Index<Text> }
+pub data RequestIndexes {
+  status: store.Index<Text>,
+  approved: store.Index<Int>,  // by the block's first address
+}
 
 pub RequestIndexes is store.Indexes<Key, Private<Request>> {
   fn add_keys(edit self, _key: Key, stored: Private<Request>) {
-    status = stored.read_for_index(@status).status
+    Request { status, block, .. } = stored.read_for_index(@status)
     @status.add(status.name)
+    if status is :approved { @approved.add(block.first) }
   }
 }
 

@@ -83,6 +83,27 @@ test "no address is approved for two different customers" {
   expect not is_allowed("eve", engineer_rank, current => put(edit current, "di", 1, dis))
 }
 
+test "the index finds a block in the way just when a look at every block would" (
+  held: List<(u8, u8)>,
+  wanted: (u8, u8),
+) {
+  var current = State {}
+  for number, drawn in held {
+    put(edit current, "cy", number, Request {
+      ..request("0.0.0.0/0", :approved),
+      block: crowded(drawn),
+    })
+  }
+
+  expect current.is_free_for("di", crowded(wanted))
+    == not held.any(drawn => crowded(drawn).overlaps(crowded(wanted)))
+}
+
+// Blocks in and around one /24, so that they often overlap.
+fn crowded(drawn: (u8, u8)) -> Block {
+  around(blocks.from_octets(192, 0, 2, drawn.0), 32 - Int(drawn.1 % 10))
+}
+
 test "only the engineer adds a sample, and it can't overlap a real block" {
   (free, taken) = (request("203.0.113.0/24", :approved), request("198.18.0.0/24", :approved))
   expect is_allowed("eve", engineer_rank, current => put(edit current, "sample-radio", 1, free))
