@@ -1,0 +1,107 @@
+import server/scenarios { anonymous }
+import ../share/blocks { block }
+import ./account
+import ./main { play }
+
+// The ticket's list.
+pub const the_list = """
+  # From the old spreadsheet
+  198.18.0.0/22, noc@acme.example, Acme
+
+  198.18.2.0/24, NOC@Acme.example, ACME Ltd
+  198.19.0.0/24, bo@example.com, Robert, Sons & Co
+  198.18.0.0/22, noc@acme.example, Acme
+  """
+
+fn good(line: Int, text: Str, email: Str, name: UserName) -> Listed {
+  Listed { line, block: block(text), email: Text(email), name, mistakes: [] }
+}
+
+test "each route keeps its line's number, and its name is the rest of the line" {
+  from_spreadsheet =
+    the_list.replace("2, ", "2\t").replace("4, ", "4\t").replace("example, ", "example\t")
+  expect read_list(each(Text(the_list), "\u{feff}{from_spreadsheet.replace("\n", "\r\n")}\r\n"))
+    == [
+      good(2, "198.18.0.0/22", "noc@acme.example", "Acme"),
+      good(4, "198.18.2.0/24", "NOC@Acme.example", "ACME Ltd"),
+      good(5, "198.19.0.0/24", "bo@example.com", "Robert, Sons & Co"),
+      good(6, "198.18.0.0/22", "noc@acme.example", "Acme"),
+    ]
+}
+
+test "spaces around a field are ignored, and so are a spreadsheet's empty rows" {
+  expect read_list("\t\t\n  # note\n 192.0.2.0/24\u{a0} ,  cy@example.com \t Cy #1 \t\t")
+    == [good(3, "192.0.2.0/24", "cy@example.com", "Cy #1")]
+  expect read_list("") == []
+}
+
+fn mistakes_in(written: Str) -> Text { read_list(written)[0].mistakes.join(" ") }
+
+test "each field that's bad or missing is named" {
+  expect mistakes_in("203.0.113.5/24, cy@example.com, Cy")
+    == "A /24 can't begin at 203.0.113.5. Check the address and the length."
+  expect mistakes_in("\tcy@example.com\tCy") == "The block is missing."
+  expect mistakes_in("192.0.2.0/24, cy.example.com, Cy")
+    == "“cy.example.com” isn't a valid email address."
+  expect mistakes_in("192.0.2.0/24\t\tCy") == "The email address is missing."
+  expect mistakes_in("192.0.2.0/24, cy@example.com{each("", ",", ", ")}") == "The name is missing."
+  expect mistakes_in("192.0.2.0/24") == "The email address is missing. The name is missing."
+  expect mistakes_in("192.0.2.0/24, cy@example.com, {"é".repeat(100)}") == ""
+  expect mistakes_in("192.0.2.0/24, cy@example.com, {"é".repeat(101)}")
+    == "Give a name of up to 100 characters."
+}
+
+test "a mistake is quoted in plain ASCII" {
+  expect mistakes_in("n\u{43e}c@acme.example, n\u{43e}c\u{202e}, Acme")
+    == "“n[U+043E]c@acme” isn't a number. “n[U+043E]c[U+202E]” isn't a valid email address."
+}
+
+test "a line has mistakes just when it lacks a field" (written: Text) {
+  for route in read_list(
+    "{written}\n192.0.2.0/24,{written}\n192.0.2.0/24,cy@example.com,{written}"
+  ) {
+    expect route.mistakes.size
+      == [route.block is none, route.email is none, route.name is none].count(it => it)
+  }
+}
+
+test "a list can have 2,000 routes, however many lines are ignored" {
+  longest = "192.0.2.0/24, cy@example.com, Cy\n# note\n\n".repeat(2_000)
+  expect read_list(longest).size == 2_000
+  expect read_list("{longest}x") fails e and e.message.contains("too long")
+}
+
+test "a list takes just the email addresses that joining does" with scenarios {
+  play(() => {
+    for email in [
+      "a@b.c",
+      "a@b",
+      "a..b@ex.com",
+      "a@-ex.com",
+      "a@ex_x.com",
+      "a@1.2.3.4",
+      "\"a\"@ex.com",
+      "a@ex.com.",
+      "a/b@ex.com",
+      "a%b@ex.com",
+      "a!b@ex.com",
+      "a+b@ex.com",
+      "o'b@ex.com",
+      "a b@ex.com",
+      "a@b@ex.com",
+      "a@bücher.example",
+      "a\u{200b}@ex.com",
+      "a@ex\u{3002}x.com",
+      "a\u{ff20}b@ex.com",
+      "<a@ex.com>",
+      "a[U+0435]@ex.com",
+      "{"a".repeat(64)}@ex.com",
+      "{"a".repeat(65)}@ex.com",
+      "a@{"x".repeat(64)}.com",
+    ] {
+      reply = anonymous().post_call(Server.account.join("Cy", email, "a-password", none))
+      expect (email, mistakes_in("192.0.2.0/24, {email}, Cy") == "")
+        == (email, reply.status() == 200)
+    }
+  })
+}
