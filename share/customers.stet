@@ -1,9 +1,14 @@
 // How the engineer is told who someone is.
 
-pub data Customer { id: Text, name: ShownName, email: ShownEmail }
+pub data Customer { id: Text, name: ShownName, email: ShownEmail, is_unjoined: Bool = false }
 
-// Anyone can join under any name, so a name never goes without the confirmed address.
-pub fn Customer.label(self) -> Text { "{@name} ({@email})" }
+// Anyone can join under any name, so a name never goes without the email address.
+pub fn Customer.label(self) -> Text { "{@name} ({@marked_email()})" }
+
+// Until they join, nobody has confirmed the address that the engineer typed.
+pub fn Customer.marked_email(self) -> Text {
+  if @is_unjoined { "{@email}, not joined" } else { @email }
+}
 
 // Many letters outside ASCII look just like one inside it, or like each other.
 pub type ShownEmail = Text where it.is_ascii()

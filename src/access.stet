@@ -128,6 +128,11 @@ pub fn State.count_waiting(self, staff: Staff, customer_id: Str) -> Int {
   @rows_under(customer_id).count(((_, stored)) => anyones(staff, stored).status is :waiting)
 }
 
+// The email address in a customer's requests, if they have any.
+pub fn State.email_of(self, staff: Staff, customer_id: Str) -> Text? {
+  anyones(staff, try @requests.get((customer_id, 1))).email
+}
+
 // Finds a request that's approved for another customer and overlaps this block, with its holder's
 // id.
 pub fn State.clash(self, staff: Staff, customer_id: Str, block: Block) -> (Text, Request)? {

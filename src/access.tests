@@ -93,7 +93,10 @@ fn set_up_users(name: Str) -> Customer {
   Customer {
     people: [user],
     staff: [copy engineer],  // She may see every customer's data.
-    staff_only: ["/_calls/people/*", "/_calls/desk/*", "/_calls/decisions/*", "/_calls/samples/*"],
+    staff_only: [
+      "/_calls/people/*", "/_calls/desk/*", "/_calls/decisions/*", "/_calls/entering/*",
+      "/_calls/samples/*",
+    ],
     refused: [(signed_out, "/_calls/account/me")],
     leavers: [(leaver, engineer.new_call(Server.people.set_disabled(leaver_id, true)))],
   }

@@ -1,15 +1,24 @@
 // Joining, signing in, and a user's own account.
 import calls
 import server/backend { Password, Session, User }
-import ../share/customers { ShownName, shown_name }
+import ../share/customers { Customer, ShownName, shown_email, shown_name }
 import ../share/joining { anyone_may_join }
 import ./account_mail
 import ./roles { Role }
-import ./state { database, State }
+import ./state { database, State, is_unjoined }
 
 pub type UserName = state.UserName
 
 pub fn name_of(db: State, user_id: Str) -> ShownName { shown_name(db.names.get(user_id) else "") }
+
+// A customer as the engineer is told of them.
+pub fn customer(db: State, id: Str, email: Str) -> Customer {
+  shown_customer(id, db.names.get(id) else "", email)
+}
+
+pub fn shown_customer(id: Str, name: Str, email: Str) -> Customer {
+  Customer { id, name: shown_name(name), email: shown_email(email), is_unjoined: is_unjoined(id) }
+}
 
 pub data Me { name: ShownName, role: Role }
 

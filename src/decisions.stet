@@ -4,7 +4,6 @@ import calls
 import server/backend { Staff, Tx }
 import server/members { Members }
 import ../share/blocks { Block }
-import ../share/customers { Customer, shown_email }
 import ../share/statuses { Status }
 import ./account
 import ./decision_mail
@@ -146,7 +145,7 @@ fn check_note(
 }
 
 fn label_of(db: State, id: Str, theirs: Request) -> Text {
-  Customer { id, name: account.name_of(db, id), email: shown_email(theirs.email) }.label()
+  account.customer(db, id, theirs.email).label()
 }
 
 fn record(edit db: State, edit tx: Tx, key: Key, decided: Request) {

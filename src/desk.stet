@@ -7,7 +7,7 @@ import ../share/customers { Customer, shown_email }
 import ../share/statuses { Status }
 import ./account
 import ./samples
-import ./state { Key, State, database, is_disabled }
+import ./state { Key, State, database, is_disabled, is_unjoined }
 
 pub data Entry {
   customer: Customer,
@@ -79,7 +79,7 @@ fn entries(db: State, staff: Staff, status: Status) -> List<Entry> {
   claim if succeeds { are_all_with(status, result, db, _ => true) }
 
   db.requests_with(staff, status).map((((id, number), request)) => Entry {
-    customer: Customer { id, name: account.name_of(db, id), email: shown_email(request.email) },
+    customer: account.customer(db, id, request.email),
     number,
     block: request.block,
     reason: request.reason,
@@ -104,6 +104,7 @@ spec fn are_all_with(
       and request.block == entry.block
       and entry.customer.email == shown_email(request.email)
       and entry.customer.name == account.name_of(db, entry.customer.id)
+      and entry.customer.is_unjoined == is_unjoined(entry.customer.id)
   })
     and (every key: Key {
       if db.request_at(key)?.status == some(status) and is_included(key.0) {

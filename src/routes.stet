@@ -6,6 +6,7 @@ import ./account_mail
 import ./decision_mail
 import ./decisions
 import ./desk
+import ./entering
 import ./people
 import ./requests
 import ./reset
@@ -24,6 +25,7 @@ pub fn add(edit router: backend.Router) {
   account.add_routes(edit router)
   decisions.add_routes(edit router)
   desk.add_routes(edit router)
+  entering.add_routes(edit router)
   people.add_routes(edit router)
   requests.add_routes(edit router)
   reset.add_routes(edit router)

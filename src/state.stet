@@ -2,6 +2,7 @@
 // the reply is sent.
 part access
 part changes
+part holders
 part overlaps
 part rules
 part secrets
@@ -15,6 +16,7 @@ import server/store
 import ../share/blocks { Address, Block, around }
 import ../share/customers { shown_email }
 import ../share/statuses { Status }
+import ./email_addresses { sign_in_key }
 import ./mentions { Wording }
 import ./roles { Role }
 

@@ -26,7 +26,7 @@ pub fn row_for(entry: Entry) -> EntryRow {
     block: entry.block.text(),
     range: words.range(entry.block),
     customer: entry.customer.name,
-    email: entry.customer.email,
+    email: entry.customer.marked_email(),
     reason: entry.reason,
     status: entry.status,
     since: entry.status_since,

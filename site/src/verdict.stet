@@ -10,7 +10,7 @@ pub fn verdict_on(request: Entry, approved: [Entry]) -> Verdict {
   claim match impact_of(request, approved) {
     :clear => result.headline == "Would take over nobody else's addresses."
     :takes(found) => result.headline.ends_with(
-      " {addresses(found.taken)} from {found.holder.name} ({found.holder.email})."
+      " {addresses(found.taken)} from {found.holder.name} ({found.holder.marked_email()})."
     )
     :surrounds(found) => result.headline == "Overlaps {list_shares(found)}."
   }
