@@ -183,11 +183,28 @@ pub fn State.secrets_in(
     if theirs.status.is_open()
         and not is_engineer_account(accounts, stored.owner)
         and note.has_email(theirs.email) {
-      found.push_unique(shown_email(theirs.email))
+      mark = if is_unjoined(key.0) { " (not joined)" } else { "" }
+      found.push_unique("{shown_email(theirs.email)}{mark}")
     }
   }
 
   found
+}
+
+// Adds an approved route after the holder's other requests. The rules say which may be added.
+pub fn State.enter(edit self, _: Staff, now: Moment, holder_id: Str, email: Str, block: Block) {
+  request = Request {
+    block,
+    reason: entered_reason,
+    email,
+    sent_at: now,
+    status: :approved,
+    status_since: now,
+    note: "",
+    is_entered: true,
+  }
+
+  @requests.insert((holder_id, @requests.count_under(holder_id) + 1), Private(holder_id, request))
 }
 
 pub fn State.add_sample(edit self, _: Staff, key: Key, take request: Request) {

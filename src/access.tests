@@ -9,6 +9,7 @@ import ./main { play }
 import ./people { invited }
 import ./requests { ask, statuses_of }
 import ./reset
+import ./entering
 
 // This fails if a user can see or change what's another's, or use what's only for the engineer. It
 // finds each export by itself.
@@ -30,10 +31,12 @@ test "only the engineer can tell what a customer's email address is" with scenar
     (engineer, (bo, _)) = (signed_in("engineer"), invited("bo"))
     _ = worlds.secretly_either(
       owner: engineer,
-      outsiders: [bo, anonymous()],
+      outsiders: [copy bo, anonymous()],
       () => engineer.post_call(Server.people.invite("Ann", "ann@example.com", :customer)),
       () => engineer.post_call(Server.people.invite("Ann", "amy@example.com", :customer)),
     )
+
+    for outsider in [bo, anonymous()] { send_list(outsider, "192.0.2.0/24, ann@example.com, Ann") }
   })
 }
 
@@ -57,6 +60,9 @@ test "nothing that a customer reads or sends tells them of another's requests or
 
     for text in ["198.18.0.0/16", "192.0.2.0/24"] { ask(bo, text) }
     bo.send(Server.requests.withdraw(2))
+    for outsider in [copy bo, anonymous()] {
+      send_list(outsider, "198.18.0.0/16, bo@example.com, Bo")
+    }
 
     // A decision shows him nothing more, even on a block that she once had or asked for.
     engineer.send(refusal(asked(engineer, bo, "198.18.0.0/25")))
@@ -70,6 +76,11 @@ test "nothing that a customer reads or sends tells them of another's requests or
       outsider.send(Server.reset.set_password(mailed_code(name, since), "another-password"))
     }
   })
+}
+
+fn send_list(outsider: TestClient, text: Str) {
+  _ = outsider.post_call(Server.entering.preview(text))
+  _ = outsider.post_call(Server.entering.save(text))
 }
 
 // In order, the five /24s in this /16 are approved, revoked, declined, withdrawn and waiting.

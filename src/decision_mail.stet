@@ -8,7 +8,7 @@ import server/mail
 import server/saved_state { Tx }
 import ../share/blocks
 import ./mail_settings { Mailer }
-import ./state { Request, database, is_sample }
+import ./state { Request, database, is_sample, is_unjoined }
 
 data Letter { to: Text, subject: Text, text: Text }
 Letter is Json { is_saved = true }
@@ -22,10 +22,11 @@ Letters is jobs.Queue {
 
 pub fn queue(edit tx: Tx, customer_id: Str, decided: Request) {
   claim before post(_, _, letter) { letter == letter_about(decided) }
-  claim post.calls.size == if is_sample(customer_id) { 0 } else { 1 }
+  claim post.calls.size == if is_sample(customer_id) or is_unjoined(customer_id) { 0 } else { 1 }
   claim never uses jobs.Queue.add except [post]
 
-  if is_sample(customer_id) { return }
+  // Nobody has confirmed either one's address.
+  if is_sample(customer_id) or is_unjoined(customer_id) { return }
 
   post(edit tx, "{customer_id} {decided.block.text()}", letter_about(decided))
 }

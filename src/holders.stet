@@ -16,3 +16,20 @@ pub fn holder_id(accounts: Members, email: Str) -> Text {
   if accounts.by_name(email) is some(account) and not account.invited { return account.id }
   unjoined_id(email)
 }
+
+// Whether the engineer may add this row. It's never a waiting request.
+fn is_entry(accounts: Members, key: Key, added: Private<Request>) -> Bool {
+  Request { status, reason, email, .. } = peek(added)
+  status is :approved
+    and reason == entered_reason
+    and added.owner == key.0
+    and key.0 == holder_id(accounts, email)
+    and accounts.by_name(email)?.disabled != true
+}
+
+// Whether no other request of this customer's has that very block approved.
+fn State.is_only_approval(self, key: Key, block: Block) -> Bool {
+  @requests.all_with_key(it => it.approved, block.first).keys().all(other => {
+    other == key or other.0 != key.0 or @requests.get(other).map(held => peek(held).block) != block
+  })
+}

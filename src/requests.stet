@@ -74,7 +74,7 @@ spec fn may_send(earlier: [Request], block: Block, now: Moment) -> Bool {
     request.block != block or request.status is not :waiting | :approved
   })
     and earlier.count(request => request.status is :waiting) < 50
-    and earlier.count(request => now - request.sent_at < 24h) < 200
+    and earlier.count(request => not request.is_entered and now - request.sent_at < 24h) < 200
 }
 
 fn check_is_new(block: Block, earlier: [Request]) {
@@ -95,7 +95,8 @@ fn check_limits(earlier: [Request], now: Moment) {
     )
   }
 
-  if earlier.count(request => now - request.sent_at < 24h) >= max_per_day {
+  if earlier.count(request => not request.is_entered and now - request.sent_at < 24h)
+      >= max_per_day {
     fail calls.invalid("You've sent {max_per_day} requests in a day. Try again tomorrow.")
   }
 }

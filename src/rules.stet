@@ -27,10 +27,26 @@ pub State is saved_state.Stored {
       tx.keeps_rule("a request has the email address of its customer's account", has_own_address)
     proved require kept_own_address
 
+    // Later rules let a route be entered, so this says which can be.
+    is_fairly_entered = requests.all_changes(before.requests, (key, old_row, new_row) => {
+      added = new_row else return true
+      if old_row is not none or not peek(added).is_entered { return true }
+      is_engineer
+        and is_entry(tx.members, key, added)
+        and after.is_only_approval(key, peek(added).block)
+    })
+
+    kept_is_fairly_entered = tx.keeps_rule(
+      "only the engineer enters a route, once, and for whoever has its email address",
+      is_fairly_entered,
+    )
+    proved require kept_is_fairly_entered
+
     // This makes no exception for the samples, so it holds whatever an account's id looks like.
     spares_accounts = requests.all_changes(before.requests, (key, old_row, new_row) => {
       tx.members.get(key.0) is none
-        or (new_row is not none and (old_row is not none or key.0 == tx.user_id))
+        or (new_row is some(current)
+          and (old_row is not none or key.0 == tx.user_id or peek(current).is_entered))
     })
 
     kept_spares_accounts = tx.keeps_rule(
@@ -41,8 +57,9 @@ pub State is saved_state.Stored {
 
     // The next three rules let the engineer add and remove the sample customers' requests.
     in_own_name = requests.all_changes(before.requests, (key, old_row, new_row) => {
-      old_row is not none
-        or (new_row?.owner == key.0 and (key.0 == tx.user_id or (is_engineer and is_sample(key.0))))
+      added = new_row else return true
+      if old_row is not none or peek(added).is_entered { return true }
+      added.owner == key.0 and (key.0 == tx.user_id or (is_engineer and is_sample(key.0)))
     })
 
     kept_in_own_name =
@@ -62,6 +79,7 @@ pub State is saved_state.Stored {
     is_allowed_step = requests.all_changes(before.requests, (key, old_row, new_row) => {
       current = new_row else return true
       if old_row is none and is_engineer and is_sample(key.0) { return true }
+      if old_row is none and peek(current).is_entered { return true }
       may_move(
         old_row.map(previous => peek(previous).status),
         peek(current).status,

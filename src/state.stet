@@ -30,13 +30,17 @@ pub type Reason = Text
 pub data Request {
   block: Block,
   reason: Reason,
-  // Anyone can give any name when they join, so the engineer goes by this confirmed address.
+  // Anyone can give any name when they join, so the engineer goes by this address. It's confirmed,
+  // unless its holder hasn't joined.
   email: Text,
   sent_at: Moment,
   status: Status = :waiting,
   status_since: Moment,
-  note: Text = "",  // from the engineer to the customer
+  note: Text = "",           // from the engineer to the customer
+  is_entered: Bool = false,  // The engineer brought it in from a list, and nobody asked for it.
 } where status.needs_note() != note.is_blank()
+
+pub const entered_reason = "Entered by our engineer"
 
 // The customer's id and the request's number.
 pub type Key = (Text, Int)

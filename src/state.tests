@@ -187,3 +187,41 @@ test "no new note has another customer's approved block or email address" {
       == is_discreet
   }
 }
+
+fn entry(text: Str, email: Str) -> Request {
+  Request { ..request(text, :approved), reason: entered_reason, email, is_entered: true }
+}
+
+const entering_rule =
+  "only the engineer enters a route, once, and for whoever has its email address"
+
+test "only the engineer enters a route, and it's approved and under its email address" {
+  (acme, route) = (unjoined_id("noc@acme.example"), entry("203.0.113.0/24", "NOC@acme.example"))
+  expect broken_rule(is_by_ann: false, (current, _) => put(edit current, acme, 1, route)) is none
+  expect broken_rule(is_by_ann: true, (current, _) => put(edit current, acme, 1, route))
+    == entering_rule
+  for unfair in [
+    Request { ..route, status: :waiting },
+    Request { ..route, reason: "They asked for it" },
+    Request { ..route, email: "noc@acm\u{435}.example" },
+  ] {
+    expect broken_rule(is_by_ann: false, (current, _) => put(edit current, acme, 1, unfair))
+      == entering_rule
+  }
+
+  doubled = broken_rule(is_by_ann: false, (current, _) => {
+    for number in 1..=2 { put(edit current, acme, number, route) }
+  })
+
+  expect doubled == entering_rule
+}
+
+test "a customer can't pass their request off as entered" {
+  passed_off = Request {
+    ..entry("203.0.113.0/24", "someone@example.com"),
+    status: each(:waiting, :approved),
+  }
+
+  expect broken_rule(is_by_ann: true, (current, ann) => put(edit current, ann, 2, passed_off))
+    == entering_rule
+}
