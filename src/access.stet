@@ -74,6 +74,23 @@ pub fn State.replace_request(edit self, key: Key, take request: Request) {
   @requests.put(key, Private(key.0, request))
 }
 
+// Gives an account the routes that were entered for its address, in the change that confirms that
+// address. It has no requests yet, so they keep their numbers. This tells its caller nothing.
+pub fn State.receive_routes(edit self, tx: saved_state.Tx) {
+  account = tx.members.get(tx.user_id) else panic("whoever has just joined has an account")
+  former_id = unjoined_id(account.name)
+  routes = @rows_under(former_id)
+  if not routes.all(((key, stored)) => is_due_to(tx.members, tx.user_id, key, stored)) { return }
+
+  for (key, stored) in routes {
+    @requests.remove(key)
+    received = Request { ..peek(stored), email: account.name }
+    @requests.insert((tx.user_id, key.1), Private(tx.user_id, received))
+  }
+
+  @names.remove(former_id)
+}
+
 // ## The engineer
 
 fn anyones(staff: Staff, stored: Private<Request>) -> Request {
@@ -193,6 +210,7 @@ pub fn State.secrets_in(
 
 // Adds an approved route after the holder's other requests. The rules say which may be added.
 pub fn State.enter(edit self, _: Staff, now: Moment, holder_id: Str, email: Str, block: Block) {
+  // allow(slow-guard): The note that it checks is empty.
   request = Request {
     block,
     reason: entered_reason,
@@ -200,7 +218,6 @@ pub fn State.enter(edit self, _: Staff, now: Moment, holder_id: Str, email: Str,
     sent_at: now,
     status: :approved,
     status_since: now,
-    note: "",
     is_entered: true,
   }
 

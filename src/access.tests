@@ -3,7 +3,7 @@ import server/scenarios { TestClient, anonymous, checkpoint }
 import server/two_worlds
 import ../share/blocks { block }
 import ../share/statuses { Status }
-import ./account { joined, mailed_code, signed_in }
+import ./account { joined, joined_from, mailed_code, signed_in }
 import ./decisions { asked, granted, refusal, revocation }
 import ./main { play }
 import ./people { invited }
@@ -70,6 +70,43 @@ test "nothing that a customer reads or sends tells them of another's requests or
 
     // The test can't make this call by itself, since it takes a mailed code.
     for (outsider, name) in [(anonymous(), "cy"), (copy bo, "di")] {
+      _ = joined(name)
+      since = checkpoint()
+      outsider.send(Server.reset.send_link("{name}@example.com"))
+      outsider.send(Server.reset.set_password(mailed_code(name, since), "another-password"))
+    }
+  })
+}
+
+// The secret is that Acme's routes were entered. Everyone but the engineer then tries Acme's
+// address, and its blocks.
+test "nobody learns of an entered route until they've confirmed its email address" with scenarios {
+  set_time_limit(5m)
+  two_worlds.run(play, worlds => {
+    (engineer, bo) = (signed_in("engineer"), joined("bo"))
+    stranger = joined_from("noc@acm\u{435}.example", company: "Acme")
+    outsiders = [bo, stranger, anonymous()]
+    _ = worlds.secretly(owner: copy engineer, outsiders: outsiders, () => {
+      engineer.post_call(Server.entering.save("198.18.0.0/22, noc@acme.example, Acme"))
+    })
+
+    for outsider in outsiders {
+      for code in [none, some(Text("k7qm-2x9d-ht4b"))] {
+        _ = outsider.post_call(Server.account.join("Acme", "noc@acme.example", "a-password", code))
+      }
+
+      _ = outsider.post_call(Server.account.sign_in("noc@acme.example", "a-password"))
+      _ = outsider.post_call(Server.reset.send_link("noc@acme.example"))
+      _ = outsider.post_call(Server.requests.send(block("198.18.0.0/22"), "Ours"))
+      send_list(outsider, "198.18.0.0/22, noc@acme.example, Acme")
+    }
+
+    // The test can't make this call by itself, since it takes a mailed code.
+    for (outsider, name) in [
+      (anonymous(), "cy"),
+      (copy outsiders[0], "di"),
+      (copy outsiders[1], "eve"),
+    ] {
       _ = joined(name)
       since = checkpoint()
       outsider.send(Server.reset.send_link("{name}@example.com"))

@@ -29,7 +29,7 @@ pub fn joined_from(email: Str, company: Str) -> TestClient {
   as_user(email).with_login(post_join(email, company, code_sent_to(email, since)))
 }
 
-fn post_join(email: Str, company: Str, code: Text?) -> Reply {
+pub fn post_join(email: Str, company: Str, code: Text?) -> Reply {
   anonymous().post_call(Server.account.join(company, email, "a-password", code))
 }
 
@@ -39,7 +39,7 @@ pub fn mailed_code(name: Str, since: Checkpoint) -> Text {
 
 // Returns the code in the newest mail to them, which starts with that or with a link that ends in
 // it.
-fn code_sent_to(email: Str, since: Checkpoint) -> Text {
+pub fn code_sent_to(email: Str, since: Checkpoint) -> Text {
   address = smtp.Address.parse_international(email.lower_ascii()) else panic("it can't be mailed")
   to_them: Text = "MAIL {address.with_ascii_domain().as_str()}"
   expect becomes_true(20s, () => not since.outgoing_calls(to_them).is_empty())
@@ -50,7 +50,7 @@ fn code_sent_to(email: Str, since: Checkpoint) -> Text {
 // The settings in `play` add the engineer, who is `signed_in("engineer")`.
 pub fn signed_in(name: Str) -> TestClient { signed_in_from("{name}@example.com") }
 
-fn signed_in_from(email: Str) -> TestClient {
+pub fn signed_in_from(email: Str) -> TestClient {
   as_user(email).with_login(anonymous().post_call(Server.account.sign_in(email, "a-password")))
 }
 

@@ -33,3 +33,30 @@ fn State.is_only_approval(self, key: Key, block: Block) -> Bool {
     other == key or other.0 != key.0 or @requests.get(other).map(held => peek(held).block) != block
   })
 }
+
+// Whether this is an entered route that no account has, and the library finds that this one has
+// confirmed its email address.
+fn is_due_to(accounts: Members, account_id: Str, key: Key, stored: Private<Request>) -> Bool {
+  peek(stored).is_entered
+    and accounts.get(key.0) is none
+    and accounts.by_name(peek(stored).email) is some(account)
+    and account.id == account_id
+    and not account.invited
+    and not account.disabled
+}
+
+// Whether the row at `key` is either end of a route's move to the account that's making this
+// change. The route has left the one place and reached the other, and only the spelling of its
+// address has changed.
+fn State.is_handed_over(self, before: State, tx: saved_state.Tx, key: Key) -> Bool {
+  account = tx.members.get(tx.user_id) else return false
+  (from, to): (Key, Key) = ((unjoined_id(account.name), key.1), (tx.user_id, key.1))
+  (key == from or key == to)
+    and before.requests.get(from) is some(previous)
+    and not before.requests.has(to)
+    and not @requests.has(from)
+    and @requests.get(to) is some(current)
+    and is_due_to(tx.members, tx.user_id, from, previous)
+    and current.owner == tx.user_id
+    and peek(current) == Request { ..peek(previous), email: account.name }
+}

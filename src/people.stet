@@ -23,7 +23,10 @@ pub fn add_first_engineer() {
     "ADMIN_PASSWORD",
     database,
     Role.engineer.rank(),
-    (draft, engineer) => { draft.state.names.insert(engineer.id, "Network engineer") },
+    (draft, engineer) => {
+      draft.state.names.insert(engineer.id, "Network engineer")
+      draft.state.receive_routes(draft.tx)
+    },
   )
 }
 

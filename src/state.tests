@@ -1,5 +1,6 @@
 // These tests break each rule in `State.rules` on purpose. The mutations never do, so nothing else
 // would notice if a rule were weakened or removed.
+import server/scenarios
 import ../share/blocks { block }
 
 fn request(text: Str, status: Status = :waiting) -> Request {
@@ -224,4 +225,43 @@ test "a customer can't pass their request off as entered" {
 
   expect broken_rule(is_by_ann: true, (current, ann) => put(edit current, ann, 2, passed_off))
     == entering_rule
+}
+
+// Returns the rule that's broken when Ann, who has just joined, makes this edit. It's given her id,
+// and a route that was entered for `email`, which it has been taken from.
+fn broken_by_moving(email: Str, make_edit: fn(edit State, Str, Request)) -> Text? {
+  var tx = saved_state.fake_tx("eve", Moment.epoch(), 0)
+  password = with saved_state.Store = database.open_in("data", store_options) {
+    members.hash_password("a-password", database)
+  }
+
+  ann = members.add_account(edit tx, "someone@example.com", password, database)
+  members.confirm_address(edit tx, ann.id, ann.name, members.allowed_by_app(), database)
+  saved_state.act_as(edit tx, ann.id)
+  var before = State {}
+  put(edit before, unjoined_id(email), 1, entry("203.0.113.0/24", email))
+  var after = copy before
+  after.requests.remove((unjoined_id(email), 1))
+  make_edit(edit after, ann.id, entry("203.0.113.0/24", ann.name))
+  saved_state.run_rules(before, after, edit tx)
+  tx.broken_rule.map(rule => Text(rule.text()))
+}
+
+test "an entered route only moves as it is, once, and to the account that has its address"
+    with scenarios {
+  hers = "SomeOne@example.com"
+  expect broken_by_moving(hers, (current, ann, route) => put(edit current, ann, 1, route)) is none
+  expect broken_by_moving(
+    "other@example.com",
+    (current, ann, route) => put(edit current, ann, 1, route),
+  ) == entering_rule
+  expect broken_by_moving(hers, (_, _, _) => {})
+    == "a request is never changed or removed once it's sent"
+  expect broken_by_moving(hers, (current, ann, route) => {
+    put(edit current, ann, 1, Request { ..route, block: block("203.0.112.0/23") })
+  }) == entering_rule
+
+  expect broken_by_moving(hers, (current, ann, route) => {
+    for number in 1..=2 { put(edit current, ann, number, route) }
+  }) == entering_rule
 }
