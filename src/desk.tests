@@ -346,7 +346,7 @@ test "a customer who opens the address of one of her screens sees none of it" {
   play(() => {
     (engineer, ann) = (signed_in("engineer"), joined("ann"))
     _ = (granted(engineer, ann, "192.0.2.0/24"), asked(engineer, ann, "192.0.2.0/25"))
-    tab = joined("bo").open_tab(each("/desk", "/routes", "/history", "/people"))
+    tab = joined("bo").open_tab(each("/desk", "/routes", "/routes/enter", "/history", "/people"))
     expect tab.is_visible("Go to the start") and not tab.screen().contains("192.0.2")
   })
 }

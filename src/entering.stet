@@ -8,6 +8,8 @@ import ./list_plan { Outcome, Step, steps_for }
 import ./route_list { read_list }
 import ./state { State, database }
 
+export query max_routes(_: Staff) -> Int { route_list.max_routes }
+
 // Only a line that has a problem can lack its block or its holder.
 pub data Line { number: Int, block: Block?, holder: Customer?, outcome: Outcome }
 

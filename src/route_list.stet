@@ -7,7 +7,7 @@ import ../share/reading { read_block }
 import ./email_addresses { can_join_with }
 import ./state { UserName }
 
-const max_routes = 2_000
+pub const max_routes = 2_000
 
 // One line of the list. A field that's bad or missing is none, and `mistakes` says why.
 pub data Listed { line: Int, block: Block?, email: Text?, name: UserName?, mistakes: List<Text> }

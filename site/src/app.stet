@@ -5,6 +5,7 @@ import ../../src/requests
 import ./layout { Layout }
 import ./account_screen
 import ./desk_screen
+import ./entering_screen
 import ./history_screen
 import ./home_screen
 import ./people_screen

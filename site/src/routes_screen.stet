@@ -36,10 +36,13 @@ view RoutesScreen() at "/routes" in Shell {
   }
 
   <title>"Routes"</title>
-  <hgroup>
-    <h1>"Routes"</h1>
-    <p>"Every block that's approved. Revoking one leaves any that were subdivided from it."</p>
-  </hgroup>
+  <header>
+    <hgroup>
+      <h1>"Routes"</h1>
+      <p>"Every block that's approved. Revoking one leaves any that were subdivided from it."</p>
+    </hgroup>
+    <a class="button" href="/routes/enter">"Enter routes"</a>
+  </header>
   <AddressLookup approved={@approved}/>
   <div class="card stack">
     <data_table.DataTable table={@table} label="Routes" empty="No block is approved yet.">
