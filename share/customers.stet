@@ -10,6 +10,11 @@ pub fn Customer.marked_email(self) -> Text {
   if @is_unjoined { "{@email}, not joined" } else { @email }
 }
 
+// The same mark, for an address that stands alone in a sentence.
+pub fn marked(email: ShownEmail, is_unjoined: Bool) -> Text {
+  if is_unjoined { "{email} (not joined)" } else { email }
+}
+
 // Many letters outside ASCII look just like one inside it, or like each other.
 pub type ShownEmail = Text where it.is_ascii()
 

@@ -200,8 +200,7 @@ pub fn State.secrets_in(
     if theirs.status.is_open()
         and not is_engineer_account(accounts, stored.owner)
         and note.has_email(theirs.email) {
-      mark = if is_unjoined(key.0) { " (not joined)" } else { "" }
-      found.push_unique("{shown_email(theirs.email)}{mark}")
+      found.push_unique(marked(shown_email(theirs.email), is_unjoined(key.0)))
     }
   }
 

@@ -1,11 +1,12 @@
 // Entering a list of routes, through the page.
 import test_tabs { BrowserTab, css }
-import server/scenarios { TestClient, wait }
-import ./account { signed_in }
+import server/scenarios { TestClient, becomes_true, wait }
+import ./account { joined_from, signed_in }
 import ./decisions { approval, asked, granted, revocation }
-import ./entering { as_listed, bad_list, routes_of, with_bo }
+import ./entering { as_listed, bad_list, routes_of, save_list, with_bo }
 import ./main { play }
 import ./people { invited }
+import ./requests { ask, ask_by_form }
 import ./route_list { the_list }
 
 with scenarios, test_tabs
@@ -117,5 +118,59 @@ test "if an approval comes after the preview, she's shown the problem and keeps 
       == "Problem It overlaps 198.18.1.0/24, which is approved for Bo (bo@example.com)."
     expect tab.value("List of routes") == the_list and tab.is_disabled("Save these routes")
     expect routes_of(engineer) == ["198.18.1.0/24 Bo (bo@example.com)"]
+  })
+}
+
+test "a request that was clear takes over an entered route, whose holder is marked everywhere" {
+  play(() => {
+    (engineer, bo) = with_bo()
+    ask(bo, "198.18.1.0/24")
+    tab = engineer.open_tab("/desk")
+    expect tab.texts(css(".verdict strong")) == ["Would take over nobody else's addresses."]
+    save_list(engineer, the_list)
+    takeover = "Would take over 256 addresses from Acme (noc@acme.example, not joined)."
+    expect becomes_true(15s, () => tab.texts(css(".verdict strong")) == [takeover])
+    expect is_always_marked(tab)
+
+    tab.visit("/routes")
+    tab.type("Who gets this address?", "198.18.2.9")
+    expect tab.texts(css(".lookup p"))
+      == ["198.18.2.9 goes to Acme (noc@acme.example, not joined), by 198.18.2.0/24."]
+    tab.click("Revoke 198.18.2.0/24")
+    expect is_always_marked(tab)
+    tab.type("Note to the customer", "No longer in use.")
+    tab.click("Revoke")
+    expect tab.screen().contains("Revoked 198.18.2.0/24") and is_always_marked(tab)
+    tab.visit("/history")
+    expect is_always_marked(tab)
+
+    engineer.send(Server.people.invite("Acme", "noc@acme.example", :customer))
+    tab.visit("/people")
+    expect tab.is_visible("noc@acme.example (not joined)")
+  })
+}
+
+fn is_always_marked(tab: BrowserTab) -> Bool {
+  screen = tab.screen()
+  screen.contains("noc@acme.example")
+    and not screen.replace("noc@acme.example, not joined", "").contains("noc@acme.example")
+}
+
+test "once a holder joins, the mark goes, and their card says that it subdivides their route" {
+  play(() => {
+    (engineer, _) = with_bo()
+    save_list(engineer, the_list)
+    theirs = joined_from("Noc@ACME.example", company: "Acme Networks").open_tab("/")
+    expect theirs.texts(css(".request h3")) == ["198.18.2.0/24", "198.18.0.0/22"]
+    expect theirs.texts(css(".request .written")).all(it => it == "Entered by our engineer")
+    ask_by_form(theirs, "198.18.3.0/24")
+
+    tab = engineer.open_tab("/routes")
+    expect tab.is_visible("Noc@ACME.example") and not tab.screen().contains("not joined")
+    tab.visit("/desk")
+    expect tab.has_text(css(".verdict"), "It subdivides their own 198.18.0.0/22.")
+    tab.click("Approve 198.18.3.0/24 for Acme Networks (Noc@ACME.example)")
+    tab.click("Approve")
+    expect tab.texts(css(".totals dd")) == ["0", "0", "4", "1,280"]
   })
 }

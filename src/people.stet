@@ -13,7 +13,7 @@ import ./account { UserName }
 import ./account_mail
 import ./roles
 import ./roles { Role }
-import ./state { database, State }
+import ./state { database, State, holder_id }
 
 // If the role went to whoever joined first, a stranger could take over a new server. If no engineer
 // can sign in, a new ADMIN_EMAIL adds another, who can then disable the old ones.
@@ -36,6 +36,7 @@ pub data Person {
   email: ShownEmail,
   role: Role,
   is_invited: Bool,
+  is_unjoined: Bool,  // They have entered routes, and haven't accepted their invitation.
   is_disabled: Bool,
   set_aside: Int,  // how many of their waiting requests are off the desk
   may_change: Bool,
@@ -50,10 +51,15 @@ export query list(staff: Staff) -> List<Person> {
     email: shown_email(member.name),
     role: roles.with_rank(member.role),
     is_invited: member.invited,
+    is_unjoined: member.invited and has_routes(staff, member.name),
     is_disabled: member.disabled,
     set_aside: if member.disabled { database.state().count_waiting(staff, member.id) } else { 0 },
     may_change: member.id != staff.id,
   })
+}
+
+fn has_routes(staff: Staff, email: Str) -> Bool {
+  database.state().email_of(staff, holder_id(database.members(), email)) is not none
 }
 
 // Adds a member, and mails them a link. Until they've used it, inviting them again sends a new one.

@@ -14,7 +14,7 @@ import server/private_rows { Private }
 import server/saved_state
 import server/store
 import ../share/blocks { Address, Block, around }
-import ../share/customers { shown_email }
+import ../share/customers { marked, shown_email }
 import ../share/statuses { Status }
 import ./email_addresses { sign_in_key }
 import ./mentions { Wording }

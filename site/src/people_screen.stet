@@ -2,6 +2,7 @@
 // page.
 import extra/data_table { column }
 import widgets/dialog
+import ../../share/customers { marked }
 import ../../src/people { Person }
 import ../../src/roles { Role }
 import ./layout { Field, Shell }
@@ -30,7 +31,7 @@ view PeopleScreen() at "/people" in Shell {
       view cell(person, field) {
         match field {
           "name" => "{person.name}"
-          "email" => <span class="written">{person.email}</span>
+          "email" => <span class="written">{marked(person.email, person.is_unjoined)}</span>
           "role" => <RoleBadges person={person}/>
           else => if person.may_change {
             <span class="buttons"><PersonButtons person={person}/></span>
@@ -60,7 +61,7 @@ view PersonButtons(person: Person) {
   // An engineer sees every customer's blocks, so one slip of the mouse mustn't make one.
   fn change_role(role: Role) {
     if role is :engineer {
-      question: Text = "Make {person.email} an engineer?"
+      question: Text = "Make {marked(person.email, person.is_unjoined)} an engineer?"
       if not await dialog.confirm(question, engineers_power, accept: "Make engineer") { return }
     }
 
