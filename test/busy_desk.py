@@ -23,7 +23,8 @@ def call(cookie, export, **arguments):
     """Returns the reply's status, its value and its cookie."""
     connection = http.client.HTTPConnection("127.0.0.1", int(os.environ["PORT"]), timeout=60)
     headers = {"content-type": "application/json", "origin": os.environ["URL"], "cookie": cookie}
-    connection.request("POST", f"/_calls/{export}", json.dumps(arguments), headers)
+    body = json.dumps(arguments, ensure_ascii=False).encode()  # as a browser writes it
+    connection.request("POST", f"/_calls/{export}", body, headers)
     reply = connection.getresponse()
     value = json.loads(reply.read())
     connection.close()
@@ -115,10 +116,15 @@ def main():
     refuse_and_set_aside(engineer, join("stranger"), approved)
 
 
-with open("server.log", "w") as log:
-    server = subprocess.Popen([os.environ["PROGRAM"]], env=os.environ | SETTINGS, stdout=log, stderr=log)
-    try:
-        main()
-    finally:
-        server.terminate()
-        server.wait()
+def with_server(scene):
+    with open("server.log", "w") as log:
+        server = subprocess.Popen([os.environ["PROGRAM"]], env=os.environ | SETTINGS, stdout=log, stderr=log)
+        try:
+            scene()
+        finally:
+            server.terminate()
+            server.wait()
+
+
+if __name__ == "__main__":
+    with_server(main)
