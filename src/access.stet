@@ -77,18 +77,77 @@ pub fn State.replace_request(edit self, key: Key, take request: Request) {
 // Gives an account the routes that were entered for its address, in the change that confirms that
 // address. It has no requests yet, so they keep their numbers. This tells its caller nothing.
 pub fn State.receive_routes(edit self, tx: saved_state.Tx) {
+  spec address = tx.members.get(tx.user_id)?.name else ""
+  spec former = unjoined_id(address)
+
+  // Nothing else changes, and if every route there is due to this account, none is left behind.
+  claim every key: Key {
+    @requests.row(key) == (old self).requests.row(key) or @is_handed_over(old self, tx, key)
+  }
+
+  claim if (old self).are_all_due(tx, former) {
+    every number: Int {
+      if (old self).request_at((former, number)) is not none {
+        @has_passed(old self, former, tx.user_id, number, address)
+      }
+    }
+  }
+
+  claim @has_room_for_changes(old self)
+  claim if (old self).gives_no_address_twice() { @gives_no_address_twice() }
+  claim every id: Text {
+    @names.row(id) == (old self).names.row(id) or (id == former and @names.row(id) is none)
+  }
+
+  claim tx.members.get(tx.user_id) is not none
+
   account = tx.members.get(tx.user_id) else panic("whoever has just joined has an account")
   former_id = unjoined_id(account.name)
   routes = @rows_under(former_id)
   if not routes.all(((key, stored)) => is_due_to(tx.members, tx.user_id, key, stored)) { return }
 
-  for (key, stored) in routes {
+  for at, (key, stored) in routes {
+    invariant identical(@names, (old self).names)
+    invariant every i in 0..at {
+      @has_passed(old self, former_id, tx.user_id, routes[i].0.1, account.name)
+    }
+
+    invariant every other: Key {
+      @requests.row(other) == (old self).requests.row(other)
+        or ((other.0 == former_id or other.0 == tx.user_id)
+          and (any i in 0..at { routes[i].0.1 == other.1 }))
+    }
+
+    prove former_id != tx.user_id
+    prove every i in 0..at { routes[i].0.1 != key.1 }
     @requests.remove(key)
     received = Request { ..peek(stored), email: account.name }
     @requests.insert((tx.user_id, key.1), Private(tx.user_id, received))
   }
 
   @names.remove(former_id)
+
+  // A proof starts from any saved rows at all, so it doesn't know that these had room before.
+  for at, (_, stored) in routes {
+    invariant every i in 0..at {
+      peek(routes[i].1).status is not :approved
+        or @has_room_for(tx.user_id, peek(routes[i].1).block)
+    }
+
+    if peek(stored).status is :approved and not @is_free_for(tx.user_id, peek(stored).block) {
+      panic("an entered route overlaps no other customer's")
+    }
+  }
+
+  proof room_keeps_customers_apart(old self, self)
+}
+
+spec fn State.are_all_due(self, tx: saved_state.Tx, former_id: Str) -> Bool {
+  every key: Key {
+    if key.0 == former_id and @requests.row(key) is some(stored) {
+      is_due_to(tx.members, tx.user_id, key, stored)
+    }
+  }
 }
 
 // ## The engineer
@@ -113,6 +172,7 @@ pub fn State.request(self, staff: Staff, key: Key) -> Request {
 
 // Every customer's requests that have this status.
 pub fn State.requests_with(self, staff: Staff, status: Status) -> List<(Key, Request)> {
+  claim if staff.role >= Role.engineer.rank() { succeeds }
   claim if succeeds {
     every (key, request) in result { @request_at(key) == request and request.status == status }
   }
@@ -153,6 +213,7 @@ pub fn State.email_of(self, staff: Staff, customer_id: Str) -> Text? {
 // Finds a request that's approved for another customer and overlaps this block, with its holder's
 // id.
 pub fn State.clash(self, staff: Staff, customer_id: Str, block: Block) -> (Text, Request)? {
+  claim if staff.role >= Role.engineer.rank() { succeeds }
   claim if succeeds { (result is none) == @has_room_for(customer_id, block) }
 
   for key in @approved_near(block).sorted() {
@@ -207,20 +268,33 @@ pub fn State.secrets_in(
   found
 }
 
-// Adds an approved route after the holder's other requests. The rules say which may be added.
-pub fn State.enter(edit self, _: Staff, now: Moment, holder_id: Str, email: Str, block: Block) {
+// Adds an approved route after the holder's other requests, and returns its number.
+pub fn State.enter(
+  edit self,
+  _: Staff,
+  tx: saved_state.Tx,
+  id: Str,
+  email: Str,
+  block: Block,
+) -> Int {
+  claim @has_granted_only(old self, tx.members, (id, result), block)
+
+  if not may_hold(tx.members, id, email) { panic("a holder is found by their own email address") }
+
   // allow(slow-guard): The note that it checks is empty.
   request = Request {
     block,
     reason: entered_reason,
     email,
-    sent_at: now,
+    sent_at: tx.now,
     status: :approved,
-    status_since: now,
+    status_since: tx.now,
     is_entered: true,
   }
 
-  @requests.insert((holder_id, @requests.count_under(holder_id) + 1), Private(holder_id, request))
+  number = @requests.count_under(id) + 1
+  @requests.insert((id, number), Private(id, request))
+  number
 }
 
 pub fn State.add_sample(edit self, _: Staff, key: Key, take request: Request) {
@@ -229,6 +303,10 @@ pub fn State.add_sample(edit self, _: Staff, key: Key, take request: Request) {
 
 pub fn State.remove_samples(edit self, _: Staff, tx: saved_state.Tx) {
   for key in @requests.all().keys() {
+    invariant every other: Key {
+      @requests.row(other) is none or @requests.row(other) == (old self).requests.row(other)
+    }
+
     if is_sample(key.0) and tx.members.get(key.0) is none { @requests.remove(key) }
   }
 }

@@ -32,7 +32,9 @@ pub spec fn State.has_moved_only(self, before: State, key: Key, status: Status) 
 pub spec fn State.has_added_only_samples(self, before: State) -> Bool {
   every key: Key {
     @requests.row(key) == before.requests.row(key)
-      or (before.requests.row(key) is none and is_sample(key.0))
+      or (before.requests.row(key) is none
+        and is_sample(key.0)
+        and @request_at(key)?.is_entered == false)
   }
 }
 
@@ -42,4 +44,89 @@ spec fn State.differs_only_at(self, before: State, key: Key) -> Bool {
     and (every other: Key {
       other == key or @requests.row(other) == before.requests.row(other)
     })
+}
+
+// Whether this customer has a request for that very block, with this status.
+pub spec fn State.has_block(self, customer_id: Str, block: Block, status: Status) -> Bool {
+  any key: Key {
+    key.0 == customer_id
+      and @request_at(key) is some(request)
+      and request.block == block
+      and request.status == status
+  }
+}
+
+// ## Entered routes
+
+spec fn State.has_no_other_approval(self, key: Key, block: Block) -> Bool {
+  every other: Key {
+    if other != key and other.0 == key.0 and @request_at(other) is some(held) {
+      held.status is not :approved or held.block != block
+    }
+  }
+}
+
+// Whether the row at `key` is a route that has been entered since `before`, or a request that has
+// been approved since.
+spec fn State.has_granted(self, before: State, accounts: Members, key: Key) -> Bool {
+  current = @requests.row(key) else return false
+  previous = before.requests.row(key)
+    else return peek(current).is_entered
+      and is_entry(accounts, key, current) returns _
+      and is_entry(accounts, key, current)
+  is_same_request(previous, current)
+    and current.owner == key.0
+    and peek(previous).status is :waiting
+    and peek(current).status is :approved
+    and not is_disabled(accounts, key.0)
+}
+
+// Whether the only request that has changed since `before` gives this customer this block.
+pub spec fn State.has_granted_only(
+  self,
+  before: State,
+  accounts: Members,
+  key: Key,
+  block: Block,
+) -> Bool {
+  @has_granted(before, accounts, key)
+    and @request_at(key)?.block == block
+    and (every other: Key {
+      other == key or @requests.row(other) == before.requests.row(other)
+    })
+}
+
+// Whether every request that has changed since `before` was entered or approved, with room for it,
+// and is its customer's only approval of that block.
+pub spec fn State.has_granted_fairly(self, before: State, accounts: Members) -> Bool {
+  every key: Key {
+    @requests.row(key) == before.requests.row(key)
+      or (@has_granted(before, accounts, key)
+        and @request_at(key) is some(granted)
+        and @has_room_for(key.0, granted.block)
+        and @has_no_other_approval(key, granted.block))
+  }
+}
+
+pub proof fn granting_stays_fair(
+  start: State,
+  before: State,
+  after: State,
+  accounts: Members,
+  key: Key,
+  block: Block,
+) {
+  require before.has_granted_fairly(start, accounts)
+  require after.has_granted_only(before, accounts, key, block)
+  require before.has_room_for(key.0, block), not before.has_block(key.0, block, :approved)
+  claim after.has_granted_fairly(start, accounts)
+}
+
+// Whether the route with this number has moved from one customer's id to another's, and is
+// otherwise the same but for its email address.
+spec fn State.has_passed(self, before: State, from: Str, to: Str, number: Int, email: Str) -> Bool {
+  before.request_at((from, number)) is some(previous)
+    and before.request_at((to, number)) is none
+    and @request_at((from, number)) is none
+    and @request_of(to, number) == Request { ..previous, email }
 }

@@ -20,6 +20,7 @@ export mutation approve(staff: Staff, edit db: State, edit tx: Tx, customer_id: 
   spec chosen = (customer_id, number)
   claim succeeds == (is_engineer(staff) and (old db).can_approve((old tx).members, chosen))
   claim if succeeds { db.has_moved_only(old db, chosen, :approved) }
+  claim if succeeds { db.request_of(customer_id, number) is not none }
   claim if succeeds { has_told_only(db, chosen) }
   claim if fails { identical(db, old db) and identical(tx, old tx) }
 

@@ -4,9 +4,10 @@ import server/backend { Request, Staff, Tx }
 import ../share/blocks { Block }
 import ../share/customers { Customer }
 import ./decisions
-import ./list_plan { Outcome, Step, steps_for }
+import ./list_plan { Holder, Outcome, Step, fits, steps_for }
+import ./roles { Role }
 import ./route_list { read_list }
-import ./state { State, database }
+import ./state { Key, State, database, holder_id, is_disabled }
 
 export query max_routes(_: Staff) -> Int { route_list.max_routes }
 
@@ -28,34 +29,161 @@ pub data Saved { entered: Int, approved: Int }
 
 // This checks the list again in the change that saves it, so no other change can come between them.
 export mutation save(staff: Staff, edit db: State, edit tx: Tx, text: Text) -> Saved {
-  steps = steps_for(db, staff, tx.members, read_list(text))
-  refuse_any_problems(steps)
-  for step in steps {
-    (some(block), some(holder)) =
-      (step.route.block, step.route.holder) else panic("a line that lacks a field has a problem")
-    match step.outcome {
-      :problem(_) | :already_here(_) => {}
-      :approves(number) => decisions.approve(staff, edit db, edit tx, holder.id, number)
-      :new(_) => {
-        if not db.names.has(holder.id) { db.names.put(holder.id, holder.name) }
-        db.enter(staff, tx.now, holder.id, holder.email, block)
-      }
+  // The whole list is then approved, each block for the holder of its line's email address.
+  claim if succeeds {
+    every listed in read_list(text) {
+      listed.block is some(block)
+        and listed.email is some(email)
+        and db.has_block(holder_id(tx.members, email), block, :approved)
     }
   }
 
+  // Nothing else has changed, and nothing is doubled or given to two customers.
+  claim if succeeds { db.has_granted_fairly(old db, tx.members) }
+  claim if succeeds {
+    every key: Key {
+      db.request_at(key) == (old db).request_at(key)
+        or (any listed in read_list(text) {
+          listed.block == db.request_at(key)?.block
+            and listed.email.map(email => holder_id(tx.members, email)) == key.0
+        })
+    }
+  }
+
+  // It's refused just when a preview would have a problem, and before anything is changed.
+  claim if is_engineer(staff)
+      and (old db).is_filed_by_owner()
+      and read_list(text) returns listed
+      and steps_for(old db, staff, (old tx).members, listed) returns planned {
+    succeeds == (every step in planned { step.outcome is not :problem(_) })
+  }
+
+  claim if fails and is_engineer(staff) and (old db).is_filed_by_owner() {
+    identical(db, old db) and identical(tx, old tx)
+  }
+
+  steps = steps_for(db, staff, tx.members, read_list(text))
+  refuse_any_problems(steps)
+  take_steps(staff, edit db, edit tx, steps)
   Saved {
     entered: steps.count(step => step.outcome is :new(_)),
     approved: steps.count(step => step.outcome is :approves(_)),
   }
 }
 
+fn take_steps(staff: Staff, edit db: State, edit tx: Tx, steps: [Step]) {
+  spec routes = steps.map(step => step.route)
+  proved require every at in 0..steps.size {
+    fits(steps[at].outcome, db, routes, at) and steps[at].outcome is not :problem(_)
+  }
+
+  proved require every step in steps {
+    if step.route.holder is some(holder) {
+      holder.is_disabled or not is_disabled(tx.members, holder.id)
+    }
+  }
+
+  claim if is_engineer(staff) and (old db).is_filed_by_owner() { succeeds }
+  claim is_same_call(tx, old tx)
+  claim if succeeds {
+    every step in steps { is_done(step, db) }
+  }
+
+  claim if succeeds {
+    db.has_granted_fairly(old db, tx.members) and has_only(steps, db, old db)
+  }
+
+  for at, step in steps {
+    invariant is_same_call(tx, old tx)
+    invariant if (old db).is_filed_by_owner() { db.is_filed_by_owner() }
+    invariant db.has_granted_fairly(old db, tx.members) and has_only(steps, db, old db)
+    invariant every i in 0..at { is_done(steps[i], db) }
+    invariant every i in at..steps.size {
+      if steps[i].outcome is not :already_here(_)
+          and steps[i].route.block is some(later)
+          and steps[i].route.holder is some(theirs) {
+        is_ready(db, theirs, later, steps[i].outcome)
+      }
+    }
+
+    if step.outcome is :already_here(_) { continue }
+
+    (some(block), some(holder)) =
+      (step.route.block, step.route.holder) else panic("a line that lacks a field has a problem")
+    spec before = db
+    number = give_block(staff, edit db, edit tx, holder, block, step.outcome)
+    proof state.granting_stays_fair(old db, before, db, tx.members, (holder.id, number), block)
+  }
+}
+
+// Returns the number of the request that now gives the holder this block.
+fn give_block(
+  staff: Staff,
+  edit db: State,
+  edit tx: Tx,
+  holder: Holder,
+  block: Block,
+  outcome: Outcome,
+) -> Int {
+  proved require is_ready(db, holder, block, outcome) and not is_disabled(tx.members, holder.id)
+  claim if is_engineer(staff) and (old db).is_filed_by_owner() { succeeds }
+  claim is_same_call(tx, old tx)
+  claim if succeeds {
+    db.has_granted_only(old db, tx.members, (holder.id, result), block)
+  }
+
+  if outcome is :approves(number) {
+    decisions.approve(staff, edit db, edit tx, holder.id, number)
+    return number
+  }
+
+  if not db.names.has(holder.id) { db.names.put(holder.id, holder.name) }
+  db.enter(staff, tx, holder.id, holder.email, block)
+}
+
 // A refusal is one message, so the page asks for a new preview to show all the problems.
 fn refuse_any_problems(steps: [Step]) {
+  claim succeeds == (every step in steps { step.outcome is not :problem(_) })
+
   for step in steps {
     :problem(message) = step.outcome else continue
     count = steps.count(other => other.outcome is :problem(_))
     fail calls.invalid(
       "Nothing was saved, because the list has {count.with_noun("problem", "problems")}. Line {step.route.line}: {message}"
     )
+  }
+}
+
+// ## For the proofs
+
+spec fn is_engineer(staff: Staff) -> Bool { staff.role >= Role.engineer.rank() }
+
+spec fn is_same_call(one: Tx, other: Tx) -> Bool {
+  identical(one.members, other.members) and one.user_id == other.user_id and one.role == other.role
+}
+
+spec fn is_done(step: Step, db: State) -> Bool {
+  step.route.block is some(block)
+    and step.route.holder is some(holder)
+    and db.has_block(holder.id, block, :approved)
+}
+
+// Whether the steps that have been taken so far leave this one as it was planned.
+spec fn is_ready(db: State, holder: Holder, block: Block, outcome: Outcome) -> Bool {
+  db.has_room_for(holder.id, block)
+    and not db.has_block(holder.id, block, :approved)
+    and if outcome is :approves(number) {
+      db.request_at((holder.id, number)) is some(request)
+        and request.block == block
+        and request.status is :waiting
+    }
+}
+
+// Whether each request that has changed since `before` is one of these steps'.
+spec fn has_only(steps: [Step], db: State, before: State) -> Bool {
+  every key: Key {
+    db.request_at(key) == before.request_at(key)
+      or (db.request_at(key) is some(request)
+        and (any step in steps { step.route.gives(key.0, request.block) }))
   }
 }

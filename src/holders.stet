@@ -23,15 +23,29 @@ fn is_entry(accounts: Members, key: Key, added: Private<Request>) -> Bool {
   status is :approved
     and reason == entered_reason
     and added.owner == key.0
-    and key.0 == holder_id(accounts, email)
+    and may_hold(accounts, key.0, email)
+}
+
+// Whether a route can be entered under this id, with this email address.
+fn may_hold(accounts: Members, id: Str, email: Str) -> Bool {
+  id == holder_id(accounts, email)
     and accounts.by_name(email)?.disabled != true
+    and accounts.get(id).map(account => account.name == email and not account.disabled) != false
 }
 
 // Whether no other request of this customer's has that very block approved.
 fn State.is_only_approval(self, key: Key, block: Block) -> Bool {
-  @requests.all_with_key(it => it.approved, block.first).keys().all(other => {
-    other == key or other.0 != key.0 or @requests.get(other).map(held => peek(held).block) != block
-  })
+  claim result == @has_no_other_approval(key, block)
+
+  for other in @requests.all_with_key(it => it.approved, block.first).keys() {
+    held = @requests.get(other) else continue
+    Request { block: theirs, status, .. } = peek(held)
+    if other != key and other.0 == key.0 and status is :approved and theirs == block {
+      return false
+    }
+  }
+
+  true
 }
 
 // Whether this is an entered route that no account has, and the library finds that this one has
@@ -42,7 +56,7 @@ fn is_due_to(accounts: Members, account_id: Str, key: Key, stored: Private<Reque
     and accounts.by_name(peek(stored).email) is some(account)
     and account.id == account_id
     and not account.invited
-    and not account.disabled
+    and not is_disabled(accounts, account_id)
 }
 
 // Whether the row at `key` is either end of a route's move to the account that's making this

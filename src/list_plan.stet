@@ -1,11 +1,15 @@
 // Works out what saving a list would do with each of its lines. This changes nothing.
+part list_rules
+
 import server/backend { Staff }
 import server/members { Members }
 import ../share/blocks { Block }
 import ../share/customers { Customer }
+import ../share/statuses { Status }
 import ./account
+import ./roles { Role }
 import ./route_list { Listed }
-import ./state { Key, Request, State, UserName, holder_id }
+import ./state { Key, Request, State, UserName, holder_id, is_disabled }
 
 // The name and the email address are the customer's own, however the line spells them.
 pub data Holder { id: Text, name: UserName, email: Text, is_disabled: Bool }
@@ -30,6 +34,15 @@ data Saved {
 }
 
 pub fn steps_for(db: State, staff: Staff, accounts: Members, listed: [Listed]) -> List<Step> {
+  claim if staff.role >= Role.engineer.rank() { succeeds }
+  claim if succeeds {
+    result.size == listed.size
+      and (every at in 0..listed.size {
+        is_from(result[at].route, listed[at], accounts)
+          and fits(result[at].outcome, db, result.map(step => step.route), at)
+      })
+  }
+
   routes = with_holders(db, staff, accounts, listed)
   saved = Saved {
     approved: db.requests_with(staff, :approved),
@@ -39,6 +52,11 @@ pub fn steps_for(db: State, staff: Staff, accounts: Members, listed: [Listed]) -
 
   var steps = List<Step>()
   for at, route in routes {
+    invariant steps.size == at
+    invariant every i in 0..at {
+      steps[i].route == routes[i] and fits(steps[i].outcome, db, routes, i)
+    }
+
     steps.push(Step { route, outcome: outcome_of(db, staff, saved, routes, at) })
   }
 
@@ -47,6 +65,13 @@ pub fn steps_for(db: State, staff: Staff, accounts: Members, listed: [Listed]) -
 
 // The first of these that fits is the line's outcome.
 fn outcome_of(db: State, staff: Staff, saved: Saved, routes: [Route], at: Int) -> Outcome {
+  proved require 0 <= at < routes.size
+  proved require are_all(saved.approved, db, :approved)
+    and are_all(saved.waiting, db, :waiting)
+    and are_all(saved.revoked, db, :revoked)
+  claim if staff.role >= Role.engineer.rank() { succeeds }
+  claim if succeeds { fits(result, db, routes, at) }
+
   Route { block: some(block), holder: some(holder), mistakes: [], .. } =
     routes[at] else return :problem(routes[at].mistakes.join(" "))
 
@@ -88,6 +113,12 @@ fn number_in(requests: [(Key, Request)], holder: Holder, block: Block) -> Int? {
 }
 
 fn with_holders(db: State, staff: Staff, accounts: Members, listed: [Listed]) -> List<Route> {
+  claim if staff.role >= Role.engineer.rank() { succeeds }
+  claim if succeeds {
+    result.size == listed.size
+      and (every at in 0..listed.size { is_from(result[at], listed[at], accounts) })
+  }
+
   var first_named = Map<Text, Listed>()
   for it in listed {
     if it.email is some(email) and it.name is not none {
@@ -121,6 +152,7 @@ fn holder_of(
     // A holder who has no name is only on lines that have a problem, so is never saved.
     name: db.names.get(id) else invited_as else first?.name else "No name",
     email: db.email_of(staff, id) else member?.name else first?.email else Text(typed),
-    is_disabled: member?.disabled == true,
+    // An invitee's id isn't their account's.
+    is_disabled: is_disabled(accounts, id) or member?.disabled == true,
   }
 }

@@ -54,7 +54,9 @@ pub proof fn approvals_are_apart(db: State) {
 // Whether no block that's approved for another customer overlaps this one.
 pub spec fn State.has_room_for(self, customer_id: Str, block: Block) -> Bool {
   every key: Key {
-    if @requests.row(key) is some(held) { not is_in_the_way(held, customer_id, block) }
+    if @requests.row(key) is some(held) and held.owner != customer_id {
+      peek(held).status is not :approved or not peek(held).block.overlaps(block)
+    }
   }
 }
 
@@ -67,6 +69,11 @@ pub spec fn State.has_room_for_changes(self, before: State) -> Bool {
       @has_room_for(held.owner, peek(held).block)
     }
   }
+}
+
+pub proof fn room_keeps_customers_apart(before: State, after: State) {
+  require after.has_room_for_changes(before)
+  claim if before.gives_no_address_twice() { after.gives_no_address_twice() }
 }
 
 // Overlapping is mutual, so a request that had room doesn't take the room of an earlier one.

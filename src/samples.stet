@@ -11,7 +11,6 @@ export mutation load(staff: Staff, edit db: State, edit tx: Tx) {
   if are_loaded(db) { return }
 
   for index, sample in samples {
-    invariant if old db.gives_no_address_twice() { db.gives_no_address_twice() }
     invariant db.has_room_for_changes(old db) and db.has_added_only_samples(old db)
 
     id: Text = "{sample_prefix}{sample.company.name}"
@@ -31,6 +30,8 @@ export mutation load(staff: Staff, edit db: State, edit tx: Tx) {
     db.add_sample(staff, key, request_for(sample, tx.now))
     proof state.adding_keeps_room(old db, before, db, key, id, sample.block)
   }
+
+  proof state.room_keeps_customers_apart(old db, db)
 }
 
 fn request_for(sample: Sample, now: Moment) -> Request {
