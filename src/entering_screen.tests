@@ -91,6 +91,24 @@ test "a preview's email addresses are in plain ASCII" {
   })
 }
 
+test "the longest list goes through the page, and its largest holder can still ask that day" {
+  set_time_limit(2m)
+  play(() => {
+    (engineer, bo) = with_bo()
+    lines = List.filled_by(2_000, i => {
+      holder: Text = if i < 300 { "bo" } else { "holder{i / 5}" }
+      "44.{i / 256}.{i % 256}.0/24, {holder}@example.com, {holder}"
+    })
+
+    tab = previewing(engineer, lines.join("\r\n"))
+    expect totals(tab) == ["2,000", "0", "0", "0"]
+    tab.click("Save these routes")
+    ask(bo, "44.0.0.0/25")
+    tab.click("Desk")
+    expect tab.texts(css(".totals dd")) == ["1", "0", "2,000", "512,000"]
+  })
+}
+
 test "a list that's too long is refused, and stays in its box" {
   play(() => {
     text = "192.0.2.0/24, cy@example.com, Cy\n".repeat(2_001)
