@@ -69,4 +69,5 @@ The rules:
 - A new route is an approved block like any other, with the reason "Entered by our engineer". Entering it sends no mail.
 - The holder is whoever has that email address, matched as at sign-in. An account keeps its own name. A sample customer has no account, so is never the holder.
 - A holder who hasn't joined keeps the name and the spelling of the address that the engineer first gave, in a list or in an invitation that's still open. They're mailed no decision, then or later. Someone who is invited hasn't joined until they accept.
-- When a holder joins, accepts an invitation or is added by ADMIN_EMAIL, all their routes pass to that account, with any that were revoked and their notes.
+- When a holder joins, accepts an invitation or is added by ADMIN_EMAIL, all their routes pass to that account, with any that were revoked and their notes. If the engineer is revoking one of them at that moment, her dialog closes, and she has to open it again.
+- A preview lists its problems first, then the blocks that were once revoked, and then the rest in order. It doesn't follow other people's changes.

@@ -6,6 +6,13 @@ Customers ask a small internet provider to carry their IPv4 address blocks, and 
 - **The engineer's desk** draws each request as a bright bar over the approved blocks, and says whose addresses it would take over and how many. She approves it, or declines with a note.
 - **Her other screens** list the routes, where she can look an address up or revoke an approval, her past decisions, and the accounts. She can make a stand-in an engineer, and any engineer can demote or disable another. Disabling an account sets its waiting requests aside until it's enabled.
 
+**To bring in the routes that are already carried,** she presses **Enter routes** on the Routes screen, and pastes up to 2,000 at a time, with commas or tabs:
+
+    # block, holder's email address, name
+    198.18.0.0/22, noc@acme.example, Acme
+
+A preview says what would become of each line, with the problems first. The list is then saved whole, or not at all if it has a problem. A holder who has no account is marked "not joined", and is mailed nothing. Their routes are on their page once they join or accept an invitation. **A mistyped email address gives routes to whoever owns it, until she revokes them.**
+
 A note is refused if it has another customer's approved block or email address in it. A name or a paraphrase isn't caught, so the dialog reminds the engineer to leave those out.
 
 She's shown each character of an email address that's outside ASCII as its code point, as in noc@acm[U+0435].example. Look-alikes within ASCII, such as "rn" for "m", aren't caught.
@@ -28,24 +35,32 @@ The proofs take Stet's store, sign-in and mail on trust, and that a call reaches
 **For every change that the server can make,** including ones that are added later (src/rules.stet):
 - No address is ever approved for two different customers.
 - Only an engineer approves, declines or revokes, and only a request's own customer withdraws it. A request is decided once, and after that an approval can only be revoked.
-- Nobody sends a request in another's name, and its block and reason never change. Nor is it removed. The exception is that an engineer can add and remove requests under a sample's id, and only if no account has that id.
+- Nobody sends a request in another's name, and its block and reason never change. Nor is it removed. One exception is that an engineer can add and remove requests under a sample's id, and only if no account has that id. The others are the next two.
+- Only an engineer enters a route. It's approved, has the fixed reason, and isn't a block that its holder already has approved. It's saved under the account that has its email address, unless that's only an invitation, and otherwise under an id that's made from the address.
+- An entered route leaves that id only for an account that has confirmed its address, in a change that the account makes. It arrives once, and only the spelling of the address can differ.
 - No request is approved while its account is disabled.
-- No new note is saved in which another customer's approved block is found, other than the block being decided. Nor is one with the email address of another customer who has a request waiting or approved, unless they're an engineer. Finding a block or an address in the text is only tested. The samples are loaded with a fixed note, which isn't checked.
+- No new note is saved in which another customer's approved block is found, other than the block being decided. Nor is one with the email address of another customer who has a request waiting or approved, unless they're an engineer. Finding a block or an address in the text is only tested. The samples are loaded with a fixed note, which isn't checked, and nor is a saved note when its route passes to an account.
 - An account's new request has that account's email address.
 
 **What each call saves** (src/decisions.stet, src/requests.stet, src/people.stet):
 - An engineer's approval succeeds exactly when the request is waiting, its account isn't disabled, and it overlaps no other customer's approved block, so a customer can subdivide their own. She can decline a waiting request, or revoke an approved one, exactly when her note passes the rule above.
 - A decision that succeeds gives that request its status, and her note if it takes one. Every other request stays as it was. A decision that's refused changes nothing and queues no mail.
 - Disabling or enabling an account changes no request.
-- A request is accepted exactly when its sender has an account, is within the limits, and doesn't have that block waiting or approved. It's saved with the block and reason that were sent. Sending and withdrawing touch no other request.
+- A request is accepted exactly when its sender has an account, is within the limits, which leave out entered routes, and doesn't have that block waiting or approved. It's saved with the block and reason that were sent. Sending and withdrawing touch no other request.
 - A customer can always withdraw their waiting request. Their list has all of their requests and no others, each with its saved block, reason, status and note.
+
+**A list of routes** (src/list_rules.stet, src/entering.stet, src/access.stet):
+- Each line's kind is the first that fits, in the order that NOTES.md gives, and a new one has the warning exactly when that block was revoked from that holder. Reading the text into fields, the holder's name, the wording of a problem and the preview's reply are only tested.
+- An engineer's list of up to 2,000 routes is saved exactly when no line is a problem, and one that's refused changes nothing.
+- Once it's saved, every line's block is approved for the holder of that line's email address. No request has changed but by being entered or approved for one of the lines, and none of those is a block that its holder has approved twice.
+- When an account receives its routes, none is left under its address's id, provided that sign-in would match each one's address to that account. That it would, and that joining, accepting an invitation and ADMIN_EMAIL each hand the routes over, are only tested.
 
 **What a customer can learn** (src/privacy.stet):
 - Listing, sending and withdrawing give a customer the same replies and refusals, whatever requests anyone else has, of any status. That doesn't cover timing, or the calls about accounts. Nor does it cover what the engineer does: her note may still have a name or a paraphrase, and an approval shows that nobody else had the block.
-- The compiler keeps other modules from the table of requests, with its keys, counts and index. They go through src/access.stet, which only opens a row for its owner or an engineer. A function that's added there needs a proof of its own.
+- The compiler keeps other modules from the table of requests, with its keys, counts and index. They go through src/access.stet, which only shows a row to its owner or an engineer. A function that's added there needs a proof of its own.
 
 **Mail** (src/decision_mail.stet):
-- A decision queues one letter, to the address in that request, and made from that request alone. Which unsent letter it replaces is only tested. A sample customer gets none. Outside that file, only a decision can queue one.
+- A decision queues one letter, to the address in that request, and made from that request alone. Which unsent letter it replaces is only tested. A sample customer gets none, and nor does a holder who hasn't joined. Outside that file, only a decision can queue one.
 - A letter is sent to its own address and no other, with its own subject, and nothing is added to it from the store. That it arrives, and the wording of its text, are only tested.
 
 **The desk** (site/src/routing.stet):
@@ -55,7 +70,7 @@ The proofs take Stet's store, sign-in and mail on trust, and that a call reaches
 - A request is found clear exactly when it overlaps no other customer's approved block.
 - If it would take addresses over, the holder is right, and the count is what asking about every address in turn would give. An address is taken if it's another customer's and no approved route for it is more specific. This rests on the list keeping customers apart, which the server and the page each state for themselves.
 - If it only surrounds other customers' blocks, it takes nothing, and each of them is found once, with the right count. Nested blocks' addresses are counted once, here and in the total.
-- A takeover's sentence ends with that count and that holder's name and email address. The wording of a list of holders, and of the line after the headline, is only tested.
+- A takeover's sentence ends with that count and that holder's name and email address, with any mark. The wording of a list of holders, and of the line after the headline, is only tested.
 
 **The form** (share/reading.stet):
 - A text is read as a block exactly when it's that block's one spelling, apart from spaces around it. The page only sends a block that spells the text that it read.
@@ -66,11 +81,17 @@ No proof covers what a view draws, or passes to these functions.
 ## What's checked as it runs
 The first group of rules is also checked on every change. A new release checks the rows that it starts with for an address that's approved twice. The other rules are about changes, so they say nothing of rows that an earlier release saved.
 
+Two steps of those rules' proofs rest on a check that's made on every call, and that would end the call with nothing saved. One is that an entered route's id and email address agree with the accounts. The other is that the routes which pass to an account overlap no other customer's.
+
 ## What's only tested
 - That the form shows and sends the text that's in its field, for a block of each length. Its messages, guesses and warnings are only tested too.
 - That the whole server keeps customers apart. One test compares all of a customer's replies with and without another's requests, one of each status. It doesn't compare timing.
 - That a customer's last mail about a block tells of the last decision on it, while the relay fails and the server restarts.
-- That no account's id looks like a sample's. One that did would lose its mail, but not its requests.
+- That joining, signing in and resetting a password reveal nothing of an entered route. One test compares every outsider's replies with and without one. It doesn't compare timing.
+- That a list takes the email addresses that joining does, and matches those that haven't joined as sign-in would. Stet doesn't export those rules, so src/email_addresses.stet repeats them, and tests compare the two.
+- That entering a route sends no mail, that the page saves only the text that it previewed, and that an address is marked "not joined" on every screen.
+- That a list survives races, crashes and restarts, and so does its holder's joining. test/longest_list.py times lists of 2,000 routes through the built server.
+- That no account's id looks like a sample's, or like that of a holder who hasn't joined. One that did would lose its mail, but not its requests.
 - That decisions survive races, lost replies, crashes and restarts. test/busy_desk.py races 2,000 approvals through the built server.
 - Finding a whole block or address in a note (src/mentions.stet), and what the refusal says that it found.
 - That an open desk follows an account that's disabled or enabled, that its requests return to their places, and the People screen's count of them.
@@ -81,11 +102,11 @@ The first group of rules is also checked on every change. A new release checks t
 Beside their proofs, the desk's counts are compared with a model router, and reading a block with the standard library's parser.
 
 ## Where things are
-- src/ is the server. Start with state.stet, rules.stet, overlaps.stet and secrets.stet, and then access.stet, which says who may see what. changes.stet and privacy.stet are only for proofs.
+- src/ is the server. Start with state.stet, rules.stet, overlaps.stet and secrets.stet, and then access.stet, which says who may see what. entering.stet previews and saves a list, and holders.stet says whose its routes are. changes.stet, list_rules.stet and privacy.stet are only for proofs.
 - site/src/ is the page. impact.stet works out what a request would take over, routing.stet says what its answer has to be, and map_layout.stet places the bars.
 - share/ has what both sides use: the arithmetic of blocks, reading one, and how a customer is named.
 
-The page uses Stet's look, data table, dialogs, toasts, tooltips and icons. It leaves out extra/zoomable, since each map already zooms to its request, extra/tree_view, since the routes need sorting and searching more than folding, and the combobox, since a note's three suggestions fit as buttons.
+The page uses Stet's look, data table, code field, dialogs, toasts, tooltips and icons. It leaves out extra/zoomable, since each map already zooms to its request, extra/tree_view, since the routes need sorting and searching more than folding, and the combobox, since a note's three suggestions fit as buttons.
 
 ## Putting it online
 Stet's pages are experimental.
