@@ -57,11 +57,12 @@ test "a mistake is quoted in plain ASCII" {
 }
 
 test "a line has mistakes just when it lacks a field" (written: Text) {
-  for route in read_list(
-    "{written}\n192.0.2.0/24,{written}\n192.0.2.0/24,cy@example.com,{written}"
-  ) {
-    expect route.mistakes.size
-      == [route.block is none, route.email is none, route.name is none].count(it => it)
+  for part in written.lines() {
+    text: Text = "{part}\n192.0.2.0/24,{part}\n192.0.2.0/24,cy@example.com,{part}"
+    for route in read_list(text) {
+      expect route.mistakes.size
+        == [route.block is none, route.email is none, route.name is none].count(it => it)
+    }
   }
 }
 
