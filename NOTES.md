@@ -1,13 +1,13 @@
 # Notes
 
 ## Open questions
-- Should saving be refused if a line has changed its kind since the preview, without becoming a problem? For now it's saved, since the ticket only refuses problems. So if another engineer revokes a block that the preview called already here, saving enters it again, and she hasn't seen the warning. The notice after saving gives the true totals.
+- Should a route be movable while its holder has another approved inside it or around it? For now that move is refused, and names the other route. The ticket doesn't list that refusal, but it lets a move change nothing else, and rule 1 keeps two customers from sharing an address. So to sell a subdivided block, she first revokes its parts.
 
 ## Rules that must always hold
 Who may see and do what:
 - A visitor can sign in or join, and nothing else.
 - Anyone who is signed in can ask for a block with a reason, see their own requests, and withdraw one that's still waiting.
-- The engineer also sees everyone's waiting and decided requests, decides on them, enters the routes that are already carried, and manages the accounts.
+- The engineer also sees everyone's waiting and decided requests, decides on them, enters the routes that are already carried, moves a route to another holder, and manages the accounts.
 
 The rules:
 1. No address is ever approved for two different customers, even if the other approval happened a moment ago.
@@ -29,6 +29,8 @@ The rules:
 17. Only an engineer previews or saves a list of routes. A preview changes nothing, and a list is saved whole or not at all. Rule 1 holds even if another list came a moment ago.
 18. An entered route is seen only by engineers, and by the account that has confirmed its email address. Until then, joining, signing in and resetting a password reveal nothing of it.
 19. No entered route is lost, doubled or given to someone else by joining, an invitation, a withdrawn invitation, a restart, or saving the same list twice.
+20. Only an engineer moves a route. A move happens whole or not at all, and one that's refused sends no mail.
+21. A move changes nothing but that route, and the new holder's request or route for that block.
 
 ## Other rules
 - A customer is one account, or one email address that has entered routes and hasn't joined. Two colleagues with their own accounts are two customers, and can't subdivide each other's blocks.
@@ -65,9 +67,22 @@ The rules:
   4. Approves a request, if that holder has that very block waiting. That's an ordinary approval, with its mail.
   5. New, with a warning if that block was ever revoked from that holder. The old entry stays revoked.
 - A line that lacks only a good name still counts as that holder's block for the other lines.
-- Saving takes the text that was previewed, and checks it all again. With any problem it saves nothing, the page shows the problems, and the text stays.
+- Saving takes the text that was previewed, and checks it all again. With any problem it saves nothing, the page shows the problems, and the text stays. A line whose kind has changed since the preview is still saved, unless it has become a problem.
 - A new route is an approved block like any other, with the reason "Entered by our engineer". Entering it sends no mail.
 - The holder is whoever has that email address, matched as at sign-in. An account keeps its own name. A sample customer has no account, so is never the holder.
 - A holder who hasn't joined keeps the name and the spelling of the address that the engineer first gave, in a list or in an invitation that's still open. They're mailed no decision, then or later. Someone who is invited hasn't joined until they accept.
 - When a holder joins, accepts an invitation or is added by ADMIN_EMAIL, all their routes pass to that account, with any that were revoked and their notes. If the engineer is revoking one of them at that moment, her dialog closes, and she has to open it again.
 - A preview lists its problems first, then the blocks that were once revoked, and then the rest in order. It doesn't follow other people's changes.
+
+## Rules for moving a route
+- A move revokes the route with the engineer's note, as any revocation does, and gives the new holder the block as a line of a list would. So it approves their waiting request for that very block, with its mail, or else enters a new route, with none.
+- The new holder's email address and name are read as a list's fields are, and they're found, named and marked as in a list. The name is required even if they already have one.
+- A move is refused for the first of these that fits:
+  1. The route is no longer approved. Or it's no longer where her screen had it, because its holder has just joined, or the samples were removed.
+  2. The email address or the name is bad or missing. A bad note is refused before any of these.
+  3. The new holder already has the route.
+  4. The new holder's account or invitation is disabled (rule 15). A route can still be moved away from a disabled account.
+  5. The present holder has another route that overlaps it (rule 1).
+  6. The note gives another customer away (rule 16). The new holder counts as one, even if they have no request yet, so the note can't have their email address unless they're an engineer.
+- A refusal says why, and the dialog stays open with what she typed, even if the route has left the table behind it. Escape or a click outside asks before discarding any field.
+- A new route doesn't replace unsent mail. So if a route is moved away and back, its holder is still mailed the revocation, and nothing after it.
