@@ -42,23 +42,33 @@ fn read_line(line: Int, written: Str) -> Listed {
     :invalid(problem) => route.mistakes.push(problem.message)
   }
 
-  if can_join_with(email_text) {
-    route.email = Text(email_text)
-  } else if email_text.is_empty() {
-    route.mistakes.push("The email address is missing.")
-  } else {
-    route.mistakes.push("“{shown_email(email_text)}” isn't a valid email address.")
+  route.email = read_email(email_text) catch refusal {
+    route.mistakes.push(refusal.message)
+    none
   }
 
-  name = unicode.trim(name_text)
-  route.name = UserName.of(name)
-  if name.is_empty() {
-    route.mistakes.push("The name is missing.")
-  } else if route.name is none {
-    route.mistakes.push("Give a name of up to 100 characters.")
+  route.name = read_name(name_text) catch refusal {
+    route.mistakes.push(refusal.message)
+    none
   }
 
   route
+}
+
+pub fn read_email(written: Str) -> Text {
+  email = unicode.trim(written)
+  if can_join_with(email) { return email }
+  if email.is_empty() {
+    fail calls.invalid("The email address is missing.", field: "email")
+  }
+
+  fail calls.invalid("“{shown_email(email)}” isn't a valid email address.", field: "email")
+}
+
+pub fn read_name(written: Str) -> UserName {
+  name = unicode.trim(written)
+  if name.is_empty() { fail calls.invalid("The name is missing.", field: "name") }
+  UserName.of(name) else fail calls.invalid("Give a name of up to 100 characters.", field: "name")
 }
 
 const separators = ascii_set(",\t")

@@ -51,6 +51,12 @@ test "each field that's bad or missing is named" {
     == "Give a name of up to 100 characters."
 }
 
+test "a holder's email address and name can be read alone, and a refusal names its field" {
+  expect read_email(" cy@example.com\u{a0}") == "cy@example.com" and read_name("\tCy ") == "Cy"
+  expect read_email(each("", "cy.example.com")) fails e and e.field == "email"
+  expect read_name(each("\u{a0}", "é".repeat(101))) fails e and e.field == "name"
+}
+
 test "a mistake is quoted in plain ASCII" {
   expect mistakes_in("n\u{43e}c@acme.example, n\u{43e}c\u{202e}, Acme")
     == "“n[U+043E]c@acme” isn't a number. “n[U+043E]c[U+202E]” isn't a valid email address."
