@@ -10,6 +10,7 @@ import ./people { invited }
 import ./requests { ask, statuses_of }
 import ./reset
 import ./entering
+import ./moving
 
 // This fails if a user can see or change what's another's, or use what's only for the engineer. It
 // finds each export by itself.
@@ -28,7 +29,7 @@ test "each route keeps users apart" with scenarios {
 test "only the engineer can tell what a customer's email address is" with scenarios {
   set_time_limit(5m)
   two_worlds.run(play, worlds => {
-    (engineer, (bo, _)) = (signed_in("engineer"), invited("bo"))
+    (engineer, (bo, bos_id)) = (signed_in("engineer"), invited("bo"))
     _ = worlds.secretly_either(
       owner: engineer,
       outsiders: [copy bo, anonymous()],
@@ -36,7 +37,10 @@ test "only the engineer can tell what a customer's email address is" with scenar
       () => engineer.post_call(Server.people.invite("Ann", "amy@example.com", :customer)),
     )
 
-    for outsider in [bo, anonymous()] { send_list(outsider, "192.0.2.0/24, ann@example.com, Ann") }
+    for outsider in [bo, anonymous()] {
+      send_list(outsider, "192.0.2.0/24, ann@example.com, Ann")
+      send_move(outsider, bos_id, "ann@example.com")
+    }
   })
 }
 
@@ -99,6 +103,7 @@ test "nobody learns of an entered route until they've confirmed its email addres
       _ = outsider.post_call(Server.reset.send_link("noc@acme.example"))
       _ = outsider.post_call(Server.requests.send(block("198.18.0.0/22"), "Ours"))
       send_list(outsider, "198.18.0.0/22, noc@acme.example, Acme")
+      send_move(outsider, "unjoined-noc@acme.example", "bo@example.com")
     }
 
     // The test can't make this call by itself, since it takes a mailed code.
@@ -118,6 +123,10 @@ test "nobody learns of an entered route until they've confirmed its email addres
 fn send_list(outsider: TestClient, text: Str) {
   _ = outsider.post_call(Server.entering.preview(text))
   _ = outsider.post_call(Server.entering.save(text))
+}
+
+fn send_move(outsider: TestClient, from_id: Str, to: Str) {
+  _ = outsider.post_call(Server.moving.move(from_id, 1, to, "Somebody", "Sold."))
 }
 
 // In order, the five /24s in this /16 are approved, revoked, declined, withdrawn and waiting.
@@ -143,7 +152,7 @@ fn set_up_users(name: Str) -> Customer {
     staff: [copy engineer],  // She may see every customer's data.
     staff_only: [
       "/_calls/people/*", "/_calls/desk/*", "/_calls/decisions/*", "/_calls/entering/*",
-      "/_calls/samples/*",
+      "/_calls/moving/*", "/_calls/samples/*",
     ],
     refused: [(signed_out, "/_calls/account/me")],
     leavers: [(leaver, engineer.new_call(Server.people.set_disabled(leaver_id, true)))],

@@ -96,7 +96,7 @@ spec fn has_told_only(db: State, key: Key) -> Bool {
 }
 
 // Her screen may be out of date, so this refuses a request that doesn't have the expected status.
-fn request_to_decide(db: State, staff: Staff, key: Key, expected: Status) -> Request {
+pub fn request_to_decide(db: State, staff: Staff, key: Key, expected: Status) -> Request {
   request = db.request(staff, key)
   if request.status == expected { return request }
 
@@ -137,7 +137,10 @@ fn check_note(
     succeeds == db.keeps_secrets(accounts, customer_id, block, Wording(note))
   }
 
-  found = db.secrets_in(staff, accounts, customer_id, block, Wording(note))
+  refuse_any_secrets(db.secrets_in(staff, accounts, customer_id, block, Wording(note)))
+}
+
+pub fn refuse_any_secrets(found: [Text]) {
   if found.is_empty() { return }
   fail calls.invalid(
     "This note would give another customer away. Leave out {found.join(", ")}.",
@@ -145,7 +148,7 @@ fn check_note(
   )
 }
 
-fn label_of(db: State, id: Str, theirs: Request) -> Text {
+pub fn label_of(db: State, id: Str, theirs: Request) -> Text {
   account.customer(db, id, theirs.email).label()
 }
 

@@ -117,7 +117,7 @@ fn take_steps(staff: Staff, edit db: State, edit tx: Tx, steps: [Step]) {
 }
 
 // Returns the number of the request that now gives the holder this block.
-fn give_block(
+pub fn give_block(
   staff: Staff,
   edit db: State,
   edit tx: Tx,

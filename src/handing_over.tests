@@ -18,7 +18,7 @@ const acmes_page: List<Text> = [
   "198.18.0.0/22 approved: Entered by our engineer",
 ]
 
-fn route(engineer: TestClient, text: Str) -> Entry {
+pub fn route(engineer: TestClient, text: Str) -> Entry {
   routes = engineer.send(Server.desk.routes())
   copy (routes.first_where(entry => entry.block.text() == text) else panic("it isn't approved"))
 }

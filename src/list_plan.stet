@@ -106,10 +106,16 @@ fn Route.is_for(self, customer_id: Str, block: Block) -> Bool {
 }
 
 // The number of the holder's request for that very block, if it's among these.
-fn number_in(requests: [(Key, Request)], holder: Holder, block: Block) -> Int? {
+pub fn number_in(requests: [(Key, Request)], holder: Holder, block: Block) -> Int? {
   found =
     try requests.first_where(((key, request)) => request.block == block and key.0 == holder.id)
   found.0.1
+}
+
+// The holder that a list of one line would have.
+pub fn holder_named(db: State, staff: Staff, accounts: Members, email: Text, name: UserName) -> Holder {
+  line = Listed { line: 1, block: none, email, name, mistakes: [] }
+  with_holders(db, staff, accounts, [line])[0].holder else panic("that line has an email address")
 }
 
 fn with_holders(db: State, staff: Staff, accounts: Members, listed: [Listed]) -> List<Route> {

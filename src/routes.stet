@@ -7,6 +7,7 @@ import ./decision_mail
 import ./decisions
 import ./desk
 import ./entering
+import ./moving
 import ./people
 import ./requests
 import ./reset
@@ -26,6 +27,7 @@ pub fn add(edit router: backend.Router) {
   decisions.add_routes(edit router)
   desk.add_routes(edit router)
   entering.add_routes(edit router)
+  moving.add_routes(edit router)
   people.add_routes(edit router)
   requests.add_routes(edit router)
   reset.add_routes(edit router)

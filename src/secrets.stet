@@ -52,6 +52,6 @@ fn gives_away(note: Wording, held: Private<Request>, decided: Block, accounts: M
       and note.has_email(email))
 }
 
-fn is_engineer_account(accounts: Members, id: Str) -> Bool {
+pub fn is_engineer_account(accounts: Members, id: Str) -> Bool {
   accounts.get(id) is some(account) and account.role >= Role.engineer.rank()
 }
