@@ -4,6 +4,7 @@ import server/scenarios { TestClient, becomes_true, wait }
 import ./account { joined, joined_as, signed_in }
 import ./decisions { approval, asked, granted, refusal, revocation }
 import ./main { play }
+import ./move_dialog { fill_move }
 import ./requests { ask, ask_by_form, statuses_of }
 
 with scenarios, test_tabs
@@ -242,6 +243,12 @@ pub fn tour(ann: TestClient, bo: TestClient, width: Int, look: fn(BrowserTab)) -
   tab.type("Note to the customer", "Sold in March.")
   tab.click("Revoke")
   expect tab.screen().contains("Revoked 198.19.0.0/24")
+  look(tab)
+  tab.click("Move 198.18.4.0/22")
+  look(tab)
+  fill_move(tab, ["cy@example.com", "Acme", "Sold in April."])
+  tab.click("Move")
+  expect tab.screen().contains("Moved 198.18.4.0/22")
   look(tab)
   for screen in ["/history", "/people"] {
     tab.visit(screen)

@@ -113,7 +113,13 @@ pub fn number_in(requests: [(Key, Request)], holder: Holder, block: Block) -> In
 }
 
 // The holder that a list of one line would have.
-pub fn holder_named(db: State, staff: Staff, accounts: Members, email: Text, name: UserName) -> Holder {
+pub fn holder_named(
+  db: State,
+  staff: Staff,
+  accounts: Members,
+  email: Text,
+  name: UserName,
+) -> Holder {
   line = Listed { line: 1, block: none, email, name, mistakes: [] }
   with_holders(db, staff, accounts, [line])[0].holder else panic("that line has an email address")
 }

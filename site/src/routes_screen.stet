@@ -1,4 +1,5 @@
-// The blocks that are approved, where the engineer can look an address up or revoke an approval.
+// The blocks that are approved, where the engineer can look an address up, move a route or revoke
+// it.
 import extra/data_table { column }
 import widgets/relative_time { RelativeTime }
 import widgets/toasts
@@ -9,6 +10,7 @@ import ../../src/desk { Entry }
 import ./entry_rows { BlockCell, CustomerCell, row_for, row_id }
 import ./impact { nearest_around }
 import ./layout { Shell }
+import ./move_dialog { MoveDialog }
 import ./note_dialog { NoteDialog }
 
 const revoke_notes: List<Text> = [
@@ -24,10 +26,13 @@ view RoutesScreen() at "/routes" in Shell {
     column("customer", "Customer", cell_class: "wrap", also_shows: ["email"]),
     column("reason", "Reason", sortable: false, cell_class: "wrap"),
     column("since", "Approved"),
-    data_table.actions_column("Actions", width: 120),
+    data_table.actions_column("Actions", width: 190),
   ]
   live table = data_table.table(@rows, row => row.id, @columns, default_sort: "block")
   var revoking_id: Text? = none
+
+  // This is a copy, so that what she's typed stays even if the route leaves the table.
+  var moving: Entry? = none
 
   fn revoke(entry: Entry, note: Note) {
     await Server.decisions.revoke(entry.customer.id, entry.number, note)
@@ -52,13 +57,18 @@ view RoutesScreen() at "/routes" in Shell {
           "customer" => <CustomerCell row={row}/>
           "reason" => <span class="written">{row.reason}</span>
           "since" => <RelativeTime at={row.since} is_past={true}/>
-          else => <button
-            class="small"
-            aria-label="Revoke {row.block}"
-            on.click={@revoking_id = row.id}
-          >
-            "Revoke…"
-          </button>
+          else => <span class="buttons">
+            <button
+              class="small"
+              aria-label="Move {row.block}"
+              on.click={@moving = @approved.first_where(entry => row_id(entry) == row.id)}
+            >
+              "Move…"
+            </button>
+            <button class="small" aria-label="Revoke {row.block}" on.click={@revoking_id = row.id}>
+              "Revoke…"
+            </button>
+          </span>
         }
       }
     </data_table.DataTable>
@@ -72,6 +82,7 @@ view RoutesScreen() at "/routes" in Shell {
       on.close={@revoking_id = none}
     />
   }
+  if @moving is some(route) { <MoveDialog route={route} on.close={@moving = none}/> }
 }
 
 view AddressLookup(approved: [Entry]) {

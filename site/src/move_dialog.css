@@ -1,0 +1,2 @@
+p { margin: 0 }
+textarea { min-height: 5rem }
