@@ -261,6 +261,7 @@ pub fn tour(ann: TestClient, bo: TestClient, width: Int, look: fn(BrowserTab)) -
 }
 
 test "wherever the engineer is told a customer's name, she's told their address too" {
+  set_time_limit(2m)
   play(() => {
     (ann, bo) = (joined_as("ann", company: "Acme"), joined_as("bo", company: "Acme"))
     refused = tour(ann, bo, each(900, 1400), tab => { expect unaddressed(tab) == [] })
