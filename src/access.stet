@@ -278,6 +278,7 @@ pub fn State.enter(
   block: Block,
 ) -> Int {
   claim @has_granted_only(old self, tx.members, (id, result), block)
+  claim (old self).request_at((id, result)) is none and @request_at((id, result))?.email == email
 
   if not may_hold(tx.members, id, email) { panic("a holder is found by their own email address") }
 

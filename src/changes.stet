@@ -122,6 +122,31 @@ pub proof fn granting_stays_fair(
   claim after.has_granted_fairly(start, accounts)
 }
 
+// Whether the only requests that have changed since `before` are a route that's been revoked at
+// `from`, and the approval of its block at `to`. If that customer had the block waiting, that's the
+// request that was approved.
+pub spec fn State.has_transferred_only(
+  self,
+  before: State,
+  accounts: Members,
+  from: Key,
+  to: Key,
+) -> Bool {
+  before.requests.row(from) is some(previous)
+    and @requests.row(from) is some(current)
+    and is_same_request(previous, current)
+    and peek(previous).status is :approved
+    and peek(current).status is :revoked
+    and @has_granted(before, accounts, to)
+    and @request_at(to)?.block == peek(previous).block
+    and @has_no_other_approval(to, peek(previous).block)
+    and (before.request_at(to) is not none)
+      == before.has_block(to.0, peek(previous).block, :waiting)
+    and (every other: Key {
+      other == from or other == to or @requests.row(other) == before.requests.row(other)
+    })
+}
+
 // Whether the route with this number has moved from one customer's id to another's, and is
 // otherwise the same but for its email address.
 spec fn State.has_passed(self, before: State, from: Str, to: Str, number: Int, email: Str) -> Bool {

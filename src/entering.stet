@@ -132,6 +132,15 @@ pub fn give_block(
     db.has_granted_only(old db, tx.members, (holder.id, result), block)
   }
 
+  claim if succeeds {
+    if outcome is :approves(number) {
+      result == number
+    } else {
+      (old db).request_at((holder.id, result)) is none
+        and db.request_at((holder.id, result))?.email == holder.email
+    }
+  }
+
   if outcome is :approves(number) {
     decisions.approve(staff, edit db, edit tx, holder.id, number)
     return number

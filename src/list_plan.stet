@@ -120,6 +120,13 @@ pub fn holder_named(
   email: Text,
   name: UserName,
 ) -> Holder {
+  claim if staff.role >= Role.engineer.rank() { succeeds }
+  claim if succeeds {
+    result.id == holder_id(accounts, email)
+      and result.is_disabled
+        == (accounts.by_name(email)?.disabled == true or is_disabled(accounts, result.id))
+  }
+
   line = Listed { line: 1, block: none, email, name, mistakes: [] }
   with_holders(db, staff, accounts, [line])[0].holder else panic("that line has an email address")
 }

@@ -8,8 +8,9 @@ import ./decisions { Note, label_of }
 import ./entering
 import ./list_plan { Holder, Outcome, holder_named, number_in }
 import ./mentions { Wording }
+import ./roles { Role }
 import ./route_list { read_email, read_name }
-import ./state { Key, Request, State, is_engineer_account }
+import ./state { Key, Request, State, holder_id, is_engineer_account }
 
 // Revokes the route, and gives its block to the holder of `email`, who is returned. Everything is
 // checked first, in the same change.
@@ -23,6 +24,51 @@ export mutation move(
   name: Text,
   note: Note,
 ) -> Customer {
+  spec chosen = (customer_id, number)
+
+  // The route is revoked with her note, its block is approved for the holder of that email address,
+  // and no other request has changed.
+  claim if succeeds {
+    read_email(email) returns address and result.id == holder_id(tx.members, address)
+  }
+
+  claim if succeeds { is_engineer(staff) and result.id != customer_id }
+  claim if succeeds { db.request_at(chosen)?.note == note }
+  claim if succeeds {
+    any given: Int {
+      db.has_transferred_only(old db, tx.members, chosen, (result.id, given))
+    }
+  }
+
+  // Her note doesn't give the new holder away either, and no address has two holders.
+  claim if succeeds {
+    db.request_of(customer_id, number) is some(revoked)
+      and db.keeps_secrets(tx.members, customer_id, revoked.block, Wording(note))
+  }
+
+  claim if succeeds { db.has_room_for_changes(old db) }
+  claim if succeeds and (old db).gives_no_address_twice() { db.gives_no_address_twice() }
+
+  // The harm that moving is there to prevent: a block that was in use belongs to nobody.
+  claim every key: Key {
+    if succeeds and (old db).request_at(key) is some(held) and held.status is :approved {
+      db.has_block(key.0, held.block, :approved) or db.has_block(result.id, held.block, :approved)
+    }
+  }
+
+  // It's refused just when it has to be, and before anything is changed or any mail is queued.
+  claim if is_engineer(staff) and (old db).is_filed_by_owner() {
+    succeeds
+      == (read_email(email) returns address
+        and read_name(name) returns given_name
+        and holder_named(old db, staff, (old tx).members, address, given_name) returns named
+        and can_move(old db, (old tx).members, chosen, named, note))
+  }
+
+  claim if fails and (old db).is_filed_by_owner() {
+    identical(db, old db) and identical(tx, old tx)
+  }
+
   key: Key = (customer_id, number)
   block = route_to_move(db, staff, key).block
   holder = holder_named(db, staff, tx.members, read_email(email), read_name(name))
@@ -30,15 +76,11 @@ export mutation move(
   check_room(db, staff, key, block)
   check_note(db, staff, tx.members, customer_id, block, holder, note)
 
+  outcome = outcome_for(db, staff, holder, block)
   decisions.revoke(staff, edit db, edit tx, customer_id, number, note)
-  _ = entering.give_block(
-    staff,
-    edit db,
-    edit tx,
-    holder,
-    block,
-    outcome_for(db, staff, holder, block),
-  )
+  given = entering.give_block(staff, edit db, edit tx, holder, block, outcome)
+  prove db.has_transferred_only(old db, tx.members, key, (holder.id, given))
+  proof state.room_keeps_customers_apart(old db, db)
   holder.shown()
 }
 
@@ -65,6 +107,8 @@ fn check_holder(present_id: Str, block: Block, holder: Holder) {
 
 // The present holder may have another route inside this one or around it, which would stay theirs.
 fn check_room(db: State, staff: Staff, key: Key, block: Block) {
+  claim if is_engineer(staff) { succeeds == overlaps_no_other(db, key, block) }
+
   for (other, held) in db.requests_with(staff, :approved) {
     if other != key and held.block.overlaps(block) {
       fail calls.invalid(
@@ -95,6 +139,39 @@ fn check_note(
 }
 
 fn outcome_for(db: State, staff: Staff, holder: Holder, block: Block) -> Outcome {
+  claim if is_engineer(staff) { succeeds }
+  claim if succeeds {
+    if result is :approves(number) {
+      db.request_at((holder.id, number)) is some(request)
+        and request.block == block
+        and request.status is :waiting
+    } else {
+      not db.has_block(holder.id, block, :waiting)
+    }
+  }
+
   waiting = number_in(db.requests_with(staff, :waiting), holder, block)
   if waiting is some(number) { :approves(number) } else { :new(was_revoked: false) }
+}
+
+// ## For the proofs
+
+spec fn is_engineer(staff: Staff) -> Bool { staff.role >= Role.engineer.rank() }
+
+spec fn can_move(db: State, accounts: Members, key: Key, holder: Holder, note: Str) -> Bool {
+  db.request_at(key) is some(route)
+    and route.status is :approved
+    and holder.id != key.0
+    and not holder.is_disabled
+    and overlaps_no_other(db, key, route.block)
+    and db.keeps_secrets(accounts, key.0, route.block, Wording(note))
+    and (is_engineer_account(accounts, holder.id) or not Wording(note).has_email(holder.email))
+}
+
+spec fn overlaps_no_other(db: State, key: Key, block: Block) -> Bool {
+  every other: Key {
+    if other != key and db.request_at(other) is some(held) and held.status is :approved {
+      not held.block.overlaps(block)
+    }
+  }
 }
