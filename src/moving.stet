@@ -4,6 +4,7 @@ import server/backend { Staff, Tx }
 import server/members { Members }
 import ../share/blocks { Block }
 import ../share/customers { Customer, marked }
+import ./decision_mail
 import ./decisions { Note, label_of }
 import ./entering
 import ./list_plan { Holder, Outcome, holder_named, number_in }
@@ -38,6 +39,13 @@ export mutation move(
     any given: Int {
       db.has_transferred_only(old db, tx.members, chosen, (result.id, given))
     }
+  }
+
+  // Mail is asked for about the revocation, and about the approval only if a request was waiting.
+  claim if succeeds {
+    db.request_at(chosen) is some(revoked)
+      and decision_mail.queue.calls.size
+        == if (old db).has_block(result.id, revoked.block, :waiting) { 2 } else { 1 }
   }
 
   // Her note doesn't give the new holder away either, and no address has two holders.
