@@ -4,14 +4,16 @@ Customers ask a small internet provider to carry their IPv4 address blocks, and 
 
 - **Customers** join with a code that's mailed to them. Their form spells out a block's first and last address, and names any mistake in it. They follow their own requests, and are emailed each decision. That mail is tried for three days, and their page has the decision either way.
 - **The engineer's desk** draws each request as a bright bar over the approved blocks, and says whose addresses it would take over and how many. She approves it, or declines with a note.
-- **Her other screens** list the routes, where she can look an address up or revoke an approval, her past decisions, and the accounts. She can make a stand-in an engineer, and any engineer can demote or disable another. Disabling an account sets its waiting requests aside until it's enabled.
+- **Her other screens** list the routes, where she can look an address up, move a route or revoke it, her past decisions, and the accounts. She can make a stand-in an engineer, and any engineer can demote or disable another. Disabling an account sets its waiting requests aside until it's enabled.
 
 **To bring in the routes that are already carried,** she presses **Enter routes** on the Routes screen, and pastes up to 2,000 at a time, with commas or tabs:
 
     # block, holder's email address, name
     198.18.0.0/22, noc@acme.example, Acme
 
-A preview says what would become of each line, with the problems first. The list is then saved whole, or not at all if it has a problem. A holder who has no account is marked "not joined", and is mailed nothing. Their routes are on their page once they join or accept an invitation. **A mistyped email address gives routes to whoever owns it, until she revokes them.**
+A preview says what would become of each line, with the problems first. The list is then saved whole, or not at all if it has a problem. A holder who has no account is marked "not joined", and is mailed nothing. Their routes are on their page once they join or accept an invitation. **A mistyped email address gives routes to whoever owns it, until she moves or revokes them.**
+
+**To move a route to another holder,** she presses **Move…** in its row, and gives their email address and name, and a note to the present holder. One change revokes the route and gives the new holder its block, as a line of a list would. It's refused while the present holder has another route inside that block or around it, since two customers can't share an address.
 
 A note is refused if it has another customer's approved block or email address in it. A name or a paraphrase isn't caught, so the dialog reminds the engineer to leave those out.
 
@@ -55,6 +57,11 @@ The proofs take Stet's store, sign-in and mail on trust, and that a call reaches
 - Once it's saved, every line's block is approved for the holder of that line's email address. No request has changed but by being entered or approved for one of the lines, and none of those is a block that its holder has approved twice.
 - When an account receives its routes, none is left under its address's id, provided that sign-in would match each one's address to that account. That it would, and that joining, accepting an invitation and ADMIN_EMAIL each hand the routes over, are only tested.
 
+**Moving a route** (src/moving.stet):
+- An engineer's move succeeds exactly when the route is approved and overlaps no other, the email address and name can be read, they're for another holder who isn't disabled, and her note gives away neither that holder nor anyone else. Reading those two fields, and which name and spelling the holder goes by, are only tested.
+- The route is then revoked with her note, and its block is approved once for the holder of that email address. That's their waiting request if they had one for that very block, and otherwise an entered route. Every other request stays as it was, so no block that had a holder is left without one.
+- A move asks for one letter, or for two if it approves a request. That those reach the right people is only tested. A move that's refused changes nothing and queues no mail.
+
 **What a customer can learn** (src/privacy.stet):
 - Listing, sending and withdrawing give a customer the same replies and refusals, whatever requests anyone else has, of any status. That doesn't cover timing, or the calls about accounts. Nor does it cover what the engineer does: her note may still have a name or a paraphrase, and an approval shows that nobody else had the block.
 - The compiler keeps other modules from the table of requests, with its keys, counts and index. They go through src/access.stet, which only shows a row to its owner or an engineer. A function that's added there needs a proof of its own.
@@ -91,22 +98,24 @@ Two steps of those rules' proofs rest on a check that's made on every call, and 
 - That a list takes the email addresses that joining does, and matches those that haven't joined as sign-in would. Stet doesn't export those rules, so src/email_addresses.stet repeats them, and tests compare the two.
 - That entering a route sends no mail, that the page saves only the text that it previewed, and that an address is marked "not joined" on every screen.
 - That a list survives races, crashes and restarts, and so does its holder's joining. test/longest_list.py times lists of 2,000 routes through the built server.
+- That a move survives races, lost replies, crashes and restarts. test/many_moves.py races moves among 8,000 routes in the built server.
+- That the dialog for a move sends what was typed, says why it was refused and keeps its fields, and that the notice names both holders.
 - That no account's id looks like a sample's, or like that of a holder who hasn't joined. One that did would lose its mail, but not its requests.
 - That decisions survive races, lost replies, crashes and restarts. test/busy_desk.py races 2,000 approvals through the built server.
 - Finding a whole block or address in a note (src/mentions.stet), and what the refusal says that it found.
 - That an open desk follows an account that's disabled or enabled, that its requests return to their places, and the People screen's count of them.
 - That each other name on the engineer's screens has its email address beside it, that every address there is plain ASCII, and how one outside ASCII is spelled.
-- That the page asks before it discards a note or a request that's being written.
+- That the page asks before it discards a note, a move or a request that's being written.
 - Page tests read back the sentences, the totals, the tables and where the bars are drawn.
 
 Beside their proofs, the desk's counts are compared with a model router, and reading a block with the standard library's parser.
 
 ## Where things are
-- src/ is the server. Start with state.stet, rules.stet, overlaps.stet and secrets.stet, and then access.stet, which says who may see what. entering.stet previews and saves a list, and holders.stet says whose its routes are. changes.stet, list_rules.stet and privacy.stet are only for proofs.
+- src/ is the server. Start with state.stet, rules.stet, overlaps.stet and secrets.stet, and then access.stet, which says who may see what. entering.stet previews and saves a list, holders.stet says whose its routes are, and moving.stet gives one to another holder. changes.stet, list_rules.stet and privacy.stet are only for proofs.
 - site/src/ is the page. impact.stet works out what a request would take over, routing.stet says what its answer has to be, and map_layout.stet places the bars.
 - share/ has what both sides use: the arithmetic of blocks, reading one, and how a customer is named.
 
-The page uses Stet's look, data table, code field, dialogs, toasts, tooltips and icons. It leaves out extra/zoomable, since each map already zooms to its request, extra/tree_view, since the routes need sorting and searching more than folding, and the combobox, since a note's three suggestions fit as buttons.
+The page uses Stet's look, data table, code field, dialogs, toasts, tooltips and icons. It leaves out extra/zoomable, since each map already zooms to its request, extra/tree_view, since the routes need sorting and searching more than folding, and the combobox, since a note's three suggestions fit as buttons, and a route's new holder may be any address at all.
 
 ## Putting it online
 Stet's pages are experimental.
