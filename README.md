@@ -60,7 +60,7 @@ The proofs take Stet's store, sign-in and mail on trust, and that a call reaches
 **Moving a route** (src/moving.stet):
 - An engineer's move succeeds exactly when the route is approved and overlaps no other, the email address and name can be read, they're for another holder who isn't disabled, and her note gives away neither that holder nor anyone else. Reading those two fields, and which name and spelling the holder goes by, are only tested.
 - The route is then revoked with her note, and its block is approved once for the holder of that email address. That's their waiting request if they had one for that very block, and otherwise an entered route. Every other request stays as it was, so no block that had a holder is left without one.
-- A move asks for one letter, or for two if it approves a request. That those reach the right people is only tested. A move that's refused changes nothing and queues no mail.
+- A move counts as one decision for mail (below), or as two if it approves a request. That those letters reach the right people is only tested. A move that's refused changes nothing and queues no mail.
 
 **What a customer can learn** (src/privacy.stet):
 - Listing, sending and withdrawing give a customer the same replies and refusals, whatever requests anyone else has, of any status. That doesn't cover timing, or the calls about accounts. Nor does it cover what the engineer does: her note may still have a name or a paraphrase, and an approval shows that nobody else had the block.

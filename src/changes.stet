@@ -58,7 +58,7 @@ pub spec fn State.has_block(self, customer_id: Str, block: Block, status: Status
 
 // ## Entered routes
 
-spec fn State.has_no_other_approval(self, key: Key, block: Block) -> Bool {
+pub spec fn State.has_no_other_approval(self, key: Key, block: Block) -> Bool {
   every other: Key {
     if other != key and other.0 == key.0 and @request_at(other) is some(held) {
       held.status is not :approved or held.block != block
@@ -68,7 +68,7 @@ spec fn State.has_no_other_approval(self, key: Key, block: Block) -> Bool {
 
 // Whether the row at `key` is a route that has been entered since `before`, or a request that has
 // been approved since.
-spec fn State.has_granted(self, before: State, accounts: Members, key: Key) -> Bool {
+pub spec fn State.has_granted(self, before: State, accounts: Members, key: Key) -> Bool {
   current = @requests.row(key) else return false
   previous = before.requests.row(key)
     else return peek(current).is_entered

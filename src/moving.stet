@@ -87,6 +87,8 @@ export mutation move(
   outcome = outcome_for(db, staff, holder, block)
   decisions.revoke(staff, edit db, edit tx, customer_id, number, note)
   given = entering.give_block(staff, edit db, edit tx, holder, block, outcome)
+  prove db.has_granted(old db, tx.members, (holder.id, given))
+  prove db.has_no_other_approval((holder.id, given), block)
   prove db.has_transferred_only(old db, tx.members, key, (holder.id, given))
   proof state.room_keeps_customers_apart(old db, db)
   holder.shown()

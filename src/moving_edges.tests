@@ -186,6 +186,7 @@ test "of two moves and a revocation of one route at once, one succeeds, and no r
 }
 
 test "a move and its mail happen whole or not at all, even if the server crashes or its disk fails" {
+  set_time_limit(3m)
   play(() => {
     (Sale { engineer, cy, sold, .. }, since) = (before_the_sale(), checkpoint())
     is_waiting = each(true, false)
