@@ -32,16 +32,20 @@ Open http://127.0.0.1:8081, sign in with those as the engineer, and press **Load
     stet test --thorough --scripts     # runs the tests, some of which need Chromium and Python 3
 
 ## What's proved
-The proofs take Stet's store, sign-in and mail on trust, and that a call reaches the server with its real caller and arguments. They say nothing of a call that panics.
+The proofs take Stet's store, sign-in and mail on trust, and that a call reaches the server with its real caller and arguments. They say nothing of a call that panics, which saves nothing.
+
+Two gaps run through all of the rules below:
+- **Which email addresses are the same person's is only tested.** The proofs go by an account, or by the address of a holder who hasn't joined. They wouldn't notice two people being taken for one, or one for two. The second happens today to an address whose domain is outside ASCII (REVIEWS.md).
+- **No proof covers what a screen draws,** or what its fields pass to the proved code.
 
 **For every change that the server can make,** including ones that are added later (src/rules.stet):
 - No address is ever approved for two different customers.
 - Only an engineer approves, declines or revokes, and only a request's own customer withdraws it. A request is decided once, and after that an approval can only be revoked.
-- Nobody sends a request in another's name, and its block and reason never change. Nor is it removed. One exception is that an engineer can add and remove requests under a sample's id, and only if no account has that id. The others are the next two.
-- Only an engineer enters a route. It's approved, has the fixed reason, and isn't a block that its holder already has approved. It's saved under the account that has its email address, unless that's only an invitation, and otherwise under an id that's made from the address.
-- An entered route leaves that id only for an account that has confirmed its address, in a change that the account makes. It arrives once, and only the spelling of the address can differ.
+- A request's block and reason never change. Nobody sends one in another's name or removes one, apart from entered routes (next) and the sample customers, whose requests an engineer adds and removes. Adding and removing samples never touches an account's requests.
+- Only an engineer enters a route. It's approved, has the reason "Entered by our engineer", and isn't a block that its holder already has approved. That it's saved for the holder of its email address is checked on every call.
+- The route of a holder who hasn't joined can pass only to the account that has confirmed their email address. It arrives once, and only the spelling of the address can differ.
 - No request is approved while its account is disabled.
-- No new note is saved in which another customer's approved block is found, other than the block being decided. Nor is one with the email address of another customer who has a request waiting or approved, unless they're an engineer. Finding a block or an address in the text is only tested. The samples are loaded with a fixed note, which isn't checked, and nor is a saved note when its route passes to an account.
+- A new note is refused if another customer's approved block is found in it, other than the block being decided. So is one with the email address of another customer who has a request waiting or approved, unless they're an engineer. Finding them in the text is only tested. The samples' fixed note isn't checked, and a saved note isn't checked again.
 - An account's new request has that account's email address.
 
 **What each call saves** (src/decisions.stet, src/requests.stet, src/people.stet):
@@ -52,38 +56,37 @@ The proofs take Stet's store, sign-in and mail on trust, and that a call reaches
 - A customer can always withdraw their waiting request. Their list has all of their requests and no others, each with its saved block, reason, status and note.
 
 **A list of routes** (src/list_rules.stet, src/entering.stet, src/access.stet):
-- Each line's kind is the first that fits, in the order that NOTES.md gives, and a new one has the warning exactly when that block was revoked from that holder. Reading the text into fields, the holder's name, the wording of a problem and the preview's reply are only tested.
-- An engineer's list of up to 2,000 routes is saved exactly when no line is a problem, and one that's refused changes nothing.
-- Once it's saved, every line's block is approved for the holder of that line's email address. No request has changed but by being entered or approved for one of the lines, and none of those is a block that its holder has approved twice.
-- When an account receives its routes, none is left under its address's id, provided that sign-in would match each one's address to that account. That it would, and that joining, accepting an invitation and ADMIN_EMAIL each hand the routes over, are only tested.
+- These rules start from the lines that were read. Reading the pasted text is only tested, including that no line is dropped and that 2,000 are allowed.
+- Each line is a problem, already here, an approval or new, just as NOTES.md says. A new one has a warning exactly when that block was revoked from that holder. The holder's name, the wording of a problem and the preview's reply are only tested.
+- An engineer's list is saved exactly when no line is a problem, and one that's refused changes nothing.
+- Once it's saved, every line's block is approved for the holder of that line's email address. No other request has changed, and no line gives its holder a block twice.
+- When a holder's routes are handed to their account, none is left behind, provided that each one's email address matches the account's. That joining, accepting an invitation and ADMIN_EMAIL each hand them over is only tested.
 
 **Moving a route** (src/moving.stet):
 - An engineer's move succeeds exactly when the route is approved and overlaps no other, the email address and name can be read, they're for another holder who isn't disabled, and her note gives away neither that holder nor anyone else. Reading those two fields, and which name and spelling the holder goes by, are only tested.
 - The route is then revoked with her note, and its block is approved once for the holder of that email address. That's their waiting request if they had one for that very block, and otherwise an entered route. Every other request stays as it was, so no block that had a holder is left without one.
-- A move counts as one decision for mail (below), or as two if it approves a request. That those letters reach the right people is only tested. A move that's refused changes nothing and queues no mail.
+- A move counts as one decision for mail (below), or as two if it approves a request. That those letters are for the right people is only tested. A move that's refused changes nothing and queues no mail.
 
 **What a customer can learn** (src/privacy.stet):
 - Listing, sending and withdrawing give a customer the same replies and refusals, whatever requests anyone else has, of any status. That doesn't cover timing, or the calls about accounts. Nor does it cover what the engineer does: her note may still have a name or a paraphrase, and an approval shows that nobody else had the block.
 - The compiler keeps other modules from the table of requests, with its keys, counts and index. They go through src/access.stet, which only shows a row to its owner or an engineer. A function that's added there needs a proof of its own.
 
 **Mail** (src/decision_mail.stet):
-- A decision queues one letter, to the address in that request, and made from that request alone. Which unsent letter it replaces is only tested. A sample customer gets none, and nor does a holder who hasn't joined. Outside that file, only a decision can queue one.
-- A letter is sent to its own address and no other, with its own subject, and nothing is added to it from the store. That it arrives, and the wording of its text, are only tested.
+- A decision writes one letter, to the address in that request, and from that request alone. A sample customer gets none, and nor does a holder who hasn't joined. Outside that file, only a decision can ask for one.
+- If a letter is sent, it goes to its own address and no other, with its own subject, and with nothing added from the store.
+- That the letter is queued and sent at all, which unsent letter it replaces, and its wording, are only tested.
 
 **The desk** (site/src/routing.stet):
-- The very reply that the desk gets has just the approved requests, and the waiting ones of accounts that aren't disabled, each with its own block and customer. The accounts are read a moment before the requests. No two customers' approved blocks in that list overlap, given the first rule.
-- No customer's name in that list has one of Unicode's direction controls, which could turn around the text after it.
-- Every customer's email address in that list is plain ASCII.
+- The desk is sent every approved request, every waiting one whose account isn't disabled, and no others, each with its own block and customer. The accounts are read a moment before the requests. No two customers' approved blocks in that list overlap.
+- Every email address in that list is plain ASCII. No name has one of Unicode's direction controls, which could turn around the text after it.
 - A request is found clear exactly when it overlaps no other customer's approved block.
 - If it would take addresses over, the holder is right, and the count is what asking about every address in turn would give. An address is taken if it's another customer's and no approved route for it is more specific. This rests on the list keeping customers apart, which the server and the page each state for themselves.
 - If it only surrounds other customers' blocks, it takes nothing, and each of them is found once, with the right count. Nested blocks' addresses are counted once, here and in the total.
-- A takeover's sentence ends with that count and that holder's name and email address, with any mark. The wording of a list of holders, and of the line after the headline, is only tested.
+- A takeover's sentence has that count and that holder's name. That it gives their email address, and marks one who hasn't joined, is only tested. So is the wording of a list of holders, and of the line after the headline.
 
 **The form** (share/reading.stet):
 - A text is read as a block exactly when it's that block's one spelling, apart from spaces around it. The page only sends a block that spells the text that it read.
 - A block's first and last address are those that a router would match, and each is split into the right four numbers. Two blocks overlap exactly when they have an address in common.
-
-No proof covers what a view draws, or passes to these functions.
 
 ## What's checked as it runs
 The first group of rules is also checked on every change. A new release checks the rows that it starts with for an address that's approved twice. The other rules are about changes, so they say nothing of rows that an earlier release saved.
@@ -93,9 +96,9 @@ Two steps of those rules' proofs rest on a check that's made on every call, and 
 ## What's only tested
 - That the form shows and sends the text that's in its field, for a block of each length. Its messages, guesses and warnings are only tested too.
 - That the whole server keeps customers apart. One test compares all of a customer's replies with and without another's requests, one of each status. It doesn't compare timing.
-- That a customer's last mail about a block tells of the last decision on it, while the relay fails and the server restarts.
+- That a customer's last mail about a block tells of the last decision on it, while the relay fails and the server restarts. An entered route has no mail, so a holder whose route is moved away and back last hears that it's revoked.
 - That joining, signing in and resetting a password reveal nothing of an entered route. One test compares every outsider's replies with and without one. It doesn't compare timing.
-- That a list takes the email addresses that joining does, and matches those that haven't joined as sign-in would. Stet doesn't export those rules, so src/email_addresses.stet repeats them, and tests compare the two.
+- That a list takes the email addresses that joining does, and matches those that haven't joined as sign-in would. Stet doesn't export those rules, so src/email_addresses.stet repeats them, and tests compare the two. They compare with the server, and a browser's forms treat some addresses differently (REVIEWS.md).
 - That entering a route sends no mail, that the page saves only the text that it previewed, and that an address is marked "not joined" on every screen.
 - That a list survives races, crashes and restarts, and so does its holder's joining. test/longest_list.py times lists of 2,000 routes through the built server.
 - That a move survives races, lost replies, crashes and restarts. test/many_moves.py races moves among 8,000 routes in the built server.
@@ -105,7 +108,7 @@ Two steps of those rules' proofs rest on a check that's made on every call, and 
 - Finding a whole block or address in a note (src/mentions.stet), and what the refusal says that it found.
 - That an open desk follows an account that's disabled or enabled, that its requests return to their places, and the People screen's count of them.
 - That each other name on the engineer's screens has its email address beside it, that every address there is plain ASCII, and how one outside ASCII is spelled.
-- That the page asks before it discards a note, a move or a request that's being written.
+- That the page asks before it discards a note, a move or a request that's being written. It doesn't ask when someone leaves the screen.
 - Page tests read back the sentences, the totals, the tables and where the bars are drawn.
 
 Beside their proofs, the desk's counts are compared with a model router, and reading a block with the standard library's parser.
