@@ -1,7 +1,7 @@
 # Notes
 
 ## Open questions
-- Should a route be movable while its holder has another approved inside it or around it? For now that move is refused, and names the other route. The ticket doesn't list that refusal, but it lets a move change nothing else, and rule 1 keeps two customers from sharing an address. So to sell a subdivided block, she first revokes its parts.
+None.
 
 ## Rules that must always hold
 Who may see and do what:
@@ -82,7 +82,7 @@ The rules:
   2. The email address or the name is bad or missing. A bad note is refused before any of these.
   3. The new holder already has the route.
   4. The new holder's account or invitation is disabled (rule 15). A route can still be moved away from a disabled account.
-  5. The present holder has another route that overlaps it (rule 1).
+  5. The present holder has another route that overlaps it (rule 1). The refusal names that route, so to sell a subdivided block, she first revokes its parts.
   6. The note gives another customer away (rule 16). The new holder counts as one, even if they have no request yet, so the note can't have their email address unless they're an engineer.
 - A refusal says why, and the dialog stays open with what she typed, even if the route has left the table behind it. Escape or a click outside asks before discarding any field.
 - A new route doesn't replace unsent mail. So if a route is moved away and back, its holder is still mailed the revocation, and nothing after it.
