@@ -23,7 +23,7 @@ pub fn route(engineer: TestClient, text: Str) -> Entry {
   copy (routes.first_where(entry => entry.block.text() == text) else panic("it isn't approved"))
 }
 
-fn invite_acme(engineer: TestClient) -> Text {
+pub fn invite_acme(engineer: TestClient) -> Text {
   since = checkpoint()
   engineer.send(Server.people.invite("Acme Inc", "noc@acme.example", :customer))
   code_sent_to("noc@acme.example", since)

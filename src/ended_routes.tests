@@ -1,0 +1,84 @@
+// A route that was moved or revoked before its holder joined never reaches them.
+import test_tabs { css }
+import server/scenarios { TestClient, anonymous, kill, start }
+import ../share/blocks { block }
+import ./account { joined_from, signed_in, signed_in_from }
+import ./decisions { revocation }
+import ./entering { outcomes, page_of, save_list }
+import ./handing_over { invite_acme, route }
+import ./main { play }
+import ./move_dialog { fill_move }
+import ./reset
+import ./desk
+
+with scenarios, test_tabs
+
+fn revocations(engineer: TestClient) -> List<Text> {
+  revoked = engineer.send(Server.desk.history()).filter(entry => entry.status is :revoked)
+  revoked.map(entry => "{entry.block.text()} {entry.customer.label()}: {entry.note}")
+}
+
+test "whoever owns a mistyped address is sent nothing of the route that was moved off it" {
+  play(() => {
+    engineer = signed_in("engineer")
+    for text in ["192.0.2.0/24", "198.51.100.0/24"] {
+      save_list(engineer, "{text}, noc@acne.example, Acme")
+    }
+
+    office = engineer.open_tab("/routes")
+    office.click("Move 192.0.2.0/24")
+    fill_move(office, ["noc@acme.example", "Acme", "Entered by mistake."])
+    office.click("Move")
+
+    theirs = joined_from("noc@acne.example", company: "Acne Clinic").open_tab("/")
+    for _ in 0..2 {
+      expect theirs.texts(css(".request h3")) == ["198.51.100.0/24"]
+      expect theirs.texts(css(".request .badge")) == ["Approved"]
+      expect revocations(engineer)
+        == ["192.0.2.0/24 Acme (noc@acne.example, not joined): Entered by mistake."]
+      kill()
+      start([])
+      theirs.reload()
+    }
+
+    sent = theirs.received_text()
+    expect sent.contains("{block("198.51.100.0/24").first}")
+    expect not sent.contains("{block("192.0.2.0/24").first}")
+    expect not sent.contains("Entered by mistake.")
+
+    engineer.send(revocation(route(engineer, "198.51.100.0/24")))
+    theirs.reload()
+    expect theirs.texts(css(".request .badge")) == ["Revoked"]
+    expect theirs.texts(css(".note")) == ["Our engineer says: Your contract has ended."]
+  })
+}
+
+test "an invitee doesn't get a route that was revoked, and a list still warns of it" {
+  play(() => {
+    (engineer, line) = (signed_in("engineer"), "198.18.2.0/24, noc@acme.example, Acme")
+    save_list(engineer, "198.18.0.0/22, noc@acme.example, Acme\n{line}")
+    engineer.send(revocation(route(engineer, "198.18.2.0/24")))
+    code = invite_acme(engineer)
+    expect outcomes(engineer, line) == ["1 new, was revoked"]
+
+    anonymous().send(Server.reset.set_password(code, "a-password"))
+    expect page_of(signed_in_from("noc@acme.example"))
+      == ["198.18.0.0/22 approved: Entered by our engineer"]
+    expect outcomes(engineer, line) == ["1 new, was revoked"]
+    expect outcomes(engineer, line.replace("acme.", "acne.").replace("198.18.2", "198.19.2"))
+      == ["1 new"]
+  })
+}
+
+test "a dialog says that a holder will read the note only if they've joined" {
+  play(() => {
+    engineer = signed_in("engineer")
+    save_list(engineer, "192.0.2.0/24, noc@acme.example, Acme")
+    has_joined = each(true, false)
+    if has_joined { _ = joined_from("noc@acme.example", company: "Acme") }
+    office = engineer.open_tab("/routes")
+    office.click("{each("Move", "Revoke")} 192.0.2.0/24")
+    expect office.has_text(css("dialog"), "will read") == has_joined
+    expect office.has_text(css("dialog"), "only kept in your History") == not has_joined
+  })
+}
