@@ -8,6 +8,8 @@ import ./entering { outcomes, page_of, save_list }
 import ./handing_over { invite_acme, route }
 import ./main { play }
 import ./move_dialog { fill_move }
+import ./moving { moving }
+import ./requests { ask }
 import ./reset
 import ./desk
 
@@ -80,5 +82,44 @@ test "a dialog says that a holder will read the note only if they've joined" {
     office.click("{each("Move", "Revoke")} 192.0.2.0/24")
     expect office.has_text(css("dialog"), "will read") == has_joined
     expect office.has_text(css("dialog"), "only kept in your History") == not has_joined
+  })
+}
+
+type Fate = kept | revoked | moved_away | entered_again
+type WayIn = joining | invitation | admin_email
+
+// The numbers are compared too, since a gap in them would tell of a route.
+test "whoever joins has just the routes that are still theirs, whatever came before" (
+  fates: [Fate; 4],
+  way_in: WayIn,
+) {
+  set_time_limit(2m)
+  play(() => {
+    engineer = signed_in("engineer")
+    var held = List<Text>()
+    for at, fate in fates {
+      text: Text = "44.0.{at}.0/24"
+      line: Text = "{text}, noc@acme.example, Acme"
+      save_list(engineer, line)
+      if fate is :moved_away { _ = engineer.send(moving(route(engineer, text))) }
+      if fate is :revoked | :entered_again { engineer.send(revocation(route(engineer, text))) }
+      if fate is :entered_again { save_list(engineer, line) }
+      if fate is :kept | :entered_again { held.push(text) }
+    }
+
+    before = revocations(engineer)
+    match way_in {
+      :joining => _ = joined_from("noc@acme.example", company: "Acme")
+      :invitation =>
+        anonymous().send(Server.reset.set_password(invite_acme(engineer), "a-password"))
+      :admin_email => start(["ADMIN_EMAIL=noc@acme.example"])
+    }
+
+    holder = signed_in_from("noc@acme.example")
+    ask(holder, "45.0.0.0/24")
+    mine = holder.send(Server.requests.mine()).reversed()
+    expect mine.map(it => it.block.text()) == held + ["45.0.0.0/24"]
+    expect mine.map(it => it.number) == List.filled_by(mine.size, i => i + 1)
+    expect revocations(engineer) == before
   })
 }

@@ -64,6 +64,16 @@ pub State is saved_state.Stored {
     )
     proved require kept_spares_accounts
 
+    // So an account only has blocks that it asked for or held, however its requests reach it.
+    arrives_open = requests.all_changes(before.requests, (key, old_row, new_row) => {
+      added = new_row else return true
+      old_row is not none or tx.members.get(key.0) is none or peek(added).status.is_open()
+    })
+
+    kept_arrives_open =
+      tx.keeps_rule("nothing reaches an account that has already ended", arrives_open)
+    proved require kept_arrives_open
+
     // The next three rules let the engineer add and remove the sample customers' requests.
     in_own_name = requests.all_changes(before.requests, (key, old_row, new_row) => {
       added = new_row else return true

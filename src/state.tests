@@ -158,6 +158,12 @@ test "whatever its id, the engineer can't add to an account's requests or remove
   expect broken_rule(each(true, false), (current, ann) => current.requests.remove((ann, 1))) == rule
 }
 
+test "nothing reaches an account that has already ended" {
+  ended = request("203.0.113.0/24", each(:revoked, :declined, :withdrawn))
+  expect broken_rule(is_by_ann: true, (current, ann) => put(edit current, ann, 2, ended))
+    == "nothing reaches an account that has already ended"
+}
+
 test "no request is approved while its account is disabled" {
   var tx = saved_state.fake_tx("eve", Moment.epoch(), engineer_rank)
   ann = members.add_account(edit tx, "someone@example.com", members.no_password(), database)
