@@ -31,6 +31,7 @@ The rules:
 19. No entered route is lost, doubled or given to someone else by joining, an invitation, a withdrawn invitation, a restart, or saving the same list twice.
 20. Only an engineer moves a route. A move happens whole or not at all, and one that's refused sends no mail.
 21. A move changes nothing but that route, and the new holder's request or route for that block.
+22. Someone who joins is shown no block that stopped being theirs before they joined.
 
 ## Other rules
 - A customer is one account, or one email address that has entered routes and hasn't joined. Two colleagues with their own accounts are two customers, and can't subdivide each other's blocks.
@@ -65,13 +66,14 @@ The rules:
   2. Already here, if that holder has that very block approved, or on an earlier line. It's skipped.
   3. A problem, if the holder's account is disabled, or the block overlaps another holder's that's approved or on any line. An approved one is named first.
   4. Approves a request, if that holder has that very block waiting. That's an ordinary approval, with its mail.
-  5. New, with a warning if that block was ever revoked from that holder. The old entry stays revoked.
+  5. New, with a warning if that block was ever revoked from that holder, even before they joined. The old entry stays revoked.
 - A line that lacks only a good name still counts as that holder's block for the other lines.
 - Saving takes the text that was previewed, and checks it all again. With any problem it saves nothing, the page shows the problems, and the text stays. A line whose kind has changed since the preview is still saved, unless it has become a problem.
 - A new route is an approved block like any other, with the reason "Entered by our engineer". Entering it sends no mail.
 - The holder is whoever has that email address, matched as at sign-in. An account keeps its own name. A sample customer has no account, so is never the holder.
 - A holder who hasn't joined keeps the name and the spelling of the address that the engineer first gave, in a list or in an invitation that's still open. They're mailed no decision, then or later. Someone who is invited hasn't joined until they accept.
-- When a holder joins, accepts an invitation or is added by ADMIN_EMAIL, all their routes pass to that account, with any that were revoked and their notes. If the engineer is revoking one of them at that moment, her dialog closes, and she has to open it again.
+- When a holder joins, accepts an invitation or is added by ADMIN_EMAIL, their approved routes pass to that account. If the engineer is revoking one of them at that moment, her dialog closes, and she has to open it again.
+- A route that's moved or revoked before its holder joins never reaches them, and its dialog says that the note is only kept in History. That note is checked like any other. History keeps the route under the name that it was entered with, marked "not joined" even once they have. A page that got such a route from an earlier release keeps it.
 - A preview lists its problems first, then the blocks that were once revoked, and then the rest in order. It doesn't follow other people's changes.
 
 ## Rules for moving a route

@@ -75,77 +75,70 @@ pub fn State.replace_request(edit self, key: Key, take request: Request) {
 }
 
 // Gives an account the routes that were entered for its address, in the change that confirms that
-// address. It has no requests yet, so they keep their numbers. This tells its caller nothing.
+// address. This tells its caller nothing.
 pub fn State.receive_routes(edit self, tx: saved_state.Tx) {
-  spec address = tx.members.get(tx.user_id)?.name else ""
-  spec former = unjoined_id(address)
+  account = tx.members.get(tx.user_id) else panic("whoever has just joined has an account")
+  @hand_over(tx.members, unjoined_id(account.name), tx.user_id)
+}
 
-  // Nothing else changes, and if every route there is due to this account, none is left behind.
-  claim every key: Key {
-    @requests.row(key) == (old self).requests.row(key) or @is_handed_over(old self, tx, key)
-  }
-
-  claim if (old self).are_all_due(tx, former) {
-    every number: Int {
-      if (old self).request_at((former, number)) is not none {
-        @has_passed(old self, former, tx.user_id, number, address)
+// Passes on the routes that are still approved. They're numbered afresh, since a gap would tell
+// their holder of one that was revoked.
+fn State.hand_over(edit self, accounts: Members, former_id: Str, id: Str) {
+  // Nothing else changes, and if every route there is due to this holder, none is left behind.
+  claim @has_only_passed_routes(old self, accounts) and identical(@names, (old self).names)
+  claim if (old self).are_all_due(accounts, former_id, id) {
+    every key: Key {
+      if key.0 == former_id and (old self).request_at(key)?.status == some(Status.approved) {
+        any number: Int { @has_passed(old self, accounts, key, (id, number)) }
       }
     }
   }
 
   claim @has_room_for_changes(old self)
   claim if (old self).gives_no_address_twice() { @gives_no_address_twice() }
-  claim every id: Text {
-    @names.row(id) == (old self).names.row(id) or (id == former and @names.row(id) is none)
-  }
 
-  claim tx.members.get(tx.user_id) is not none
+  routes = @rows_under(former_id).filter(((_, stored)) => peek(stored).status is :approved)
+  if not routes.all(((key, stored)) => is_due_to(accounts, id, key, stored)) { return }
 
-  account = tx.members.get(tx.user_id) else panic("whoever has just joined has an account")
-  former_id = unjoined_id(account.name)
-  routes = @rows_under(former_id)
-  if not routes.all(((key, stored)) => is_due_to(tx.members, tx.user_id, key, stored)) { return }
-
+  first = @requests.count_under(id) + 1
   for at, (key, stored) in routes {
     invariant identical(@names, (old self).names)
     invariant every i in 0..at {
-      @has_passed(old self, former_id, tx.user_id, routes[i].0.1, account.name)
+      @has_passed(old self, accounts, routes[i].0, (id, first + i))
     }
 
     invariant every other: Key {
       @requests.row(other) == (old self).requests.row(other)
-        or ((other.0 == former_id or other.0 == tx.user_id)
-          and (any i in 0..at { routes[i].0.1 == other.1 }))
+        or (other.0 == id and first <= other.1 < first + at)
+        or (any i in 0..at { routes[i].0 == other })
     }
 
-    prove former_id != tx.user_id
-    prove every i in 0..at { routes[i].0.1 != key.1 }
     @requests.remove(key)
-    received = Request { ..peek(stored), email: account.name }
-    @requests.insert((tx.user_id, key.1), Private(tx.user_id, received))
+    @requests.insert((id, first + at), Private(id, as_received(accounts, id, peek(stored))))
   }
-
-  @names.remove(former_id)
 
   // A proof starts from any saved rows at all, so it doesn't know that these had room before.
   for at, (_, stored) in routes {
     invariant every i in 0..at {
-      peek(routes[i].1).status is not :approved
-        or @has_room_for(tx.user_id, peek(routes[i].1).block)
+      @has_room_for(id, peek(routes[i].1).block)
+        and @has_no_other_approval((id, first + i), peek(routes[i].1).block)
     }
 
-    if peek(stored).status is :approved and not @is_free_for(tx.user_id, peek(stored).block) {
-      panic("an entered route overlaps no other customer's")
+    block = peek(stored).block
+    if not @is_free_for(id, block) or not @is_only_approval((id, first + at), block) {
+      panic("an entered route overlaps no other customer's, and isn't approved twice")
     }
   }
 
   proof room_keeps_customers_apart(old self, self)
 }
 
-spec fn State.are_all_due(self, tx: saved_state.Tx, former_id: Str) -> Bool {
+spec fn State.are_all_due(self, accounts: Members, former_id: Str, id: Str) -> Bool {
   every key: Key {
-    if key.0 == former_id and @requests.row(key) is some(stored) {
-      is_due_to(tx.members, tx.user_id, key, stored)
+    if key.0 == former_id
+        and @requests.row(key) is some(stored)
+        and peek(stored).status is :approved {
+      is_due_to(accounts, id, key, stored)
     }
   }
 }

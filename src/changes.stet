@@ -147,11 +147,17 @@ pub spec fn State.has_transferred_only(
     })
 }
 
-// Whether the route with this number has moved from one customer's id to another's, and is
-// otherwise the same but for its email address.
-spec fn State.has_passed(self, before: State, from: Str, to: Str, number: Int, email: Str) -> Bool {
-  before.request_at((from, number)) is some(previous)
-    and before.request_at((to, number)) is none
-    and @request_at((from, number)) is none
-    and @request_of(to, number) == Request { ..previous, email }
+spec fn State.is_end_of_passing(self, before: State, accounts: Members, key: Key) -> Bool {
+  any other: Key {
+    @has_passed(before, accounts, key, other) or @has_passed(before, accounts, other, key)
+  }
+}
+
+// Whether that's all that has changed since `before`, and it has doubled no route.
+spec fn State.has_only_passed_routes(self, before: State, accounts: Members) -> Bool {
+  every key: Key {
+    @requests.row(key) == before.requests.row(key)
+      or (@is_end_of_passing(before, accounts, key)
+        and if @request_at(key) is some(received) { @has_no_other_approval(key, received.block) })
+  }
 }

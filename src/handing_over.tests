@@ -66,7 +66,7 @@ test "an address that only folds into a holder's gets none of their routes" {
   })
 }
 
-test "a withdrawn invitation loses no route, and an accepted one brings them all" {
+test "a withdrawn invitation loses no route, and an accepted one brings those in use" {
   play(() => {
     (engineer, _) = with_bo()
     if each(true, false) {
@@ -93,7 +93,7 @@ test "a withdrawn invitation loses no route, and an accepted one brings them all
     anonymous().send(Server.reset.set_password(invite_acme(engineer), "a-password"))
     mine = signed_in_from("noc@acme.example").send(Server.requests.mine())
     expect mine.map(it => "{it.block.text()} {it.status.name} {it.note}")
-      == ["198.18.2.0/24 revoked No longer in use.", "198.18.0.0/22 approved "]
+      == ["198.18.0.0/22 approved "]
     expect routes_of(engineer)[0] == "198.18.0.0/22 Acme Inc (noc@acme.example)"
     expect outcomes(engineer, the_list)[1] == "4 new, was revoked"
   })
@@ -107,7 +107,7 @@ test "a holder can join although their old note names a block that's now another
     engineer.send(Server.decisions.revoke(entry.customer.id, entry.number, "Try 192.0.2.0/24."))
     _ = granted(engineer, bo, "192.0.2.0/24")
     holder = joined_from("noc@acme.example", company: "Acme")
-    expect holder.send(Server.requests.mine()).map(it => it.note) == ["Try 192.0.2.0/24.", ""]
+    expect holder.send(Server.requests.mine()).map(it => it.note) == [""]
   })
 }
 

@@ -7,14 +7,20 @@ import ../share/blocks { Block }
 import ../share/customers { Customer }
 import ../share/statuses { Status }
 import ./account
+import ./email_addresses { sign_in_key }
 import ./roles { Role }
 import ./route_list { Listed }
-import ./state { Key, Request, State, UserName, holder_id, is_disabled }
+import ./state { Key, Request, State, UserName, holder_id, is_disabled, is_unjoined }
 
 // The name and the email address are the customer's own, however the line spells them.
 pub data Holder { id: Text, name: UserName, email: Text, is_disabled: Bool }
 
 pub fn Holder.shown(self) -> Customer { account.shown_customer(@id, @name, @email) }
+
+// A route that was revoked before its holder joined isn't under their account's id.
+fn Holder.has_had(self, key: Key, request: Request) -> Bool {
+  key.0 == @id or (is_unjoined(key.0) and sign_in_key(request.email) == sign_in_key(@email))
+}
 
 pub data Route { line: Int, block: Block?, holder: Holder?, mistakes: List<Text> }
 
@@ -98,7 +104,9 @@ fn outcome_of(db: State, staff: Staff, saved: Saved, routes: [Route], at: Int) -
   }
 
   if number_in(saved.waiting, holder, block) is some(number) { return :approves(number) }
-  :new(was_revoked: number_in(saved.revoked, holder, block) is not none)
+  :new(was_revoked: saved.revoked.any(((key, request)) => {
+    request.block == block and holder.has_had(key, request)
+  }))
 }
 
 fn Route.is_for(self, customer_id: Str, block: Block) -> Bool {

@@ -32,7 +32,18 @@ pub spec fn fits(outcome: Outcome, db: State, routes: [Route], at: Int) -> Bool 
       and request.block == block
       and request.status is :waiting
   } else {
-    outcome is :new(was_revoked) and was_revoked == db.has_block(holder.id, block, :revoked)
+    outcome is :new(was_revoked) and was_revoked == was_revoked_from(holder, block, db)
+  }
+}
+
+// That may have been before they joined, when all they had was an email address.
+spec fn was_revoked_from(holder: Holder, block: Block, db: State) -> Bool {
+  any key: Key {
+    db.request_at(key) is some(request)
+      and request.status is :revoked
+      and request.block == block
+      and (key.0 == holder.id
+        or (is_unjoined(key.0) and sign_in_key(request.email) == sign_in_key(holder.email)))
   }
 }
 

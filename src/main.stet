@@ -23,7 +23,7 @@ import ./state { database }
 claim never uses private_rows.read_as except [
   state.own,
   state.anyones,
-  state.State.receive_routes,
+  state.State.hand_over,
   state.State.rules,
   state.State.invariants,
 ]

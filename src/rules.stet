@@ -11,13 +11,7 @@ pub State is saved_state.Stored {
     State { names, requests } = after
     is_engineer = tx.role >= Role.engineer.rank()
 
-    // Someone who joins also removes the name that their routes were entered under.
-    only_own_name = names.all_changes(before.names, (id, _, new_name) => {
-      id == tx.user_id
-        or (new_name is none
-          and tx.members.get(tx.user_id) is some(account)
-          and id == unjoined_id(account.name))
-    })
+    only_own_name = names.all_changes(before.names, (id, _, _) => id == tx.user_id)
 
     kept_names =
       tx.keeps_rule("only the engineer can set someone else's name", only_own_name or is_engineer)
@@ -39,9 +33,8 @@ pub State is saved_state.Stored {
     is_fairly_entered = requests.all_changes(before.requests, (key, old_row, new_row) => {
       added = new_row else return true
       if old_row is not none or not peek(added).is_entered { return true }
-      if after.is_handed_over(before, tx, key) { return true }
-      is_engineer
-        and is_entry(tx.members, key, added)
+      ((is_engineer and is_entry(tx.members, key, added))
+          or after.is_handed_over(before, tx.members, key))
         and after.is_only_approval(key, peek(added).block)
     })
 
@@ -87,8 +80,8 @@ pub State is saved_state.Stored {
 
     is_as_sent = requests.all_changes(before.requests, (key, old_row, new_row) => {
       previous = old_row else return true
-      current = new_row
-        else return (is_engineer and is_sample(key.0)) or after.is_handed_over(before, tx, key)
+      current = new_row else return (is_engineer and is_sample(key.0))
+        or after.is_handed_over(before, tx.members, key)
       is_same_request(previous, current)
     })
 
@@ -122,12 +115,10 @@ pub State is saved_state.Stored {
       tx.keeps_rule("no request is approved while its account is disabled", approves_only_enabled)
     proved require kept_approves_only_enabled
 
-    // Nobody can sign in as a sample, so the note that one is loaded with is let off. A route that
-    // passes to an account keeps its note, which isn't new.
+    // Nobody can sign in as a sample, so the note that one is loaded with is let off.
     has_discreet_note = requests.all_changes(before.requests, (key, old_row, new_row) => {
       current = new_row else return true
       if old_row is none and is_sample(key.0) { return true }
-      if old_row is none and after.is_handed_over(before, tx, key) { return true }
       Request { block, status, note, .. } = peek(current)
       not status.needs_note() or after.is_discreet(tx.members, current.owner, block, Wording(note))
     })

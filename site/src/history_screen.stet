@@ -1,4 +1,4 @@
-// What the engineer has decided, and what she told each customer.
+// What the engineer has decided, and her notes.
 import locale
 import extra/data_table { column }
 import ../../src/desk
@@ -21,7 +21,7 @@ view HistoryScreen() at "/history" in Shell {
   <title>"History"</title>
   <hgroup>
     <h1>"History"</h1>
-    <p>"The latest decision on each request, and what the customer was told."</p>
+    <p>"The latest decision on each request, with its note."</p>
   </hgroup>
   <div class="card stack">
     <data_table.DataTable table={@table} label="History" empty="Nothing has been decided yet.">

@@ -62,7 +62,12 @@ pub view MoveDialog(route: Entry, on.close) {
         </label>
       </div>
       <p class="alert warning">
-        "Whoever owns that email address gets the route, so check it. The present holder will read the note, so leave out the new holder, and other customers' names and blocks."
+        "Whoever owns that email address gets the route, so check it. "
+        if route.customer.is_unjoined {
+          "The present holder hasn't joined, so the note is only kept in your History."
+        } else {
+          "The present holder will read the note, so leave out the new holder, and other customers' names and blocks."
+        }
       </p>
       <footer>
         <button type="button" on.click={on.close()}>"Cancel"</button>

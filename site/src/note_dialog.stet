@@ -33,7 +33,11 @@ pub view NoteDialog(verb: Str, request: Entry, suggestions: [Text], on.send: Not
         </label>
       </div>
       <p class="alert warning">
-        "{request.customer.label()} will read this, so leave out other customers' names and blocks."
+        if request.customer.is_unjoined {
+          "{request.customer.label()} won't see this route or the note, which is only kept in your History."
+        } else {
+          "{request.customer.label()} will read this, so leave out other customers' names and blocks."
+        }
       </p>
       <div class="suggestions">
         <small class="muted">"Or start from one of these:"</small>
