@@ -1,7 +1,8 @@
 // One mailbox is one customer, wherever and however its address is typed.
+import smtp
 import test_tabs { BrowserTab, css, open_tab }
-import server/scenarios { TestClient, anonymous, checkpoint, kill, start }
-import ./account { code_sent_to, joined_as, joined_from, signed_in }
+import server/scenarios { TestClient, anonymous, checkpoint, kill, start, wait }
+import ./account { code_sent_to, joined_as, joined_from, post_join, signed_in, signed_in_from }
 import ./decisions { approval, asked, granted }
 import ./desk
 import ./entering { outcomes, page_of, routes_of, save_list }
@@ -130,5 +131,104 @@ test "an address that's a problem in a list can't be invited" {
     expect outcomes(engineer, "192.0.2.0/24, pat%ops@example.com, Pat") == ["1: {refusal}"]
     expect invite_by_typing(engineer, "pat%ops@example.com").has_text(css("form"), refusal)
     expect engineer.send(Server.people.list()).size == 1
+  })
+}
+
+test "every field for an email address keeps what's typed, and lets it be sent" {
+  play(() => {
+    engineer = signed_in("engineer")
+    save_list(engineer, "192.0.2.0/24, cy@example.com, Cy")
+    (client, screen, button) = each(
+      (anonymous(), "/", ""),
+      (anonymous(), "/", "Create an account"),
+      (anonymous(), "/forgot-password", ""),
+      (engineer, "/people", ""),
+      (engineer, "/routes", "Move 192.0.2.0/24"),
+    )
+    (tab, field) = (in_chromium(client.open_tab(screen)), css("[name=email]"))
+    if not button.is_empty() { tab.click(button) }
+    for typed in ["noc@Straße.example", "josé@example.com", "24@ας.שלום"] {
+      tab.type(field, typed)
+      expect tab.value(field) == typed and tab.count(css("[name=email]:invalid")) == 0
+    }
+  })
+}
+
+// Each of these is another domain, though some careless matching takes it for its neighbor.
+table Label | small: Str | capital: Str {
+  plain     | "strasse"  | "STRASSE"
+  sharp     | "straße"   | "STRAẞE"
+  bare      | "bucher"   | "BUCHER"
+  umlaut    | "bücher"   | "BU\u{308}CHER"
+  sigma     | "ασ"       | "ΑΣ"
+  end_sigma | "ας"       | "Ας"
+}
+
+type Spelling = small | capital | ascii
+data Typed { user: Text, label: Label, spelling: Spelling }
+
+// The mail library says which mailbox this is, so the test doesn't lean on the code that it checks.
+fn Typed.mailbox(self) -> Text {
+  address =
+    smtp.Address.parse_international("{@user}@{@label.small}.example") else panic("it's valid")
+  Text(address.with_ascii_domain().as_str())
+}
+
+fn Typed.text(self) -> Text {
+  match @spelling {
+    :small => "{@user}@{@label.small}.example"
+    :capital => "{@user}@{@label.capital}.EXAMPLE"
+    :ascii => @mailbox()
+  }
+}
+
+// Returns whether that made an account. Its code has to go to that very mailbox.
+fn make_account(engineer: TestClient, typed: Typed, is_invited: Bool) -> Bool {
+  since = checkpoint()
+  if not is_invited {
+    _ = post_join(typed.text(), "Buch", none)
+    return post_join(typed.text(), "Buch", code_sent_to(typed.mailbox(), since)).status() == 200
+  }
+
+  reply = engineer.post_call(Server.people.invite("Buch", typed.text(), :customer))
+  if reply.status() != 200 { return false }
+  anonymous().send(Server.reset.set_password(code_sent_to(typed.mailbox(), since), "a-password"))
+  true
+}
+
+fn compare(engineer: TestClient, block: Str, first: Typed, second: Typed, is_first_invited: Bool) {
+  is_same = first.mailbox() == second.mailbox()
+  line: Text = "{block}, {second.text()}, Buch"
+  save_list(engineer, "{block}, {first.text()}, Buch")
+  expect (outcomes(engineer, line) == ["1 here"]) == is_same
+
+  expect make_account(engineer, first, is_first_invited)
+  expect page_of(signed_in_from(first.text())).size == 1
+  expect (outcomes(engineer, line) == ["1 here"]) == is_same
+  signing_in = anonymous().post_call(Server.account.sign_in(second.text(), "a-password"))
+  expect (signing_in.status() == 200) == is_same
+
+  since = checkpoint()
+  anonymous().send(Server.reset.send_link(second.text()))
+  wait(5s)
+  expect since.outgoing_calls("MAIL").size == Int(is_same)
+
+  expect make_account(engineer, second, not is_first_invited) == not is_same
+  expect page_of(signed_in_from(second.text())).size == Int(is_same)
+}
+
+test "two addresses are one customer everywhere just when their mail goes to one place" {
+  set_time_limit(3m)
+  play(() => {
+    engineer = signed_in("engineer")
+    (one, other, is_first_invited) = (each(Spelling.all), each(Spelling.all), each(true, false))
+    for at, label in Label.all {
+      for neighbor in [at, at ^ 1] {
+        user: Text = "noc{at}{neighbor}"
+        first = Typed { user, label, spelling: one }
+        second = Typed { user, label: Label.all[neighbor], spelling: other }
+        compare(engineer, "44.{at}.{neighbor}.0/24", first, second, is_first_invited)
+      }
+    }
   })
 }

@@ -1,3 +1,4 @@
+import smtp
 import ../share/blocks { Address, Length, around, block }
 import ../share/customers { shown_email }
 
@@ -52,6 +53,26 @@ test "any address is found, typed or spelled out, in any capitals and any punctu
       expect Wording("{before}{written}{after}").has_email(saved)
     }
   }
+}
+
+// `way` picks this label's capitals, its accents as separate characters, or its xn-- spelling.
+fn label_spelled(label: Str, way: u8) -> Text {
+  address = smtp.Address.parse_international("a@{label}.example") else panic("it's valid")
+  in_ascii = address.with_ascii_domain().as_str().replace("a@", "").replace(".example", "")
+  [Text(label), unicode.lower(label), unicode.nfd(label), in_ascii.upper_ascii(), in_ascii][way % 5]
+}
+
+test "an address is found however each label of its domain is spelled, there or where it's saved" (
+  labels: [(u8, u8, u8); 2],
+) {
+  names = ["Acme", "BÜCHER", "straße", "İstanbul", "ας", "a-é", "שלום"]
+  saved = labels.map(it => label_spelled(names[it.0 % 7], it.1)).join(".")
+  written = labels.map(it => label_spelled(names[it.0 % 7], it.2)).join(".")
+  for (before, after) in surroundings {
+    expect Wording("{before}jose\u{301}@{written}{after}").has_email("josé@{saved}")
+  }
+
+  expect not Wording("josé@{written}s josé@{written}.org josé@x{written}").has_email("josé@{saved}")
 }
 
 test "an address that's part of a longer one isn't found, but is if it's there as well" {

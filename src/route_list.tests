@@ -1,7 +1,9 @@
 import server/scenarios { anonymous }
 import ../share/blocks { block }
-import ./account
+import ./account { signed_in }
 import ./main { play }
+import ./people
+import ./reset
 
 // The ticket's list.
 pub const the_list = """
@@ -78,8 +80,10 @@ test "a list can have 2,000 routes, however many lines are ignored" {
   expect read_list("{longest}x") fails e and e.message.contains("too long")
 }
 
-test "a list takes just the email addresses that joining does" with scenarios {
+test "a list takes just the email addresses that joining, inviting and resetting do"
+    with scenarios {
   play(() => {
+    engineer = signed_in("engineer")
     for email in [
       "a@b.c",
       "a@b",
@@ -97,6 +101,11 @@ test "a list takes just the email addresses that joining does" with scenarios {
       "a b@ex.com",
       "a@b@ex.com",
       "a@bücher.example",
+      "é@ex.com",
+      "a@\u{2603}.example",
+      "a@\u{ff45}x.com",
+      "a@{"é".repeat(31)}.{"ü".repeat(31)}.com",
+      " c@ex.com\u{a0}",
       "a\u{200b}@ex.com",
       "a@ex\u{3002}x.com",
       "a\u{ff20}b@ex.com",
@@ -106,9 +115,15 @@ test "a list takes just the email addresses that joining does" with scenarios {
       "{"a".repeat(65)}@ex.com",
       "a@{"x".repeat(64)}.com",
     ] {
-      reply = anonymous().post_call(Server.account.join("Cy", email, "a-password", none))
-      expect (email, mistakes_in("192.0.2.0/24, {email}, Cy") == "")
-        == (email, reply.status() == 200)
+      replies = [
+        anonymous().post_call(Server.account.join("Cy", email, "a-password", none)),
+        anonymous().post_call(Server.reset.send_link(email)),
+        engineer.post_call(Server.people.invite("Cy", email, :customer)),
+      ]
+
+      is_taken = mistakes_in("192.0.2.0/24, {email}, Cy") == ""
+      expect (email, replies.map(reply => reply.status() == 200))
+        == (email, List.filled(3, is_taken))
     }
   })
 }
