@@ -1,7 +1,7 @@
 # Notes
 
 ## Open questions
-None.
+- Is a domain with a character that only stands for another, such as a full-width ａ or the ligature ﬁ, the same as its plain form? No domain is registered with one, and some relays would deliver it to the plain one. For now it's another customer, and its mail goes as it was typed, since joining the two wrongly would give routes away.
 
 ## Rules that must always hold
 Who may see and do what:
@@ -32,6 +32,7 @@ The rules:
 20. Only an engineer moves a route. A move happens whole or not at all, and one that's refused sends no mail.
 21. A move changes nothing but that route, and the new holder's request or route for that block.
 22. Someone who joins is shown no block that stopped being theirs before they joined.
+23. One mailbox is one customer wherever its address is typed, and two mailboxes are never one.
 
 ## Other rules
 - A customer is one account, or one email address that has entered routes and hasn't joined. Two colleagues with their own accounts are two customers, and can't subdivide each other's blocks.
@@ -51,10 +52,13 @@ The rules:
 - If changing one digit would put a block inside one of the customer's own, the form and the desk both say so.
 - The page asks before a suggestion, Escape or a click outside discards the engineer's note, and before "Edit and send again" replaces what's in the form.
 - A name is shown without Unicode's direction controls, which could turn around the address or block after it.
-- An email address may have characters outside ASCII, and its mail goes to it as it is. The engineer is shown each of those as its code point, in at least four capital hex digits, as in noc@acm[U+0435].example.
+- An email address may have characters outside ASCII. Joining, resetting a password and inviting take just the addresses that a list does, and ignore spaces around them. So does signing in, which also takes any address that ADMIN_EMAIL has added.
+- A domain and its xn-- spelling are the same, and capitals and how an accent is typed make no difference. But straße.example isn't strasse.example, and nor is ας.example ασ.example. Mail goes to the address that was typed, with its domain in either spelling.
+- Someone who joins or is invited is shown with their domain's xn-- spelling. Any other character outside ASCII is shown to the engineer as its code point, in at least four capital hex digits, as in jos[U+00E9]@example.com.
+- ADMIN_EMAIL adds nobody if its mailbox has an account under either spelling.
 - A customer who has joined is emailed each decision, with its note. If that mail is still unsent when their same block is decided again, only the later one goes.
 - A decision's mail is tried for three days, or until the relay refuses it. Then it's dropped, and only the log says so.
-- Declining or revoking is refused if the note has a block that's approved for another customer, written as an address and a length, unless it's the very block being decided. The same goes for the email address of another customer who has a request waiting, set aside or approved, in any capitals, as it was typed or as the desk spells it. Samples count as customers. An engineer's address is always allowed, but her approved blocks are like anyone's.
+- Declining or revoking is refused if the note has a block that's approved for another customer, written as an address and a length, unless it's the very block being decided. The same goes for the email address of another customer who has a request waiting, set aside or approved, in any capitals, as it was typed or as the desk spells it, and with either spelling of its domain. Samples count as customers. An engineer's address is always allowed, but her approved blocks are like anyone's.
 - Only a whole block or address counts in a note, whatever punctuation is around it. A block is part of a longer one only if a digit touches it. An address is if a letter or a digit touches it, or is joined to it by one `.` or `-`, or in front by one `_`, `+` or `'`.
 - The refusal of a note lists all that was found, and the dialog keeps the note. Saved notes stay as they are. A name or a paraphrase isn't caught, so the dialog still reminds her.
 

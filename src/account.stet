@@ -1,9 +1,11 @@
 // Joining, signing in, and a user's own account.
 import calls
+import unicode
 import server/backend { Password, Session, User }
 import ../share/customers { Customer, ShownName, shown_email, shown_name }
 import ../share/joining { anyone_may_join }
 import ./account_mail
+import ./email_addresses { account_name, read_email }
 import ./roles { Role }
 import ./state { database, State, is_unjoined }
 
@@ -41,7 +43,8 @@ export mutation join(
 
   if not anyone_may_join { fail calls.forbidden("You need an invitation to join.") }
   account_mail.check_can_send()
-  backend.sign_up_with_code(edit session, email, password, code, database, (draft, user) => {
+  address = account_name(database.members(), read_email(email))
+  backend.sign_up_with_code(edit session, address, password, code, database, (draft, user) => {
     draft.state.names.insert(user.id, name)
     draft.state.receive_routes(draft.tx)
   })
@@ -50,7 +53,9 @@ export mutation join(
 export mutation sign_in(edit session: Session, email: Text, password: Password) by anyone {
   safe to repeat
 
-  backend.sign_in(edit session, email, password, database)
+  // This doesn't check the address first, since ADMIN_EMAIL may be one that a list wouldn't take.
+  address = account_name(database.members(), unicode.trim(email))
+  backend.sign_in(edit session, address, password, database)
 }
 
 export mutation change_password(

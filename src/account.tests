@@ -2,7 +2,8 @@
 import smtp
 import test_tabs { BrowserTab, open_tab }
 import server/scenarios {
-  Checkpoint, Reply, TestClient, anonymous, as_user, becomes_true, checkpoint, last_as_reply,
+  Checkpoint, OutgoingCall, Reply, TestClient, anonymous, as_user, becomes_true, checkpoint,
+  last_as_reply,
 }
 import ./main { play }
 import ./people { invited }
@@ -40,11 +41,18 @@ pub fn mailed_code(name: Str, since: Checkpoint) -> Text {
 // Returns the code in the newest mail to them, which starts with that or with a link that ends in
 // it.
 pub fn code_sent_to(email: Str, since: Checkpoint) -> Text {
-  address = smtp.Address.parse_international(email.lower_ascii()) else panic("it can't be mailed")
-  to_them: Text = "MAIL {address.with_ascii_domain().as_str()}"
-  expect becomes_true(20s, () => not since.outgoing_calls(to_them).is_empty())
-  line = copy last_as_reply(since.outgoing_calls(to_them)).body.lines()[0]
+  expect becomes_true(20s, () => not mail_to(email, since).is_empty())
+  line = copy last_as_reply(mail_to(email, since)).body.lines()[0]
   Text(line.cut('#').1 else line)
+}
+
+// A relay is given the domain in ASCII, and perhaps in capitals.
+fn mail_to(email: Str, since: Checkpoint) -> List<OutgoingCall> {
+  (user, domain) = email.cut('@')
+  at_domain =
+    smtp.Address.parse_international("a@{domain else ""}") else panic("it can't be mailed")
+  wanted = "{user}{at_domain.with_ascii_domain().as_str()[1..]}".lower_ascii()
+  since.outgoing_calls("MAIL").filter(call => call.text.words().list()[1].lower_ascii() == wanted)
 }
 
 // The settings in `play` add the engineer, who is `signed_in("engineer")`.

@@ -44,3 +44,35 @@ test "so is every pair of the characters that are hardest to match" {
     }
   }
 }
+
+fn as_mailed(email: Str) -> Text? {
+  Text((try smtp.Address.parse_international(email)).with_ascii_domain().as_str())
+}
+
+test "a domain is spelled as the mail library spells it, whichever character it has" {
+  set_time_limit(2m)
+  for code in 128..0x30000 {
+    char = Char.of(u32(code)) else continue
+    email: Text = "noc@a{char}.example"
+    if not can_join_with(email) { continue }
+
+    in_ascii = with_ascii_domain(email)
+    if as_mailed(email) is some(mailed) and mailed.is_ascii() { expect in_ascii == mailed }
+    expect mailbox_key(in_ascii) == mailbox_key(email)
+    expect mailbox_key(respelled(in_ascii, label => unicode_label(label))) == mailbox_key(email)
+  }
+}
+
+// The mail library leaves these two as they are.
+expect mailbox_key("noc@\u{2603}.example") == "noc@xn--n3h.example"
+expect mailbox_key("José@Bücher.example") == "josé@xn--bcher-kva.example"
+
+test "what only resembles a spelling of a domain is another mailbox" {
+  (one, other) = each(
+    ("noc@\u{ff41}cme.example", "noc@acme.example"),
+    ("noc@\u{17f}ales.example", "noc@sales.example"),
+    ("noc@xn--{punycode.encode("bÜcher")}.example", "noc@bücher.example"),
+    ("xn--jos-dma@example.com", "josé@example.com"),
+  )
+  expect mailbox_key(one) != mailbox_key(other)
+}

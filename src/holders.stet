@@ -9,12 +9,12 @@ const unjoined_prefix = "unjoined-"
 
 pub fn is_unjoined(customer_id: Str) -> Bool { customer_id.starts_with(unjoined_prefix) }
 
-fn unjoined_id(email: Str) -> Text { "{unjoined_prefix}{shown_email(sign_in_key(email))}" }
+fn unjoined_id(email: Str) -> Text { "{unjoined_prefix}{shown_email(mailbox_key(email))}" }
 
 // The customer who has this address. An invitee hasn't joined, and their account may yet be
 // withdrawn, so nothing is saved under it.
 pub fn holder_id(accounts: Members, email: Str) -> Text {
-  if accounts.by_name(email) is some(account) and not account.invited { return account.id }
+  if account_for(accounts, email) is some(account) and not account.invited { return account.id }
   unjoined_id(email)
 }
 
@@ -30,7 +30,7 @@ fn is_entry(accounts: Members, key: Key, added: Private<Request>) -> Bool {
 // Whether a route can be entered under this id, with this email address.
 fn may_hold(accounts: Members, id: Str, email: Str) -> Bool {
   id == holder_id(accounts, email)
-    and accounts.by_name(email)?.disabled != true
+    and account_for(accounts, email)?.disabled != true
     and accounts.get(id).map(account => account.name == email and not account.disabled) != false
 }
 

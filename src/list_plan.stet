@@ -7,7 +7,7 @@ import ../share/blocks { Block }
 import ../share/customers { Customer }
 import ../share/statuses { Status }
 import ./account
-import ./email_addresses { sign_in_key }
+import ./email_addresses { account_for, mailbox_key }
 import ./roles { Role }
 import ./route_list { Listed }
 import ./state { Key, Request, State, UserName, holder_id, is_disabled, is_unjoined }
@@ -19,7 +19,7 @@ pub fn Holder.shown(self) -> Customer { account.shown_customer(@id, @name, @emai
 
 // A route that was revoked before its holder joined isn't under their account's id.
 fn Holder.has_had(self, key: Key, request: Request) -> Bool {
-  key.0 == @id or (is_unjoined(key.0) and sign_in_key(request.email) == sign_in_key(@email))
+  key.0 == @id or (is_unjoined(key.0) and mailbox_key(request.email) == mailbox_key(@email))
 }
 
 pub data Route { line: Int, block: Block?, holder: Holder?, mistakes: List<Text> }
@@ -132,7 +132,7 @@ pub fn holder_named(
   claim if succeeds {
     result.id == holder_id(accounts, email)
       and result.is_disabled
-        == (accounts.by_name(email)?.disabled == true or is_disabled(accounts, result.id))
+        == (account_for(accounts, email)?.disabled == true or is_disabled(accounts, result.id))
   }
 
   line = Listed { line: 1, block: none, email, name, mistakes: [] }
@@ -171,7 +171,7 @@ fn holder_of(
   first_named: Map<Text, Listed>,
 ) -> Holder {
   id = holder_id(accounts, typed)
-  member = accounts.by_name(typed)
+  member = account_for(accounts, typed)
   first: read Listed? = first_named.get(id)
   invited_as = if member is some(invitee) { db.names.get(invitee.id) } else { none }
   Holder {

@@ -9,7 +9,7 @@ pub spec fn is_from(route: Route, listed: Listed, accounts: Members) -> Bool {
     and match (listed.email, route.holder) {
       (some(email), some(holder)) => holder.id == holder_id(accounts, email)
         and holder.is_disabled
-          == (accounts.by_name(email)?.disabled == true or is_disabled(accounts, holder.id))
+          == (account_for(accounts, email)?.disabled == true or is_disabled(accounts, holder.id))
       (none, none) => true
       else => false
     }
@@ -43,7 +43,7 @@ spec fn was_revoked_from(holder: Holder, block: Block, db: State) -> Bool {
       and request.status is :revoked
       and request.block == block
       and (key.0 == holder.id
-        or (is_unjoined(key.0) and sign_in_key(request.email) == sign_in_key(holder.email)))
+        or (is_unjoined(key.0) and mailbox_key(request.email) == mailbox_key(holder.email)))
   }
 }
 

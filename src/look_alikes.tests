@@ -15,11 +15,11 @@ test "a stranger with a Cyrillic letter in their address doesn't pass for the cu
     Provider { engineer, .. } = with_acme_and_bo()
     ask(joined_from("noc@acm\u{435}.example", company: "Acme"), "198.18.2.0/24")
     tab = engineer.open_tab("/desk")
-    expect tab.texts(css(".requester small"))[1].starts_with("noc@acm[U+0435].example ")
+    expect tab.texts(css(".requester small"))[1].starts_with("noc@xn--acm-tdd.example ")
     expect tab.texts(css(".verdict strong"))[1]
       == "Would take over 256 addresses from Acme (noc@acme.example)."
     tab.visit("/people")
-    expect tab.is_visible("noc@acme.example") and tab.is_visible("noc@acm[U+0435].example")
+    expect tab.is_visible("noc@acme.example") and tab.is_visible("noc@xn--acm-tdd.example")
   })
 }
 
@@ -37,7 +37,7 @@ test "a customer's address outside ASCII is spelled out for her, and still gets 
     tab = engineer.open_tab("/routes")
     tab.type("Who gets this address?", "198.19.4.1")
     expect tab.texts(css(".lookup p"))
-      == ["198.19.4.1 goes to Buch (noc@b[U+00FC]cher.example), by 198.19.4.0/24."]
+      == ["198.19.4.1 goes to Buch (noc@xn--bcher-kva.example), by 198.19.4.0/24."]
   })
 }
 
@@ -52,7 +52,7 @@ test "every email address that the engineer is shown is in plain ASCII" {
       expect addresses.filter(address => not address.is_ascii()) == []
     })
 
-    expect refused.contains("Acme ([U+0430]nn@ex[U+0430]mple.com)")
+    expect refused.contains("Acme ([U+0430]nn@xn--exmple-4nf.com)")
   })
 }
 

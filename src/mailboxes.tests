@@ -1,5 +1,6 @@
 // One mailbox is one customer, wherever and however its address is typed.
 import smtp
+import tasks
 import test_tabs { BrowserTab, css, open_tab }
 import server/scenarios { TestClient, anonymous, checkpoint, kill, start, wait }
 import ./account { code_sent_to, joined_as, joined_from, post_join, signed_in, signed_in_from }
@@ -230,5 +231,55 @@ test "two addresses are one customer everywhere just when their mail goes to one
         compare(engineer, "44.{at}.{neighbor}.0/24", first, second, is_first_invited)
       }
     }
+  })
+}
+
+// The library names this account as the setting spells it, as earlier releases named any.
+test "an account whose name has its domain outside ASCII is found by either spelling" {
+  play(() => {
+    start(["ADMIN_EMAIL=NOC@Bücher.example"])
+    typed = each(buch, buch_in_ascii)
+    engineer = signed_in_from(typed)
+    save_list(engineer, "198.19.4.0/24, {typed}, Buch")
+    expect page_of(engineer).size == 1
+    for is_invited in [true, false] {
+      same = Typed {
+        user: "noc",
+        label: :umlaut,
+        spelling: if is_invited { :small } else { :ascii },
+      }
+
+      expect not make_account(engineer, same, is_invited)
+    }
+  })
+}
+
+test "ADMIN_EMAIL doesn't add a second account for a mailbox" {
+  play(() => {
+    (engineer, since) = (signed_in("engineer"), checkpoint())
+    _ = joined_from(buch, company: "Buch")
+    start(["ADMIN_EMAIL={buch}"])
+    expect engineer.send(Server.people.list()).size == 2
+    expect signed_in_from(buch).send(Server.account.me()).role is :customer
+    expect since.was_logged("already has an account")
+  })
+}
+
+test "an account that ADMIN_EMAIL made can sign in, even if a list wouldn't take its address" {
+  play(() => {
+    start(["ADMIN_EMAIL=pat%ops@example.com"])
+    expect signed_in_from("pat%ops@example.com").send(Server.account.me()).role is :engineer
+  })
+}
+
+test "if both spellings join at once, there's one account" {
+  play(() => {
+    since = checkpoint()
+    _ = post_join(buch, "Buch", none)
+    code = code_sent_to(buch, since)
+    simulate(only: [], () => {
+      _ = tasks.map_index(2, i => post_join([buch, buch_in_ascii][i], "Buch", code))
+      expect signed_in("engineer").send(Server.people.list()).size == 2
+    })
   })
 }

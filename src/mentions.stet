@@ -2,6 +2,7 @@
 // part of a longer one. Punctuation around it makes no difference.
 import unicode
 import ../share/blocks { Block }
+import ./email_addresses { ascii_label, folded, in_small_letters, unicode_label }
 
 // A text as it's searched: in one case, and with the desk's spellings read back.
 pub type Wording { plain: Text }
@@ -11,8 +12,10 @@ pub fn Wording.new(written: Str) -> Wording {
   parts = lowered.split_text("[u+")
   var plain = Text(parts[0])
   for part in parts[1..] { plain.add(read_spelling(part) else "[u+{part}") }
-  Wording { plain: unicode.fold_simple(plain) }
+  Wording { plain: searchable(plain) }
 }
+
+fn searchable(text: Str) -> Text { folded(in_small_letters(text)) }
 
 // Undoes `shown_email` for one character. `part` is what follows "[U+", as in "0435].example".
 fn read_spelling(part: Str) -> Text? {
@@ -29,10 +32,24 @@ pub fn Wording.has_block(self, block: Block) -> Bool {
 }
 
 pub fn Wording.has_email(self, email: Str) -> Bool {
-  @has_whole(unicode.fold_simple(email), (before, after) => {
-    not runs_on(before.char_list().reversed(), joiners: ['.', '-', '_', '+', '\''])
-      and not runs_on(after.char_list(), joiners: ['.', '-'])
+  (user, domain) = email.cut_last('@')
+  @has_whole("{searchable(user)}@", (before, after) => {
+    past_domain(after, domain else "") is some(rest)
+      and not runs_on(before.char_list().reversed(), joiners: ['.', '-', '_', '+', '\''])
+      and not runs_on(rest.char_list(), joiners: ['.', '-'])
   })
+}
+
+// What follows this domain, if the text begins with it. Each label may have either spelling.
+fn past_domain(text: Str, domain: Str) -> Str? {
+  var rest = text
+  for at, label in domain.split('.').list() {
+    if at > 0 { rest = try rest.strip_prefix(".") }
+    spellings = [searchable(ascii_label(label)), searchable(unicode_label(label))]
+    rest = rest[(try spellings.first_where(spelling => rest.starts_with(spelling))).size..]
+  }
+
+  rest
 }
 
 // Whether these characters, going outward from an address, make a longer one. One joiner does only

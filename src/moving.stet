@@ -6,11 +6,12 @@ import ../share/blocks { Block }
 import ../share/customers { Customer, marked }
 import ./decision_mail
 import ./decisions { Note, label_of }
+import ./email_addresses { read_email }
 import ./entering
 import ./list_plan { Holder, Outcome, holder_named, number_in }
 import ./mentions { Wording }
 import ./roles { Role }
-import ./route_list { read_email, read_name }
+import ./route_list { read_name }
 import ./state { Key, Request, State, holder_id, is_engineer_account }
 
 // Revokes the route, and gives its block to the holder of `email`, who is returned. Everything is

@@ -99,9 +99,9 @@ test "an address is found as it was typed and as the desk spells it, and is name
   play(() => {
     Provider { engineer, bos, .. } = with_acme_and_bo()
     ask(joined_from("noc@acm\u{435}.example", company: "Acme"), "198.18.2.0/24")
-    for note in ["Ask noc@acm[U+0435].example.", "Ask noc@acm\u{435}.example."] {
-      expect engineer.send(declining(bos, note)) fails e
-        and e.message.ends_with("Leave out noc@acm[U+0435].example.")
+    for domain in ["acm[U+0435]", "acm\u{435}", "xn--acm-tdd"] {
+      expect engineer.send(declining(bos, "Ask noc@{domain}.example.")) fails e
+        and e.message.ends_with("Leave out noc@xn--acm-tdd.example.")
     }
   })
 }

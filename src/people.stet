@@ -3,6 +3,7 @@
 //
 // Nothing here sets a password or an address, since whoever can do that can sign in as anyone, and
 // read what's private to them. People choose their own passwords, by a link that's mailed to them.
+import error
 import fields
 import server/backend { After, Staff, Tx }
 import server/members
@@ -11,6 +12,7 @@ import ../share/customers { ShownEmail, ShownName, shown_email }
 import ./account
 import ./account { UserName }
 import ./account_mail
+import ./email_addresses { account_name, mailbox_key, read_email }
 import ./roles
 import ./roles { Role }
 import ./state { database, State, holder_id }
@@ -24,6 +26,12 @@ pub fn add_first_engineer() {
     database,
     Role.engineer.rank(),
     (draft, engineer) => {
+      // The library only refuses an address that's spelled as an account's is.
+      everyone = draft.tx.members.list().items
+      if everyone.count(member => mailbox_key(member.name) == mailbox_key(engineer.name)) > 1 {
+        fail error.other("ADMIN_EMAIL already has an account, under its domain's other spelling")
+      }
+
       draft.state.names.insert(engineer.id, "Network engineer")
       draft.state.receive_routes(draft.tx)
     },
@@ -67,14 +75,15 @@ fn has_routes(staff: Staff, email: Str) -> Bool {
 // and Invitation's `save` is the transaction.
 export mutation invite(_: Staff, name: UserName, email: Text, role: Role) -> After<Invitation, ()> {
   account_mail.check_can_send()
-  After(Invitation { name, email, role })
+  After(Invitation { name, email: read_email(email), role })
 }
 
 data Invitation { name: UserName, email: Text, role: Role }
 
 Invitation is backend.Change {
   fn save(self, staff: Staff, edit db: State, edit tx: Tx) {
-    member = password_reset.invite(edit tx, @email, members.as_staff(staff), database)
+    address = account_name(tx.members, @email)
+    member = password_reset.invite(edit tx, address, members.as_staff(staff), database)
     members.set_role(edit tx, member.id, @role.rank(), members.as_staff(staff), database)
     db.names.put(member.id, @name)
   }

@@ -4,7 +4,7 @@ import unicode
 import ../share/blocks { Block }
 import ../share/customers { shown_email }
 import ../share/reading { read_block }
-import ./email_addresses { can_join_with }
+import ./email_addresses { read_email }
 import ./state { UserName }
 
 pub const max_routes = 2_000
@@ -53,16 +53,6 @@ fn read_line(line: Int, written: Str) -> Listed {
   }
 
   route
-}
-
-pub fn read_email(written: Str) -> Text {
-  email = unicode.trim(written)
-  if can_join_with(email) { return email }
-  if email.is_empty() {
-    fail calls.invalid("The email address is missing.", field: "email")
-  }
-
-  fail calls.invalid("“{shown_email(email)}” isn't a valid email address.", field: "email")
 }
 
 pub fn read_name(written: Str) -> UserName {

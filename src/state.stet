@@ -16,7 +16,7 @@ import server/store
 import ../share/blocks { Address, Block, around }
 import ../share/customers { marked, shown_email }
 import ../share/statuses { Status }
-import ./email_addresses { sign_in_key }
+import ./email_addresses { account_for, mailbox_key }
 import ./mentions { Wording }
 import ./roles { Role }
 

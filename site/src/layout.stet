@@ -79,3 +79,16 @@ pub view Brand() {
 // An input and its label. If what's typed is refused, Stet puts the reason after the label, inside
 // the div.
 pub view Field(label: Str, ...input) {<div><label>{label} <input .../></label></div>}
+
+// With type="email", a browser would refuse or respell an address outside ASCII.
+pub view EmailField(label: Str, ...input) {
+  <Field
+    label={label}
+    name="email"
+    inputmode="email"
+    autocapitalize="none"
+    spellcheck="false"
+    required
+    ...
+  />
+}

@@ -5,7 +5,7 @@ import ../../src/decisions { Note }
 import ../../src/desk { Entry }
 import ../../src/moving
 import ./discarding { may_discard }
-import ./layout { Field }
+import ./layout { EmailField, Field }
 import ./words
 
 pub view MoveDialog(route: Entry, on.close) {
@@ -36,16 +36,10 @@ pub view MoveDialog(route: Entry, on.close) {
         <p>{words.range(route.block)}</p>
       </hgroup>
       <p class="written">"Its present holder is " <strong>{route.customer.label()}</strong> "."</p>
-
-      // With type="email", a browser would refuse or respell an address outside ASCII.
-      <Field
+      <EmailField
         label="New holder's email address"
-        name="email"
         value={edit @typed_email}
-        inputmode="email"
-        autocapitalize="none"
         autocomplete="off"
-        required
         autofocus
       />
       <Field

@@ -5,7 +5,7 @@ import widgets/dialog
 import ../../share/customers { marked }
 import ../../src/people { Person }
 import ../../src/roles { Role }
-import ./layout { Field, Shell }
+import ./layout { EmailField, Field, Shell }
 
 view PeopleScreen() at "/people" in Shell {
   live everyone = await Server.people.list()
@@ -106,7 +106,7 @@ view InviteForm() {
   >
     <h2>"Invite someone"</h2>
     <Field label="Their name" name="name" required autocomplete="off"/>
-    <Field label="Their email" name="email" type="email" required autocomplete="off"/>
+    <EmailField label="Their email" autocomplete="off"/>
     <label>
       "Their role"
       <select name="role">
