@@ -16,7 +16,7 @@ The rules:
 4. Only the engineer approves, declines or revokes. Declining and revoking take a note.
 5. A customer sees only their own requests. Nothing that the form says or does depends on another customer's.
 6. Nobody sends or withdraws a request in another customer's name, apart from the samples (below) and an entered route, which is never a waiting request.
-7. A request never changes once it's sent, so the block that's approved is the block that the engineer saw. An entered route only passes to its holder's account, when they join.
+7. A request never changes once it's sent, so the block that's approved is the block that the engineer saw. An entered route only passes to the holder of its email address.
 8. A request is decided once. After that, all that can happen is that an approval is revoked.
 9. A decision is saved, and leaves every other request as it was.
 10. A decision's mail goes only to that request's customer, and tells only of that request. It never follows the mail of a later decision on the same block.
@@ -55,6 +55,8 @@ The rules:
 - An email address may have characters outside ASCII. Joining, resetting a password and inviting take just the addresses that a list does, and ignore spaces around them. So does signing in, which also takes any address that ADMIN_EMAIL has added.
 - A domain and its xn-- spelling are the same, and capitals and how an accent is typed make no difference. But straße.example isn't strasse.example, and nor is ας.example ασ.example. Mail goes to the address that was typed, with its domain in either spelling.
 - Someone who joins or is invited is shown with their domain's xn-- spelling. Any other character outside ASCII is shown to the engineer as its code point, in at least four capital hex digits, as in jos[U+00E9]@example.com.
+- If an earlier release saved routes under a domain's other spelling, a start passes the approved ones to their holder, with no mail. Any request that the holder has waiting for the same block stays waiting. A disabled account gets them at the first start after it's enabled.
+- If an earlier release made two accounts for one mailbox, they stay two customers, and each spelling means its own.
 - ADMIN_EMAIL adds nobody if its mailbox has an account under either spelling.
 - A customer who has joined is emailed each decision, with its note. If that mail is still unsent when their same block is decided again, only the later one goes.
 - A decision's mail is tried for three days, or until the relay refuses it. Then it's dropped, and only the log says so.

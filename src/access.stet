@@ -81,6 +81,34 @@ pub fn State.receive_routes(edit self, tx: saved_state.Tx) {
   @hand_over(tx.members, unjoined_id(account.name), tx.user_id)
 }
 
+// Earlier releases took a domain's two spellings for two customers. This is called at each start,
+// and gives the routes that they saved under the wrong id to the holder of their email address.
+pub fn refile_old_routes() {
+  for former_id in database.state().misfiled_ids(database.members()) {
+    database.change(rules.no_caller(), (db, tx) => db.refile(tx.members, former_id))
+  }
+}
+
+fn State.misfiled_ids(self, accounts: Members) -> List<Text> {
+  unjoined = @names.all().with_prefix(unjoined_prefix).keys()
+  unjoined.filter(id => @rightful_id(accounts, id) is some(rightful) and rightful != id)
+}
+
+// Whose the approved routes under this id are, if there are any.
+fn State.rightful_id(self, accounts: Members, id: Str) -> Text? {
+  (_, route) = try @rows_under(id).first_where(((_, stored)) => peek(stored).status is :approved)
+  holder_id(accounts, peek(route).email)
+}
+
+fn State.refile(edit self, accounts: Members, former_id: Str) {
+  id = @rightful_id(accounts, former_id) else return
+  is_new = not @names.has(id) and not @requests.has((id, 1))
+  @hand_over(accounts, former_id, id)
+  if is_new and @requests.has((id, 1)) and @names.get(former_id) is some(name) {
+    @names.put(id, name)
+  }
+}
+
 // Passes on the routes that are still approved. They're numbered afresh, since a gap would tell
 // their holder of one that was revoked.
 fn State.hand_over(edit self, accounts: Members, former_id: Str, id: Str) {

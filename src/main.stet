@@ -24,6 +24,7 @@ claim never uses private_rows.read_as except [
   state.own,
   state.anyones,
   state.State.hand_over,
+  state.State.rightful_id,
   state.State.rules,
   state.State.invariants,
 ]
@@ -41,6 +42,7 @@ fn main() {
     // After a deploy, a returning visitor then downloads only what has changed in the scripts.
     earlier_pages.remember(edit page, database.upload_folder().path)
     people.add_first_engineer()
+    state.refile_old_routes()
 
     // Up to four cores serve requests. They share what's provided above, and each has its own
     // copy of anything that's created inside this call (stet doc SERVICE.cores).

@@ -11,7 +11,10 @@ pub State is saved_state.Stored {
     State { names, requests } = after
     is_engineer = tx.role >= Role.engineer.rank()
 
-    only_own_name = names.all_changes(before.names, (id, _, _) => id == tx.user_id)
+    // A holder who has no name yet gets it with the first route that passes to them.
+    only_own_name = names.all_changes(before.names, (id, old_name, _) => {
+      id == tx.user_id or (old_name is none and after.is_handed_over(before, tx.members, (id, 1)))
+    })
 
     kept_names =
       tx.keeps_rule("only the engineer can set someone else's name", only_own_name or is_engineer)
@@ -29,7 +32,7 @@ pub State is saved_state.Stored {
     proved require kept_own_address
 
     // Later rules let an entered route be added, so this says when: as the engineer enters it, or
-    // as it passes to its holder's account.
+    // as it passes to its holder.
     is_fairly_entered = requests.all_changes(before.requests, (key, old_row, new_row) => {
       added = new_row else return true
       if old_row is not none or not peek(added).is_entered { return true }

@@ -11,6 +11,7 @@ import calls
 import server/backend { Staff, User }
 import server/members { Members }
 import server/private_rows { Private }
+import server/rules
 import server/saved_state
 import server/store
 import ../share/blocks { Address, Block, around }

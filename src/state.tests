@@ -39,6 +39,7 @@ test "only the engineer can set someone else's name" {
   expect is_allowed("ann", current => current.names.put("ann", "Ann"))
   expect not is_allowed("bo", current => current.names.put("ann", "Ann"))
   expect is_allowed("eve", engineer_rank, current => current.names.put("ann", "Ann"))
+  expect not is_allowed("", current => current.names.put(unjoined_id("cy@example.com"), "Cy"))
 }
 
 test "nobody sends a request in another customer's name" {
@@ -261,6 +262,10 @@ test "an entered route only moves as it is, once, and to the account that has it
     "other@example.com",
     (current, ann, route) => put(edit current, ann, 1, route),
   ) == entering_rule
+  expect broken_by_moving(hers, (current, _, route) => {
+    put(edit current, unjoined_id("other@example.com"), 1, route)
+  }) == entering_rule
+
   expect broken_by_moving(hers, (_, _, _) => {})
     == "a request is never changed or removed once it's sent"
   expect broken_by_moving(hers, (current, ann, route) => {
