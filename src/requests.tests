@@ -241,3 +241,30 @@ test "the form compares a block with the customer's own approved ones, and nobod
     }
   })
 }
+
+test "a typo in the length is warned of on the form and the desk, and can still go through"
+    with test_tabs {
+  play(() => {
+    (engineer, bo) = (signed_in("engineer"), joined("bo"))
+    _ = granted(engineer, bo, "198.18.0.0/24")
+    (bos, cys) = (bo.open_tab("/"), joined("cy").open_tab("/"))
+    for (text, guesses) in [
+      ("198.18.0.0/16", "198.18.0.0/26"),
+      ("198.18.0.0/23", "198.18.0.0/25 198.18.0.0/26 198.18.0.0/27"),
+      ("198.18.0.0/25", ""),
+      ("198.18.1.0/24", ""),
+    ] {
+      for tab in [bos, cys] { tab.type("Address block", text) }
+      expect bos.texts(css(".guesses button")).join(" ") == guesses
+      expect cys.count(css(".preview .alert, .guesses")) == 0
+    }
+
+    ask_by_form(bos, "198.18.0.0/16")
+    desk = engineer.open_tab("/desk")
+    expect desk.texts(css(".typo"))
+      == ["A typo? With one digit changed it would be in their own addresses, as 198.18.0.0/26."]
+    desk.click("Approve 198.18.0.0/16 for bo (bo@example.com)")
+    desk.click("Approve")
+    expect statuses_of(bo) == [:approved, :approved]
+  })
+}
