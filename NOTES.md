@@ -49,7 +49,7 @@ The rules:
 - An open desk shows someone else's change within about two seconds.
 - An approval can be revoked, with a note. That leaves any blocks that were subdivided from it approved.
 - The engineer can load made-up customers, and remove them again. They're the only requests that she can remove, and are never under an id that an account has. None is loaded if one would overlap a real customer's block.
-- If changing one digit would put a block inside one of the customer's own, the form and the desk both say so.
+- If a block isn't inside one of the customer's own, and changing one digit of its address or its length would put it there, the form and the desk both say so, with up to three suggestions. It can still be sent and approved. Exactly a block that they have is never suggested, and gives no warning, since they may want the next one along.
 - The page asks before a suggestion, Escape or a click outside discards the engineer's note, and before "Edit and send again" replaces what's in the form.
 - A name is shown without Unicode's direction controls, which could turn around the address or block after it.
 - An email address may have characters outside ASCII. Joining, resetting a password and inviting take just the addresses that a list does, and ignore spaces around them. So does signing in, which also takes any address that ADMIN_EMAIL has added.

@@ -1,6 +1,6 @@
 // Spots a block that's one digit away from lying in one of the customer's own. It's only ever given
 // their own blocks, so a suggestion can't reveal anyone else's.
-import ../../share/blocks { Block, dotted }
+import ../../share/blocks { Block }
 import ../../share/reading { read_block }
 
 const max_guesses = 3
@@ -18,11 +18,11 @@ pub fn likely_meant(typed: Block, own: [Block]) -> List<Block> {
 }
 
 fn one_digit_away(block: Block) -> List<Block> {
-  address = dotted(block.first)
+  text = block.text()
   var found = List<Block>()
-  for at in 0..address.size {
+  for at in 0..text.size {
     for digit in 0..=9 {
-      changed: Text = "{address[..at]}{digit}{address[at + 1..]}/{block.length}"
+      changed: Text = "{text[..at]}{digit}{text[at + 1..]}"
       if read_block(changed) is :valid(near) and near != block { found.push(near) }
     }
   }
