@@ -74,6 +74,30 @@ test "a line has mistakes just when it lacks a field" (written: Text) {
   }
 }
 
+type Row = route | comment | blank
+
+// These are all that Unicode says must end a line (UAX #14).
+const endings: List<Text> = ["\n", "\r\n", "\r", "\u{b}", "\u{c}", "\u{85}", "\u{2028}", "\u{2029}"]
+
+test "every route is read once, with its own line's number, however the lines end" (
+  rows: List<(Row, u8)>,
+) {
+  var text = "", routes = List<Listed>()
+  for at, (row, ending) in rows {
+    address: Text = "44.{at / 256}.{at % 256}.0/24"
+    text.add(match row {
+      :route => "{address}, cy@example.com, Cy"
+      :comment => "# {address}, cy@example.com, Cy"
+      :blank => " "
+    })
+
+    text.add(endings[Int(ending) % endings.size])
+    if row is :route { routes.push(good(at + 1, address, "cy@example.com", "Cy")) }
+  }
+
+  expect read_list(text) == routes
+}
+
 test "a list can have 2,000 routes, however many lines are ignored" {
   longest = "192.0.2.0/24, cy@example.com, Cy\n# note\n\n".repeat(2_000)
   expect read_list(longest).size == 2_000
