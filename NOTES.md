@@ -66,6 +66,7 @@ The rules:
 
 ## Rules for a list of routes
 - A list has up to 2,000 routes, one to a line: a block, the holder's email address and their name. Each of the first two fields ends at a comma or a tab, and the name is the rest of the line, so quotes mean nothing. Each field has to be one that the request form or joining would accept.
+- A line ends at a line feed, a carriage return, the two together, U+000B, U+000C, U+0085, U+2028 or U+2029.
 - Spaces around a field, blank lines, and lines that begin with # after any spaces are ignored. Every other line counts toward the 2,000.
 - A line is the first of these that fits:
   1. A problem, if a field is bad or missing.

@@ -14,7 +14,7 @@ pub data Listed { line: Int, block: Block?, email: Text?, name: UserName?, mista
 
 pub fn read_list(text: Str) -> List<Listed> {
   var routes = List<Listed>()
-  for index, written in text.lines() {
+  for index, written in with_line_feeds(text).lines() {
     trimmed = unicode.trim(written)
     if trimmed.is_empty() or trimmed.starts_with("#") { continue }
     if routes.size == max_routes {
@@ -28,6 +28,15 @@ pub fn read_list(text: Str) -> List<Listed> {
   }
 
   routes
+}
+
+// CR LF comes first, since it's one break and not two.
+const other_breaks: List<Text> = ["\r\n", "\r", "\u{b}", "\u{c}", "\u{85}", "\u{2028}", "\u{2029}"]
+
+fn with_line_feeds(text: Str) -> Text {
+  var changed = Text(text)
+  for ending in other_breaks { changed = changed.replace(ending, "\n") }
+  changed
 }
 
 fn read_line(line: Int, written: Str) -> Listed {
