@@ -46,8 +46,8 @@ def sign_in_engineer():
         return None
 
 
-def join(name):
-    details = {"name": name, "email": f"{name}@example.com", "password": PASSWORD}
+def join(name, email=None):
+    details = {"name": name, "email": email or f"{name}@example.com", "password": PASSWORD}
     call("", "account/join", **details)
     mail = re.compile(re.escape(details["email"]) + r".*?\b(\w{4}-\w{4}-\w{4})\b", re.S)
     code = wait_for(lambda: mail.search(open("server.log").read()))[1]
