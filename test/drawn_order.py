@@ -11,6 +11,7 @@ import os
 import shutil
 import subprocess
 import sys
+import unicodedata
 
 sys.dont_write_bytecode = True
 from busy_desk import call, join, sign_in_engineer, wait_for, with_server
@@ -160,6 +161,26 @@ def tour(page, engineer, email, name):
         call(engineer, "decisions/decline", customer_id=entry["customer"]["id"], number=entry["number"], note="No.")
 
 
+def crowd(page, engineer):
+    """Only a character's bidirectional class bears on the order, so this tries the ends of each."""
+    classes = {}
+    for char in map(chr, range(1, 0x20000)):
+        if unicodedata.category(char) not in ["Cn", "Cs"]:
+            classes.setdefault(unicodedata.bidirectional(char), []).append(char)
+    chars = sorted({char for members in classes.values() for char in [members[0], members[-1]]})
+    names = [name for char in chars for name in [f"Acme{char}", f"A{char}שלום"]] + ["Acme (שלום", "שלום) 5"]
+
+    # Each has a route, and asks for a part of the one before.
+    for at, name in enumerate(names):
+        email = f"050-{at:03}@crowd.example"
+        assert call(engineer, "entering/save", text=f"44.{at + 1}.0.0/24, {email}, Somebody")[0] == 200
+        ask(join(name, email), f"44.{at or len(names)}.0.0/25")
+    page.visit("/desk")
+    for _ in range((len(names) - 1) // 20):
+        page.click(".desk-cards + button")
+    page.look(f"44.{len(names) - 1}.0.0/25")
+
+
 def main():
     engineer = wait_for(sign_in_engineer)
     page = Chromium(chromium)
@@ -168,6 +189,7 @@ def main():
         page.send("Network.setCookie", **dict(zip(["name", "value"], engineer.split("=", 1))), url=os.environ["URL"])
         for email, name in HOLDERS:
             tour(page, engineer, email, name)
+        crowd(page, engineer)
     finally:
         page.process.terminate()
         page.process.wait()
