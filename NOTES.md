@@ -33,6 +33,7 @@ The rules:
 21. A move changes nothing but that route, and the new holder's request or route for that block.
 22. Someone who joins is shown no block that stopped being theirs before they joined.
 23. One mailbox is one customer wherever its address is typed, and two mailboxes are never one.
+24. No name changes how an email address, a block or a count reads on the engineer's screens.
 
 ## Other rules
 - A customer is one account, or one email address that has entered routes and hasn't joined. Two colleagues with their own accounts are two customers, and can't subdivide each other's blocks.
@@ -51,7 +52,7 @@ The rules:
 - The engineer can load made-up customers, and remove them again. They're the only requests that she can remove, and are never under an id that an account has. None is loaded if one would overlap a real customer's block.
 - If a block isn't inside one of the customer's own, and changing one digit of its address or its length would put it there, the form and the desk both say so, with up to three suggestions. It can still be sent and approved. Exactly a block that they have is never suggested, and gives no warning, since they may want the next one along.
 - The page asks before a suggestion, Escape or a click outside discards the engineer's note, and before "Edit and send again" replaces what's in the form.
-- A name is shown without Unicode's direction controls, which could turn around the address or block after it.
+- A name is shown without Unicode's direction controls, and with a space for any paragraph break. Beside other text it's drawn by itself, in the direction of its first letter.
 - An email address may have characters outside ASCII. Joining, resetting a password and inviting take just the addresses that a list does, and ignore spaces around them. So does signing in, which also takes any address that ADMIN_EMAIL has added.
 - A domain and its xn-- spelling are the same, and capitals and how an accent is typed make no difference. But straße.example isn't strasse.example, and nor is ας.example ασ.example. Mail goes to the address that was typed, with its domain in either spelling.
 - Someone who joins or is invited is shown with their domain's xn-- spelling. Any other character outside ASCII is shown to the engineer as its code point, in at least four capital hex digits, as in jos[U+00E9]@example.com.

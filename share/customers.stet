@@ -3,7 +3,7 @@
 pub data Customer { id: Text, name: ShownName, email: ShownEmail, is_unjoined: Bool = false }
 
 // Anyone can join under any name, so a name never goes without the email address.
-pub fn Customer.label(self) -> Text { "{@name} ({@marked_email()})" }
+pub fn Customer.label(self) -> Text { "{isolated(@name)} ({@marked_email()})" }
 
 // Until they join, nobody has confirmed the address that the engineer typed.
 pub fn Customer.marked_email(self) -> Text {
@@ -37,21 +37,34 @@ pub fn shown_email(address: Str) -> ShownEmail {
 }
 
 // A name is put into sentences, beside addresses and blocks, so it mustn't change how they're
-// drawn.
-pub type ShownName = Text where not it.chars.any(steers_direction)
+// drawn. Either kind of character could break out of `isolated`.
+pub type ShownName = Text
+  where not it.chars.any(steers_direction) and not it.chars.any(ends_paragraph)
 
 // These are left out and not refused, since nobody can see them in a name that they've pasted.
 pub fn shown_name(chosen: Str) -> ShownName {
-  claim not result.chars.any(steers_direction)
+  claim not result.chars.any(steers_direction) and not result.chars.any(ends_paragraph)
 
   var shown = ""
   for char in chosen.chars {
-    invariant not shown.chars.any(steers_direction)
+    invariant not shown.chars.any(steers_direction) and not shown.chars.any(ends_paragraph)
 
-    if not steers_direction(char) { shown.push_char(char) }
+    if not steers_direction(char) {
+      shown.push_char(if ends_paragraph(char) { ' ' } else { char })
+    }
   }
 
   shown
+}
+
+// A name for a sentence. Right-to-left letters would draw in the digits that follow them, so
+// Unicode's isolates go around any name that could have one. They begin with Hebrew, at U+0590.
+pub fn isolated(name: ShownName) -> Text {
+  if name.chars.all(char => char < '\u{590}') { name } else { "\u{2068}{name}\u{2069}" }
+}
+
+fn ends_paragraph(char: Char) -> Bool {
+  char is '\n' | '\r' | '\u{1c}'..='\u{1e}' | '\u{85}' | '\u{2029}'
 }
 
 // Unicode's Bidi_Control characters, which can turn around the rest of the line.

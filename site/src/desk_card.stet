@@ -67,7 +67,7 @@ view Heading(request: Entry) {
       <Avatar name={request.customer.name}/>
       <div>
         <p>
-          <strong>{request.customer.name}</strong>
+          <strong dir="auto">{request.customer.name}</strong>
           <small class="muted">
             " {request.customer.email} · "
             <RelativeTime at={request.status_since} is_past={true}/>

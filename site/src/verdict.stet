@@ -1,4 +1,5 @@
 // Puts a request's impact into words for the engineer.
+import ../../share/customers { isolated }
 import ../../src/desk { Entry }
 import ./impact { Share, Takeover, impact_of, nearest_around }
 import ./words { addresses }
@@ -10,7 +11,7 @@ pub fn verdict_on(request: Entry, approved: [Entry]) -> Verdict {
   claim match impact_of(request, approved) {
     :clear => result.headline == "Would take over nobody else's addresses."
     :takes(found) => result.headline.ends_with(
-      " {addresses(found.taken)} from {found.holder.name} ({found.holder.marked_email()})."
+      " {addresses(found.taken)} from {isolated(found.holder.name)} ({found.holder.marked_email()})."
     )
     :surrounds(found) => result.headline == "Overlaps {list_shares(found)}."
   }
