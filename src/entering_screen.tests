@@ -194,22 +194,26 @@ test "once a holder joins, the mark goes, and their card says that it subdivides
 }
 
 test "each kind of line break ends a line of the list" {
-  set_time_limit(3m)
+  set_time_limit(2m)
   play(() => {
     engineer = signed_in("engineer")
-    ending = each("\u{2028}", "\u{2029}", "\u{85}", "\u{b}", "\u{c}", "\r", "\r\n")
-    (first, second) = ("198.19.4.0/24, a@example.com, A", "198.19.5.0/24, b@example.com, B")
-    tab = previewing(engineer, "# ours{ending}{first}")
-    expect totals(tab) == ["1", "0", "0", "0"] and line_numbers(tab) == ["2"]
+    tab = engineer.open_tab("/routes")
+    for at, ending in ["\u{2028}", "\u{2029}", "\u{85}", "\u{b}", "\u{c}", "\r", "\r\n"] {
+      first: Text = "44.{at}.4.0/24, a@example.com, A"
+      tab.click("Enter routes")
+      tab.paste("List of routes", "# ours{ending}{first}")
+      tab.click("Preview")
+      expect totals(tab) == ["1", "0", "0", "0"] and line_numbers(tab) == ["2"]
 
-    tab.type("List of routes", "")
-    tab.paste("List of routes", "{first}{ending}{second}")
-    tab.click("Preview")
-    expect totals(tab) == ["2", "0", "0", "0"] and line_numbers(tab) == ["1", "2"]
-    tab.click("Save these routes")
-    expect routes_of(engineer) == [
-      "198.19.4.0/24 A (a@example.com, not joined)",
-      "198.19.5.0/24 B (b@example.com, not joined)",
-    ]
+      tab.type("List of routes", "")
+      tab.paste("List of routes", "{first}{ending}44.{at}.5.0/24, b@example.com, B")
+      tab.click("Preview")
+      expect totals(tab) == ["2", "0", "0", "0"] and line_numbers(tab) == ["1", "2"]
+      tab.click("Save these routes")
+      expect routes_of(engineer)[2 * at..] == [
+        "44.{at}.4.0/24 A (a@example.com, not joined)",
+        "44.{at}.5.0/24 B (b@example.com, not joined)",
+      ]
+    }
   })
 }
