@@ -45,6 +45,10 @@ h1 { font-weight: 800 }
 /* The end of an email address says whose it is, so a long one mustn't be cut off. */
 dialog h2, .alert, .lookup p { overflow-wrap: anywhere }
 
+/* A notice and a question are plain text, so only room keeps a line from ending inside an address. */
+.toasts, dialog.confirm { width: max-content; min-width: min(21rem, 100vw - 2.4rem); max-width: min(64rem, 100vw - 2.4rem) }
+dialog.confirm p { width: 0; min-width: 100% }
+
 .buttons { display: flex; flex-wrap: wrap; justify-content: end; gap: .5rem }
 .short-form { max-width: 30rem }
 

@@ -23,13 +23,14 @@ HOLDERS = [
 ]
 
 # Returns each email address, block and number that isn't drawn from left to right with nothing in
-# between, and each name in Arabic or Hebrew letters that isn't drawn from right to left.
+# between, and each name in Arabic or Hebrew letters that isn't drawn from right to left. An email
+# address also has to be on one line.
 MISDRAWN = r"""(() => {
   const paragraphs = new Map(), walker = document.createTreeWalker(document.body, NodeFilter.SHOW_TEXT);
   while (walker.nextNode()) {
     const node = walker.currentNode;
     let block = node.parentElement;
-    while (getComputedStyle(block).display == "inline") block = block.parentElement;
+    while (/^inline(-block)?$/.test(getComputedStyle(block).display)) block = block.parentElement;
     if (!paragraphs.has(block)) paragraphs.set(block, []);
     for (let at = 0; at < node.length; at++) {
       const range = new Range();
@@ -45,12 +46,14 @@ MISDRAWN = r"""(() => {
     const check = (pattern, touch) => {
       for (const match of text.matchAll(pattern)) {
         const boxes = chars.slice(match.index, match.index + match[0].length).map(it => it.box);
-        const isWhole = boxes.every((box, i) => i == 0 || box.top > boxes[i - 1].top + 4 || touch(boxes[i - 1], box));
+        const isWhole = boxes.every((box, i) => i == 0 || touch(boxes[i - 1], box));
         if (!isWhole) found.push(`${match[0]} in "${text}"`);
       }
     };
-    check(/\(?[\w.+-]+@[\w.-]+(, not joined)?\)?|\d[\d.,\/]*( address)?/g, (a, b) => Math.abs(b.left - a.right) < 2);
-    check(/[\u05d0-\u05ea\u0621-\u064a]+( [\u05d0-\u05ea\u0621-\u064a]+)*/g, (a, b) => b.left <= a.left + 1);
+    const follows = (a, b) => Math.abs(b.left - a.right) < 2, wraps = (a, b) => b.top > a.top + 4;
+    check(/\(?[\w.+-]+@[\w.-]+\)?/g, follows);
+    check(/\d[\d.,\/]*( address)?|, not joined\)?/g, (a, b) => follows(a, b) || wraps(a, b));
+    check(/[\u05d0-\u05ea\u0621-\u064a]+( [\u05d0-\u05ea\u0621-\u064a]+)*/g, (a, b) => b.left <= a.left + 1 || wraps(a, b));
   }
   return found;
 })()"""
@@ -95,7 +98,7 @@ class Chromium:
         self.on(selector, "it.click()")
 
     def type(self, selector, text):
-        self.on(selector, "it.focus()")
+        self.on(selector, "it.focus(), it.select()")
         self.send("Input.insertText", text=text)
 
     def look(self, words):
@@ -136,6 +139,7 @@ def tour(page, engineer, email, name):
     page.type("textarea", f"198.19.0.0/26, 7{email}, {name}\n198.19.0.0/27, {email}, {name}")
     page.click("footer button")
     page.look("which line 1 gives to")
+    page.type("textarea", "")
 
     page.visit("/routes")
     page.type(".lookup input", "198.19.0.7")
@@ -144,7 +148,6 @@ def tour(page, engineer, email, name):
         page.type(f"dialog [name={field}]", text)
     page.click("dialog .danger")
     page.look("already has")
-    page.on("dialog [name=email]", "it.select()")
     page.type("dialog [name=email]", f"7{email}")
     page.click("dialog .danger")
     page.look("Moved 198.19.0.0/24")

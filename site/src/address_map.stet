@@ -2,6 +2,7 @@
 import ../../share/blocks { dotted }
 import ../../src/desk { Entry }
 import ./map_layout { Bar, Span, lay_out }
+import ./sentence { Sentence }
 
 const max_in_legend = 6
 
@@ -66,7 +67,7 @@ view Legend(entries: [Entry], request: Entry) {
         if held.customer.id == request.customer.id {
           " their own"
         } else {
-          " {held.customer.label()}"
+          <Sentence text=" {held.customer.label()}"/>
         }
       </li>
     }

@@ -10,6 +10,7 @@ import ./address_map { AddressMap }
 import ./cautions { caution }
 import ./impact { is_blocked, is_rival }
 import ./note_dialog { NoteDialog }
+import ./sentence { Sentence }
 import ./typos { likely_meant }
 import ./verdict { verdict_on }
 import ./words
@@ -24,7 +25,7 @@ pub view DeskCard(request: Entry, overview: Overview) {
     <div class="outcome">
       <div class="verdict">
         <Icon name={if @verdict.is_clear { icons.circle_check } else { icons.triangle_alert }}/>
-        <p><strong>{@verdict.headline}</strong>" {@verdict.detail}"</p>
+        <p><strong><Sentence text={@verdict.headline}/></strong>" {@verdict.detail}"</p>
       </div>
       <Buttons request={request} is_clear={@verdict.is_clear}/>
     </div>
@@ -45,7 +46,9 @@ view Warnings(request: Entry, overview: Overview, is_clear: Bool) {
       "A typo? With one digit changed it would be in their own addresses, as {@guesses.join(" or ")}."
     </p>
   }
-  if is_clear and not @rivals.is_empty() { <p class="alert warning rivals">{rivalry(@rivals)}</p> }
+  if is_clear and not @rivals.is_empty() {
+    <p class="alert warning rivals"><Sentence text={rivalry(@rivals)}/></p>
+  }
   if caution(request.block) is some(message) { <p class="alert warning">{message}</p> }
 }
 
@@ -69,7 +72,7 @@ view Heading(request: Entry) {
         <p>
           <strong dir="auto">{request.customer.name}</strong>
           <small class="muted">
-            " {request.customer.email} · "
+            <Sentence text=" {request.customer.email} · "/>
             <RelativeTime at={request.status_since} is_past={true}/>
           </small>
         </p>

@@ -3,6 +3,7 @@ import fields
 import extra/data_table { column }
 import ../../share/blocks { dotted }
 import ../../src/entering { Line }
+import ./sentence { Sentence }
 
 table Kind     | label: Str           | tone: Literal {
   problem      | "Problem"            | "danger"
@@ -110,7 +111,8 @@ view LineTable(rows: List<LineRow>) {
         </div>
         "holder" => <div class="cell">{row.holder}<small class="muted">{row.email}</small></div>
         else => <div class="cell result">
-          <span class="badge {row.kind.tone}">{row.kind.label}</span><small>{row.detail}</small>
+          <span class="badge {row.kind.tone}">{row.kind.label}</span>
+          <small><Sentence text={row.detail}/></small>
         </div>
       }
     }

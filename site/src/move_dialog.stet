@@ -6,6 +6,7 @@ import ../../src/desk { Entry }
 import ../../src/moving
 import ./discarding { may_discard }
 import ./layout { EmailField, Field }
+import ./sentence { Sentence }
 import ./words
 
 pub view MoveDialog(route: Entry, on.close) {
@@ -35,7 +36,9 @@ pub view MoveDialog(route: Entry, on.close) {
         <h2>"Move " <span class="cidr">{route.block.text()}</span></h2>
         <p>{words.range(route.block)}</p>
       </hgroup>
-      <p class="written">"Its present holder is " <strong>{route.customer.label()}</strong> "."</p>
+      <p class="written">
+        "Its present holder is " <strong><Sentence text="{route.customer.label()}."/></strong>
+      </p>
       <EmailField
         label="New holder's email address"
         value={edit @typed_email}

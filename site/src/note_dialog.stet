@@ -1,9 +1,11 @@
 // Asks the engineer for the note that goes with declining or revoking.
 import form_state
 import widgets/dialog
+import ../../share/customers { Customer }
 import ../../src/decisions { Note }
 import ../../src/desk { Entry }
 import ./discarding { may_discard }
+import ./sentence { Sentence }
 
 pub view NoteDialog(verb: Str, request: Entry, suggestions: [Text], on.send: Note, on.close) {
   var typed = ""
@@ -32,13 +34,7 @@ pub view NoteDialog(verb: Str, request: Entry, suggestions: [Text], on.send: Not
           <textarea name="note" value={edit @typed} required autofocus></textarea>
         </label>
       </div>
-      <p class="alert warning">
-        if request.customer.is_unjoined {
-          "{request.customer.label()} won't see this route or the note, which is only kept in your History."
-        } else {
-          "{request.customer.label()} will read this, so leave out other customers' names and blocks."
-        }
-      </p>
+      <p class="alert warning"><Sentence text={who_reads(request.customer)}/></p>
       <div class="suggestions">
         <small class="muted">"Or start from one of these:"</small>
         for suggestion in suggestions {
@@ -51,4 +47,12 @@ pub view NoteDialog(verb: Str, request: Entry, suggestions: [Text], on.send: Not
       </footer>
     </form>
   </dialog.Dialog>
+}
+
+fn who_reads(customer: Customer) -> Text {
+  if customer.is_unjoined {
+    "{customer.label()} won't see this route or the note, which is only kept in your History."
+  } else {
+    "{customer.label()} will read this, so leave out other customers' names and blocks."
+  }
 }

@@ -12,6 +12,7 @@ import ./impact { nearest_around }
 import ./layout { Shell }
 import ./move_dialog { MoveDialog }
 import ./note_dialog { NoteDialog }
+import ./sentence { Sentence }
 
 const revoke_notes: List<Text> = [
   "We've stopped routing this block, as you asked.",
@@ -99,7 +100,7 @@ view AddressLookup(approved: [Entry]) {
         data-never-store=""
       />
     </label>
-    <p role="status">{destination(@typed, approved)}</p>
+    <p role="status"><Sentence text={destination(@typed, approved)}/></p>
   </div>
 }
 

@@ -1,0 +1,1 @@
+.email { display: inline-block; max-width: 100% }
