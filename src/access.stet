@@ -77,6 +77,9 @@ pub fn State.replace_request(edit self, key: Key, take request: Request) {
 // Gives an account the routes that were entered for its address, in the change that confirms that
 // address. This tells its caller nothing.
 pub fn State.receive_routes(edit self, tx: saved_state.Tx) {
+  claim tx.members.get(tx.user_id) is some(joined)
+    and @has_left_none_behind(old self, tx.members, unjoined_id(joined.name), tx.user_id)
+
   account = tx.members.get(tx.user_id) else panic("whoever has just joined has an account")
   @hand_over(tx.members, unjoined_id(account.name), tx.user_id)
 }
@@ -101,6 +104,8 @@ fn State.rightful_id(self, accounts: Members, id: Str) -> Text? {
 }
 
 fn State.refile(edit self, accounts: Members, former_id: Str) {
+  claim @has_only_passed_routes(old self, accounts) and @has_room_for_changes(old self)
+
   id = @rightful_id(accounts, former_id) else return
   is_new = not @names.has(id) and not @requests.has((id, 1))
   @hand_over(accounts, former_id, id)
@@ -112,16 +117,8 @@ fn State.refile(edit self, accounts: Members, former_id: Str) {
 // Passes on the routes that are still approved. They're numbered afresh, since a gap would tell
 // their holder of one that was revoked.
 fn State.hand_over(edit self, accounts: Members, former_id: Str, id: Str) {
-  // Nothing else changes, and if every route there is due to this holder, none is left behind.
   claim @has_only_passed_routes(old self, accounts) and identical(@names, (old self).names)
-  claim if (old self).are_all_due(accounts, former_id, id) {
-    every key: Key {
-      if key.0 == former_id and (old self).request_at(key)?.status == some(Status.approved) {
-        any number: Int { @has_passed(old self, accounts, key, (id, number)) }
-      }
-    }
-  }
-
+  claim @has_left_none_behind(old self, accounts, former_id, id)
   claim @has_room_for_changes(old self)
   claim if (old self).gives_no_address_twice() { @gives_no_address_twice() }
 
@@ -132,17 +129,23 @@ fn State.hand_over(edit self, accounts: Members, former_id: Str, id: Str) {
   for at, (key, stored) in routes {
     invariant identical(@names, (old self).names)
     invariant every i in 0..at {
-      @has_passed(old self, accounts, routes[i].0, (id, first + i))
+      @requests.row(routes[i].0) is none
+        and (old self).requests.row((id, first + i)) is none
+        and @request_of(id, first + i) == as_received(accounts, id, peek(routes[i].1))
     }
 
     invariant every other: Key {
       @requests.row(other) == (old self).requests.row(other)
-        or (other.0 == id and first <= other.1 < first + at)
-        or (any i in 0..at { routes[i].0 == other })
+        or (any i in 0..at { other == routes[i].0 or other == (id, first + i) })
     }
 
+    prove former_id != id
     @requests.remove(key)
     @requests.insert((id, first + at), Private(id, as_received(accounts, id, peek(stored))))
+  }
+
+  prove every i in 0..routes.size {
+    @has_passed(old self, accounts, routes[i].0, (id, first + i))
   }
 
   // A proof starts from any saved rows at all, so it doesn't know that these had room before.
@@ -159,16 +162,6 @@ fn State.hand_over(edit self, accounts: Members, former_id: Str, id: Str) {
   }
 
   proof room_keeps_customers_apart(old self, self)
-}
-
-spec fn State.are_all_due(self, accounts: Members, former_id: Str, id: Str) -> Bool {
-  every key: Key {
-    if key.0 == former_id
-        and @requests.row(key) is some(stored)
-        and peek(stored).status is :approved {
-      is_due_to(accounts, id, key, stored)
-    }
-  }
 }
 
 // ## The engineer
