@@ -31,22 +31,33 @@ pub fn Wording.has_block(self, block: Block) -> Bool {
   })
 }
 
+// Each label of its domain may have either spelling.
 pub fn Wording.has_email(self, email: Str) -> Bool {
   (user, domain) = email.cut_last('@')
-  @has_whole("{searchable(user)}@", (before, after) => {
-    past_domain(after, domain else "") is some(rest)
+  start: Text = "{searchable(user)}@"
+
+  // A note is checked against every customer, and nearly all are ruled out here.
+  if not @plain.contains(start) { return false }
+  labels = (domain else "").split('.').list().map(label => spellings_of(label))
+  if not labels.all(spellings => spellings.any(it => @plain.contains(it))) { return false }
+
+  @has_whole(start, (before, after) => {
+    past_domain(after, labels) is some(rest)
       and not runs_on(before.char_list().reversed(), joiners: ['.', '-', '_', '+', '\''])
       and not runs_on(rest.char_list(), joiners: ['.', '-'])
   })
 }
 
-// What follows this domain, if the text begins with it. Each label may have either spelling.
-fn past_domain(text: Str, domain: Str) -> Str? {
+fn spellings_of(label: Str) -> List<Text> {
+  [searchable(ascii_label(label)), searchable(unicode_label(label))]
+}
+
+// What follows the domain, if the text begins with it.
+fn past_domain(text: Str, labels: [List<Text>]) -> Str? {
   var rest = text
-  for at, label in domain.split('.').list() {
+  for at, spellings in labels {
     if at > 0 { rest = try rest.strip_prefix(".") }
-    spellings = [searchable(ascii_label(label)), searchable(unicode_label(label))]
-    rest = rest[(try spellings.first_where(spelling => rest.starts_with(spelling))).size..]
+    rest = rest[(try spellings.first_where(it => rest.starts_with(it))).size..]
   }
 
   rest
