@@ -54,6 +54,12 @@ def join(name, email=None):
     return call("", "account/join", **details, code=code)[2]
 
 
+def ask(customer, text):
+    block = ipaddress.ip_network(text)
+    sent = {"first": int(block.network_address), "length": block.prefixlen}
+    assert call(customer, "requests/send", block=sent, reason="Ours")[0] == 200
+
+
 def network(entry):
     return ipaddress.ip_network((entry["block"]["first"], entry["block"]["length"]))
 

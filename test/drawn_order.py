@@ -2,10 +2,9 @@
 """Measures where Chromium draws each character on the engineer's screens, beside awkward names.
 
 A page's text can be in the right order while its picture isn't, and a scene can only measure whole
-elements. So this drives Chromium itself, over its DevTools pipe.
+elements. So this drives Chromium itself, over its DevTools pipe. Set PICTURES to save each screen.
 """
 import base64
-import ipaddress
 import json
 import os
 import shutil
@@ -14,7 +13,7 @@ import sys
 import unicodedata
 
 sys.dont_write_bytecode = True
-from busy_desk import call, join, sign_in_engineer, wait_for, with_server
+from busy_desk import ask, call, join, sign_in_engineer, wait_for, with_server
 
 HOLDERS = [
     ("050-1234567@noor.example", "شركة النور"),
@@ -110,12 +109,6 @@ class Chromium:
             with open(f"{len(os.listdir()):02}.png", "wb") as picture:
                 picture.write(base64.b64decode(self.send("Page.captureScreenshot")["data"]))
         assert misdrawn == [], (words, misdrawn)
-
-
-def ask(customer, text):
-    block = ipaddress.ip_network(text)
-    sent = {"first": int(block.network_address), "length": block.prefixlen}
-    assert call(customer, "requests/send", block=sent, reason="Ours")[0] == 200
 
 
 def tour(page, engineer, email, name):

@@ -5,12 +5,11 @@ First comes the ticket's list. Then, on top of it, come the lists that cost the 
 approves requests, one with the longest fields, one whose only holder then joins, and one that's all
 problems.
 """
-import ipaddress
 import sys
 import time
 
 sys.dont_write_bytecode = True
-from busy_desk import call, join, network, sign_in_engineer, wait_for, with_server
+from busy_desk import ask, call, join, network, sign_in_engineer, wait_for, with_server
 
 ROUTES = 2000
 
@@ -35,12 +34,6 @@ def enter(engineer, title, lines):
     assert status == 200 and len(preview) == len(lines), (status, preview)
     status, saved, _ = timed(f"saving {title}", lambda: call(engineer, "entering/save", text=text))
     return preview, status, saved
-
-
-def ask(customer, text):
-    block = ipaddress.ip_network(text)
-    sent = {"first": int(block.network_address), "length": block.prefixlen}
-    assert call(customer, "requests/send", block=sent, reason="Ours")[0] == 200
 
 
 def the_tickets_list(engineer):
