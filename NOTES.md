@@ -59,6 +59,7 @@ The rules:
 - Someone who joins or is invited is shown with their domain's xn-- spelling. Any other character outside ASCII is shown to the engineer as its code point, in at least four capital hex digits, as in jos[U+00E9]@example.com.
 - If an earlier release saved routes under a domain's other spelling, a start passes the approved ones to their holder, with no mail. Any request that the holder has waiting for the same block stays waiting. A disabled account gets them at the first start after it's enabled.
 - If an earlier release made two accounts for one mailbox, they stay two customers, and each spelling means its own.
+- An account keeps the address that its code was mailed to. So one that Chromium once turned from straße.example into strasse.example signs in as the second.
 - ADMIN_EMAIL adds nobody if its mailbox has an account under either spelling.
 - A customer who has joined is emailed each decision, with its note. If that mail is still unsent when their same block is decided again, only the later one goes.
 - A decision's mail is tried for three days, or until the relay refuses it. Then it's dropped, and only the log says so.
@@ -79,7 +80,7 @@ The rules:
 - A line that lacks only a good name still counts as that holder's block for the other lines.
 - Saving takes the text that was previewed, and checks it all again. With any problem it saves nothing, the page shows the problems, and the text stays. A line whose kind has changed since the preview is still saved, unless it has become a problem.
 - A new route is an approved block like any other, with the reason "Entered by our engineer". Entering it sends no mail.
-- The holder is whoever has that email address, matched as at sign-in. An account keeps its own name. A sample customer has no account, so is never the holder.
+- The holder is whoever has that email address, in any spelling. An account keeps its own name. A sample customer has no account, so is never the holder.
 - A holder who hasn't joined keeps the name and the spelling of the address that the engineer first gave, in a list or in an invitation that's still open. They're mailed no decision, then or later. Someone who is invited hasn't joined until they accept.
 - When a holder joins, accepts an invitation or is added by ADMIN_EMAIL, their approved routes pass to that account. If the engineer is revoking one of them at that moment, her dialog closes, and she has to open it again.
 - A route that's moved or revoked before its holder joins never reaches them, and its dialog says that the note is only kept in History. That note is checked like any other. History keeps the route under the name that it was entered with, marked "not joined" even once they have. A page that got such a route from an earlier release keeps it.
