@@ -53,7 +53,7 @@ The rules:
 - If a block isn't inside one of the customer's own, and changing one digit of its address or its length would put it there, the form and the desk both say so, with up to three suggestions. It can still be sent and approved. Exactly a block that they have is never suggested, and gives no warning, since they may want the next one along.
 - The page asks before a suggestion, Escape or a click outside discards the engineer's note, and before "Edit and send again" replaces what's in the form.
 - A name is shown without Unicode's direction controls, and with a space for any paragraph break. Beside other text it's drawn by itself, in the direction of its first letter.
-- A line doesn't end inside an email address that would fit on the next. The exceptions are a refusal, and a notice or a question that's too wide for the window.
+- A line doesn't end inside an email address that would fit on the next. The exceptions are a refusal, a tooltip, and a notice or a question that's too wide for the window.
 - An email address may have characters outside ASCII. Joining, resetting a password and inviting take just the addresses that a list does, and ignore spaces around them. So does signing in, which also takes any address that ADMIN_EMAIL has added.
 - A domain and its xn-- spelling are the same, and capitals and how an accent is typed make no difference. But straße.example isn't strasse.example, and nor is ας.example ασ.example. Mail goes to the address that was typed, with its domain in either spelling.
 - Someone who joins or is invited is shown with their domain's xn-- spelling. Any other character outside ASCII is shown to the engineer as its code point, in at least four capital hex digits, as in jos[U+00E9]@example.com.

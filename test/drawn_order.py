@@ -144,6 +144,7 @@ def tour(page, engineer, email, name):
     page.type("dialog [name=email]", f"7{email}")
     page.click("dialog .danger")
     page.look("Moved 198.19.0.0/24")
+    page.look("not joined), by 198.19.0.0/24")
     page.click("[aria-label^='Revoke ']")
     page.type("dialog textarea", "Ended.")
     page.look("only kept in your History")
@@ -191,7 +192,8 @@ def main():
         page.process.wait()
 
 
-chromium = os.environ.get("CHROME_PATH") or shutil.which("chromium") or shutil.which("google-chrome")
+candidates = [os.environ.get("CHROME_PATH", ""), "chromium", "chromium-browser", "chrome-headless-shell", "google-chrome"]
+chromium = next(filter(None, map(shutil.which, candidates)), None)
 if not chromium:
     sys.exit("This needs Chromium, on the PATH or in CHROME_PATH.")
 with_server(main)
