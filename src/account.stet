@@ -1,9 +1,7 @@
 // Joining, signing in, and a user's own account.
-import calls
 import unicode
 import server/backend { Password, Session, User }
 import ../share/customers { Customer, ShownName, shown_email, shown_name }
-import ../share/joining { anyone_may_join }
 import ./account_mail
 import ./email_addresses { account_name, read_email }
 import ./roles { Role }
@@ -41,7 +39,6 @@ export mutation join(
 ) by anyone {
   safe to repeat
 
-  if not anyone_may_join { fail calls.forbidden("You need an invitation to join.") }
   account_mail.check_can_send()
   address = account_name(database.members(), read_email(email))
   backend.sign_up_with_code(edit session, address, password, code, database, (draft, user) => {

@@ -6,8 +6,6 @@ import server/scenarios {
   last_as_reply,
 }
 import ./main { play }
-import ./people { invited }
-import ./reset
 
 // `Server.FILE.NAME(…)` makes the call that the page would. A client's `send` sends it and returns
 // the result, or fails as it would on the page. `post_call` returns the whole reply.
@@ -20,12 +18,6 @@ pub fn joined_as(name: Str, company: Str) -> TestClient {
 
 pub fn joined_from(email: Str, company: Str) -> TestClient {
   since = checkpoint()
-  if not anyone_may_join {
-    signed_in("engineer").send(Server.people.invite(company, email, :customer))
-    anonymous().send(Server.reset.set_password(code_sent_to(email, since), "a-password"))
-    return signed_in_from(email)
-  }
-
   _ = post_join(email, company, none)
   as_user(email).with_login(post_join(email, company, code_sent_to(email, since)))
 }
@@ -63,11 +55,6 @@ pub fn signed_in_from(email: Str) -> TestClient {
 }
 
 pub fn join_by_form(tab: BrowserTab, name: Str) {
-  if not anyone_may_join {
-    _ = invited(name)
-    return sign_in_by_form(tab, name, "a-password")
-  }
-
   tab.click("Create an account")
   tab.type("Email", "{name}@example.com")
   tab.type("Company or name", name)
@@ -102,9 +89,8 @@ test "nobody joins without the code that was mailed to their address" with scena
   play(() => {
     since = checkpoint()
     _ = post_join("ann@example.com", "ann", none)
-    code = if anyone_may_join { mailed_code("ann", since) } else { "" }
-    refusal = if anyone_may_join { "That code is wrong" } else { "You need an invitation" }
-    expect post_join("bo@example.com", "bo", code).contains(refusal)
+    code = mailed_code("ann", since)
+    expect post_join("bo@example.com", "bo", code).contains("That code is wrong")
     expect anonymous().send(Server.account.sign_in("bo@example.com", "a-password")) fails _
   })
 }
