@@ -13,7 +13,7 @@ import sys
 import unicodedata
 
 sys.dont_write_bytecode = True
-from busy_desk import ask, call, join, sign_in_engineer, wait_for, with_server
+from harness import ask, call, join, sign_in_engineer, wait_for, with_server
 
 HOLDERS = [
     ("050-1234567@noor.example", "شركة النور"),

@@ -9,7 +9,7 @@ import sys
 import time
 
 sys.dont_write_bytecode = True
-from busy_desk import ask, call, join, network, sign_in_engineer, wait_for, with_server
+from harness import ask, call, join, network, sign_in_engineer, wait_for, with_server
 
 ROUTES = 2000
 

@@ -9,7 +9,7 @@ import time
 from concurrent.futures import ThreadPoolExecutor
 
 sys.dont_write_bytecode = True
-from busy_desk import call, network, sign_in_engineer, wait_for, with_server
+from harness import call, network, sign_in_engineer, wait_for, with_server
 
 LISTS, ROUTES_EACH, RACES = 4, 2000, 200
 

@@ -15,7 +15,7 @@ import sys
 import tarfile
 
 sys.dont_write_bytecode = True
-from busy_desk import PASSWORD, call, network, sign_in_engineer, wait_for, with_server
+from harness import PASSWORD, call, network, sign_in_engineer, wait_for, with_server
 
 
 def page_of(email):
