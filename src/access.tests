@@ -3,14 +3,15 @@ import server/scenarios { TestClient, anonymous, checkpoint }
 import server/two_worlds
 import ../share/blocks { block }
 import ../share/statuses { Status }
-import ./account { joined, joined_from, mailed_code, signed_in }
+import ./account
 import ./decisions { asked, granted, refusal, revocation }
+import ./entering
+import ./helpers { code_sent_to, invited, joined, joined_from, signed_in }
 import ./main { play }
-import ./people { invited }
+import ./moving
+import ./people
 import ./requests { ask, statuses_of }
 import ./reset
-import ./entering
-import ./moving
 
 // This fails if a user can see or change what's another's, or use what's only for the engineer. It
 // finds each export by itself.
@@ -77,7 +78,9 @@ test "nothing that a customer reads or sends tells them of another's requests or
       _ = joined(name)
       since = checkpoint()
       outsider.send(Server.reset.send_link("{name}@example.com"))
-      outsider.send(Server.reset.set_password(mailed_code(name, since), "another-password"))
+      outsider.send(
+        Server.reset.set_password(code_sent_to("{name}@example.com", since), "another-password")
+      )
     }
   })
 }
@@ -115,7 +118,9 @@ test "nobody learns of an entered route until they've confirmed its email addres
       _ = joined(name)
       since = checkpoint()
       outsider.send(Server.reset.send_link("{name}@example.com"))
-      outsider.send(Server.reset.set_password(mailed_code(name, since), "another-password"))
+      outsider.send(
+        Server.reset.set_password(code_sent_to("{name}@example.com", since), "another-password")
+      )
     }
   })
 }

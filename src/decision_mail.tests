@@ -2,11 +2,11 @@ import server/scenarios {
   TestClient, becomes_true, checkpoint, kill, last_as_reply, set_peer, start, wait,
 }
 import ../share/statuses { Status }
-import ./account { joined, signed_in }
 import ./decisions { approval, asked, granted, refusal, revocation }
+import ./desk
+import ./helpers { joined, signed_in }
 import ./main { play }
 import ./samples
-import ./desk
 
 with scenarios
 

@@ -2,10 +2,10 @@
 import calls { ExportCall }
 import tasks
 import server/scenarios { TestClient, anonymous, kill, start }
-import ./account { joined, joined_as, joined_from, signed_in }
 import ./desk { Entry }
+import ./helpers { invited, joined, joined_from, signed_in }
 import ./main { play }
-import ./people { invited }
+import ./people
 import ./requests { ask, statuses_of }
 
 with scenarios
@@ -28,7 +28,7 @@ pub data Provider { engineer: TestClient, acme: TestClient, bo: TestClient, bos:
 
 pub fn with_acme_and_bo() -> Provider {
   engineer = signed_in("engineer")
-  (acme, bo) = (joined_from("noc@acme.example", company: "Acme"), joined_as("bo", company: "Bo"))
+  (acme, bo) = (joined_from("noc@acme.example", company: "Acme"), joined("bo", company: "Bo"))
   _ = granted(engineer, acme, "198.18.0.0/22")
   bos = asked(engineer, bo, "198.18.1.0/24")
   Provider { engineer, acme, bo, bos }

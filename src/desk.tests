@@ -1,8 +1,8 @@
 // The engineer's screens, through the page.
 import test_tabs { BrowserTab, css }
 import server/scenarios { TestClient, becomes_true, wait }
-import ./account { joined, joined_as, signed_in }
 import ./decisions { approval, asked, granted, refusal, revocation }
+import ./helpers { joined, signed_in }
 import ./main { play }
 import ./move_dialog { fill_move }
 import ./requests { ask, ask_by_form, statuses_of }
@@ -195,7 +195,7 @@ test "a request that's withdrawn while she confirms isn't approved" {
 test "the sentence says which of two customers with one name would lose the addresses" {
   play(() => {
     engineer = signed_in("engineer")
-    (ann, bo) = (joined_as("ann", company: "Acme"), joined_as("bo", company: "Acme"))
+    (ann, bo) = (joined("ann", company: "Acme"), joined("bo", company: "Acme"))
     _ = (granted(engineer, ann, "198.18.1.0/24"), granted(engineer, bo, "198.18.2.0/24"))
     cy = joined("cy")
     for text in ["198.18.1.0/25", "198.18.2.0/25"] { ask(cy, text) }
@@ -263,7 +263,7 @@ pub fn tour(ann: TestClient, bo: TestClient, width: Int, look: fn(BrowserTab)) -
 test "wherever the engineer is told a customer's name, she's told their address too" {
   set_time_limit(2m)
   play(() => {
-    (ann, bo) = (joined_as("ann", company: "Acme"), joined_as("bo", company: "Acme"))
+    (ann, bo) = (joined("ann", company: "Acme"), joined("bo", company: "Acme"))
     refused = tour(ann, bo, each(900, 1400), tab => { expect unaddressed(tab) == [] })
     expect refused.contains("Acme (ann@example.com)")
   })
@@ -273,7 +273,7 @@ test "wherever the engineer is told a customer's name, she's told their address 
 test "a customer's name can't turn around the address or the block that follows it" {
   play(() => {
     ask(joined("ann"), "192.0.2.0/24")
-    ask(joined_as("bo", company: "Acme\u{202e}"), "192.0.2.0/25")
+    ask(joined("bo", company: "Acme\u{202e}"), "192.0.2.0/25")
     desk = signed_in("engineer").open_tab("/desk")
     expect desk.texts(css(".requester strong")) == ["ann", "Acme"]
     expect not desk.screen().contains("\u{202e}")

@@ -1,17 +1,16 @@
 // A route that was moved or revoked before its holder joined never reaches them.
 import test_tabs { css }
-import server/scenarios { TestClient, anonymous, kill, start }
+import server/scenarios { TestClient, kill, start }
 import ../share/blocks { block }
-import ./account { joined_from, signed_in, signed_in_from }
 import ./decisions { revocation }
+import ./desk
 import ./entering { outcomes, page_of, save_list }
-import ./handing_over { invite_acme, route }
+import ./handing_over { route }
+import ./helpers { follow_link, invite, joined_from, signed_in, signed_in_from }
 import ./main { play }
 import ./move_dialog { fill_move }
 import ./moving { moving }
 import ./requests { ask }
-import ./reset
-import ./desk
 
 with scenarios, test_tabs
 
@@ -60,10 +59,10 @@ test "an invitee doesn't get a route that was revoked, and a list still warns of
     (engineer, line) = (signed_in("engineer"), "198.18.2.0/24, noc@acme.example, Acme")
     save_list(engineer, "198.18.0.0/22, noc@acme.example, Acme\n{line}")
     engineer.send(revocation(route(engineer, "198.18.2.0/24")))
-    code = invite_acme(engineer)
+    code = invite(engineer, "Acme Inc", "noc@acme.example")
     expect outcomes(engineer, line) == ["1 new, was revoked"]
 
-    anonymous().send(Server.reset.set_password(code, "a-password"))
+    follow_link(code)
     expect page_of(signed_in_from("noc@acme.example"))
       == ["198.18.0.0/22 approved: Entered by our engineer"]
     expect outcomes(engineer, line) == ["1 new, was revoked"]
@@ -110,8 +109,7 @@ test "whoever joins has just the routes that are still theirs, whatever came bef
     before = revocations(engineer)
     match way_in {
       :joining => _ = joined_from("noc@acme.example", company: "Acme")
-      :invitation =>
-        anonymous().send(Server.reset.set_password(invite_acme(engineer), "a-password"))
+      :invitation => follow_link(invite(engineer, "Acme Inc", "noc@acme.example"))
       :admin_email => start(["ADMIN_EMAIL=noc@acme.example"])
     }
 

@@ -2,9 +2,9 @@
 import tasks
 import server/scenarios { TestClient, anonymous, checkpoint, kill, last_as_reply, start, wait }
 import ../share/blocks { count_addresses }
-import ./account { joined_as, signed_in }
-import ./decisions { approval, asked, enabling, disabling, granted, revocation }
+import ./decisions { approval, asked, disabling, enabling, granted, revocation }
 import ./desk
+import ./helpers { id_of, joined, signed_in }
 import ./main { play }
 import ./people
 import ./requests { ask, statuses_of }
@@ -14,7 +14,7 @@ with scenarios
 
 // The engineer, and Bo, who has an account.
 pub fn with_bo() -> (TestClient, TestClient) {
-  (signed_in("engineer"), joined_as("bo", company: "Bo"))
+  (signed_in("engineer"), joined("bo", company: "Bo"))
 }
 
 // Each line's number and outcome, with any problem's message.
@@ -111,9 +111,7 @@ test "someone who is invited hasn't joined, and has the name that their invitati
     engineer.send(Server.people.invite("Acme Inc", "Noc@acme.example", :customer))
     expect holders(engineer, the_list)[0] == "Acme Inc (Noc@acme.example, not joined)"
 
-    invitee =
-      engineer.send(Server.people.list()).first_where(it => it.is_invited) else panic("lost")
-    engineer.send(Server.people.set_disabled(invitee.id, true))
+    engineer.send(Server.people.set_disabled(id_of(engineer, "Noc@acme.example"), true))
     expect outcomes(engineer, the_list)[0] == "2: Their account is disabled."
   })
 }

@@ -1,11 +1,11 @@
 // Entering a list of routes, through the page.
 import test_tabs { BrowserTab, css }
 import server/scenarios { TestClient, becomes_true, wait }
-import ./account { joined_from, signed_in }
 import ./decisions { approval, asked, granted, revocation }
 import ./entering { as_listed, bad_list, routes_of, save_list, with_bo }
+import ./helpers { invited, joined_from, signed_in }
 import ./main { play }
-import ./people { invited }
+import ./people
 import ./requests { ask, ask_by_form }
 import ./route_list { the_list }
 

@@ -1,10 +1,12 @@
 // What becomes of entered routes when their holder joins, or is invited.
 import tasks
 import server/scenarios { TestClient, anonymous, checkpoint, kill, start, wait }
-import ./account { code_sent_to, joined_from, post_join, signed_in, signed_in_from }
 import ./decisions { granted, revocation }
 import ./desk { Entry }
 import ./entering { acme, as_listed, outcomes, page_of, routes_of, save_list, with_bo }
+import ./helpers {
+  code_sent_to, follow_link, id_of, invite, joined_from, post_join, signed_in, signed_in_from,
+}
 import ./main { play }
 import ./people
 import ./requests { ask }
@@ -21,12 +23,6 @@ const acmes_page: List<Text> = [
 pub fn route(engineer: TestClient, text: Str) -> Entry {
   routes = engineer.send(Server.desk.routes())
   copy (routes.first_where(entry => entry.block.text() == text) else panic("it isn't approved"))
-}
-
-pub fn invite_acme(engineer: TestClient) -> Text {
-  since = checkpoint()
-  engineer.send(Server.people.invite("Acme Inc", "noc@acme.example", :customer))
-  code_sent_to("noc@acme.example", since)
 }
 
 test "the routes go to whoever confirms the address, who can then subdivide them" {
@@ -71,16 +67,14 @@ test "a withdrawn invitation loses no route, and an accepted one brings those in
     (engineer, _) = with_bo()
     if each(true, false) {
       save_list(engineer, the_list)
-      _ = invite_acme(engineer)
+      _ = invite(engineer, "Acme Inc", "noc@acme.example")
     } else {
       engineer.send(Server.people.invite("Acme", "noc@acme.example", :customer))
       save_list(engineer, the_list)
     }
 
     expect routes_of(engineer) == as_listed
-    invitee =
-      engineer.send(Server.people.list()).first_where(it => it.is_invited) else panic("lost")
-    engineer.send(Server.people.withdraw(invitee.id))
+    engineer.send(Server.people.withdraw(id_of(engineer, "noc@acme.example")))
     expect routes_of(engineer) == as_listed
 
     wait(1m)
@@ -90,7 +84,7 @@ test "a withdrawn invitation loses no route, and an accepted one brings those in
     expect since.outgoing_calls("MAIL").is_empty()
     expect outcomes(engineer, the_list) == ["2 here", "4 new, was revoked", "5 here", "6 here"]
 
-    anonymous().send(Server.reset.set_password(invite_acme(engineer), "a-password"))
+    follow_link(invite(engineer, "Acme Inc", "noc@acme.example"))
     mine = signed_in_from("noc@acme.example").send(Server.requests.mine())
     expect mine.map(it => "{it.block.text()} {it.status.name} {it.note}")
       == ["198.18.0.0/22 approved "]

@@ -1,12 +1,13 @@
 // The engineer can tell apart two email addresses that look the same.
 import test_tabs { css }
 import server/scenarios { anonymous, checkpoint, last_as_reply, wait }
-import ./account { joined_from, signed_in }
+import ./account
 import ./decisions { Provider, granted, with_acme_and_bo }
 import ./desk { tour }
+import ./helpers { joined_from, signed_in }
 import ./main { play }
-import ./requests { ask }
 import ./people
+import ./requests { ask }
 
 with scenarios, test_tabs
 

@@ -3,11 +3,15 @@ import smtp
 import tasks
 import test_tabs { BrowserTab, css, open_tab }
 import server/scenarios { TestClient, anonymous, checkpoint, kill, start, wait }
-import ./account { code_sent_to, joined_as, joined_from, post_join, signed_in, signed_in_from }
-import ./decisions { approval, asked, granted }
+import ./account
+import ./decisions { approval, asked }
 import ./desk
 import ./entering { outcomes, page_of, routes_of, save_list }
 import ./handing_over { route }
+import ./helpers {
+  code_sent_to, follow_link, invite_by_form, join_by_form, joined, joined_from, post_join,
+  sign_in_by_form, signed_in, signed_in_from,
+}
 import ./main { play }
 import ./moving { moving }
 import ./people
@@ -25,48 +29,30 @@ fn in_chromium(tab: BrowserTab) -> BrowserTab {
   tab
 }
 
-// `mailed_to` is the address as a relay is given it.
-fn joined_by_typing(email: Str, mailed_to: Str) -> BrowserTab {
-  (tab, since) = (in_chromium(open_tab("/", browser: "joining {email}")), checkpoint())
-  tab.click("Create an account")
-  tab.type("Email", email)
-  tab.type("Company or name", "Buch")
-  tab.type("Password", "a-password")
-  tab.click("Join")
-  tab.type("Code", code_sent_to(mailed_to, since))
-  tab.click("Join")
-  tab
-}
+fn new_browser(name: Str) -> BrowserTab { in_chromium(open_tab("/", browser: name)) }
 
-fn invite_by_typing(engineer: TestClient, email: Str) -> BrowserTab {
-  office = in_chromium(engineer.open_tab("/people"))
-  office.type("Their name", "Buch")
-  office.type("Their email", email)
-  office.click("Invite")
-  office
-}
-
-fn signed_in_by_typing(email: Str) -> BrowserTab {
-  tab = in_chromium(open_tab("/", browser: "signing in {email}"))
-  tab.type("Email", email)
-  tab.type("Password", "a-password")
-  tab.click("Sign in")
-  tab
-}
+fn people_screen(engineer: TestClient) -> BrowserTab { in_chromium(engineer.open_tab("/people")) }
 
 fn cards(tab: BrowserTab) -> List<Text> { tab.texts(css(".request > .row:first-child")) }
+
+fn cards_on_signing_in(email: Str) -> List<Text> {
+  tab = new_browser("signing in {email}")
+  sign_in_by_form(tab, email)
+  cards(tab)
+}
 
 test "a holder whose domain is outside ASCII gets their route, and signs in by either spelling" {
   set_time_limit(2m)
   play(() => {
     (engineer, since) = (signed_in("engineer"), checkpoint())
     save_list(engineer, "198.19.4.0/24, {each(buch, buch_in_ascii)}, Buch")
-    theirs = if each(true, false) {
-      joined_by_typing(buch, mailed_to: buch_in_ascii)
+    theirs = new_browser("Buch's")
+    if each(true, false) {
+      join_by_form(theirs, buch, "Buch", mailed_to: buch_in_ascii)
     } else {
-      _ = invite_by_typing(engineer, buch)
-      anonymous().send(Server.reset.set_password(code_sent_to(buch_in_ascii, since), "a-password"))
-      signed_in_by_typing(buch)
+      invite_by_form(people_screen(engineer), "Buch", buch)
+      follow_link(code_sent_to(buch_in_ascii, since))
+      sign_in_by_form(theirs, buch)
     }
 
     expect cards(theirs) == ["198.19.4.0/24 Approved"]
@@ -77,18 +63,18 @@ test "a holder whose domain is outside ASCII gets their route, and signs in by e
     kill()
     start([])
     for typed in [buch_in_ascii, " NOC@BÜCHER.example "] {
-      expect cards(signed_in_by_typing(typed))
-        == ["198.19.4.0/25 Approved", "198.19.4.0/24 Approved"]
+      expect cards_on_signing_in(typed) == ["198.19.4.0/25 Approved", "198.19.4.0/24 Approved"]
     }
   })
 }
 
 test "a note and a move know a customer by either spelling" {
   play(() => {
-    (engineer, theirs) = (signed_in("engineer"), joined_by_typing(buch, mailed_to: buch_in_ascii))
+    (engineer, theirs) = (signed_in("engineer"), new_browser("Buch's"))
+    join_by_form(theirs, buch, "Buch", mailed_to: buch_in_ascii)
     ask_by_form(theirs, "198.19.4.0/24")
     engineer.send(approval(engineer.send(Server.desk.overview()).waiting[0]))
-    bos = asked(engineer, joined_as("bo", company: "Bo"), "198.19.4.0/25")
+    bos = asked(engineer, joined("bo", company: "Bo"), "198.19.4.0/25")
     for typed in [buch, buch_in_ascii] {
       declining = Server.decisions.decline(bos.customer.id, bos.number, "Ask {typed} about it.")
       expect engineer.send(declining) fails e and e.message.ends_with("Leave out {buch_in_ascii}.")
@@ -102,12 +88,12 @@ test "an invitation goes to straße.example, and strasse.example gets nothing" {
   play(() => {
     (engineer, since) = (signed_in("engineer"), checkpoint())
     save_list(engineer, "198.19.6.0/24, noc@straße.example, Street")
-    _ = invite_by_typing(engineer, "noc@straße.example")
+    invite_by_form(people_screen(engineer), "Buch", "noc@straße.example")
     code = code_sent_to("noc@xn--strae-oqa.example", since)
     expect since.outgoing_calls("MAIL").size == 1
     expect page_of(joined_from("noc@strasse.example", company: "Stranger")) == []
-    anonymous().send(Server.reset.set_password(code, "a-password"))
-    expect cards(signed_in_by_typing("noc@straße.example")) == ["198.19.6.0/24 Approved"]
+    follow_link(code)
+    expect cards_on_signing_in("noc@straße.example") == ["198.19.6.0/24 Approved"]
   })
 }
 
@@ -115,13 +101,15 @@ test "José joins, has his route, and can reset his password" {
   play(() => {
     jose = "josé@example.com"
     save_list(signed_in("engineer"), "198.19.5.0/24, {jose}, Jose")
-    expect cards(joined_by_typing(jose, mailed_to: jose)) == ["198.19.5.0/24 Approved"]
+    his = new_browser("José's")
+    join_by_form(his, jose, "Jose", mailed_to: jose)
+    expect cards(his) == ["198.19.5.0/24 Approved"]
 
     (tab, since) = (open_tab("/forgot-password"), checkpoint())
     tab.type("Email", jose)
     tab.click("Send a link")
-    anonymous().send(Server.reset.set_password(code_sent_to(jose, since), "a-password"))
-    expect cards(signed_in_by_typing(jose)) == ["198.19.5.0/24 Approved"]
+    follow_link(code_sent_to(jose, since))
+    expect cards_on_signing_in(jose) == ["198.19.5.0/24 Approved"]
   })
 }
 
@@ -130,7 +118,9 @@ test "an address that's a problem in a list can't be invited" {
     engineer = signed_in("engineer")
     refusal = "“pat%ops@example.com” isn't a valid email address."
     expect outcomes(engineer, "192.0.2.0/24, pat%ops@example.com, Pat") == ["1: {refusal}"]
-    expect invite_by_typing(engineer, "pat%ops@example.com").has_text(css("form"), refusal)
+    office = people_screen(engineer)
+    invite_by_form(office, "Pat", "pat%ops@example.com")
+    expect office.has_text(css("form"), refusal)
     expect engineer.send(Server.people.list()).size == 1
   })
 }
@@ -193,7 +183,7 @@ fn make_account(engineer: TestClient, typed: Typed, is_invited: Bool) -> Bool {
 
   reply = engineer.post_call(Server.people.invite("Buch", typed.text(), :customer))
   if reply.status() != 200 { return false }
-  anonymous().send(Server.reset.set_password(code_sent_to(typed.mailbox(), since), "a-password"))
+  follow_link(code_sent_to(typed.mailbox(), since))
   true
 }
 

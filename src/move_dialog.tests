@@ -3,9 +3,9 @@ import test_tabs { BrowserTab, css }
 import server/scenarios { TestClient, checkpoint, wait }
 import ./decisions { revocation }
 import ./entering { acme, page_of, routes_of, save_list }
+import ./helpers { invited }
 import ./main { play }
 import ./moving { Sale, after_the_sale, before_the_sale, bos_routes, mails }
-import ./people { invited }
 
 with scenarios, test_tabs
 

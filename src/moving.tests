@@ -4,13 +4,12 @@ import server/scenarios {
   Checkpoint, TestClient, anonymous, checkpoint, kill, last_as_reply, start, wait,
 }
 import ../share/blocks { block, count_addresses }
-import ./account { joined_as, joined_from, signed_in }
 import ./decisions { granted, revocation }
 import ./desk { Entry }
 import ./entering { page_of, routes_of, save_list, with_bo }
 import ./handing_over { route }
+import ./helpers { invited, joined, joined_from }
 import ./main { play }
-import ./people { invited }
 import ./requests
 
 with scenarios
@@ -19,7 +18,7 @@ with scenarios
 pub data Sale { engineer: TestClient, bo: TestClient, cy: TestClient, sold: Entry }
 
 pub fn before_the_sale() -> Sale {
-  ((engineer, bo), cy) = (with_bo(), joined_as("cy", company: "Cy"))
+  ((engineer, bo), cy) = (with_bo(), joined("cy", company: "Cy"))
   sold = granted(engineer, bo, "198.19.0.0/24")
   _ = granted(engineer, bo, "203.0.113.0/24")
   wait(1m)

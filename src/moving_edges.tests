@@ -1,11 +1,11 @@
 // Where a move meets the older rules, other people's changes and failures.
 import tasks
 import server/scenarios { TestClient, checkpoint, kill, start, wait }
-import ./account { joined_as, joined_from, signed_in }
 import ./decisions { approval, asked, disabling, granted, revocation }
 import ./desk { Entry }
 import ./entering { acme, page_of, routes_of, save_list }
 import ./handing_over { route }
+import ./helpers { joined, joined_from, signed_in }
 import ./main { play }
 import ./moving { Sale, after_the_sale, before_the_sale, bos_routes, mails, moving }
 import ./people
@@ -42,7 +42,7 @@ test "a move leaves every other request as it was, even one for that block or a 
     Sale { engineer, bo, cy, sold } = before_the_sale()
     _ = granted(engineer, bo, "198.19.1.0/24")
     for customer in [bo, copy cy] { ask(customer, "198.19.0.0/25") }
-    ask(joined_as("di", company: "Di"), "198.19.0.0/24")
+    ask(joined("di", company: "Di"), "198.19.0.0/24")
     before = everything(engineer)
     _ = engineer.send(moving(sold))
     after = everything(engineer)
@@ -132,7 +132,7 @@ test "a move uses none of the new holder's limits, and isn't stopped by them" {
 
 test "a sample's route that's moved stays when the samples are removed" {
   play(() => {
-    (engineer, cy) = (signed_in("engineer"), joined_as("cy", company: "Cy"))
+    (engineer, cy) = (signed_in("engineer"), joined("cy", company: "Cy"))
     engineer.send(Server.samples.load())
     routes = engineer.send(Server.desk.routes())
     alone = routes.first_where(one => routes.count(it => it.block.overlaps(one.block)) == 1)
@@ -157,7 +157,7 @@ test "if the present holder has just joined, the move is refused and says so" {
 test "of two moves and a revocation of one route at once, one succeeds, and no rival gets in" {
   play(() => {
     Sale { engineer, bo, sold, .. } = before_the_sale()
-    rivals = asked(engineer, joined_as("eve", company: "Eve"), "198.19.0.0/25")
+    rivals = asked(engineer, joined("eve", company: "Eve"), "198.19.0.0/25")
     simulate(only: [], () => {
       succeeded = tasks.map_index(4, i => {
         reply = match i {

@@ -3,11 +3,11 @@ import calls { ExportCall }
 import test_tabs { css }
 import server/scenarios { checkpoint, wait }
 import ../share/statuses { Status }
-import ./account { joined_as, joined_from }
 import ./decisions {
   Provider, approval, asked, disabling, granted, refusal, revocation, with_acme_and_bo,
 }
 import ./desk { Entry }
+import ./helpers { joined, joined_from }
 import ./main { play }
 import ./requests { ask, statuses_of }
 import ./samples
@@ -61,7 +61,7 @@ test "a note may have a longer block or address, and an engineer's address but n
   play(() => {
     Provider { engineer, bo, bos, .. } = with_acme_and_bo()
     _ = granted(engineer, engineer, "192.0.2.0/24")
-    _ = granted(engineer, joined_as("cy", company: "Cy"), "98.19.0.0/24")
+    _ = granted(engineer, joined("cy", company: "Cy"), "98.19.0.0/24")
     for text in ["98.19.0.0/24", "192.0.2.0/24"] {
       expect engineer.send(declining(bos, "Did you mean {text}?")) fails e
         and e.message.contains(text)
@@ -119,7 +119,7 @@ test "a sample counts as a customer" {
 test "only another's approved block is a secret, and their address while a request is open" {
   play(() => {
     Provider { engineer, bos, .. } = with_acme_and_bo()
-    cy = joined_as("cy", company: "Cy")
+    cy = joined("cy", company: "Cy")
     cys = asked(engineer, cy, "198.19.0.0/24")
     status = each(Status.all)
     if status is :approved | :revoked { engineer.send(approval(cys)) }

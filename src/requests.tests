@@ -3,8 +3,8 @@ import addr
 import test_tabs { BrowserTab, css }
 import server/scenarios { TestClient, anonymous, kill, start, wait }
 import ../share/blocks { around, block }
-import ./account { joined, signed_in }
 import ./decisions { granted }
+import ./helpers { joined, signed_in }
 import ./main { play }
 
 with scenarios

@@ -1,6 +1,7 @@
 import server/scenarios { anonymous }
 import ../share/blocks { block }
-import ./account { signed_in }
+import ./account
+import ./helpers { signed_in }
 import ./main { play }
 import ./people
 import ./reset

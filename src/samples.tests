@@ -1,10 +1,10 @@
 import test_tabs { css }
 import server/scenarios
-import ./account { joined, signed_in }
 import ./decisions { asked, granted }
-import ./main { play }
 import ./desk
-import ./people { invited }
+import ./helpers { invited, joined, signed_in }
+import ./main { play }
+import ./people
 import ./state { is_sample }
 
 with scenarios

@@ -2,14 +2,14 @@
 import tasks
 import test_tabs { BrowserTab, css }
 import server/scenarios { becomes_true, checkpoint, kill, start, wait }
-import ./account { joined, joined_as, signed_in }
 import ./decisions {
   Provider, approval, asked, disabling, enabling, granted, refusal, revocation, with_acme_and_bo,
 }
-import ./main { play }
-import ./requests { ask, statuses_of }
 import ./desk
+import ./helpers { joined, signed_in }
+import ./main { play }
 import ./people
+import ./requests { ask, statuses_of }
 
 with scenarios, test_tabs
 
@@ -20,7 +20,7 @@ test "a disabled account's requests leave an open desk, and come back in their o
     Provider { engineer, bo, .. } = with_acme_and_bo()
     _ = granted(engineer, bo, "198.19.0.0/24")
     ask(bo, "198.19.1.0/24")
-    cy = joined_as("cy", company: "Cy")
+    cy = joined("cy", company: "Cy")
     for text in ["198.19.1.0/25", "198.19.0.0/25"] { ask(cy, text) }
     (desk, office) = (engineer.open_tab("/desk"), engineer.open_tab("/people"))
     all_four: List<Text> = ["198.18.1.0/24", "198.19.1.0/24", "198.19.1.0/25", "198.19.0.0/25"]

@@ -1,8 +1,8 @@
 // What someone has written stays until they send it, or say that it can go.
 import test_tabs { BrowserTab, css }
 import server/scenarios
-import ./account { joined, signed_in }
 import ./decisions { asked, granted, refusal }
+import ./helpers { joined, signed_in }
 import ./main { play }
 
 with scenarios, test_tabs
