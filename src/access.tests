@@ -4,13 +4,15 @@ import server/two_worlds
 import ../share/blocks { block }
 import ../share/statuses { Status }
 import ./account
-import ./decisions { asked, granted, refusal, revocation }
 import ./entering
-import ./helpers { code_sent_to, invited, joined, joined_from, signed_in }
+import ./helpers {
+  ask, asked, code_sent_to, declining, granted, invited, joined, joined_from, revocation, signed_in,
+  statuses_of,
+}
 import ./main { play }
 import ./moving
 import ./people
-import ./requests { ask, statuses_of }
+import ./requests
 import ./reset
 
 // This fails if a user can see or change what's another's, or use what's only for the engineer. It
@@ -70,7 +72,7 @@ test "nothing that a customer reads or sends tells them of another's requests or
     }
 
     // A decision shows him nothing more, even on a block that she once had or asked for.
-    engineer.send(refusal(asked(engineer, bo, "198.18.0.0/25")))
+    engineer.send(declining(asked(engineer, bo, "198.18.0.0/25")))
     for third in 1..=4 { _ = granted(engineer, bo, "198.18.{third}.0/25") }
 
     // The test can't make this call by itself, since it takes a mailed code.
@@ -138,7 +140,7 @@ fn send_move(outsider: TestClient, from_id: Str, to: Str) {
 fn ask_with_each_status(engineer: TestClient, customer: TestClient, network: Str) {
   _ = granted(engineer, customer, "{network}.0.0/24")
   engineer.send(revocation(granted(engineer, customer, "{network}.1.0/24")))
-  engineer.send(refusal(asked(engineer, customer, "{network}.2.0/24")))
+  engineer.send(declining(asked(engineer, customer, "{network}.2.0/24")))
   customer.send(Server.requests.withdraw(asked(engineer, customer, "{network}.3.0/24").number))
   _ = asked(engineer, customer, "{network}.4.0/24")
   expect Status.all.all(status => statuses_of(customer).has(status))

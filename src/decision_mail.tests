@@ -2,9 +2,8 @@ import server/scenarios {
   TestClient, becomes_true, checkpoint, kill, last_as_reply, set_peer, start, wait,
 }
 import ../share/statuses { Status }
-import ./decisions { approval, asked, granted, refusal, revocation }
 import ./desk
-import ./helpers { joined, signed_in }
+import ./helpers { approval, asked, declining, granted, joined, revocation, signed_in }
 import ./main { play }
 import ./samples
 
@@ -22,7 +21,7 @@ test "a customer is mailed each decision, but hears nothing of a refused approva
     expect last_as_reply(since.outgoing_calls("MAIL ann@example.com"))
       .contains("approved your block 198.18.4.0/22, which runs from 198.18.4.0 to 198.18.7.255.")
 
-    engineer.send(refusal(bos))
+    engineer.send(declining(bos))
     expect becomes_true(20s, () => not since.outgoing_calls("MAIL bo@example.com").is_empty())
     expect last_as_reply(since.outgoing_calls("MAIL bo@example.com")).body.lines() == [
       "Our engineer has declined your block 198.18.5.0/24, which runs from 198.18.5.0 to 198.18.5.255.",
@@ -43,7 +42,7 @@ test "each kind of decision is mailed to that customer alone, and names no other
     bos_second = asked(engineer, bo, "198.18.6.0/24")
     for (decision, name, news) in [
       (approval(anns), "ann", "approved your block 198.18.4.0/22"),
-      (refusal(bos), "bo", "declined your block 198.18.5.0/24"),
+      (declining(bos), "bo", "declined your block 198.18.5.0/24"),
       (revocation(anns), "ann", "revoked your block 198.18.4.0/22"),
       (approval(bos_second), "bo", "approved your block 198.18.6.0/24"),
     ] {
@@ -156,7 +155,7 @@ fn decide(engineer: TestClient, customer: TestClient, round: Round) -> Status {
   entry = asked(engineer, customer, round.subject.block)
   is_approved = round.is_welcome and engineer.post_call(approval(entry)).status() == 200
   if is_approved { return :approved }
-  engineer.send(refusal(entry))
+  engineer.send(declining(entry))
   :declined
 }
 
@@ -164,7 +163,7 @@ test "sample customers aren't mailed" {
   play(() => {
     (engineer, since) = (signed_in("engineer"), checkpoint())
     engineer.send(Server.samples.load())
-    engineer.send(refusal(engineer.send(Server.desk.overview()).waiting[0]))
+    engineer.send(declining(engineer.send(Server.desk.overview()).waiting[0]))
     wait(1m)
     expect since.outgoing_calls("MAIL").is_empty()
   })

@@ -1,58 +1,16 @@
 // The engineer's decisions, made by calling the server as the page would.
-import calls { ExportCall }
+import calls
 import tasks
-import server/scenarios { TestClient, anonymous, kill, start }
-import ./desk { Entry }
-import ./helpers { invited, joined, joined_from, signed_in }
+import server/scenarios { anonymous, kill, start }
+import ./desk
+import ./helpers {
+  approval, ask, asked, declining, granted, invited, joined, revocation, signed_in, statuses_of,
+}
 import ./main { play }
 import ./people
-import ./requests { ask, statuses_of }
+import ./requests
 
 with scenarios
-
-// Has a customer ask for a block, and returns the request as the engineer sees it.
-pub fn asked(engineer: TestClient, customer: TestClient, text: Str) -> Entry {
-  ask(customer, text)
-  waiting = engineer.send(Server.desk.overview()).waiting
-  copy (waiting.last_where(entry => entry.block.text() == text) else panic("it isn't listed"))
-}
-
-pub fn granted(engineer: TestClient, customer: TestClient, text: Str) -> Entry {
-  entry = asked(engineer, customer, text)
-  engineer.send(approval(entry))
-  entry
-}
-
-// Acme has 198.18.0.0/22 approved, and Bo's request, `bos`, is waiting for a part of it.
-pub data Provider { engineer: TestClient, acme: TestClient, bo: TestClient, bos: Entry }
-
-pub fn with_acme_and_bo() -> Provider {
-  engineer = signed_in("engineer")
-  (acme, bo) = (joined_from("noc@acme.example", company: "Acme"), joined("bo", company: "Bo"))
-  _ = granted(engineer, acme, "198.18.0.0/22")
-  bos = asked(engineer, bo, "198.18.1.0/24")
-  Provider { engineer, acme, bo, bos }
-}
-
-pub fn disabling(entry: Entry) -> ExportCall<()> {
-  Server.people.set_disabled(entry.customer.id, true)
-}
-
-pub fn enabling(entry: Entry) -> ExportCall<()> {
-  Server.people.set_disabled(entry.customer.id, false)
-}
-
-pub fn approval(entry: Entry) -> ExportCall<()> {
-  Server.decisions.approve(entry.customer.id, entry.number)
-}
-
-pub fn refusal(entry: Entry) -> ExportCall<()> {
-  Server.decisions.decline(entry.customer.id, entry.number, "Please check the block.")
-}
-
-pub fn revocation(entry: Entry) -> ExportCall<()> {
-  Server.decisions.revoke(entry.customer.id, entry.number, "Your contract has ended.")
-}
 
 test "a block that overlaps another customer's is refused, and nothing changes" {
   play(() => {
@@ -125,7 +83,7 @@ test "only the engineer decides, or sees the desk" {
   play(() => {
     (engineer, ann) = (signed_in("engineer"), joined("ann"))
     (held, entry) = (granted(engineer, ann, "198.18.0.0/24"), asked(engineer, ann, "192.0.2.0/24"))
-    for call in [approval(entry), refusal(entry), revocation(held)] {
+    for call in [approval(entry), declining(entry), revocation(held)] {
       expect ann.send(call) fails e and e.kind is :forbidden
       expect anonymous().send(call) fails e and e.kind is :signed_out
     }
@@ -147,7 +105,7 @@ test "a stand-in who has been demoted or disabled can't decide, or see the desk"
     }
 
     kind: calls.CallErrorKind = if is_demoted { :forbidden } else { :signed_out }
-    for call in [approval(entry), refusal(entry), revocation(held)] {
+    for call in [approval(entry), declining(entry), revocation(held)] {
       expect bo.send(call) fails e and e.kind == kind
     }
 
@@ -161,10 +119,10 @@ test "a request is decided once" {
     (engineer, ann) = (signed_in("engineer"), joined("ann"))
     (first, second) = (asked(engineer, ann, "192.0.2.0/24"), asked(engineer, ann, "198.18.0.0/24"))
     expect engineer.send(revocation(first)) fails e and e.message.contains("hasn't been approved")
-    engineer.send(refusal(first))
+    engineer.send(declining(first))
     engineer.send(approval(second))
     expect engineer.send(approval(first)) fails e and e.message.contains("already been declined")
-    expect engineer.send(refusal(second)) fails e and e.message.contains("already been approved")
+    expect engineer.send(declining(second)) fails e and e.message.contains("already been approved")
     expect ann.send(Server.requests.withdraw(2)) fails e and e.message.contains("already approved")
     expect ann.send(Server.requests.mine()).map(it => it.note) == ["", "Please check the block."]
   })

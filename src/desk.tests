@@ -1,11 +1,12 @@
 // The engineer's screens, through the page.
 import test_tabs { BrowserTab, css }
 import server/scenarios { TestClient, becomes_true, wait }
-import ./decisions { approval, asked, granted, refusal, revocation }
-import ./helpers { joined, signed_in }
+import ./helpers {
+  approval, ask, ask_by_form, asked, declining, granted, joined, revocation, signed_in, statuses_of,
+}
 import ./main { play }
 import ./move_dialog { fill_move }
-import ./requests { ask, ask_by_form, statuses_of }
+import ./requests
 
 with scenarios, test_tabs
 
@@ -337,7 +338,7 @@ test "the history has just her decisions, newest first" {
   play(() => {
     (engineer, ann) = (signed_in("engineer"), joined("ann"))
     first = granted(engineer, ann, "198.18.1.0/24")
-    engineer.send(refusal(asked(engineer, ann, "198.18.2.0/24")))
+    engineer.send(declining(asked(engineer, ann, "198.18.2.0/24")))
     wait(1m)
     _ = granted(engineer, ann, "198.18.3.0/24")
     wait(1m)

@@ -2,15 +2,14 @@
 import test_tabs { css }
 import server/scenarios { TestClient, kill, start }
 import ../share/blocks { block }
-import ./decisions { revocation }
 import ./desk
 import ./entering { outcomes, page_of, save_list }
 import ./handing_over { route }
-import ./helpers { follow_link, invite, joined_from, signed_in, signed_in_from }
+import ./helpers { ask, follow_link, invite, joined_from, revocation, signed_in, signed_in_from }
 import ./main { play }
 import ./move_dialog { fill_move }
 import ./moving { moving }
-import ./requests { ask }
+import ./requests
 
 with scenarios, test_tabs
 

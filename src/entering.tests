@@ -2,12 +2,14 @@
 import tasks
 import server/scenarios { TestClient, anonymous, checkpoint, kill, last_as_reply, start, wait }
 import ../share/blocks { count_addresses }
-import ./decisions { approval, asked, disabling, enabling, granted, revocation }
 import ./desk
-import ./helpers { id_of, joined, signed_in }
+import ./helpers {
+  approval, ask, asked, declining, disabling, enabling, granted, id_of, joined, revocation,
+  signed_in, statuses_of,
+}
 import ./main { play }
 import ./people
-import ./requests { ask, statuses_of }
+import ./requests
 import ./route_list { the_list }
 
 with scenarios
@@ -173,7 +175,7 @@ test "an entered route stands in another customer's way, and is kept out of thei
       ("Ask noc@acme.example.", "noc@acme.example (not joined)"),
       ("It's in 198.18.0.0/22.", "198.18.0.0/22"),
     ] {
-      expect engineer.send(Server.decisions.decline(bos.customer.id, bos.number, note)) fails e
+      expect engineer.send(declining(bos, note: note)) fails e
         and e.message.ends_with("Leave out {secret}.")
     }
   })

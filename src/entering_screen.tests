@@ -1,12 +1,12 @@
 // Entering a list of routes, through the page.
 import test_tabs { BrowserTab, css }
 import server/scenarios { TestClient, becomes_true, wait }
-import ./decisions { approval, asked, granted, revocation }
 import ./entering { as_listed, bad_list, routes_of, save_list, with_bo }
-import ./helpers { invited, joined_from, signed_in }
+import ./helpers {
+  approval, ask, ask_by_form, asked, granted, invited, joined_from, revocation, signed_in,
+}
 import ./main { play }
 import ./people
-import ./requests { ask, ask_by_form }
 import ./route_list { the_list }
 
 with scenarios, test_tabs

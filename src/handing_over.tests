@@ -1,15 +1,15 @@
 // What becomes of entered routes when their holder joins, or is invited.
 import tasks
 import server/scenarios { TestClient, anonymous, checkpoint, kill, start, wait }
-import ./decisions { granted, revocation }
 import ./desk { Entry }
 import ./entering { acme, as_listed, outcomes, page_of, routes_of, save_list, with_bo }
 import ./helpers {
-  code_sent_to, follow_link, id_of, invite, joined_from, post_join, signed_in, signed_in_from,
+  ask, code_sent_to, follow_link, granted, id_of, invite, joined_from, post_join, revocation,
+  signed_in, signed_in_from,
 }
 import ./main { play }
 import ./people
-import ./requests { ask }
+import ./requests
 import ./reset
 import ./route_list { the_list }
 
@@ -79,7 +79,7 @@ test "a withdrawn invitation loses no route, and an accepted one brings those in
 
     wait(1m)
     (entry, since) = (route(engineer, "198.18.2.0/24"), checkpoint())
-    engineer.send(Server.decisions.revoke(entry.customer.id, entry.number, "No longer in use."))
+    engineer.send(revocation(entry, note: "No longer in use."))
     wait(1m)
     expect since.outgoing_calls("MAIL").is_empty()
     expect outcomes(engineer, the_list) == ["2 here", "4 new, was revoked", "5 here", "6 here"]
@@ -98,7 +98,7 @@ test "a holder can join although their old note names a block that's now another
     (engineer, bo) = with_bo()
     save_list(engineer, the_list)
     entry = route(engineer, "198.18.2.0/24")
-    engineer.send(Server.decisions.revoke(entry.customer.id, entry.number, "Try 192.0.2.0/24."))
+    engineer.send(revocation(entry, note: "Try 192.0.2.0/24."))
     _ = granted(engineer, bo, "192.0.2.0/24")
     holder = joined_from("noc@acme.example", company: "Acme")
     expect holder.send(Server.requests.mine()).map(it => it.note) == [""]

@@ -3,14 +3,20 @@
 //
 // `Server.FILE.NAME(…)` makes the call that the page would. A client's `send` sends it and returns
 // the result, or fails as it would on the page. `post_call` returns the whole reply.
+import calls { ExportCall }
 import smtp
 import test_tabs { BrowserTab }
 import server/scenarios {
   Checkpoint, OutgoingCall, Reply, TestClient, anonymous, as_user, becomes_true, checkpoint,
   last_as_reply,
 }
+import ../share/blocks { block }
+import ../share/statuses { Status }
 import ./account
+import ./decisions
+import ./desk { Entry }
 import ./people
+import ./requests
 import ./reset
 import ./roles { Role }
 
@@ -79,6 +85,49 @@ fn mail_to(email: Str, since: Checkpoint) -> List<OutgoingCall> {
   since.outgoing_calls("MAIL").filter(call => call.text.words().list()[1].lower_ascii() == wanted)
 }
 
+// ## Requests and decisions
+
+pub fn ask(customer: TestClient, text: Str) {
+  customer.send(Server.requests.send(block(text), "For our office"))
+}
+
+// Has a customer ask for a block, and returns the request as the engineer sees it.
+pub fn asked(engineer: TestClient, customer: TestClient, text: Str) -> Entry {
+  ask(customer, text)
+  waiting = engineer.send(Server.desk.overview()).waiting
+  copy (waiting.last_where(entry => entry.block.text() == text) else panic("it isn't listed"))
+}
+
+pub fn granted(engineer: TestClient, customer: TestClient, text: Str) -> Entry {
+  entry = asked(engineer, customer, text)
+  engineer.send(approval(entry))
+  entry
+}
+
+pub fn approval(entry: Entry) -> ExportCall<()> {
+  Server.decisions.approve(entry.customer.id, entry.number)
+}
+
+pub fn declining(entry: Entry, note: Str = "Please check the block.") -> ExportCall<()> {
+  Server.decisions.decline(entry.customer.id, entry.number, note)
+}
+
+pub fn revocation(entry: Entry, note: Str = "Your contract has ended.") -> ExportCall<()> {
+  Server.decisions.revoke(entry.customer.id, entry.number, note)
+}
+
+pub fn disabling(entry: Entry) -> ExportCall<()> {
+  Server.people.set_disabled(entry.customer.id, true)
+}
+
+pub fn enabling(entry: Entry) -> ExportCall<()> {
+  Server.people.set_disabled(entry.customer.id, false)
+}
+
+pub fn statuses_of(customer: TestClient) -> List<Status> {
+  customer.send(Server.requests.mine()).map(request => request.status)
+}
+
 // ## Filling in forms
 
 pub fn sign_in_by_form(tab: BrowserTab, email: Str, password: Str = "a-password") {
@@ -103,4 +152,23 @@ pub fn invite_by_form(office: BrowserTab, name: Str, email: Str) {
   office.type("Their name", name)
   office.type("Their email", email)
   office.click("Invite")
+}
+
+pub fn ask_by_form(tab: BrowserTab, text: Str) {
+  tab.type("Address block", text)
+  tab.type("What's it for?", "For our office")
+  tab.click("Send request")
+}
+
+// ## Where a scene can start
+
+// Acme has 198.18.0.0/22 approved, and Bo's request, `bos`, is waiting for a part of it.
+pub data Provider { engineer: TestClient, acme: TestClient, bo: TestClient, bos: Entry }
+
+pub fn with_acme_and_bo() -> Provider {
+  engineer = signed_in("engineer")
+  (acme, bo) = (joined_from("noc@acme.example", company: "Acme"), joined("bo", company: "Bo"))
+  _ = granted(engineer, acme, "198.18.0.0/22")
+  bos = asked(engineer, bo, "198.18.1.0/24")
+  Provider { engineer, acme, bo, bos }
 }

@@ -2,12 +2,10 @@
 import test_tabs { css }
 import server/scenarios { anonymous, checkpoint, last_as_reply, wait }
 import ./account
-import ./decisions { Provider, granted, with_acme_and_bo }
 import ./desk { tour }
-import ./helpers { joined_from, signed_in }
+import ./helpers { Provider, ask, granted, joined_from, signed_in, with_acme_and_bo }
 import ./main { play }
 import ./people
-import ./requests { ask }
 
 with scenarios, test_tabs
 

@@ -4,18 +4,16 @@ import tasks
 import test_tabs { BrowserTab, css, open_tab }
 import server/scenarios { TestClient, anonymous, checkpoint, kill, start, wait }
 import ./account
-import ./decisions { approval, asked }
 import ./desk
 import ./entering { outcomes, page_of, routes_of, save_list }
 import ./handing_over { route }
 import ./helpers {
-  code_sent_to, follow_link, invite_by_form, join_by_form, joined, joined_from, post_join,
-  sign_in_by_form, signed_in, signed_in_from,
+  approval, ask_by_form, asked, code_sent_to, declining, follow_link, invite_by_form, join_by_form,
+  joined, joined_from, post_join, sign_in_by_form, signed_in, signed_in_from,
 }
 import ./main { play }
 import ./moving { moving }
 import ./people
-import ./requests { ask_by_form }
 import ./reset
 
 with scenarios, test_tabs
@@ -76,8 +74,8 @@ test "a note and a move know a customer by either spelling" {
     engineer.send(approval(engineer.send(Server.desk.overview()).waiting[0]))
     bos = asked(engineer, joined("bo", company: "Bo"), "198.19.4.0/25")
     for typed in [buch, buch_in_ascii] {
-      declining = Server.decisions.decline(bos.customer.id, bos.number, "Ask {typed} about it.")
-      expect engineer.send(declining) fails e and e.message.ends_with("Leave out {buch_in_ascii}.")
+      expect engineer.send(declining(bos, note: "Ask {typed} about it.")) fails e
+        and e.message.ends_with("Leave out {buch_in_ascii}.")
       expect engineer.send(moving(route(engineer, "198.19.4.0/24"), email: typed)) fails e
         and e.message == "Buch ({buch_in_ascii}) already has 198.19.4.0/24."
     }

@@ -1,9 +1,8 @@
 // Moving a route, through the page.
 import test_tabs { BrowserTab, css }
 import server/scenarios { TestClient, checkpoint, wait }
-import ./decisions { revocation }
 import ./entering { acme, page_of, routes_of, save_list }
-import ./helpers { invited }
+import ./helpers { invited, revocation }
 import ./main { play }
 import ./moving { Sale, after_the_sale, before_the_sale, bos_routes, mails }
 

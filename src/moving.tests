@@ -4,11 +4,10 @@ import server/scenarios {
   Checkpoint, TestClient, anonymous, checkpoint, kill, last_as_reply, start, wait,
 }
 import ../share/blocks { block, count_addresses }
-import ./decisions { granted, revocation }
 import ./desk { Entry }
 import ./entering { page_of, routes_of, save_list, with_bo }
 import ./handing_over { route }
-import ./helpers { invited, joined, joined_from }
+import ./helpers { granted, invited, joined, joined_from, revocation }
 import ./main { play }
 import ./requests
 

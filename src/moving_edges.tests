@@ -1,15 +1,16 @@
 // Where a move meets the older rules, other people's changes and failures.
 import tasks
 import server/scenarios { TestClient, checkpoint, kill, start, wait }
-import ./decisions { approval, asked, disabling, granted, revocation }
 import ./desk { Entry }
 import ./entering { acme, page_of, routes_of, save_list }
 import ./handing_over { route }
-import ./helpers { joined, joined_from, signed_in }
+import ./helpers {
+  approval, ask, asked, disabling, granted, joined, joined_from, revocation, signed_in, statuses_of,
+}
 import ./main { play }
 import ./moving { Sale, after_the_sale, before_the_sale, bos_routes, mails, moving }
 import ./people
-import ./requests { ask, statuses_of }
+import ./requests
 import ./samples
 
 with scenarios

@@ -1,22 +1,16 @@
 // The engineer's note can't give a customer another's block or email address.
-import calls { ExportCall }
 import test_tabs { css }
 import server/scenarios { checkpoint, wait }
 import ../share/statuses { Status }
-import ./decisions {
-  Provider, approval, asked, disabling, granted, refusal, revocation, with_acme_and_bo,
+import ./helpers {
+  Provider, approval, ask, asked, declining, disabling, granted, joined, joined_from, revocation,
+  statuses_of, with_acme_and_bo,
 }
-import ./desk { Entry }
-import ./helpers { joined, joined_from }
 import ./main { play }
-import ./requests { ask, statuses_of }
+import ./requests
 import ./samples
 
 with scenarios, test_tabs
-
-fn declining(entry: Entry, note: Str) -> ExportCall<()> {
-  Server.decisions.decline(entry.customer.id, entry.number, note)
-}
 
 test "a note with another customer's block or address is refused, and stays in its dialog" {
   play(() => {
@@ -51,8 +45,8 @@ test "a note may name the very block that's being decided" {
   play(() => {
     Provider { engineer, bo, bos, .. } = with_acme_and_bo()
     note = "We can't route 198.18.0.0/22 for you."
-    engineer.send(declining(asked(engineer, bo, "198.18.0.0/22"), note))
-    expect engineer.send(declining(bos, note)) fails e and e.message.contains("198.18.0.0/22")
+    engineer.send(declining(asked(engineer, bo, "198.18.0.0/22"), note: note))
+    expect engineer.send(declining(bos, note: note)) fails e and e.message.contains("198.18.0.0/22")
     expect statuses_of(bo) == [:declined, :waiting]
   })
 }
@@ -63,14 +57,14 @@ test "a note may have a longer block or address, and an engineer's address but n
     _ = granted(engineer, engineer, "192.0.2.0/24")
     _ = granted(engineer, joined("cy", company: "Cy"), "98.19.0.0/24")
     for text in ["98.19.0.0/24", "192.0.2.0/24"] {
-      expect engineer.send(declining(bos, "Did you mean {text}?")) fails e
+      expect engineer.send(declining(bos, note: "Did you mean {text}?")) fails e
         and e.message.contains(text)
     }
 
     engineer.send(
       declining(
         bos,
-        "Did you mean 198.19.0.0/24? Write to engineer@example.com or to thenoc@acme.example.",
+        note: "Did you mean 198.19.0.0/24? Write to engineer@example.com or to thenoc@acme.example.",
       )
     )
     expect statuses_of(bo) == [:declined]
@@ -100,7 +94,7 @@ test "an address is found as it was typed and as the desk spells it, and is name
     Provider { engineer, bos, .. } = with_acme_and_bo()
     ask(joined_from("noc@acm\u{435}.example", company: "Acme"), "198.18.2.0/24")
     for domain in ["acm[U+0435]", "acm\u{435}", "xn--acm-tdd"] {
-      expect engineer.send(declining(bos, "Ask noc@{domain}.example.")) fails e
+      expect engineer.send(declining(bos, note: "Ask noc@{domain}.example.")) fails e
         and e.message.ends_with("Leave out noc@xn--acm-tdd.example.")
     }
   })
@@ -111,7 +105,7 @@ test "a sample counts as a customer" {
     Provider { engineer, bos, .. } = with_acme_and_bo()
     engineer.send(Server.samples.load())
     for secret in ["198.18.16.0/21", "network@hospital.example"] {
-      expect engineer.send(declining(bos, secret)) fails e and e.message.contains(secret)
+      expect engineer.send(declining(bos, note: secret)) fails e and e.message.contains(secret)
     }
   })
 }
@@ -124,12 +118,13 @@ test "only another's approved block is a secret, and their address while a reque
     status = each(Status.all)
     if status is :approved | :revoked { engineer.send(approval(cys)) }
     if status is :revoked { engineer.send(revocation(cys)) }
-    if status is :declined { engineer.send(refusal(cys)) }
+    if status is :declined { engineer.send(declining(cys)) }
     if status is :withdrawn { cy.send(Server.requests.withdraw(1)) }
 
     // Setting a request aside doesn't give up its customer's privacy.
     if each(false, true) { engineer.send(disabling(cys)) }
-    reply = engineer.post_call(declining(bos, "198.19.0.0/24, cy@example.com or CY@example.com"))
+    reply =
+      engineer.post_call(declining(bos, note: "198.19.0.0/24, cy@example.com or CY@example.com"))
     match status {
       :approved => expect reply.contains("Leave out 198.19.0.0/24, cy@example.com.")
       :waiting => expect reply.contains("Leave out cy@example.com.")
@@ -143,7 +138,7 @@ test "a customer can be told their own blocks and address, and the note stays on
     Provider { engineer, acme, bo, bos } = with_acme_and_bo()
     held = granted(engineer, bo, "198.19.0.0/24")
     note = "We already route 198.19.0.0/24 for bo@example.com."
-    engineer.send(declining(bos, note))
+    engineer.send(declining(bos, note: note))
     engineer.send(revocation(held))
     _ = granted(engineer, acme, "198.19.0.0/24")
     expect bo.send(Server.requests.mine())[1].note == note
@@ -154,7 +149,7 @@ test "an address is named once, however many requests it has" {
   play(() => {
     Provider { engineer, acme, bos, .. } = with_acme_and_bo()
     ask(acme, "198.19.0.0/24")
-    expect engineer.send(declining(bos, "noc@acme.example")) fails e
+    expect engineer.send(declining(bos, note: "noc@acme.example")) fails e
       and e.message.ends_with("Leave out noc@acme.example.")
   })
 }

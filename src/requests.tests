@@ -2,16 +2,11 @@
 import addr
 import test_tabs { BrowserTab, css }
 import server/scenarios { TestClient, anonymous, kill, start, wait }
-import ../share/blocks { around, block }
-import ./decisions { granted }
-import ./helpers { joined, signed_in }
+import ../share/blocks { around }
+import ./helpers { ask, ask_by_form, granted, joined, signed_in, statuses_of }
 import ./main { play }
 
 with scenarios
-
-pub fn ask(customer: TestClient, text: Str) {
-  customer.send(Server.requests.send(block(text), "For our office"))
-}
 
 fn listed(customer: TestClient) -> List<Text> {
   customer.send(Server.requests.mine()).map(it => "{it.number}: {it.block.text()}")
@@ -61,10 +56,6 @@ test "a caller who skips the form can't send a malformed block" {
   })
 }
 
-pub fn statuses_of(customer: TestClient) -> List<Status> {
-  customer.send(Server.requests.mine()).map(request => request.status)
-}
-
 test "a customer can withdraw their own request, and nobody else's" {
   play(() => {
     (ann, bo) = (joined("ann"), joined("bo"))
@@ -108,12 +99,6 @@ test "a customer can have 50 requests waiting, and send 200 in a day" {
 }
 
 // ## Through the page
-
-pub fn ask_by_form(tab: BrowserTab, text: Str) {
-  tab.type("Address block", text)
-  tab.type("What's it for?", "For our office")
-  tab.click("Send request")
-}
 
 fn spelled_out(tab: BrowserTab) -> List<Text> { tab.texts(css(".spelled-out dd, .size")) }
 

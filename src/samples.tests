@@ -1,8 +1,7 @@
 import test_tabs { css }
 import server/scenarios
-import ./decisions { asked, granted }
 import ./desk
-import ./helpers { invited, joined, signed_in }
+import ./helpers { asked, granted, invited, joined, signed_in }
 import ./main { play }
 import ./people
 import ./state { is_sample }

@@ -2,14 +2,13 @@
 import tasks
 import test_tabs { BrowserTab, css }
 import server/scenarios { becomes_true, checkpoint, kill, start, wait }
-import ./decisions {
-  Provider, approval, asked, disabling, enabling, granted, refusal, revocation, with_acme_and_bo,
-}
 import ./desk
-import ./helpers { joined, signed_in }
+import ./helpers {
+  Provider, approval, ask, asked, declining, disabling, enabling, granted, joined, revocation,
+  signed_in, statuses_of, with_acme_and_bo,
+}
 import ./main { play }
 import ./people
-import ./requests { ask, statuses_of }
 
 with scenarios, test_tabs
 
@@ -127,7 +126,7 @@ test "whatever happens, the desk has just the enabled accounts' waiting requests
             == if disabled.has(id) { 400 } else { 200 }
           if not disabled.has(id) { _ = waiting.remove(place) }
         }
-        :decline => if oldest is some(place) { engineer.send(refusal(waiting.remove(place))) }
+        :decline => if oldest is some(place) { engineer.send(declining(waiting.remove(place))) }
         :disable => {
           engineer.send(disabling(first))
           _ = disabled.add(id)

@@ -1,8 +1,7 @@
 // What someone has written stays until they send it, or say that it can go.
 import test_tabs { BrowserTab, css }
 import server/scenarios
-import ./decisions { asked, granted, refusal }
-import ./helpers { joined, signed_in }
+import ./helpers { asked, declining, granted, joined, signed_in }
 import ./main { play }
 
 with scenarios, test_tabs
@@ -24,7 +23,7 @@ fn press_everything(tab: BrowserTab, part: Str, except: [Text]) {
 test "no other button on a customer's screen loses the reason that they're writing" {
   play(() => {
     (engineer, ann) = (signed_in("engineer"), joined("ann"))
-    engineer.send(refusal(asked(engineer, ann, "192.0.2.0/24")))
+    engineer.send(declining(asked(engineer, ann, "192.0.2.0/24")))
     _ = asked(engineer, ann, "198.18.0.0/24")
     tab = ann.open_tab("/")
     tab.type("Address block", "203.0.113.64/24")
