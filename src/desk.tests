@@ -2,10 +2,10 @@
 import test_tabs { BrowserTab, css }
 import server/scenarios { TestClient, becomes_true, wait }
 import ./helpers {
-  approval, ask, ask_by_form, asked, declining, granted, joined, revocation, signed_in, statuses_of,
+  approval, ask, ask_by_form, asked, declining, fill_move, granted, joined, revocation, signed_in,
+  statuses_of,
 }
 import ./main { play }
-import ./move_dialog { fill_move }
 import ./requests
 
 with scenarios, test_tabs

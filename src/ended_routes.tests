@@ -3,12 +3,11 @@ import test_tabs { css }
 import server/scenarios { TestClient, kill, start }
 import ../share/blocks { block }
 import ./desk
-import ./entering { outcomes, page_of, save_list }
-import ./handing_over { route }
-import ./helpers { ask, follow_link, invite, joined_from, revocation, signed_in, signed_in_from }
+import ./helpers {
+  ask, fill_move, follow_link, invite, joined_from, moving, outcomes, page_of, revocation, route,
+  save_list, signed_in, signed_in_from,
+}
 import ./main { play }
-import ./move_dialog { fill_move }
-import ./moving { moving }
 import ./requests
 
 with scenarios, test_tabs

@@ -4,69 +4,29 @@ import server/scenarios { TestClient, anonymous, checkpoint, kill, last_as_reply
 import ../share/blocks { count_addresses }
 import ./desk
 import ./helpers {
-  approval, ask, asked, declining, disabling, enabling, granted, id_of, joined, revocation,
-  signed_in, statuses_of,
+  approval, as_listed, ask, asked, bad_list, declining, disabling, enabling, granted, id_of,
+  outcomes, page_of, revocation, routes_of, save_list, signed_in, statuses_of, the_list,
+  unjoined_acme, with_bo,
 }
 import ./main { play }
 import ./people
 import ./requests
-import ./route_list { the_list }
 
 with scenarios
-
-// The engineer, and Bo, who has an account.
-pub fn with_bo() -> (TestClient, TestClient) {
-  (signed_in("engineer"), joined("bo", company: "Bo"))
-}
-
-// Each line's number and outcome, with any problem's message.
-pub fn outcomes(engineer: TestClient, text: Str) -> List<Text> {
-  engineer.send(Server.entering.preview(text)).map(line => match line.outcome {
-    :problem(message) => "{line.number}: {message}"
-    :already_here(_) => "{line.number} here"
-    :approves(_) => "{line.number} approves"
-    :new(false) => "{line.number} new"
-    :new(true) => "{line.number} new, was revoked"
-  })
-}
 
 fn holders(engineer: TestClient, text: Str) -> List<Text> {
   engineer.send(Server.entering.preview(text)).filter_map(line => line.holder?.label())
 }
 
-pub fn save_list(engineer: TestClient, text: Str) { _ = engineer.send(Server.entering.save(text)) }
-
-// What a customer's page has.
-pub fn page_of(customer: TestClient) -> List<Text> {
-  customer.send(Server.requests.mine()).map(it => "{it.block.text()} {it.status.name}: {it.reason}")
-}
-
-// Each approved block, with its holder.
-pub fn routes_of(engineer: TestClient) -> List<Text> {
-  approved = engineer.send(Server.desk.routes())
-  approved.map(entry => "{entry.block.text()} {entry.customer.label()}").sorted()
-}
-
-pub const acme = "Acme (noc@acme.example, not joined)"
-
 test "a preview says what would become of each line and whose it is, and changes nothing" {
   play(() => {
     (engineer, _) = with_bo()
     expect outcomes(engineer, the_list) == ["2 new", "4 new", "5 new", "6 here"]
-    expect holders(engineer, the_list) == [acme, acme, "Bo (bo@example.com)", acme]
+    expect holders(engineer, the_list)
+      == [unjoined_acme, unjoined_acme, "Bo (bo@example.com)", unjoined_acme]
     expect routes_of(engineer) == []
   })
 }
-
-pub const bad_list = """
-  192.0.2.0/24, cy@example.com, Cy
-  192.0.2.128/25, di@example.com, Di
-  198.19.0.0/23, cy@example.com, Cy
-  203.0.113.5/24, cy@example.com, Cy
-  198.51.100.0/24, cy.example.com, Cy
-  198.18.8.0/24, cy@example.com
-  198.18.9.0/24, noc@bücher.example, Buch
-  """
 
 test "a problem says what's wrong, or whose block is in the way" {
   play(() => {
@@ -129,12 +89,6 @@ test "only an engineer previews or saves a list" {
   })
 }
 
-pub const as_listed: List<Text> = [
-  "198.18.0.0/22 {acme}",
-  "198.18.2.0/24 {acme}",
-  "198.19.0.0/24 Bo (bo@example.com)",
-]
-
 test "a saved list's routes are approved with no mail, and saving it again changes nothing" {
   play(() => {
     ((engineer, bo), since) = (with_bo(), checkpoint())
@@ -159,8 +113,8 @@ test "a holder who hasn't joined keeps their first name and spelling in a later 
     save_list(engineer, the_list)
     engineer.send(Server.people.invite("Acme Inc", "NOC@acme.example", :customer))
     save_list(engineer, "198.18.1.0/24, NOC@ACME.example, Another name")
-    expect routes_of(engineer).has("198.18.1.0/24 {acme}")
-    expect routes_of(engineer).count(route => route.ends_with(acme)) == 3
+    expect routes_of(engineer).has("198.18.1.0/24 {unjoined_acme}")
+    expect routes_of(engineer).count(route => route.ends_with(unjoined_acme)) == 3
   })
 }
 
@@ -170,7 +124,7 @@ test "an entered route stands in another customer's way, and is kept out of thei
     bos = asked(engineer, bo, "198.18.1.0/24")
     save_list(engineer, the_list)
     expect engineer.send(approval(bos)) fails e
-      and e.message.contains("it overlaps 198.18.0.0/22, which is approved for {acme}.")
+      and e.message.contains("it overlaps 198.18.0.0/22, which is approved for {unjoined_acme}.")
     for (note, secret) in [
       ("Ask noc@acme.example.", "noc@acme.example (not joined)"),
       ("It's in 198.18.0.0/22.", "198.18.0.0/22"),

@@ -1,13 +1,12 @@
 // Entering a list of routes, through the page.
 import test_tabs { BrowserTab, css }
 import server/scenarios { TestClient, becomes_true, wait }
-import ./entering { as_listed, bad_list, routes_of, save_list, with_bo }
 import ./helpers {
-  approval, ask, ask_by_form, asked, granted, invited, joined_from, revocation, signed_in,
+  approval, as_listed, ask, ask_by_form, asked, bad_list, granted, invited, joined_from, revocation,
+  routes_of, save_list, signed_in, the_list, with_bo,
 }
 import ./main { play }
 import ./people
-import ./route_list { the_list }
 
 with scenarios, test_tabs
 

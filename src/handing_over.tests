@@ -1,17 +1,16 @@
 // What becomes of entered routes when their holder joins, or is invited.
 import tasks
-import server/scenarios { TestClient, anonymous, checkpoint, kill, start, wait }
-import ./desk { Entry }
-import ./entering { acme, as_listed, outcomes, page_of, routes_of, save_list, with_bo }
+import server/scenarios { anonymous, checkpoint, kill, start, wait }
+import ./desk
 import ./helpers {
-  ask, code_sent_to, follow_link, granted, id_of, invite, joined_from, post_join, revocation,
-  signed_in, signed_in_from,
+  as_listed, ask, code_sent_to, follow_link, granted, id_of, invite, joined_from, outcomes, page_of,
+  post_join, revocation, route, routes_of, save_list, signed_in, signed_in_from, the_list,
+  unjoined_acme, with_bo,
 }
 import ./main { play }
 import ./people
 import ./requests
 import ./reset
-import ./route_list { the_list }
 
 with scenarios
 
@@ -19,11 +18,6 @@ const acmes_page: List<Text> = [
   "198.18.2.0/24 approved: Entered by our engineer",
   "198.18.0.0/22 approved: Entered by our engineer",
 ]
-
-pub fn route(engineer: TestClient, text: Str) -> Entry {
-  routes = engineer.send(Server.desk.routes())
-  copy (routes.first_where(entry => entry.block.text() == text) else panic("it isn't approved"))
-}
 
 test "the routes go to whoever confirms the address, who can then subdivide them" {
   play(() => {
@@ -40,7 +34,7 @@ test "the routes go to whoever confirms the address, who can then subdivide them
     holder = joined_from("Noc@ACME.example", company: "Acme Networks")
     expect page_of(holder) == acmes_page
     expect routes_of(engineer)
-      == as_listed.map(it => it.replace(acme, "Acme Networks (Noc@ACME.example)"))
+      == as_listed.map(it => it.replace(unjoined_acme, "Acme Networks (Noc@ACME.example)"))
     expect outcomes(engineer, the_list) == ["2 here", "4 here", "5 here", "6 here"]
     expect ask(holder, "198.18.2.0/24") fails e and e.message.contains("already approved for you")
     expect granted(engineer, holder, "198.18.3.0/24").number == 3

@@ -8,13 +8,16 @@ import smtp
 import test_tabs { BrowserTab }
 import server/scenarios {
   Checkpoint, OutgoingCall, Reply, TestClient, anonymous, as_user, becomes_true, checkpoint,
-  last_as_reply,
+  last_as_reply, wait,
 }
 import ../share/blocks { block }
+import ../share/customers { Customer }
 import ../share/statuses { Status }
 import ./account
 import ./decisions
 import ./desk { Entry }
+import ./entering
+import ./moving
 import ./people
 import ./requests
 import ./reset
@@ -128,6 +131,48 @@ pub fn statuses_of(customer: TestClient) -> List<Status> {
   customer.send(Server.requests.mine()).map(request => request.status)
 }
 
+// What a customer's page has.
+pub fn page_of(customer: TestClient) -> List<Text> {
+  customer.send(Server.requests.mine()).map(it => "{it.block.text()} {it.status.name}: {it.reason}")
+}
+
+// ## Routes, lists and moves
+
+// The approval of this block, as the engineer sees it.
+pub fn route(engineer: TestClient, text: Str) -> Entry {
+  routes = engineer.send(Server.desk.routes())
+  copy (routes.first_where(entry => entry.block.text() == text) else panic("it isn't approved"))
+}
+
+// Each approved block, with its holder.
+pub fn routes_of(engineer: TestClient) -> List<Text> {
+  approved = engineer.send(Server.desk.routes())
+  approved.map(entry => "{entry.block.text()} {entry.customer.label()}").sorted()
+}
+
+// Each line's number and outcome, with any problem's message.
+pub fn outcomes(engineer: TestClient, text: Str) -> List<Text> {
+  engineer.send(Server.entering.preview(text)).map(line => match line.outcome {
+    :problem(message) => "{line.number}: {message}"
+    :already_here(_) => "{line.number} here"
+    :approves(_) => "{line.number} approves"
+    :new(false) => "{line.number} new"
+    :new(true) => "{line.number} new, was revoked"
+  })
+}
+
+pub fn save_list(engineer: TestClient, text: Str) { _ = engineer.send(Server.entering.save(text)) }
+
+// By default it goes to Cy, by another spelling and name than those of Cy's account.
+pub fn moving(
+  entry: Entry,
+  email: Str = "CY@example.com",
+  name: Str = "Somebody",
+  note: Str = "Sold, as you asked.",
+) -> ExportCall<Customer> {
+  Server.moving.move(entry.customer.id, entry.number, email, name, note)
+}
+
 // ## Filling in forms
 
 pub fn sign_in_by_form(tab: BrowserTab, email: Str, password: Str = "a-password") {
@@ -160,7 +205,22 @@ pub fn ask_by_form(tab: BrowserTab, text: Str) {
   tab.click("Send request")
 }
 
+pub const move_labels: List<Text> = [
+  "New holder's email address",
+  "New holder's name",
+  "Note to the present holder",
+]
+
+pub fn fill_move(tab: BrowserTab, fields: [Text]) {
+  for i, label in move_labels { tab.type(label, fields[i]) }
+}
+
 // ## Where a scene can start
+
+// The engineer, and Bo, who has an account.
+pub fn with_bo() -> (TestClient, TestClient) {
+  (signed_in("engineer"), joined("bo", company: "Bo"))
+}
 
 // Acme has 198.18.0.0/22 approved, and Bo's request, `bos`, is waiting for a part of it.
 pub data Provider { engineer: TestClient, acme: TestClient, bo: TestClient, bos: Entry }
@@ -171,4 +231,61 @@ pub fn with_acme_and_bo() -> Provider {
   _ = granted(engineer, acme, "198.18.0.0/22")
   bos = asked(engineer, bo, "198.18.1.0/24")
   Provider { engineer, acme, bo, bos }
+}
+
+// Acme has a block and a part of it, in two spellings, and one line twice. Bo's name has a comma.
+pub const the_list = """
+  # From the old spreadsheet
+  198.18.0.0/22, noc@acme.example, Acme
+
+  198.18.2.0/24, NOC@Acme.example, ACME Ltd
+  198.19.0.0/24, bo@example.com, Robert, Sons & Co
+  198.18.0.0/22, noc@acme.example, Acme
+  """
+
+pub const unjoined_acme = "Acme (noc@acme.example, not joined)"
+
+// What `routes_of` gives once that list is saved, if Bo has an account.
+pub const as_listed: List<Text> = [
+  "198.18.0.0/22 {unjoined_acme}",
+  "198.18.2.0/24 {unjoined_acme}",
+  "198.19.0.0/24 Bo (bo@example.com)",
+]
+
+// Each line but the last is a problem, if Bo has 198.19.0.0/24.
+pub const bad_list = """
+  192.0.2.0/24, cy@example.com, Cy
+  192.0.2.128/25, di@example.com, Di
+  198.19.0.0/23, cy@example.com, Cy
+  203.0.113.5/24, cy@example.com, Cy
+  198.51.100.0/24, cy.example.com, Cy
+  198.18.8.0/24, cy@example.com
+  198.18.9.0/24, noc@bücher.example, Buch
+  """
+
+// Bo has `sold` and one more route, and their mail has gone. Cy has an account and no requests.
+pub data Sale { engineer: TestClient, bo: TestClient, cy: TestClient, sold: Entry }
+
+pub fn before_the_sale() -> Sale {
+  ((engineer, bo), cy) = (with_bo(), joined("cy", company: "Cy"))
+  sold = granted(engineer, bo, "198.19.0.0/24")
+  _ = granted(engineer, bo, "203.0.113.0/24")
+  wait(1m)
+  Sale { engineer, bo, cy, sold }
+}
+
+pub const bos_routes: List<Text> = [
+  "198.19.0.0/24 Bo (bo@example.com)",
+  "203.0.113.0/24 Bo (bo@example.com)",
+]
+
+pub const after_the_sale: List<Text> = [
+  "198.19.0.0/24 Cy (cy@example.com)",
+  "203.0.113.0/24 Bo (bo@example.com)",
+]
+
+// How many mails Bo has got, how many Cy has, and how many have gone in all.
+pub fn mails(since: Checkpoint) -> List<Int> {
+  wait(1m)
+  ["MAIL bo@example.com", "MAIL cy@example.com", "MAIL"].map(to => since.outgoing_calls(to).size)
 }

@@ -5,14 +5,12 @@ import test_tabs { BrowserTab, css, open_tab }
 import server/scenarios { TestClient, anonymous, checkpoint, kill, start, wait }
 import ./account
 import ./desk
-import ./entering { outcomes, page_of, routes_of, save_list }
-import ./handing_over { route }
 import ./helpers {
   approval, ask_by_form, asked, code_sent_to, declining, follow_link, invite_by_form, join_by_form,
-  joined, joined_from, post_join, sign_in_by_form, signed_in, signed_in_from,
+  joined, joined_from, moving, outcomes, page_of, post_join, route, routes_of, save_list,
+  sign_in_by_form, signed_in, signed_in_from,
 }
 import ./main { play }
-import ./moving { moving }
 import ./people
 import ./reset
 

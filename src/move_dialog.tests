@@ -1,26 +1,17 @@
 // Moving a route, through the page.
 import test_tabs { BrowserTab, css }
 import server/scenarios { TestClient, checkpoint, wait }
-import ./entering { acme, page_of, routes_of, save_list }
-import ./helpers { invited, revocation }
+import ./helpers {
+  Sale, after_the_sale, before_the_sale, bos_routes, fill_move, invited, mails, move_labels,
+  page_of, revocation, routes_of, save_list, unjoined_acme,
+}
 import ./main { play }
-import ./moving { Sale, after_the_sale, before_the_sale, bos_routes, mails }
 
 with scenarios, test_tabs
 
-const labels: List<Text> = [
-  "New holder's email address",
-  "New holder's name",
-  "Note to the present holder",
-]
-
 const the_move: List<Text> = ["CY@example.com", "Somebody", "Sold, as you asked."]
 
-pub fn fill_move(tab: BrowserTab, fields: [Text]) {
-  for i, label in labels { tab.type(label, fields[i]) }
-}
-
-fn typed(tab: BrowserTab) -> List<Text> { labels.map(label => tab.value(label)) }
+fn typed(tab: BrowserTab) -> List<Text> { move_labels.map(label => tab.value(label)) }
 
 fn opened(engineer: TestClient, block: Str = "198.19.0.0/24") -> BrowserTab {
   tab = engineer.open_tab("/routes")
@@ -79,7 +70,7 @@ test "holders who haven't joined are marked in the dialog and the notice, in pla
     expect tab.is_visible("Its present holder is {mistyped}.")
     fill_move(tab, ["noc@acme.example", "Acme", "Entered by mistake."])
     tab.click("Move")
-    expect tab.is_visible("Moved 192.0.2.0/24 from {mistyped} to {acme}.")
+    expect tab.is_visible("Moved 192.0.2.0/24 from {mistyped} to {unjoined_acme}.")
     expect tab.texts(css("td:nth-child(2) .cell"))[0] == "Acme noc@acme.example, not joined"
   })
 }
@@ -132,7 +123,7 @@ test "Escape asks before it discards any field, and another route's dialog start
     tab.press("escape")
     expect tab.count(css("dialog")) == 0
 
-    label = labels[each(0..3)]
+    label = move_labels[each(0..3)]
     tab.click("Move 198.19.0.0/24")
     tab.type(label, "Half done")
     tab.press("escape")

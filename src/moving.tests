@@ -1,59 +1,20 @@
 // Moving a route to another holder, by calling the server as the page would.
-import calls { ExportCall }
-import server/scenarios {
-  Checkpoint, TestClient, anonymous, checkpoint, kill, last_as_reply, start, wait,
-}
+import server/scenarios { TestClient, anonymous, checkpoint, kill, last_as_reply, start }
 import ../share/blocks { block, count_addresses }
-import ./desk { Entry }
-import ./entering { page_of, routes_of, save_list, with_bo }
-import ./handing_over { route }
-import ./helpers { granted, invited, joined, joined_from, revocation }
+import ./desk
+import ./helpers {
+  Sale, after_the_sale, before_the_sale, bos_routes, invited, joined_from, mails, moving, page_of,
+  revocation, route, routes_of, save_list,
+}
 import ./main { play }
 import ./requests
 
 with scenarios
 
-// Bo has `sold` and one more route, and their mail has gone. Cy has an account and no requests.
-pub data Sale { engineer: TestClient, bo: TestClient, cy: TestClient, sold: Entry }
-
-pub fn before_the_sale() -> Sale {
-  ((engineer, bo), cy) = (with_bo(), joined("cy", company: "Cy"))
-  sold = granted(engineer, bo, "198.19.0.0/24")
-  _ = granted(engineer, bo, "203.0.113.0/24")
-  wait(1m)
-  Sale { engineer, bo, cy, sold }
-}
-
-pub const bos_routes: List<Text> = [
-  "198.19.0.0/24 Bo (bo@example.com)",
-  "203.0.113.0/24 Bo (bo@example.com)",
-]
-
-pub const after_the_sale: List<Text> = [
-  "198.19.0.0/24 Cy (cy@example.com)",
-  "203.0.113.0/24 Bo (bo@example.com)",
-]
-
 const entered = "198.19.0.0/24 approved: Entered by our engineer"
-
-// The defaults are the ticket's move.
-pub fn moving(
-  entry: Entry,
-  email: Str = "CY@example.com",
-  name: Str = "Somebody",
-  note: Note = "Sold, as you asked.",
-) -> ExportCall<Customer> {
-  Server.moving.move(entry.customer.id, entry.number, email, name, note)
-}
 
 fn notes_of(customer: TestClient) -> List<Text> {
   customer.send(Server.requests.mine()).map(it => "{it.block.text()} {it.status.name}: {it.note}")
-}
-
-// How many mails Bo has got, how many Cy has, and how many have gone in all.
-pub fn mails(since: Checkpoint) -> List<Int> {
-  wait(1m)
-  ["MAIL bo@example.com", "MAIL cy@example.com", "MAIL"].map(to => since.outgoing_calls(to).size)
 }
 
 test "a move revokes the route with its note and mail, and enters it for the new holder" {

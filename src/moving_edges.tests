@@ -2,13 +2,12 @@
 import tasks
 import server/scenarios { TestClient, checkpoint, kill, start, wait }
 import ./desk { Entry }
-import ./entering { acme, page_of, routes_of, save_list }
-import ./handing_over { route }
 import ./helpers {
-  approval, ask, asked, disabling, granted, joined, joined_from, revocation, signed_in, statuses_of,
+  Sale, after_the_sale, approval, ask, asked, before_the_sale, bos_routes, disabling, granted,
+  joined, joined_from, mails, moving, page_of, revocation, route, routes_of, save_list, signed_in,
+  statuses_of, unjoined_acme,
 }
 import ./main { play }
-import ./moving { Sale, after_the_sale, before_the_sale, bos_routes, mails, moving }
 import ./people
 import ./requests
 import ./samples
@@ -71,7 +70,8 @@ test "a route is moved away from a disabled account, but not to one, or to a dis
     expect routes_of(engineer) == bos_routes
 
     engineer.send(disabling(sold))
-    expect engineer.send(moving(sold, email: "noc@acme.example", name: "Acme")).label() == acme
+    expect engineer.send(moving(sold, email: "noc@acme.example", name: "Acme")).label()
+      == unjoined_acme
   })
 }
 
@@ -104,7 +104,7 @@ test "the new holder is found and named as in a list" {
     save_list(engineer, "192.0.2.0/24, noc@acme.example, Acme")
     engineer.send(Server.people.invite("Di Inc", "Di@example.com", :customer))
     (email, label) = each(
-      ("NOC@Acme.example", acme),
+      ("NOC@Acme.example", unjoined_acme),
       ("di@example.com", "Di Inc (Di@example.com, not joined)"),
       (" c\u{443}@example.com ", "Somebody (c[U+0443]@example.com, not joined)"),
     )
@@ -174,7 +174,7 @@ test "of two moves and a revocation of one route at once, one succeeds, and no r
 
       winners: List<Text> = match succeeded {
         [true, false, false, false] => ["198.19.0.0/24 Cy (cy@example.com)"]
-        [false, true, false, false] => ["198.19.0.0/24 {acme}"]
+        [false, true, false, false] => ["198.19.0.0/24 {unjoined_acme}"]
         [false, false, true, false] => []
         [false, false, true, true] => ["198.19.0.0/25 Eve (eve@example.com)"]
         else => panic("these can't all be the answers")

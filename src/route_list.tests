@@ -1,20 +1,10 @@
 import server/scenarios { anonymous }
 import ../share/blocks { block }
 import ./account
-import ./helpers { signed_in }
+import ./helpers { signed_in, the_list }
 import ./main { play }
 import ./people
 import ./reset
-
-// The ticket's list.
-pub const the_list = """
-  # From the old spreadsheet
-  198.18.0.0/22, noc@acme.example, Acme
-
-  198.18.2.0/24, NOC@Acme.example, ACME Ltd
-  198.19.0.0/24, bo@example.com, Robert, Sons & Co
-  198.18.0.0/22, noc@acme.example, Acme
-  """
 
 fn good(line: Int, text: Str, email: Str, name: UserName) -> Listed {
   Listed { line, block: block(text), email: Text(email), name, mistakes: [] }

@@ -1,5 +1,6 @@
 import ../../share/blocks { Address, Length, around, block }
 
+// The page's tests share this. A helpers.tests would get the server's Entry, and not the page's.
 pub fn entry(name: Str, text: Str) -> Entry {
   Entry {
     customer: Customer { id: name, name, email: "{name}@example.com" },
