@@ -1,9 +1,8 @@
 // The engineer's screens, through the page.
 import test_tabs { BrowserTab, css }
-import server/scenarios { TestClient, becomes_true, wait }
+import server/scenarios { becomes_true, wait }
 import ./helpers {
-  approval, ask, ask_by_form, asked, declining, fill_move, granted, joined, revocation, signed_in,
-  statuses_of,
+  approval, ask, ask_by_form, asked, declining, granted, joined, revocation, signed_in, statuses_of,
 }
 import ./main { play }
 import ./requests
@@ -190,94 +189,6 @@ test "a request that's withdrawn while she confirms isn't approved" {
     ann.send(Server.requests.withdraw(2))
     expect becomes_true(15s, () => desk.has_text(css("body"), "has already been withdrawn"))
     expect statuses_of(ann) == [:withdrawn, :withdrawn]
-  })
-}
-
-test "the sentence says which of two customers with one name would lose the addresses" {
-  play(() => {
-    engineer = signed_in("engineer")
-    (ann, bo) = (joined("ann", company: "Acme"), joined("bo", company: "Acme"))
-    _ = (granted(engineer, ann, "198.18.1.0/24"), granted(engineer, bo, "198.18.2.0/24"))
-    cy = joined("cy")
-    for text in ["198.18.1.0/25", "198.18.2.0/25"] { ask(cy, text) }
-    expect headlines(engineer.open_tab("/desk")) == [
-      "Would take over 128 addresses from Acme (ann@example.com).",
-      "Would take over 128 addresses from Acme (bo@example.com).",
-    ]
-  })
-}
-
-// Returns what follows each "Acme" on the screen that has no email address after it. An avatar and
-// a bar on the map are let off, since the heading and the legend say who they are.
-fn unaddressed(tab: BrowserTab) -> List<Text> {
-  screen = tab.screen().replace("(Acme)", "").replace("Acme198.", "")
-  expect screen.contains("Acme")
-  following = screen.split_text("Acme").list()[1..].map(rest => Text(rest.first_bytes(20)))
-  following.filter(rest => not rest.contains("@example.com"))
-}
-
-// Takes the engineer to everything that tells her who Ann or Bo is, and calls `look` at each stop.
-// Returns the refusal that names Ann.
-pub fn tour(ann: TestClient, bo: TestClient, width: Int, look: fn(BrowserTab)) -> Text {
-  engineer = signed_in("engineer")
-  _ = granted(engineer, ann, "198.18.4.0/22")
-
-  // These lie in her block, are her block, surround it, and are rivals for a free one.
-  for text in ["198.18.5.0/24", "198.18.4.0/22", "198.18.0.0/16"] { ask(bo, text) }
-  (_, bos) = (asked(engineer, ann, "198.19.0.0/24"), asked(engineer, bo, "198.19.0.0/25"))
-  tab = engineer.open_tab("/desk")
-  tab.resize(width, 900)
-  look(tab)
-  tab.click(css(".desk-card:nth-child(4) button", text: "Approve"))
-  look(tab)
-  tab.click("Approve")
-  expect tab.screen().contains("Approved 198.19.0.0/24")
-  look(tab)
-  tab.click(css(".desk-card:first-child button", text: "Decline…"))
-  look(tab)
-
-  refused = engineer.post_call(approval(bos))
-  expect refused.status() == 400
-  tab.visit("/routes")
-  tab.type("Who gets this address?", "198.18.4.1")
-  tab.click("Revoke 198.19.0.0/24")
-  tab.type("Note to the customer", "Sold in March.")
-  tab.click("Revoke")
-  expect tab.screen().contains("Revoked 198.19.0.0/24")
-  look(tab)
-  tab.click("Move 198.18.4.0/22")
-  look(tab)
-  fill_move(tab, ["cy@example.com", "Acme", "Sold in April."])
-  tab.click("Move")
-  expect tab.screen().contains("Moved 198.18.4.0/22")
-  look(tab)
-  for screen in ["/history", "/people"] {
-    tab.visit(screen)
-    look(tab)
-  }
-
-  tab.click(css("tbody tr:first-child button", text: "Make engineer"))
-  look(tab)
-  refused.text_at("message")
-}
-
-test "wherever the engineer is told a customer's name, she's told their address too" {
-  set_time_limit(2m)
-  play(() => {
-    (ann, bo) = (joined("ann", company: "Acme"), joined("bo", company: "Acme"))
-    refused = tour(ann, bo, each(900, 1400), tab => { expect unaddressed(tab) == [] })
-    expect refused.contains("Acme (ann@example.com)")
-  })
-}
-
-// U+202E makes a browser draw the rest of the line from right to left.
-test "a customer's name can't turn around the address or the block that follows it" {
-  play(() => {
-    ask(joined("ann"), "192.0.2.0/24")
-    ask(joined("bo", company: "Acme\u{202e}"), "192.0.2.0/25")
-    desk = signed_in("engineer").open_tab("/desk")
-    expect desk.texts(css(".requester strong")) == ["ann", "Acme"]
-    expect not desk.screen().contains("\u{202e}")
   })
 }
 

@@ -1,4 +1,5 @@
-// One mailbox is one customer, wherever and however its address is typed.
+// Which email addresses are taken, and that one mailbox is one customer, wherever and however its
+// address is typed.
 import smtp
 import tasks
 import test_tabs { BrowserTab, css, open_tab }
@@ -13,6 +14,7 @@ import ./helpers {
 import ./main { play }
 import ./people
 import ./reset
+import ./route_list { read_list }
 
 with scenarios, test_tabs
 
@@ -36,6 +38,113 @@ fn cards_on_signing_in(email: Str) -> List<Text> {
   sign_in_by_form(tab, email)
   cards(tab)
 }
+
+// ## Which addresses are taken
+
+test "a list takes just the email addresses that joining, inviting and resetting do" {
+  play(() => {
+    engineer = signed_in("engineer")
+    for email in [
+      "a@b.c",
+      "a@b",
+      "a..b@ex.com",
+      "a@-ex.com",
+      "a@ex_x.com",
+      "a@1.2.3.4",
+      "\"a\"@ex.com",
+      "a@ex.com.",
+      "a/b@ex.com",
+      "a%b@ex.com",
+      "a!b@ex.com",
+      "a+b@ex.com",
+      "o'b@ex.com",
+      "a b@ex.com",
+      "a@b@ex.com",
+      "a@bücher.example",
+      "é@ex.com",
+      "a@\u{2603}.example",
+      "a@\u{ff45}x.com",
+      "a@{"é".repeat(31)}.{"ü".repeat(31)}.com",
+      " c@ex.com\u{a0}",
+      "a\u{200b}@ex.com",
+      "a@ex\u{3002}x.com",
+      "a\u{ff20}b@ex.com",
+      "<a@ex.com>",
+      "a[U+0435]@ex.com",
+      "{"a".repeat(64)}@ex.com",
+      "{"a".repeat(65)}@ex.com",
+      "a@{"x".repeat(64)}.com",
+    ] {
+      replies = [
+        anonymous().post_call(Server.account.join("Cy", email, "a-password", none)),
+        anonymous().post_call(Server.reset.send_link(email)),
+        engineer.post_call(Server.people.invite("Cy", email, :customer)),
+      ]
+
+      is_taken = read_list("192.0.2.0/24, {email}, Cy")[0].mistakes.is_empty()
+      expect (email, replies.map(reply => reply.status() == 200))
+        == (email, List.filled(3, is_taken))
+    }
+  })
+}
+
+test "an address that's a problem in a list can't be invited" {
+  play(() => {
+    engineer = signed_in("engineer")
+    refusal = "“pat%ops@example.com” isn't a valid email address."
+    expect outcomes(engineer, "192.0.2.0/24, pat%ops@example.com, Pat") == ["1: {refusal}"]
+    office = people_screen(engineer)
+    invite_by_form(office, "Pat", "pat%ops@example.com")
+    expect office.has_text(css("form"), refusal)
+    expect engineer.send(Server.people.list()).size == 1
+  })
+}
+
+test "every field for an email address keeps what's typed, and lets it be sent" {
+  play(() => {
+    engineer = signed_in("engineer")
+    save_list(engineer, "192.0.2.0/24, cy@example.com, Cy")
+    (client, screen, button) = each(
+      (anonymous(), "/", ""),
+      (anonymous(), "/", "Create an account"),
+      (anonymous(), "/forgot-password", ""),
+      (engineer, "/people", ""),
+      (engineer, "/routes", "Move 192.0.2.0/24"),
+    )
+    (tab, field) = (in_chromium(client.open_tab(screen)), css("[name=email]"))
+    if not button.is_empty() { tab.click(button) }
+    for typed in ["noc@Straße.example", "josé@example.com", "24@ας.שלום"] {
+      tab.type(field, typed)
+      expect tab.value(field) == typed and tab.count(css("[name=email]:invalid")) == 0
+    }
+  })
+}
+
+test "José joins, has his route, and can reset his password" {
+  play(() => {
+    jose = "josé@example.com"
+    save_list(signed_in("engineer"), "198.19.5.0/24, {jose}, Jose")
+    his = new_browser("José's")
+    join_by_form(his, jose, "Jose", mailed_to: jose)
+    expect cards(his) == ["198.19.5.0/24 Approved"]
+
+    (tab, since) = (open_tab("/forgot-password"), checkpoint())
+    tab.type("Email", jose)
+    tab.click("Send a link")
+    follow_link(code_sent_to(jose, since))
+    expect cards_on_signing_in(jose) == ["198.19.5.0/24 Approved"]
+  })
+}
+
+test "nobody can take another's spelling as their own address" {
+  play(() => {
+    spelled = each("n[U+043E]c@acme.example", "noc@acm[U+0435].example")
+    expect anonymous().send(Server.account.join("Acme", spelled, "a-password", none)) fails _
+    expect signed_in("engineer").send(Server.people.invite("Acme", spelled, :customer)) fails _
+  })
+}
+
+// ## Which of them are one customer
 
 test "a holder whose domain is outside ASCII gets their route, and signs in by either spelling" {
   set_time_limit(2m)
@@ -93,51 +202,11 @@ test "an invitation goes to straße.example, and strasse.example gets nothing" {
   })
 }
 
-test "José joins, has his route, and can reset his password" {
+test "an address that only folds into a holder's gets none of their routes" {
   play(() => {
-    jose = "josé@example.com"
-    save_list(signed_in("engineer"), "198.19.5.0/24, {jose}, Jose")
-    his = new_browser("José's")
-    join_by_form(his, jose, "Jose", mailed_to: jose)
-    expect cards(his) == ["198.19.5.0/24 Approved"]
-
-    (tab, since) = (open_tab("/forgot-password"), checkpoint())
-    tab.type("Email", jose)
-    tab.click("Send a link")
-    follow_link(code_sent_to(jose, since))
-    expect cards_on_signing_in(jose) == ["198.19.5.0/24 Approved"]
-  })
-}
-
-test "an address that's a problem in a list can't be invited" {
-  play(() => {
-    engineer = signed_in("engineer")
-    refusal = "“pat%ops@example.com” isn't a valid email address."
-    expect outcomes(engineer, "192.0.2.0/24, pat%ops@example.com, Pat") == ["1: {refusal}"]
-    office = people_screen(engineer)
-    invite_by_form(office, "Pat", "pat%ops@example.com")
-    expect office.has_text(css("form"), refusal)
-    expect engineer.send(Server.people.list()).size == 1
-  })
-}
-
-test "every field for an email address keeps what's typed, and lets it be sent" {
-  play(() => {
-    engineer = signed_in("engineer")
-    save_list(engineer, "192.0.2.0/24, cy@example.com, Cy")
-    (client, screen, button) = each(
-      (anonymous(), "/", ""),
-      (anonymous(), "/", "Create an account"),
-      (anonymous(), "/forgot-password", ""),
-      (engineer, "/people", ""),
-      (engineer, "/routes", "Move 192.0.2.0/24"),
-    )
-    (tab, field) = (in_chromium(client.open_tab(screen)), css("[name=email]"))
-    if not button.is_empty() { tab.click(button) }
-    for typed in ["noc@Straße.example", "josé@example.com", "24@ας.שלום"] {
-      tab.type(field, typed)
-      expect tab.value(field) == typed and tab.count(css("[name=email]:invalid")) == 0
-    }
+    save_list(signed_in("engineer"), "192.0.2.0/24, sales@bu\u{308}cher.example, Buch")
+    expect page_of(joined_from("\u{17f}ales@bücher.example", company: "Buch")) == []
+    expect page_of(joined_from("Sales@bücher.example", company: "Buch")).size == 1
   })
 }
 
@@ -220,6 +289,20 @@ test "two addresses are one customer everywhere just when their mail goes to one
   })
 }
 
+test "if both spellings join at once, there's one account" {
+  play(() => {
+    since = checkpoint()
+    _ = post_join(buch, "Buch", none)
+    code = code_sent_to(buch, since)
+    simulate(only: [], () => {
+      _ = tasks.map_index(2, i => post_join([buch, buch_in_ascii][i], "Buch", code))
+      expect signed_in("engineer").send(Server.people.list()).size == 2
+    })
+  })
+}
+
+// ## An account that ADMIN_EMAIL adds
+
 // The library names this account as the setting spells it, as earlier releases named any.
 test "an account whose name has its domain outside ASCII is found by either spelling" {
   play(() => {
@@ -255,17 +338,5 @@ test "an account that ADMIN_EMAIL made can sign in, even if a list wouldn't take
   play(() => {
     start(["ADMIN_EMAIL=pat%ops@example.com"])
     expect signed_in_from("pat%ops@example.com").send(Server.account.me()).role is :engineer
-  })
-}
-
-test "if both spellings join at once, there's one account" {
-  play(() => {
-    since = checkpoint()
-    _ = post_join(buch, "Buch", none)
-    code = code_sent_to(buch, since)
-    simulate(only: [], () => {
-      _ = tasks.map_index(2, i => post_join([buch, buch_in_ascii][i], "Buch", code))
-      expect signed_in("engineer").send(Server.people.list()).size == 2
-    })
   })
 }

@@ -4,7 +4,7 @@ import server/scenarios { checkpoint, wait }
 import ../share/statuses { Status }
 import ./helpers {
   Provider, approval, ask, asked, declining, disabling, granted, joined, joined_from, revocation,
-  statuses_of, with_acme_and_bo,
+  save_list, signed_in, statuses_of, with_acme_and_bo,
 }
 import ./main { play }
 import ./requests
@@ -151,5 +151,18 @@ test "an address is named once, however many requests it has" {
     ask(acme, "198.19.0.0/24")
     expect engineer.send(declining(bos, note: "noc@acme.example")) fails e
       and e.message.ends_with("Leave out noc@acme.example.")
+  })
+}
+
+test "a dialog says that a holder will read the note only if they've joined" {
+  play(() => {
+    engineer = signed_in("engineer")
+    save_list(engineer, "192.0.2.0/24, noc@acme.example, Acme")
+    has_joined = each(true, false)
+    if has_joined { _ = joined_from("noc@acme.example", company: "Acme") }
+    office = engineer.open_tab("/routes")
+    office.click("{each("Move", "Revoke")} 192.0.2.0/24")
+    expect office.has_text(css("dialog"), "will read") == has_joined
+    expect office.has_text(css("dialog"), "only kept in your History") == not has_joined
   })
 }

@@ -1,10 +1,5 @@
-import server/scenarios { anonymous }
 import ../share/blocks { block }
-import ./account
-import ./helpers { signed_in, the_list }
-import ./main { play }
-import ./people
-import ./reset
+import ./helpers { the_list }
 
 fn good(line: Int, text: Str, email: Str, name: UserName) -> Listed {
   Listed { line, block: block(text), email: Text(email), name, mistakes: [] }
@@ -93,52 +88,4 @@ test "a list can have 2,000 routes, however many lines are ignored" {
   longest = "192.0.2.0/24, cy@example.com, Cy\n# note\n\n".repeat(2_000)
   expect read_list(longest).size == 2_000
   expect read_list("{longest}x") fails e and e.message.contains("too long")
-}
-
-test "a list takes just the email addresses that joining, inviting and resetting do"
-    with scenarios {
-  play(() => {
-    engineer = signed_in("engineer")
-    for email in [
-      "a@b.c",
-      "a@b",
-      "a..b@ex.com",
-      "a@-ex.com",
-      "a@ex_x.com",
-      "a@1.2.3.4",
-      "\"a\"@ex.com",
-      "a@ex.com.",
-      "a/b@ex.com",
-      "a%b@ex.com",
-      "a!b@ex.com",
-      "a+b@ex.com",
-      "o'b@ex.com",
-      "a b@ex.com",
-      "a@b@ex.com",
-      "a@bücher.example",
-      "é@ex.com",
-      "a@\u{2603}.example",
-      "a@\u{ff45}x.com",
-      "a@{"é".repeat(31)}.{"ü".repeat(31)}.com",
-      " c@ex.com\u{a0}",
-      "a\u{200b}@ex.com",
-      "a@ex\u{3002}x.com",
-      "a\u{ff20}b@ex.com",
-      "<a@ex.com>",
-      "a[U+0435]@ex.com",
-      "{"a".repeat(64)}@ex.com",
-      "{"a".repeat(65)}@ex.com",
-      "a@{"x".repeat(64)}.com",
-    ] {
-      replies = [
-        anonymous().post_call(Server.account.join("Cy", email, "a-password", none)),
-        anonymous().post_call(Server.reset.send_link(email)),
-        engineer.post_call(Server.people.invite("Cy", email, :customer)),
-      ]
-
-      is_taken = mistakes_in("192.0.2.0/24, {email}, Cy") == ""
-      expect (email, replies.map(reply => reply.status() == 200))
-        == (email, List.filled(3, is_taken))
-    }
-  })
 }
