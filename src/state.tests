@@ -15,74 +15,120 @@ fn request(text: Str, status: Status = :waiting) -> Request {
   }
 }
 
+fn entry(text: Str, email: Str) -> Request {
+  Request { ..request(text, :approved), reason: entered_reason, email, is_entered: true }
+}
+
 fn put(edit current: State, customer_id: Str, number: Int, row: Request) {
   current.requests.put((customer_id, number), Private(customer_id, row))
 }
 
-const engineer_rank = Role.engineer.rank()
+// What's saved before a change, who makes that change, and Ann's id.
+type Setting { before: State, tx: saved_state.Tx, ann: Text }
 
-// Returns whether the rules let `user_id` make this edit. Cy has an approved block, and both Cy and
-// Di are waiting for a part of it. Ann is waiting for one that's free.
-fn is_allowed(user_id: Str, role: Int = 0, make_edit: fn(edit State)) -> Bool {
+// The first rule that this edit breaks, if any.
+fn Setting.broken_by(self, make_edit: fn(edit State)) -> Text? {
+  var after = copy @before, tx = copy @tx
+  make_edit(edit after)
+  saved_state.run_rules(@before, after, edit tx)
+  tx.broken_rule.map(rule => Text(rule.text()))
+}
+
+fn Setting.broken_by_putting(self, customer_id: Str, number: Int, row: Request) -> Text? {
+  @broken_by(current => put(edit current, customer_id, number, row))
+}
+
+// Nobody has an account, so no rule about accounts hides a later one. Cy has an approved block, and
+// both Cy and Di are waiting for a part of it. Ann is waiting for one that's free.
+fn as_caller(user_id: Str, role: Role = :customer) -> Setting {
   var before = State {}
   put(edit before, "ann", 1, request("192.0.2.0/24"))
   put(edit before, "cy", 1, request("198.18.0.0/22", :approved))
   put(edit before, "cy", 2, request("198.18.1.0/24"))
   put(edit before, "di", 1, request("198.18.2.0/24"))
-  var after = copy before, tx = saved_state.fake_tx(user_id, Moment.epoch(), role)
-  make_edit(edit after)
-  saved_state.run_rules(before, after, edit tx)
-  tx.broken_rule is none  // It's an Error, whose text() is the rule's message, or else its name.
+  Setting { before, tx: saved_state.fake_tx(user_id, Moment.epoch(), role.rank()), ann: "ann" }
 }
 
+fn as_engineer() -> Setting { as_caller("eve", :engineer) }
+
+// Ann has an account and a request. The change is made by her, or else by the engineer.
+fn with_account(is_by_ann: Bool) -> Setting {
+  role: Role = if is_by_ann { :customer } else { :engineer }
+  var before = State {}, tx = saved_state.fake_tx("eve", Moment.epoch(), role.rank())
+  ann = members.add_account(edit tx, "someone@example.com", members.no_password(), database)
+  if is_by_ann { saved_state.act_as(edit tx, ann.id) }
+  put(edit before, ann.id, 1, request("192.0.2.0/24"))
+  Setting { before, tx, ann: ann.id }
+}
+
+// Ann has just joined, and makes the change. A route was entered for `email`.
+fn on_joining(email: Str) -> Setting {
+  var before = State {}, tx = saved_state.fake_tx("eve", Moment.epoch(), 0)
+  password = with saved_state.Store = database.open_in("data", store_options) {
+    members.hash_password("a-password", database)
+  }
+
+  ann = members.add_account(edit tx, "someone@example.com", password, database)
+  members.confirm_address(edit tx, ann.id, ann.name, members.allowed_by_app(), database)
+  saved_state.act_as(edit tx, ann.id)
+  put(edit before, unjoined_id(email), 1, entry("203.0.113.0/24", email))
+  Setting { before, tx, ann: ann.id }
+}
+
+const own_name_rule = "nobody sends a request in another customer's name"
+const as_sent_rule = "a request is never changed or removed once it's sent"
+const status_rule = "a status only moves on, and only by the right person"
+const overlap_rule = "no address is approved for two different customers"
+
+const entering_rule =
+  "only the engineer enters a route, once, and for whoever has its email address"
+
 test "only the engineer can set someone else's name" {
-  expect is_allowed("ann", current => current.names.put("ann", "Ann"))
-  expect not is_allowed("bo", current => current.names.put("ann", "Ann"))
-  expect is_allowed("eve", engineer_rank, current => current.names.put("ann", "Ann"))
-  expect not is_allowed("", current => current.names.put(unjoined_id("cy@example.com"), "Cy"))
+  rule = "only the engineer can set someone else's name"
+  expect as_caller("ann").broken_by(current => current.names.put("ann", "Ann")) is none
+  expect as_caller("bo").broken_by(current => current.names.put("ann", "Ann")) == rule
+  expect as_engineer().broken_by(current => current.names.put("ann", "Ann")) is none
+  cy = unjoined_id("cy@example.com")
+  expect as_caller("").broken_by(current => current.names.put(cy, "Cy")) == rule
 }
 
 test "nobody sends a request in another customer's name" {
-  expect is_allowed("ann", current => put(edit current, "ann", 2, request("192.0.2.0/25")))
-  expect not is_allowed("bo", current => put(edit current, "ann", 2, request("192.0.2.0/25")))
+  expect as_caller("ann").broken_by_putting("ann", 2, request("192.0.2.0/25")) is none
+  expect as_caller("bo").broken_by_putting("ann", 2, request("192.0.2.0/25")) == own_name_rule
 }
 
 test "a request is never changed or removed once it's sent" {
-  moved = request("198.51.100.0/24", :withdrawn)
-  expect not is_allowed("ann", current => put(edit current, "ann", 1, moved))
-  expect not is_allowed("ann", current => current.requests.remove(("ann", 1)))
+  changed = request("198.51.100.0/24", :withdrawn)
+  expect as_caller("ann").broken_by_putting("ann", 1, changed) == as_sent_rule
+  expect as_caller("ann").broken_by(current => current.requests.remove(("ann", 1))) == as_sent_rule
 }
 
 test "only its customer can withdraw a request" {
   withdrawn = request("192.0.2.0/24", :withdrawn)
-  expect is_allowed("ann", current => put(edit current, "ann", 1, withdrawn))
-  expect not is_allowed(
-    "bo",
-    each(0, engineer_rank),
-    current => put(edit current, "ann", 1, withdrawn),
-  )
+  expect as_caller("ann").broken_by_putting("ann", 1, withdrawn) is none
+  expect as_caller("bo", each(Role.all)).broken_by_putting("ann", 1, withdrawn) == status_rule
 }
 
 test "only the engineer decides" {
   decided = request("192.0.2.0/24", each(:approved, :declined))
-  expect is_allowed("eve", engineer_rank, current => put(edit current, "ann", 1, decided))
-  expect not is_allowed(each("ann", "bo"), current => put(edit current, "ann", 1, decided))
-  expect not is_allowed("ann", current => put(edit current, "ann", 2, decided))
+  expect as_engineer().broken_by_putting("ann", 1, decided) is none
+  expect as_caller(each("ann", "bo")).broken_by_putting("ann", 1, decided) == status_rule
+  expect as_caller("ann").broken_by_putting("ann", 2, decided) == status_rule
 }
 
 test "all that can happen to an approval is that the engineer revokes it" {
   for status in Status.all.filter(it => it != :approved) {
     changed = request("198.18.0.0/22", status)
-    expect is_allowed("eve", engineer_rank, current => put(edit current, "cy", 1, changed))
-      == (status is :revoked)
-    expect not is_allowed("cy", current => put(edit current, "cy", 1, changed))
+    expect as_engineer().broken_by_putting("cy", 1, changed)
+      == if status is :revoked { none } else { status_rule }
+    expect as_caller("cy").broken_by_putting("cy", 1, changed) == status_rule
   }
 }
 
 test "no address is approved for two different customers" {
   (cys, dis) = (request("198.18.1.0/24", :approved), request("198.18.2.0/24", :approved))
-  expect is_allowed("eve", engineer_rank, current => put(edit current, "cy", 2, cys))
-  expect not is_allowed("eve", engineer_rank, current => put(edit current, "di", 1, dis))
+  expect as_engineer().broken_by_putting("cy", 2, cys) is none
+  expect as_engineer().broken_by_putting("di", 1, dis) == overlap_rule
 }
 
 test "the index finds a block in the way just when a look at every block would" (
@@ -108,116 +154,76 @@ fn crowded(drawn: (u8, u8)) -> Block {
 
 test "only the engineer adds a sample, and it can't overlap a real block" {
   (free, taken) = (request("203.0.113.0/24", :approved), request("198.18.0.0/24", :approved))
-  expect is_allowed("eve", engineer_rank, current => put(edit current, "sample-radio", 1, free))
-  expect not is_allowed(
-    "bo",
-    current => put(edit current, "sample-radio", 1, request("203.0.113.0/24")),
-  )
-  expect not is_allowed(
-    "eve",
-    engineer_rank,
-    current => put(edit current, "sample-radio", 1, taken),
-  )
+  expect as_engineer().broken_by_putting("sample-radio", 1, free) is none
+  expect as_caller("bo").broken_by_putting("sample-radio", 1, request("203.0.113.0/24"))
+    == own_name_rule
+  expect as_engineer().broken_by_putting("sample-radio", 1, taken) == overlap_rule
 }
 
 test "not even the engineer can add or remove a real customer's request" {
-  expect not is_allowed(
-    "eve",
-    engineer_rank,
-    current => put(edit current, "ann", 2, request("203.0.113.0/24")),
-  )
-  expect not is_allowed("eve", engineer_rank, current => current.requests.remove(("ann", 1)))
-}
-
-// Returns the rule that this edit breaks. Ann has an account and a request, and the edit is given
-// her id. It's made by her, or else by the engineer.
-fn broken_rule(is_by_ann: Bool, make_edit: fn(edit State, Str)) -> Text? {
-  var tx = saved_state.fake_tx("eve", Moment.epoch(), if is_by_ann { 0 } else { engineer_rank })
-  ann = members.add_account(edit tx, "someone@example.com", members.no_password(), database)
-  if is_by_ann { saved_state.act_as(edit tx, ann.id) }
-  var before = State {}
-  put(edit before, ann.id, 1, request("192.0.2.0/24"))
-  var after = copy before
-  make_edit(edit after, ann.id)
-  saved_state.run_rules(before, after, edit tx)
-  tx.broken_rule.map(rule => Text(rule.text()))
+  expect as_engineer().broken_by_putting("ann", 2, request("203.0.113.0/24")) == own_name_rule
+  expect as_engineer().broken_by(current => current.requests.remove(("ann", 1))) == as_sent_rule
 }
 
 test "a request has the email address of its customer's account" {
-  own = request("203.0.113.0/24")
-  misaddressed = Request { ..own, email: "someone.else@example.com" }
-  expect broken_rule(is_by_ann: true, (current, ann) => put(edit current, ann, 2, own)) is none
-  expect broken_rule(is_by_ann: true, (current, ann) => put(edit current, ann, 2, misaddressed))
+  (hers, own) = (with_account(is_by_ann: true), request("203.0.113.0/24"))
+  expect hers.broken_by_putting(hers.ann, 2, own) is none
+  expect hers.broken_by_putting(hers.ann, 2, Request { ..own, email: "someone.else@example.com" })
     == "a request has the email address of its customer's account"
 }
 
 // The rule that's named comes before those that go by the samples' ids.
 test "whatever its id, the engineer can't add to an account's requests or remove one" {
   rule = "only its owner adds to an account's requests, and none is removed"
-  added = request("203.0.113.0/24")
-  expect broken_rule(is_by_ann: false, (current, ann) => put(edit current, ann, 2, added)) == rule
-  expect broken_rule(each(true, false), (current, ann) => current.requests.remove((ann, 1))) == rule
+  (engineers, anyones) = (with_account(is_by_ann: false), with_account(each(true, false)))
+  expect engineers.broken_by_putting(engineers.ann, 2, request("203.0.113.0/24")) == rule
+  expect anyones.broken_by(current => current.requests.remove((anyones.ann, 1))) == rule
 }
 
 test "nothing reaches an account that has already ended" {
+  hers = with_account(is_by_ann: true)
   ended = request("203.0.113.0/24", each(:revoked, :declined, :withdrawn))
-  expect broken_rule(is_by_ann: true, (current, ann) => put(edit current, ann, 2, ended))
+  expect hers.broken_by_putting(hers.ann, 2, ended)
     == "nothing reaches an account that has already ended"
 }
 
 test "no request is approved while its account is disabled" {
-  var tx = saved_state.fake_tx("eve", Moment.epoch(), engineer_rank)
-  ann = members.add_account(edit tx, "someone@example.com", members.no_password(), database)
-  members.disable(edit tx, ann.id, members.allowed_by_app(), database)
-  var before = State {}
-  put(edit before, ann.id, 1, request("192.0.2.0/24"))
-  put(edit before, ann.id, 2, request("198.18.0.0/24", :approved))
-  var after = copy before
-  status: Status = each(:approved, :declined)
-  put(edit after, ann.id, 1, request("192.0.2.0/24", status))
-  saved_state.run_rules(before, after, edit tx)
-  expect tx.broken_rule.map(rule => Text(rule.text()))
-    == if status is :approved {
-      "no request is approved while its account is disabled"
-    } else {
-      none
-    }
+  var setting = with_account(is_by_ann: false)
+  ann = copy setting.ann
+  members.disable(edit setting.tx, ann, members.allowed_by_app(), database)
+  put(edit setting.before, ann, 2, request("198.18.0.0/24", :approved))
+  expect setting.broken_by_putting(ann, 1, request("192.0.2.0/24", :approved))
+    == "no request is approved while its account is disabled"
+  expect setting.broken_by_putting(ann, 1, request("192.0.2.0/24", :declined)) is none
 }
 
 test "no new note has another customer's approved block or email address" {
+  rule = "no new note has another customer's approved block or email address"
   for (note, is_discreet) in [
     ("198.18.0.0/22 is taken", false),
     ("Ask someone@example.com", false),
     ("198.18.1.0/24 is only asked for", true),
   ] {
     declined = Request { ..request("198.18.2.0/24", :declined), note }
-    expect is_allowed("eve", engineer_rank, current => put(edit current, "di", 1, declined))
-      == is_discreet
+    expect as_engineer().broken_by_putting("di", 1, declined)
+      == if is_discreet { none } else { rule }
   }
 }
 
-fn entry(text: Str, email: Str) -> Request {
-  Request { ..request(text, :approved), reason: entered_reason, email, is_entered: true }
-}
-
-const entering_rule =
-  "only the engineer enters a route, once, and for whoever has its email address"
-
 test "only the engineer enters a route, and it's approved and under its email address" {
   (acme, route) = (unjoined_id("noc@acme.example"), entry("203.0.113.0/24", "NOC@acme.example"))
-  expect broken_rule(is_by_ann: false, (current, _) => put(edit current, acme, 1, route)) is none
-  expect broken_rule(is_by_ann: true, (current, _) => put(edit current, acme, 1, route))
-    == entering_rule
+  engineers = with_account(is_by_ann: false)
+  expect engineers.broken_by_putting(acme, 1, route) is none
+  expect with_account(is_by_ann: true).broken_by_putting(acme, 1, route) == entering_rule
   for unfair in [
     Request { ..route, status: :waiting },
     Request { ..route, reason: "They asked for it" },
     Request { ..route, email: "noc@acm\u{435}.example" },
   ] {
-    expect broken_rule(is_by_ann: false, (current, _) => put(edit current, acme, 1, unfair))
-      == entering_rule
+    expect engineers.broken_by_putting(acme, 1, unfair) == entering_rule
   }
 
-  doubled = broken_rule(is_by_ann: false, (current, _) => {
+  doubled = engineers.broken_by(current => {
     for number in 1..=2 { put(edit current, acme, number, route) }
   })
 
@@ -225,54 +231,38 @@ test "only the engineer enters a route, and it's approved and under its email ad
 }
 
 test "a customer can't pass their request off as entered" {
+  hers = with_account(is_by_ann: true)
   passed_off = Request {
     ..entry("203.0.113.0/24", "someone@example.com"),
     status: each(:waiting, :approved),
   }
 
-  expect broken_rule(is_by_ann: true, (current, ann) => put(edit current, ann, 2, passed_off))
-    == entering_rule
+  expect hers.broken_by_putting(hers.ann, 2, passed_off) == entering_rule
 }
 
-// Returns the rule that's broken when Ann, who has just joined, makes this edit. It's given her id,
-// and a route that was entered for `email`, which it has been taken from.
-fn broken_by_moving(email: Str, make_edit: fn(edit State, Str, Request)) -> Text? {
-  var tx = saved_state.fake_tx("eve", Moment.epoch(), 0)
-  password = with saved_state.Store = database.open_in("data", store_options) {
-    members.hash_password("a-password", database)
-  }
-
-  ann = members.add_account(edit tx, "someone@example.com", password, database)
-  members.confirm_address(edit tx, ann.id, ann.name, members.allowed_by_app(), database)
-  saved_state.act_as(edit tx, ann.id)
-  var before = State {}
-  put(edit before, unjoined_id(email), 1, entry("203.0.113.0/24", email))
-  var after = copy before
-  after.requests.remove((unjoined_id(email), 1))
-  make_edit(edit after, ann.id, entry("203.0.113.0/24", ann.name))
-  saved_state.run_rules(before, after, edit tx)
-  tx.broken_rule.map(rule => Text(rule.text()))
-}
-
-test "an entered route only moves as it is, once, and to the account that has its address"
+// Each case takes the route from the address that it was entered for, and adds some rows.
+test "an entered route is only handed over as it is, once, and to the account that has its address"
     with scenarios {
-  hers = "SomeOne@example.com"
-  expect broken_by_moving(hers, (current, ann, route) => put(edit current, ann, 1, route)) is none
-  expect broken_by_moving(
-    "other@example.com",
-    (current, ann, route) => put(edit current, ann, 1, route),
-  ) == entering_rule
-  expect broken_by_moving(hers, (current, _, route) => {
-    put(edit current, unjoined_id("other@example.com"), 1, route)
-  }) == entering_rule
+  (hers, others) = ("SomeOne@example.com", "other@example.com")
+  route = entry("203.0.113.0/24", "someone@example.com")
+  wider = Request { ..route, block: block("203.0.112.0/23") }
+  cases: List<(Text, Bool, List<Request>, Text?)> = [
+    (hers, true, [route], none),
+    (others, true, [route], entering_rule),
+    (hers, false, [route], entering_rule),
+    (hers, true, [], as_sent_rule),
+    (hers, true, [wider], entering_rule),
+    (hers, true, [route, route], entering_rule),
+  ]
 
-  expect broken_by_moving(hers, (_, _, _) => {})
-    == "a request is never changed or removed once it's sent"
-  expect broken_by_moving(hers, (current, ann, route) => {
-    put(edit current, ann, 1, Request { ..route, block: block("203.0.112.0/23") })
-  }) == entering_rule
+  for (entered_for, goes_to_ann, added, rule) in cases {
+    setting = on_joining(entered_for)
+    id = if goes_to_ann { setting.ann } else { unjoined_id(others) }
+    broken = setting.broken_by(current => {
+      current.requests.remove((unjoined_id(entered_for), 1))
+      for at, row in added { put(edit current, id, at + 1, row) }
+    })
 
-  expect broken_by_moving(hers, (current, ann, route) => {
-    for number in 1..=2 { put(edit current, ann, number, route) }
-  }) == entering_rule
+    expect broken == rule
+  }
 }
