@@ -2,7 +2,8 @@
 import test_tabs { BrowserTab, css }
 import server/scenarios { becomes_true, wait }
 import ./helpers {
-  approval, ask, ask_by_form, asked, declining, granted, joined, revocation, signed_in, statuses_of,
+  approval, ask, ask_by_form, asked, declining, granted, joined, revocation, save_list, signed_in,
+  statuses_of, unjoined_acme, with_bo,
 }
 import ./main { play }
 import ./requests
@@ -65,6 +66,21 @@ test "a subdivision is drawn in the lane below its block, and on top of a wider 
     expect desk.count(css(".held")) == 2
     expect desk.attribute(css(".more-specific"), "style")
       == "grid-row-start: 2; margin-left: 33.333%; width: 16.667%;"
+  })
+}
+
+test "a request that surrounds many of one holder's routes has one sentence, and a short legend" {
+  play(() => {
+    (engineer, bo) = with_bo()
+    theirs = List.filled_by(8, third => Text("198.19.{third}.0/24"))
+    save_list(engineer, theirs.map(text => "{text}, noc@acme.example, Acme").join("\n"))
+    ask(bo, "198.19.0.0/21")
+    desk = engineer.open_tab("/desk")
+    expect desk.texts(css(".totals dd")) == ["1", "1", "8", "2,048"]
+    expect headlines(desk) == ["Overlaps 2,048 addresses held by {unjoined_acme}."]
+    expect desk.texts(css(".legend .cidr")) == theirs[..6]
+    expect desk.texts(css(".legend li"))[6..] == ["and 2 more"]
+    expect not desk.is_visible("Load sample customers")
   })
 }
 

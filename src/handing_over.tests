@@ -82,6 +82,23 @@ test "a withdrawn invitation loses no route, and an accepted one brings those in
   })
 }
 
+test "a disabled invitation's link hands nothing over, even once it's enabled, but a new one does" {
+  play(() => {
+    engineer = signed_in("engineer")
+    save_list(engineer, "192.0.2.0/24, noc@acme.example, Acme")
+    old_link = invite(engineer, "Acme Inc", "noc@acme.example")
+    for is_disabled in [true, false] {
+      engineer.send(Server.people.set_disabled(id_of(engineer, "noc@acme.example"), is_disabled))
+      expect follow_link(old_link) fails e
+        and e.message == "This link has been used or has expired."
+      expect routes_of(engineer) == ["192.0.2.0/24 {unjoined_acme}"]
+    }
+
+    follow_link(invite(engineer, "Acme Inc", "noc@acme.example"))
+    expect routes_of(engineer) == ["192.0.2.0/24 Acme Inc (noc@acme.example)"]
+  })
+}
+
 test "resetting a password later changes no route" {
   play(() => {
     (engineer, _) = with_bo()
@@ -209,6 +226,21 @@ test "a note that History keeps doesn't stop its holder joining, even once it na
     holder = joined_from("noc@acme.example", company: "Acme")
     expect holder.send(Server.requests.mine()).map(it => it.note) == [""]
     expect revocations(engineer) == ["198.18.2.0/24 {unjoined_acme}: Try 192.0.2.0/24."]
+  })
+}
+
+test "a holder keeps their first name and spelling until they join, and History keeps them after" {
+  play(() => {
+    (engineer, as_entered) = (signed_in("engineer"), "Old Acme (Noc@Acme.example, not joined)")
+    save_list(engineer, "192.0.2.0/24, Noc@Acme.example, Old Acme")
+    engineer.send(revocation(route(engineer, "192.0.2.0/24"), note: "Ended."))
+    save_list(engineer, "192.0.2.0/24, noc@acme.example, New Acme")
+    expect routes_of(engineer) == ["192.0.2.0/24 {as_entered}"]
+
+    mine = joined_from("noc@acme.example", company: "Acme Networks").send(Server.requests.mine())
+    expect mine.map(it => "{it.number} {it.status.name}") == ["1 approved"]
+    expect engineer.send(Server.desk.history()).map(it => "{it.status.name} {it.customer.label()}")
+      == ["approved Acme Networks (noc@acme.example)", "revoked {as_entered}"]
   })
 }
 

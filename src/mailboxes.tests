@@ -210,6 +210,15 @@ test "an address that only folds into a holder's gets none of their routes" {
   })
 }
 
+test "a domain with a full-width letter is another customer than its plain form" {
+  play(() => {
+    engineer = signed_in("engineer")
+    save_list(engineer, "192.0.2.0/24, noc@\u{ff41}cme.example, Wide")
+    expect page_of(joined_from("noc@acme.example", company: "Acme")) == []
+    expect routes_of(engineer) == ["192.0.2.0/24 Wide (noc@[U+FF41]cme.example, not joined)"]
+  })
+}
+
 // Each of these is another domain, though some careless matching takes it for its neighbor.
 table Label | small: Str | capital: Str {
   plain     | "strasse"  | "STRASSE"

@@ -4,8 +4,8 @@ import server/scenarios { TestClient, checkpoint, kill, start, wait }
 import ./desk { Entry }
 import ./helpers {
   Sale, after_the_sale, approval, ask, asked, before_the_sale, bos_routes, disabling, granted,
-  joined, joined_from, mails, moving, page_of, revocation, route, routes_of, save_list, signed_in,
-  statuses_of, unjoined_acme,
+  id_of, joined, joined_from, mails, moving, page_of, revocation, route, routes_of, save_list,
+  signed_in, statuses_of, unjoined_acme, with_bo,
 }
 import ./main { play }
 import ./people
@@ -34,6 +34,33 @@ test "a route isn't moved while its holder has another inside it or around it" {
     engineer.send(revocation(other))
     _ = engineer.send(moving(sold))
     expect routes_of(engineer) == after_the_sale
+  })
+}
+
+test "a move that's wrong in every way is refused for one thing at a time, in order" {
+  play(() => {
+    ((engineer, bo), _) = (with_bo(), joined("cy", company: "Cy"))
+    (whole, part) = (granted(engineer, bo, "198.19.0.0/24"), granted(engineer, bo, "198.19.0.0/25"))
+    (cy_id, note) = (id_of(engineer, "cy@example.com"), "Sold to cy@example.com.")
+    engineer.send(Server.people.set_disabled(cy_id, true))
+    expect engineer.send(moving(whole, email: "cy.example.com", name: " ", note: note)) fails e
+      and e.message == "“cy.example.com” isn't a valid email address."
+    expect engineer.send(moving(whole, email: "cy@example.com", name: " ", note: note)) fails e
+      and e.message == "The name is missing."
+
+    to_cy = moving(whole, email: "cy@example.com", name: "Cy", note: note)
+    expect engineer.send(to_cy) fails e
+      and e.message == "The account of Cy (cy@example.com) is disabled."
+    engineer.send(Server.people.set_disabled(cy_id, false))
+    expect engineer.send(to_cy) fails e
+      and e.message
+        == "198.19.0.0/24 wasn't moved, because it overlaps 198.19.0.0/25, which would stay approved for Bo (bo@example.com). Nothing has changed."
+    engineer.send(revocation(part))
+    expect engineer.send(to_cy) fails e
+      and e.message == "This note would give another customer away. Leave out cy@example.com."
+
+    _ = engineer.send(moving(whole, email: "cy@example.com", name: "Cy", note: "Sold."))
+    expect routes_of(engineer) == ["198.19.0.0/24 Cy (cy@example.com)"]
   })
 }
 

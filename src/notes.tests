@@ -3,8 +3,8 @@ import test_tabs { css }
 import server/scenarios { checkpoint, wait }
 import ../share/statuses { Status }
 import ./helpers {
-  Provider, approval, ask, asked, declining, disabling, granted, joined, joined_from, revocation,
-  save_list, signed_in, statuses_of, with_acme_and_bo,
+  Provider, approval, ask, asked, declining, disabling, granted, joined, joined_from, moving,
+  revocation, route, save_list, signed_in, statuses_of, with_acme_and_bo, with_bo,
 }
 import ./main { play }
 import ./requests
@@ -151,6 +151,23 @@ test "an address is named once, however many requests it has" {
     ask(acme, "198.19.0.0/24")
     expect engineer.send(declining(bos, note: "noc@acme.example")) fails e
       and e.message.ends_with("Leave out noc@acme.example.")
+  })
+}
+
+test "a note is checked even if its holder will never read it, in a revocation and in a move" {
+  play(() => {
+    (engineer, _) = with_bo()
+    save_list(engineer, "192.0.2.0/24, noc@acme.example, Acme")
+    save_list(engineer, "198.19.0.0/24, bo@example.com, Bo\n198.51.100.0/24, di@example.com, Di")
+    acmes = route(engineer, "192.0.2.0/24")
+    expect engineer.send(revocation(acmes, note: "Ask bo@example.com about 198.19.0.0/24.")) fails e
+      and e.message.ends_with("Leave out 198.19.0.0/24, bo@example.com.")
+
+    note = "Sold to ed@example.com, as 198.51.100.0/24 was to di@example.com."
+    expect engineer.send(moving(acmes, email: "ed@example.com", note: note)) fails e
+      and e.message.ends_with(
+        "Leave out 198.51.100.0/24, di@example.com (not joined), ed@example.com (not joined)."
+      )
   })
 }
 

@@ -3,8 +3,8 @@
 import test_tabs { BrowserTab, css }
 import server/scenarios { TestClient, checkpoint, last_as_reply, wait }
 import ./helpers {
-  Provider, approval, ask, asked, fill_move, granted, joined, joined_from, signed_in,
-  with_acme_and_bo,
+  Provider, approval, ask, asked, fill_move, granted, invite, joined, joined_from, revocation,
+  route, save_list, signed_in, with_acme_and_bo,
 }
 import ./main { play }
 
@@ -145,5 +145,41 @@ test "every email address that the engineer is shown is in plain ASCII" {
     })
 
     expect refused.contains("Acme ([U+0430]nn@xn--exmple-4nf.com)")
+  })
+}
+
+// ## Holders who haven't joined
+
+test "a preview and Routes mark such a holder alike, but only Routes counts a block's addresses" {
+  play(() => {
+    tab = signed_in("engineer").open_tab("/routes/enter")
+    tab.paste("List of routes", "192.0.2.0/24, noc@acme.example, Acme")
+    tab.click("Preview")
+    (block, holder) = ("192.0.2.0/24 192.0.2.0 to 192.0.2.255", "Acme noc@acme.example, not joined")
+    expect tab.texts(css("td .cell")) == [block, holder, "New"]
+
+    // On a tablet, only a preview has room for the range.
+    tab.resize(900, 900)
+    expect tab.is_visible("192.0.2.0 to 192.0.2.255")
+    tab.click("Save these routes")
+    expect not tab.is_visible("192.0.2.0 to 192.0.2.255 · 256 addresses")
+    tab.resize(1400, 900)
+    expect tab.is_visible("192.0.2.0 to 192.0.2.255 · 256 addresses")
+    expect tab.texts(css("td .cell")) == ["{block} · 256 addresses", holder]
+  })
+}
+
+test "People marks an invitee only if a route was entered for them, even one that was revoked" {
+  play(() => {
+    engineer = signed_in("engineer")
+    save_list(engineer, "192.0.2.0/24, noc@acme.example, Acme")
+    if each(false, true) { engineer.send(revocation(route(engineer, "192.0.2.0/24"))) }
+    _ = (invite(engineer, "Acme", "noc@acme.example"), invite(engineer, "Di", "di@example.com"))
+    tab = engineer.open_tab("/people")
+    expect tab.texts(css("td .written"))
+      == ["noc@acme.example (not joined)", "di@example.com", "engineer@example.com"]
+    expect tab.texts(css("td .badge.warning")) == ["invited", "invited"]
+    tab.click("Make noc@acme.example engineer")
+    expect tab.is_visible("Make noc@acme.example (not joined) an engineer?")
   })
 }
