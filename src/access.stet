@@ -1,5 +1,5 @@
 // Who may see what. The table of requests is private to this module, so queries and mutations can
-// only reach it through the functions here. That covers its keys, counts and index as well as its
+// only read it through the functions here. That covers its keys, counts and index as well as its
 // rows.
 part of state
 
@@ -72,96 +72,6 @@ pub fn State.replace_request(edit self, key: Key, take request: Request) {
   claim @requests.row(key) is some(saved) and saved.owner == key.0 and peek(saved) == old request
 
   @requests.put(key, Private(key.0, request))
-}
-
-// Gives an account the routes that were entered for its address, in the change that confirms that
-// address. This tells its caller nothing.
-pub fn State.receive_routes(edit self, tx: saved_state.Tx) {
-  claim tx.members.get(tx.user_id) is some(joined)
-    and @has_left_none_behind(old self, tx.members, unjoined_id(joined.name), tx.user_id)
-
-  account = tx.members.get(tx.user_id) else panic("whoever has just joined has an account")
-  @hand_over(tx.members, unjoined_id(account.name), tx.user_id)
-}
-
-// Earlier releases took a domain's two spellings for two customers. This is called at each start,
-// and gives the routes that they saved under the wrong id to the holder of their email address.
-pub fn refile_old_routes() {
-  for former_id in database.state().misfiled_ids(database.members()) {
-    database.change(rules.no_caller(), (db, tx) => db.refile(tx.members, former_id))
-  }
-}
-
-fn State.misfiled_ids(self, accounts: Members) -> List<Text> {
-  unjoined = @names.all().with_prefix(unjoined_prefix).keys()
-  unjoined.filter(id => @rightful_id(accounts, id) is some(rightful) and rightful != id)
-}
-
-// Whose the approved routes under this id are, if there are any.
-fn State.rightful_id(self, accounts: Members, id: Str) -> Text? {
-  (_, route) = try @rows_under(id).first_where(((_, stored)) => peek(stored).status is :approved)
-  holder_id(accounts, peek(route).email)
-}
-
-fn State.refile(edit self, accounts: Members, former_id: Str) {
-  claim @has_only_passed_routes(old self, accounts) and @has_room_for_changes(old self)
-
-  id = @rightful_id(accounts, former_id) else return
-  is_new = not @names.has(id) and not @requests.has((id, 1))
-  @hand_over(accounts, former_id, id)
-  if is_new and @requests.has((id, 1)) and @names.get(former_id) is some(name) {
-    @names.put(id, name)
-  }
-}
-
-// Passes on the routes that are still approved. They're numbered afresh, since a gap would tell
-// their holder of one that was revoked.
-fn State.hand_over(edit self, accounts: Members, former_id: Str, id: Str) {
-  claim @has_only_passed_routes(old self, accounts) and identical(@names, (old self).names)
-  claim @has_left_none_behind(old self, accounts, former_id, id)
-  claim @has_room_for_changes(old self)
-  claim if (old self).gives_no_address_twice() { @gives_no_address_twice() }
-
-  routes = @rows_under(former_id).filter(((_, stored)) => peek(stored).status is :approved)
-  if not routes.all(((key, stored)) => is_due_to(accounts, id, key, stored)) { return }
-
-  first = @requests.count_under(id) + 1
-  for at, (key, stored) in routes {
-    invariant identical(@names, (old self).names)
-    invariant every i in 0..at {
-      @requests.row(routes[i].0) is none
-        and (old self).requests.row((id, first + i)) is none
-        and @request_of(id, first + i) == as_received(accounts, id, peek(routes[i].1))
-    }
-
-    invariant every other: Key {
-      @requests.row(other) == (old self).requests.row(other)
-        or (any i in 0..at { other == routes[i].0 or other == (id, first + i) })
-    }
-
-    prove former_id != id
-    @requests.remove(key)
-    @requests.insert((id, first + at), Private(id, as_received(accounts, id, peek(stored))))
-  }
-
-  prove every i in 0..routes.size {
-    @has_passed(old self, accounts, routes[i].0, (id, first + i))
-  }
-
-  // A proof starts from any saved rows at all, so it doesn't know that these had room before.
-  for at, (_, stored) in routes {
-    invariant every i in 0..at {
-      @has_room_for(id, peek(routes[i].1).block)
-        and @has_no_other_approval((id, first + i), peek(routes[i].1).block)
-    }
-
-    block = peek(stored).block
-    if not @is_free_for(id, block) or not @is_only_approval((id, first + at), block) {
-      panic("an entered route overlaps no other customer's, and isn't approved twice")
-    }
-  }
-
-  proof room_keeps_customers_apart(old self, self)
 }
 
 // ## The engineer

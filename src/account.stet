@@ -43,7 +43,7 @@ export mutation join(
   address = account_name(database.members(), read_email(email))
   backend.sign_up_with_code(edit session, address, password, code, database, (draft, user) => {
     draft.state.names.insert(user.id, name)
-    draft.state.receive_routes(draft.tx)
+    draft.state.hand_over_to_caller(draft.tx)
   })
 }
 

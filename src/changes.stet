@@ -146,45 +146,3 @@ pub spec fn State.has_transferred_only(
       other == from or other == to or @requests.row(other) == before.requests.row(other)
     })
 }
-
-spec fn State.is_end_of_passing(self, before: State, accounts: Members, key: Key) -> Bool {
-  any other: Key {
-    @has_passed(before, accounts, key, other) or @has_passed(before, accounts, other, key)
-  }
-}
-
-// Whether that's all that has changed since `before`, and it has doubled no route.
-spec fn State.has_only_passed_routes(self, before: State, accounts: Members) -> Bool {
-  every key: Key {
-    @requests.row(key) == before.requests.row(key)
-      or (@is_end_of_passing(before, accounts, key)
-        and if @request_at(key) is some(received) { @has_no_other_approval(key, received.block) })
-  }
-}
-
-// Whether each approved route under the one id has passed to the other, provided that all were due.
-spec fn State.has_left_none_behind(
-  self,
-  before: State,
-  accounts: Members,
-  former_id: Str,
-  id: Str,
-) -> Bool {
-  if before.are_all_due(accounts, former_id, id) {
-    every key: Key {
-      if key.0 == former_id and before.request_at(key)?.status == some(Status.approved) {
-        any number: Int { @has_passed(before, accounts, key, (id, number)) }
-      }
-    }
-  }
-}
-
-spec fn State.are_all_due(self, accounts: Members, former_id: Str, id: Str) -> Bool {
-  every key: Key {
-    if key.0 == former_id
-        and @requests.row(key) is some(stored)
-        and peek(stored).status is :approved {
-      is_due_to(accounts, id, key, stored)
-    }
-  }
-}

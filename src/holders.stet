@@ -1,7 +1,7 @@
 // Who holds an entered route. Someone who hasn't joined has no account, not even a hidden one, so
 // joining, signing in and resetting a password treat their address like any other. Their routes are
 // saved under an id that's made from that address. One that's revoked there stays there for good,
-// so no account ever owns it.
+// so no account ever owns it. handing_over.stet says how the others reach an account.
 part of state
 
 // Accounts' ids don't begin like this, but the rules don't rely on that.
@@ -47,57 +47,4 @@ fn State.is_only_approval(self, key: Key, block: Block) -> Bool {
   }
 
   true
-}
-
-// Whether this is a route that's in use and that no account has, and this customer is the holder of
-// its email address.
-fn is_due_to(accounts: Members, id: Str, key: Key, stored: Private<Request>) -> Bool {
-  Request { status, is_entered, email, .. } = peek(stored)
-  is_entered
-    and status is :approved
-    and accounts.get(key.0) is none
-    and id != key.0
-    and id == holder_id(accounts, email)
-    and not is_disabled(accounts, id)
-}
-
-// A route as this customer receives it. Only the spelling of its address can differ.
-fn as_received(accounts: Members, id: Str, route: Request) -> Request {
-  Request { ..route, email: accounts.get(id)?.name else route.email }
-}
-
-// Whether a route has left the one place since `before`, and reached its holder at the other.
-fn State.has_passed(self, before: State, accounts: Members, from: Key, to: Key) -> Bool {
-  before.requests.get(from) is some(previous)
-    and not before.requests.has(to)
-    and not @requests.has(from)
-    and @requests.get(to) is some(current)
-    and is_due_to(accounts, to.0, from, previous)
-    and current.owner == to.0
-    and peek(current) == as_received(accounts, to.0, peek(previous))
-}
-
-// Whether the row at `key` is either end of such a passing. A route gets a new number on the way,
-// so the other end is found by its block.
-fn State.is_handed_over(self, before: State, accounts: Members, key: Key) -> Bool {
-  claim result == @is_end_of_passing(before, accounts, key)
-
-  if before.requests.get(key) is some(previous) {
-    return @approved_at(peek(previous).block.first)
-      .any(to => @has_passed(before, accounts, key, to))
-  }
-
-  current = @requests.get(key) else return false
-  before.approved_at(peek(current).block.first)
-    .any(from => @has_passed(before, accounts, from, key))
-}
-
-fn State.approved_at(self, first: Address) -> List<Key> {
-  claim every key: Key {
-    if @request_at(key) is some(held) and held.status is :approved and held.block.first == first {
-      result.has(key)
-    }
-  }
-
-  @requests.all_with_key(it => it.approved, first).keys()
 }

@@ -99,7 +99,7 @@ fn route_to_move(db: State, staff: Staff, key: Key) -> Request {
   decisions.request_to_decide(db, staff, key, :approved) catch refusal {
     if refusal.kind is not :not_found { fail refusal }
 
-    // A route gets another key when it passes to an account.
+    // A route gets another key when it's handed over to an account.
     fail calls.invalid(
       "That route is no longer listed under this holder, who may have just joined. Look for it in the table again."
     )

@@ -33,7 +33,7 @@ pub fn add_first_engineer() {
       }
 
       draft.state.names.insert(engineer.id, "Network engineer")
-      draft.state.receive_routes(draft.tx)
+      draft.state.hand_over_to_caller(draft.tx)
     },
   )
 }

@@ -16,6 +16,6 @@ export mutation send_link(edit session: Session, email: Text) by anyone {
 // an invitation is accepted.
 export mutation set_password(edit session: Session, code: Text, password: Password) by anyone {
   backend_password_reset.finish(session, code, password, database, (draft, _) => {
-    draft.state.receive_routes(draft.tx)
+    draft.state.hand_over_to_caller(draft.tx)
   })
 }

@@ -11,9 +11,9 @@ pub State is saved_state.Stored {
     State { names, requests } = after
     is_engineer = tx.role >= Role.engineer.rank()
 
-    // A holder who has no name yet gets it with the first route that passes to them.
+    // A holder who has no name yet gets it with the first route that's handed over to them.
     only_own_name = names.all_changes(before.names, (id, old_name, _) => {
-      id == tx.user_id or (old_name is none and after.is_handed_over(before, tx.members, (id, 1)))
+      id == tx.user_id or (old_name is none and after.is_in_hand_over(before, tx.members, (id, 1)))
     })
 
     kept_names =
@@ -32,12 +32,12 @@ pub State is saved_state.Stored {
     proved require kept_own_address
 
     // Later rules let an entered route be added, so this says when: as the engineer enters it, or
-    // as it passes to its holder.
+    // as it's handed over to its holder.
     is_fairly_entered = requests.all_changes(before.requests, (key, old_row, new_row) => {
       added = new_row else return true
       if old_row is not none or not peek(added).is_entered { return true }
       ((is_engineer and is_entry(tx.members, key, added))
-          or after.is_handed_over(before, tx.members, key))
+          or after.is_in_hand_over(before, tx.members, key))
         and after.is_only_approval(key, peek(added).block)
     })
 
@@ -84,7 +84,7 @@ pub State is saved_state.Stored {
     is_as_sent = requests.all_changes(before.requests, (key, old_row, new_row) => {
       previous = old_row else return true
       current = new_row else return (is_engineer and is_sample(key.0))
-        or after.is_handed_over(before, tx.members, key)
+        or after.is_in_hand_over(before, tx.members, key)
       is_same_request(previous, current)
     })
 

@@ -2,7 +2,9 @@
 // the reply is sent.
 part access
 part changes
+part handing_over
 part holders
+part misfiled_routes
 part overlaps
 part rules
 part secrets
