@@ -20,7 +20,7 @@ pub spec fn State.has_added_only(self, before: State, key: Key, block: Block, re
 }
 
 // Whether all that's happened since `before` is that this request has reached this status.
-pub spec fn State.has_moved_only(self, before: State, key: Key, status: Status) -> Bool {
+pub spec fn State.has_changed_status_only(self, before: State, key: Key, status: Status) -> Bool {
   @differs_only_at(before, key)
     and before.requests.row(key) is some(previous)
     and @requests.row(key) is some(current)
@@ -125,7 +125,7 @@ pub proof fn granting_stays_fair(
 // Whether the only requests that have changed since `before` are a route that's been revoked at
 // `from`, and the approval of its block at `to`. If that customer had the block waiting, that's the
 // request that was approved.
-pub spec fn State.has_transferred_only(
+pub spec fn State.has_moved_route_only(
   self,
   before: State,
   accounts: Members,

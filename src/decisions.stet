@@ -19,7 +19,7 @@ pub type Note = Text
 export mutation approve(staff: Staff, edit db: State, edit tx: Tx, customer_id: Text, number: Int) {
   spec chosen = (customer_id, number)
   claim succeeds == (is_engineer(staff) and (old db).can_approve((old tx).members, chosen))
-  claim if succeeds { db.has_moved_only(old db, chosen, :approved) }
+  claim if succeeds { db.has_changed_status_only(old db, chosen, :approved) }
   claim if succeeds { db.request_of(customer_id, number) is not none }
   claim if succeeds { has_told_only(db, chosen) }
   claim if fails { identical(db, old db) and identical(tx, old tx) }
@@ -40,7 +40,7 @@ export mutation decline(
   spec chosen = (customer_id, number)
   claim succeeds
     == (is_engineer(staff) and can_explain(old db, (old tx).members, chosen, :waiting, note))
-  claim if succeeds { db.has_moved_only(old db, chosen, :declined) }
+  claim if succeeds { db.has_changed_status_only(old db, chosen, :declined) }
   claim if succeeds { db.request_at(chosen)?.note == note }
   claim if succeeds { has_told_only(db, chosen) }
   claim if fails { identical(db, old db) and identical(tx, old tx) }
@@ -67,7 +67,7 @@ export mutation revoke(
   spec chosen = (customer_id, number)
   claim succeeds
     == (is_engineer(staff) and can_explain(old db, (old tx).members, chosen, :approved, note))
-  claim if succeeds { db.has_moved_only(old db, chosen, :revoked) }
+  claim if succeeds { db.has_changed_status_only(old db, chosen, :revoked) }
   claim if succeeds { db.request_at(chosen)?.note == note }
   claim if succeeds { has_told_only(db, chosen) }
   claim if fails { identical(db, old db) and identical(tx, old tx) }

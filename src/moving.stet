@@ -38,7 +38,7 @@ export mutation move(
   claim if succeeds { db.request_at(chosen)?.note == note }
   claim if succeeds {
     any given: Int {
-      db.has_transferred_only(old db, tx.members, chosen, (result.id, given))
+      db.has_moved_route_only(old db, tx.members, chosen, (result.id, given))
     }
   }
 
@@ -90,7 +90,7 @@ export mutation move(
   given = entering.give_block(staff, edit db, edit tx, holder, block, outcome)
   prove db.has_granted(old db, tx.members, (holder.id, given))
   prove db.has_no_other_approval((holder.id, given), block)
-  prove db.has_transferred_only(old db, tx.members, key, (holder.id, given))
+  prove db.has_moved_route_only(old db, tx.members, key, (holder.id, given))
   proof state.room_keeps_customers_apart(old db, db)
   holder.shown()
 }

@@ -105,7 +105,7 @@ export mutation withdraw(user: User, edit db: State, edit tx: Tx, number: Int) {
   claim succeeds
     == ((old db).request_of(user.id, number)?.status is some(:waiting) | some(:withdrawn))
   claim if succeeds and user.id == tx.user_id {
-    db.has_moved_only(old db, (user.id, number), :withdrawn)
+    db.has_changed_status_only(old db, (user.id, number), :withdrawn)
   }
 
   request = db.own_request(user, number)

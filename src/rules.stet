@@ -96,7 +96,7 @@ pub State is saved_state.Stored {
       current = new_row else return true
       if old_row is none and is_engineer and is_sample(key.0) { return true }
       if old_row is none and peek(current).is_entered { return true }
-      may_move(
+      may_change_status(
         old_row.map(previous => peek(previous).status),
         peek(current).status,
         is_owner: current.owner == tx.user_id,
@@ -105,7 +105,7 @@ pub State is saved_state.Stored {
     })
 
     kept_is_allowed_step =
-      tx.keeps_rule("a status only moves on, and only by the right person", is_allowed_step)
+      tx.keeps_rule("a status only goes forward, and only by the right person", is_allowed_step)
     proved require kept_is_allowed_step
 
     // This sees only the rows that changed, so it lets earlier approvals stand.
@@ -152,7 +152,7 @@ pub State is saved_state.Stored {
 }
 
 // `from` is none for a request that's being sent.
-table may_move(from: Status?, to: Status, is_owner: Bool, is_engineer: Bool) -> Bool {
+table may_change_status(from: Status?, to: Status, is_owner: Bool, is_engineer: Bool) -> Bool {
   none            | :waiting               | _    | _    => true
   some(:waiting)  | :withdrawn             | true | _    => true
   some(:waiting)  | :approved or :declined | _    | true => true

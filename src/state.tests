@@ -77,7 +77,7 @@ fn on_joining(email: Str) -> Setting {
 
 const own_name_rule = "nobody sends a request in another customer's name"
 const as_sent_rule = "a request is never changed or removed once it's sent"
-const status_rule = "a status only moves on, and only by the right person"
+const status_rule = "a status only goes forward, and only by the right person"
 const overlap_rule = "no address is approved for two different customers"
 
 const entering_rule =
