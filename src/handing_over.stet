@@ -9,6 +9,13 @@ pub fn State.hand_over_to_caller(edit self, tx: saved_state.Tx) {
   claim tx.members.get(tx.user_id) is some(joined)
     and @has_left_none_behind(old self, tx.members, unjoined_id(joined.name), tx.user_id)
 
+  // Nothing changes but that holder's routes, and each of those only by being handed over.
+  claim tx.members.get(tx.user_id) is some(joined)
+    and @has_changed_only_under(old self, unjoined_id(joined.name), tx.user_id)
+  claim @has_handed_over_only(old self, tx.members)
+  claim @has_room_for_changes(old self)
+  claim if (old self).gives_no_address_twice() { @gives_no_address_twice() }
+
   account = tx.members.get(tx.user_id) else panic("whoever has just joined has an account")
   @hand_over(tx.members, unjoined_id(account.name), tx.user_id)
 }
@@ -16,7 +23,8 @@ pub fn State.hand_over_to_caller(edit self, tx: saved_state.Tx) {
 // Hands over the routes that are still approved. They're numbered afresh, since a gap would tell
 // their holder of one that was revoked.
 fn State.hand_over(edit self, accounts: Members, former_id: Str, id: Str) {
-  claim @has_handed_over_only(old self, accounts) and identical(@names, (old self).names)
+  claim @has_handed_over_only(old self, accounts)
+    and @has_changed_only_under(old self, former_id, id)
   claim @has_left_none_behind(old self, accounts, former_id, id)
   claim @has_room_for_changes(old self)
   claim if (old self).gives_no_address_twice() { @gives_no_address_twice() }
@@ -138,6 +146,14 @@ spec fn State.has_handed_over_only(self, before: State, accounts: Members) -> Bo
       or (@is_end_of_hand_over(before, accounts, key)
         and if @request_at(key) is some(handed) { @has_no_other_approval(key, handed.block) })
   }
+}
+
+// Whether every name, and every request under any other id, is as it was.
+spec fn State.has_changed_only_under(self, before: State, former_id: Str, id: Str) -> Bool {
+  identical(@names, before.names)
+    and (every key: Key {
+      key.0 == former_id or key.0 == id or @requests.row(key) == before.requests.row(key)
+    })
 }
 
 // Whether each approved route under the one id was handed to the other, provided that all were due.
