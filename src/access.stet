@@ -77,14 +77,14 @@ pub fn State.replace_request(edit self, key: Key, take request: Request) {
 // ## The engineer
 
 fn anyones(staff: Staff, stored: Private<Request>) -> Request {
-  claim if succeeds { staff.role >= Role.engineer.rank() }
+  claim if succeeds { is_engineer(staff) }
 
   if staff.role < Role.engineer.rank() { fail calls.forbidden("Only the engineer can see that.") }
   stored.read(private_rows.read_as(stored.owner)) else panic("an owner can read their own row")
 }
 
 pub fn State.request(self, staff: Staff, key: Key) -> Request {
-  claim succeeds == (staff.role >= Role.engineer.rank() and @requests.row(key) is not none)
+  claim succeeds == (is_engineer(staff) and @requests.row(key) is not none)
   claim if succeeds {
     @requests.row(key) is some(row) and row.owner == key.0 and peek(row) == result
   }
@@ -96,7 +96,7 @@ pub fn State.request(self, staff: Staff, key: Key) -> Request {
 
 // Every customer's requests that have this status.
 pub fn State.requests_with(self, staff: Staff, status: Status) -> List<(Key, Request)> {
-  claim if staff.role >= Role.engineer.rank() { succeeds }
+  claim if is_engineer(staff) { succeeds }
   claim if succeeds {
     every (key, request) in result { @request_at(key) == request and request.status == status }
   }
@@ -137,7 +137,7 @@ pub fn State.email_of(self, staff: Staff, customer_id: Str) -> Text? {
 // Finds a request that's approved for another customer and overlaps this block, with its holder's
 // id.
 pub fn State.clash(self, staff: Staff, customer_id: Str, block: Block) -> (Text, Request)? {
-  claim if staff.role >= Role.engineer.rank() { succeeds }
+  claim if is_engineer(staff) { succeeds }
   claim if succeeds { (result is none) == @has_room_for(customer_id, block) }
 
   for key in @approved_near(block).sorted() {
@@ -161,7 +161,7 @@ pub fn State.secrets_in(
   block: Block,
   note: Wording,
 ) -> List<Text> {
-  claim if staff.role >= Role.engineer.rank() { succeeds }
+  claim if is_engineer(staff) { succeeds }
   claim if succeeds {
     result.is_empty() == @keeps_secrets(accounts, customer_id, block, note)
   }

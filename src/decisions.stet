@@ -8,7 +8,7 @@ import ../share/statuses { Status }
 import ./account
 import ./decision_mail
 import ./mentions { Wording }
-import ./roles { Role }
+import ./roles { is_engineer }
 import ./state { Key, Request, State, is_disabled }
 
 pub type Note = Text
@@ -77,8 +77,6 @@ export mutation revoke(
   check_note(db, staff, tx.members, key.0, request.block, note)
   record(edit db, edit tx, key, Request { ..request, status: :revoked, status_since: tx.now, note })
 }
-
-spec fn is_engineer(staff: Staff) -> Bool { staff.role >= Role.engineer.rank() }
 
 // Whether the request has this status, and the note gives its customer nobody else's secret.
 spec fn can_explain(db: State, accounts: Members, key: Key, status: Status, note: Str) -> Bool {

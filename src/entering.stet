@@ -5,7 +5,7 @@ import ../share/blocks { Block }
 import ../share/customers { Customer }
 import ./decisions
 import ./list_plan { Holder, Outcome, Step, fits, steps_for }
-import ./roles { Role }
+import ./roles { is_engineer }
 import ./route_list { read_list }
 import ./state { Key, State, database, holder_id, is_disabled }
 
@@ -164,8 +164,6 @@ fn refuse_any_problems(steps: [Step]) {
 }
 
 // ## For the proofs
-
-spec fn is_engineer(staff: Staff) -> Bool { staff.role >= Role.engineer.rank() }
 
 spec fn is_same_call(one: Tx, other: Tx) -> Bool {
   identical(one.members, other.members) and one.user_id == other.user_id and one.role == other.role

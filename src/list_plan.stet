@@ -8,7 +8,7 @@ import ../share/customers { Customer }
 import ../share/statuses { Status }
 import ./account
 import ./email_addresses { account_for, mailbox_key }
-import ./roles { Role }
+import ./roles { is_engineer }
 import ./route_list { Listed }
 import ./state { Key, Request, State, UserName, holder_id, is_disabled, is_unjoined }
 
@@ -40,7 +40,7 @@ data Saved {
 }
 
 pub fn steps_for(db: State, staff: Staff, accounts: Members, listed: [Listed]) -> List<Step> {
-  claim if staff.role >= Role.engineer.rank() { succeeds }
+  claim if is_engineer(staff) { succeeds }
   claim if succeeds {
     result.size == listed.size
       and (every at in 0..listed.size {
@@ -75,7 +75,7 @@ fn outcome_of(db: State, staff: Staff, saved: Saved, routes: [Route], at: Int) -
   proved require are_all(saved.approved, db, :approved)
     and are_all(saved.waiting, db, :waiting)
     and are_all(saved.revoked, db, :revoked)
-  claim if staff.role >= Role.engineer.rank() { succeeds }
+  claim if is_engineer(staff) { succeeds }
   claim if succeeds { fits(result, db, routes, at) }
 
   Route { block: some(block), holder: some(holder), mistakes: [], .. } =
@@ -128,7 +128,7 @@ pub fn holder_named(
   email: Text,
   name: UserName,
 ) -> Holder {
-  claim if staff.role >= Role.engineer.rank() { succeeds }
+  claim if is_engineer(staff) { succeeds }
   claim if succeeds {
     result.id == holder_id(accounts, email)
       and result.is_disabled
@@ -140,7 +140,7 @@ pub fn holder_named(
 }
 
 fn with_holders(db: State, staff: Staff, accounts: Members, listed: [Listed]) -> List<Route> {
-  claim if staff.role >= Role.engineer.rank() { succeeds }
+  claim if is_engineer(staff) { succeeds }
   claim if succeeds {
     result.size == listed.size
       and (every at in 0..listed.size { is_from(result[at], listed[at], accounts) })

@@ -10,7 +10,7 @@ import ./email_addresses { read_email }
 import ./entering
 import ./list_plan { Holder, Outcome, holder_named, number_in }
 import ./mentions { Wording }
-import ./roles { Role }
+import ./roles { is_engineer }
 import ./route_list { read_name }
 import ./state { Key, Request, State, holder_id, is_engineer_account }
 
@@ -166,8 +166,6 @@ fn outcome_for(db: State, staff: Staff, holder: Holder, block: Block) -> Outcome
 }
 
 // ## For the proofs
-
-spec fn is_engineer(staff: Staff) -> Bool { staff.role >= Role.engineer.rank() }
 
 spec fn can_move(db: State, accounts: Members, key: Key, holder: Holder, note: Str) -> Bool {
   db.request_at(key) is some(route)

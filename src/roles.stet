@@ -1,5 +1,6 @@
 // Each account has one role, which is saved as its rank (`user.role`). An export that takes `Staff`
 // in place of `User` refuses anyone but an engineer.
+import server/backend { Staff }
 
 pub type Role = customer | engineer
 
@@ -12,3 +13,6 @@ pub table Role.rank(self) -> Int {
 pub fn with_rank(rank: Int) -> Role {
   if rank >= Role.engineer.rank() { :engineer } else { :customer }
 }
+
+// This is for claims. The code that they check makes its own comparison.
+pub spec fn is_engineer(staff: Staff) -> Bool { staff.role >= Role.engineer.rank() }

@@ -9,15 +9,17 @@ pub State is saved_state.Stored {
 
   fn rules(before: State, after: State, edit tx: saved_state.Tx) {
     State { names, requests } = after
-    is_engineer = tx.role >= Role.engineer.rank()
+    is_by_engineer = tx.role >= Role.engineer.rank()
 
     // A holder who has no name yet gets it with the first route that's handed over to them.
     only_own_name = names.all_changes(before.names, (id, old_name, _) => {
       id == tx.user_id or (old_name is none and after.is_in_hand_over(before, tx.members, (id, 1)))
     })
 
-    kept_names =
-      tx.keeps_rule("only the engineer can set someone else's name", only_own_name or is_engineer)
+    kept_names = tx.keeps_rule(
+      "only the engineer can set someone else's name",
+      only_own_name or is_by_engineer,
+    )
     proved require kept_names
 
     // A decision is mailed to the address in its request.
@@ -36,7 +38,7 @@ pub State is saved_state.Stored {
     is_fairly_entered = requests.all_changes(before.requests, (key, old_row, new_row) => {
       added = new_row else return true
       if old_row is not none or not peek(added).is_entered { return true }
-      ((is_engineer and is_entry(tx.members, key, added))
+      ((is_by_engineer and is_entry(tx.members, key, added))
           or after.is_in_hand_over(before, tx.members, key))
         and after.is_only_approval(key, peek(added).block)
     })
@@ -74,7 +76,7 @@ pub State is saved_state.Stored {
     in_own_name = requests.all_changes(before.requests, (key, old_row, new_row) => {
       added = new_row else return true
       if old_row is not none or peek(added).is_entered { return true }
-      added.owner == key.0 and (key.0 == tx.user_id or (is_engineer and is_sample(key.0)))
+      added.owner == key.0 and (key.0 == tx.user_id or (is_by_engineer and is_sample(key.0)))
     })
 
     kept_in_own_name =
@@ -83,7 +85,7 @@ pub State is saved_state.Stored {
 
     is_as_sent = requests.all_changes(before.requests, (key, old_row, new_row) => {
       previous = old_row else return true
-      current = new_row else return (is_engineer and is_sample(key.0))
+      current = new_row else return (is_by_engineer and is_sample(key.0))
         or after.is_in_hand_over(before, tx.members, key)
       is_same_request(previous, current)
     })
@@ -94,13 +96,13 @@ pub State is saved_state.Stored {
 
     is_allowed_step = requests.all_changes(before.requests, (key, old_row, new_row) => {
       current = new_row else return true
-      if old_row is none and is_engineer and is_sample(key.0) { return true }
+      if old_row is none and is_by_engineer and is_sample(key.0) { return true }
       if old_row is none and peek(current).is_entered { return true }
       may_change_status(
         old_row.map(previous => peek(previous).status),
         peek(current).status,
         is_owner: current.owner == tx.user_id,
-        is_engineer: is_engineer,
+        is_engineer: is_by_engineer,
       )
     })
 

@@ -21,7 +21,7 @@ import ../share/customers { marked, shown_email }
 import ../share/statuses { Status }
 import ./email_addresses { account_for, mailbox_key }
 import ./mentions { Wording }
-import ./roles { Role }
+import ./roles { Role, is_engineer }
 
 // A form shows the message that follows each `where`.
 pub type UserName = Text
