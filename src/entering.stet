@@ -3,8 +3,8 @@ import calls
 import server/backend { Request, Staff, Tx }
 import ../share/blocks { Block }
 import ../share/customers { Customer }
-import ./decisions
-import ./list_plan { Holder, Outcome, Step, fits, steps_for }
+import ./giving { give_block, is_ready, is_same_call }
+import ./list_plan { Outcome, Step, fits, steps_for }
 import ./roles { is_engineer }
 import ./route_list { read_list }
 import ./state { Key, State, database, holder_id, is_disabled }
@@ -98,11 +98,13 @@ fn take_steps(staff: Staff, edit db: State, edit tx: Tx, steps: [Step]) {
     invariant if (old db).is_filed_by_owner() { db.is_filed_by_owner() }
     invariant db.has_granted_fairly(old db, tx.members) and has_only(steps, db, old db)
     invariant every i in 0..at { is_done(steps[i], db) }
+
+    // The steps that have been taken so far leave the rest as they were planned.
     invariant every i in at..steps.size {
       if steps[i].outcome is not :already_here(_)
           and steps[i].route.block is some(later)
           and steps[i].route.holder is some(theirs) {
-        is_ready(db, theirs, later, steps[i].outcome)
+        is_ready(db, theirs, later, steps[i].outcome.waiting_number())
       }
     }
 
@@ -111,43 +113,9 @@ fn take_steps(staff: Staff, edit db: State, edit tx: Tx, steps: [Step]) {
     (some(block), some(holder)) =
       (step.route.block, step.route.holder) else panic("a line that lacks a field has a problem")
     spec before = db
-    number = give_block(staff, edit db, edit tx, holder, block, step.outcome)
+    number = give_block(staff, edit db, edit tx, holder, block, step.outcome.waiting_number())
     proof state.granting_stays_fair(old db, before, db, tx.members, (holder.id, number), block)
   }
-}
-
-// Returns the number of the request that now gives the holder this block.
-pub fn give_block(
-  staff: Staff,
-  edit db: State,
-  edit tx: Tx,
-  holder: Holder,
-  block: Block,
-  outcome: Outcome,
-) -> Int {
-  proved require is_ready(db, holder, block, outcome) and not is_disabled(tx.members, holder.id)
-  claim if is_engineer(staff) and (old db).is_filed_by_owner() { succeeds }
-  claim is_same_call(tx, old tx)
-  claim if succeeds {
-    db.has_granted_only(old db, tx.members, (holder.id, result), block)
-  }
-
-  claim if succeeds {
-    if outcome is :approves(number) {
-      result == number
-    } else {
-      (old db).request_at((holder.id, result)) is none
-        and db.request_at((holder.id, result))?.email == holder.email
-    }
-  }
-
-  if outcome is :approves(number) {
-    decisions.approve(staff, edit db, edit tx, holder.id, number)
-    return number
-  }
-
-  if not db.names.has(holder.id) { db.names.put(holder.id, holder.name) }
-  db.enter(staff, tx, holder.id, holder.email, block)
 }
 
 // A refusal is one message, so the page asks for a new preview to show all the problems.
@@ -165,25 +133,10 @@ fn refuse_any_problems(steps: [Step]) {
 
 // ## For the proofs
 
-spec fn is_same_call(one: Tx, other: Tx) -> Bool {
-  identical(one.members, other.members) and one.user_id == other.user_id and one.role == other.role
-}
-
 spec fn is_done(step: Step, db: State) -> Bool {
   step.route.block is some(block)
     and step.route.holder is some(holder)
     and db.has_block(holder.id, block, :approved)
-}
-
-// Whether the steps that have been taken so far leave this one as it was planned.
-spec fn is_ready(db: State, holder: Holder, block: Block, outcome: Outcome) -> Bool {
-  db.has_room_for(holder.id, block)
-    and not db.has_block(holder.id, block, :approved)
-    and if outcome is :approves(number) {
-      db.request_at((holder.id, number)) is some(request)
-        and request.block == block
-        and request.status is :waiting
-    }
 }
 
 // Whether each request that has changed since `before` is one of these steps'.

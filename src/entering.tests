@@ -118,6 +118,16 @@ test "a holder who hasn't joined keeps their first name and spelling in a later 
   })
 }
 
+test "a new holder is named by their first line that has a name, even on the lines before it" {
+  play(() => {
+    list = ["CY@example.com", "Cy@example.com, Cy", "cy@example.com, Other", "di@example.com"]
+    lines = List.filled_by(4, i => "44.0.{i}.0/24, {list[i]}")
+    expect holders(signed_in("engineer"), lines.join("\n"))
+      == List.filled(3, Text("Cy (Cy@example.com, not joined)"))
+        + ["No name (di@example.com, not joined)"]
+  })
+}
+
 test "an entered route stands in another customer's way, and is kept out of their notes" {
   play(() => {
     (engineer, bo) = with_bo()

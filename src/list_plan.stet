@@ -4,23 +4,13 @@ part list_rules
 import server/backend { Staff }
 import server/members { Members }
 import ../share/blocks { Block }
-import ../share/customers { Customer }
 import ../share/statuses { Status }
 import ./account
 import ./email_addresses { account_for, mailbox_key }
+import ./giving { Holder, Naming, find_holder, number_in }
 import ./roles { is_engineer }
 import ./route_list { Listed }
-import ./state { Key, Request, State, UserName, holder_id, is_disabled, is_unjoined }
-
-// The name and the email address are the customer's own, however the line spells them.
-pub data Holder { id: Text, name: UserName, email: Text, is_disabled: Bool }
-
-pub fn Holder.shown(self) -> Customer { account.shown_customer(@id, @name, @email) }
-
-// A route that was revoked before its holder joined isn't under their account's id.
-fn Holder.has_had(self, key: Key, request: Request) -> Bool {
-  key.0 == @id or (is_unjoined(key.0) and mailbox_key(request.email) == mailbox_key(@email))
-}
+import ./state { Key, Request, State, holder_id, is_disabled, is_unjoined }
 
 pub data Route { line: Int, block: Block?, holder: Holder?, mistakes: List<Text> }
 
@@ -30,10 +20,15 @@ pub type Outcome =
   | approves(number: Int)
   | new(was_revoked: Bool)
 
+// The number of the request that the line approves, if it does.
+pub fn Outcome.waiting_number(self) -> Int? {
+  if self is :approves(number) { number } else { none }
+}
+
 pub data Step { route: Route, outcome: Outcome }
 
 // The saved requests that a line is compared with, which are read once for the whole list.
-data Saved {
+data RequestsByStatus {
   approved: List<(Key, Request)>,
   waiting: List<(Key, Request)>,
   revoked: List<(Key, Request)>,
@@ -50,7 +45,7 @@ pub fn steps_for(db: State, staff: Staff, accounts: Members, listed: [Listed]) -
   }
 
   routes = with_holders(db, staff, accounts, listed)
-  saved = Saved {
+  saved = RequestsByStatus {
     approved: db.requests_with(staff, :approved),
     waiting: db.requests_with(staff, :waiting),
     revoked: db.requests_with(staff, :revoked),
@@ -70,7 +65,7 @@ pub fn steps_for(db: State, staff: Staff, accounts: Members, listed: [Listed]) -
 }
 
 // The first of these that fits is the line's outcome.
-fn outcome_of(db: State, staff: Staff, saved: Saved, routes: [Route], at: Int) -> Outcome {
+fn outcome_of(db: State, staff: Staff, saved: RequestsByStatus, routes: [Route], at: Int) -> Outcome {
   proved require 0 <= at < routes.size
   proved require are_all(saved.approved, db, :approved)
     and are_all(saved.waiting, db, :waiting)
@@ -105,38 +100,18 @@ fn outcome_of(db: State, staff: Staff, saved: Saved, routes: [Route], at: Int) -
 
   if number_in(saved.waiting, holder, block) is some(number) { return :approves(number) }
   :new(was_revoked: saved.revoked.any(((key, request)) => {
-    request.block == block and holder.has_had(key, request)
+    request.block == block and was_theirs(holder, key, request)
   }))
+}
+
+// A route that was revoked before its holder joined isn't under their account's id.
+fn was_theirs(holder: Holder, key: Key, request: Request) -> Bool {
+  key.0 == holder.id
+    or (is_unjoined(key.0) and mailbox_key(request.email) == mailbox_key(holder.email))
 }
 
 fn Route.is_for(self, customer_id: Str, block: Block) -> Bool {
   @block == block and @holder is some(holder) and holder.id == customer_id
-}
-
-// The number of the holder's request for that very block, if it's among these.
-pub fn number_in(requests: [(Key, Request)], holder: Holder, block: Block) -> Int? {
-  found =
-    try requests.first_where(((key, request)) => request.block == block and key.0 == holder.id)
-  found.0.1
-}
-
-// The holder that a list of one line would have.
-pub fn holder_named(
-  db: State,
-  staff: Staff,
-  accounts: Members,
-  email: Text,
-  name: UserName,
-) -> Holder {
-  claim if is_engineer(staff) { succeeds }
-  claim if succeeds {
-    result.id == holder_id(accounts, email)
-      and result.is_disabled
-        == (account_for(accounts, email)?.disabled == true or is_disabled(accounts, result.id))
-  }
-
-  line = Listed { line: 1, block: none, email, name, mistakes: [] }
-  with_holders(db, staff, accounts, [line])[0].holder else panic("that line has an email address")
 }
 
 fn with_holders(db: State, staff: Staff, accounts: Members, listed: [Listed]) -> List<Route> {
@@ -146,40 +121,26 @@ fn with_holders(db: State, staff: Staff, accounts: Members, listed: [Listed]) ->
       and (every at in 0..listed.size { is_from(result[at], listed[at], accounts) })
   }
 
-  var first_named = Map<Text, Listed>()
-  for it in listed {
-    if it.email is some(email) and it.name is not none {
-      _ = first_named.get_or_insert(holder_id(accounts, email), it)
-    }
-  }
-
+  namings = namings_in(listed, accounts)
   listed.map(it => Route {
     line: it.line,
     block: it.block,
-    holder: it.email.map(email => holder_of(db, staff, accounts, email, first_named)),
+    holder: it.email.map(email => find_holder(db, staff, accounts, email, namings[email])),
     mistakes: it.mistakes,
   })
 }
 
-// A holder goes by the first name and spelling that they were given: in an earlier list, in their
-// account or invitation, or else in this list.
-fn holder_of(
-  db: State,
-  staff: Staff,
-  accounts: Members,
-  typed: Str,
-  first_named: Map<Text, Listed>,
-) -> Holder {
-  id = holder_id(accounts, typed)
-  member = account_for(accounts, typed)
-  first: read Listed? = first_named.get(id)
-  invited_as = if member is some(invitee) { db.names.get(invitee.id) } else { none }
-  Holder {
-    id,
-    // A holder who has no name is only on lines that have a problem, so is never saved.
-    name: db.names.get(id) else invited_as else first?.name else "No name",
-    email: db.email_of(staff, id) else member?.name else first?.email else Text(typed),
-    // An invitee's id isn't their account's.
-    is_disabled: is_disabled(accounts, id) or member?.disabled == true,
+// What the list calls the holder of each address in it. That's on their first line that has a name.
+fn namings_in(listed: [Listed], accounts: Members) -> Map<Text, Naming> {
+  var ids = Map<Text, Text>(), first_by_id = Map<Text, Naming>()
+  for it in listed {
+    email = it.email else continue
+    ids[email] = holder_id(accounts, email)
+    if it.name is some(name) { _ = first_by_id.get_or_insert(ids[email], Naming { name, email }) }
   }
+
+  // A holder who has no name is only on lines that have a problem, so is never saved.
+  Map.of(ids.keys(), email => {
+    (email, first_by_id.get(ids[email]) else Naming { name: "No name", email })
+  })
 }

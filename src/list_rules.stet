@@ -1,4 +1,5 @@
-// What each line of a list has to come to, in the ticket's order. None of this is compiled.
+// What each line of a list has to come to, in the order that NOTES.md gives. None of this is
+// compiled.
 part of list_plan
 
 // Whether the route has that line's own block, and the holder of its email address.

@@ -7,8 +7,7 @@ import ../share/customers { Customer, marked }
 import ./decision_mail
 import ./decisions { Note, label_of }
 import ./email_addresses { read_email }
-import ./entering
-import ./list_plan { Holder, Outcome, holder_named, number_in }
+import ./giving { Holder, Naming, find_holder, give_block, number_in }
 import ./mentions { Wording }
 import ./roles { is_engineer }
 import ./route_list { read_name }
@@ -70,7 +69,10 @@ export mutation move(
     succeeds
       == (read_email(email) returns address
         and read_name(name) returns given_name
-        and holder_named(old db, staff, (old tx).members, address, given_name) returns named
+        and find_holder(old db, staff, (old tx).members, address, Naming {
+          name: given_name,
+          email: address,
+        }) returns named
         and can_move(old db, (old tx).members, chosen, named, note))
   }
 
@@ -80,14 +82,15 @@ export mutation move(
 
   key: Key = (customer_id, number)
   block = route_to_move(db, staff, key).block
-  holder = holder_named(db, staff, tx.members, read_email(email), read_name(name))
+  typed = Naming { email: read_email(email), name: read_name(name) }
+  holder = find_holder(db, staff, tx.members, typed.email, if_new: typed)
   check_holder(customer_id, block, holder)
   check_room(db, staff, key, block)
   check_note(db, staff, tx.members, customer_id, block, holder, note)
 
-  outcome = outcome_for(db, staff, holder, block)
+  waiting = waiting_request(db, staff, holder, block)
   decisions.revoke(staff, edit db, edit tx, customer_id, number, note)
-  given = entering.give_block(staff, edit db, edit tx, holder, block, outcome)
+  given = give_block(staff, edit db, edit tx, holder, block, waiting)
   prove db.has_granted(old db, tx.members, (holder.id, given))
   prove db.has_no_other_approval((holder.id, given), block)
   prove db.has_moved_route_only(old db, tx.members, key, (holder.id, given))
@@ -149,10 +152,11 @@ fn check_note(
   decisions.refuse_any_secrets(found)
 }
 
-fn outcome_for(db: State, staff: Staff, holder: Holder, block: Block) -> Outcome {
+// The number of the request that the holder has waiting for that very block.
+fn waiting_request(db: State, staff: Staff, holder: Holder, block: Block) -> Int? {
   claim if is_engineer(staff) { succeeds }
   claim if succeeds {
-    if result is :approves(number) {
+    if result is some(number) {
       db.request_at((holder.id, number)) is some(request)
         and request.block == block
         and request.status is :waiting
@@ -161,8 +165,7 @@ fn outcome_for(db: State, staff: Staff, holder: Holder, block: Block) -> Outcome
     }
   }
 
-  waiting = number_in(db.requests_with(staff, :waiting), holder, block)
-  if waiting is some(number) { :approves(number) } else { :new(was_revoked: false) }
+  number_in(db.requests_with(staff, :waiting), holder, block)
 }
 
 // ## For the proofs
