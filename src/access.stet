@@ -151,6 +151,9 @@ pub fn State.clash(self, staff: Staff, customer_id: Str, block: Block) -> (Text,
   none
 }
 
+// Something of another customer's that's in a note.
+pub type Secret = block(Block) | email(customer_id: Text, email: Text)
+
 // Finds the other customers' blocks and email addresses that this customer can't be told in a note
 // about `block`.
 pub fn State.secrets_in(
@@ -160,13 +163,13 @@ pub fn State.secrets_in(
   customer_id: Str,
   block: Block,
   note: Wording,
-) -> List<Text> {
+) -> List<Secret> {
   claim if is_engineer(staff) { succeeds }
   claim if succeeds {
     result.is_empty() == @keeps_secrets(accounts, customer_id, block, note)
   }
 
-  var found = List<Text>()
+  var found = List<Secret>()
   keys = @open_keys()
   for at, key in keys {
     invariant found.is_empty() == (every i in 0..at {
@@ -179,17 +182,22 @@ pub fn State.secrets_in(
     if stored.owner == customer_id { continue }
     theirs = anyones(staff, stored)
     if theirs.status is :approved and theirs.block != block and note.has_block(theirs.block) {
-      found.push_unique(theirs.block.text())
+      found.push_unique(:block(theirs.block))
     }
 
     if theirs.status.is_open()
-        and not is_engineer_account(accounts, stored.owner)
-        and note.has_email(theirs.email) {
-      found.push_unique(marked(shown_email(theirs.email), is_unjoined(key.0)))
+        and secret_email(note, accounts, stored.owner, theirs.email) is some(secret) {
+      found.push_unique(secret)
     }
   }
 
   found
+}
+
+// This customer's email address, if the note has it. An engineer's is no secret.
+pub fn secret_email(note: Wording, accounts: Members, customer_id: Str, email: Str) -> Secret? {
+  if is_engineer_account(accounts, customer_id) or not note.has_email(email) { return none }
+  :email(customer_id, email)
 }
 
 // Adds an approved route after the holder's other requests, and returns its number.

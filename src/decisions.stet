@@ -3,11 +3,11 @@
 import calls
 import server/backend { Staff, Tx }
 import server/members { Members }
-import ../share/blocks { Block }
 import ../share/statuses { Status }
 import ./account
 import ./decision_mail
 import ./mentions { Wording }
+import ./notes { check_note }
 import ./roles { is_engineer }
 import ./state { Key, Request, State, is_disabled }
 
@@ -120,29 +120,6 @@ fn request_to_approve(db: State, staff: Staff, accounts: Members, key: Key) -> R
   (holder_id, held) = db.clash(staff, key.0, request.block) else return request
   fail calls.invalid(
     "{request.block.text()} wasn't approved, because it overlaps {held.block.text()}, which is approved for {label_of(db, holder_id, held)}. Nothing has changed."
-  )
-}
-
-fn check_note(
-  db: State,
-  staff: Staff,
-  accounts: Members,
-  customer_id: Str,
-  block: Block,
-  note: Str,
-) {
-  claim if is_engineer(staff) {
-    succeeds == db.keeps_secrets(accounts, customer_id, block, Wording(note))
-  }
-
-  refuse_any_secrets(db.secrets_in(staff, accounts, customer_id, block, Wording(note)))
-}
-
-pub fn refuse_any_secrets(found: [Text]) {
-  if found.is_empty() { return }
-  fail calls.invalid(
-    "This note would give another customer away. Leave out {found.join(", ")}.",
-    field: "note",
   )
 }
 

@@ -3,12 +3,13 @@ import calls
 import server/backend { Staff, Tx }
 import server/members { Members }
 import ../share/blocks { Block }
-import ../share/customers { Customer, marked }
+import ../share/customers { Customer }
 import ./decision_mail
 import ./decisions { Note, label_of }
 import ./email_addresses { read_email }
 import ./giving { Holder, Naming, find_holder, give_block, number_in }
 import ./mentions { Wording }
+import ./notes { check_note }
 import ./roles { is_engineer }
 import ./route_list { read_name }
 import ./state { Key, Request, State, holder_id, is_engineer_account }
@@ -86,7 +87,7 @@ export mutation move(
   holder = find_holder(db, staff, tx.members, typed.email, if_new: typed)
   check_holder(customer_id, block, holder)
   check_room(db, staff, key, block)
-  check_note(db, staff, tx.members, customer_id, block, holder, note)
+  check_note(db, staff, tx.members, customer_id, block, note, new_holders: [holder])
 
   waiting = waiting_request(db, staff, holder, block)
   decisions.revoke(staff, edit db, edit tx, customer_id, number, note)
@@ -130,26 +131,6 @@ fn check_room(db: State, staff: Staff, key: Key, block: Block) {
       )
     }
   }
-}
-
-// The move makes the new holder another customer, even if they have no request yet.
-fn check_note(
-  db: State,
-  staff: Staff,
-  accounts: Members,
-  present_id: Str,
-  block: Block,
-  holder: Holder,
-  note: Str,
-) {
-  wording = Wording(note)
-  var found = db.secrets_in(staff, accounts, present_id, block, wording)
-  if not is_engineer_account(accounts, holder.id) and wording.has_email(holder.email) {
-    shown = holder.shown()
-    found.push_unique(marked(shown.email, shown.is_unjoined))
-  }
-
-  decisions.refuse_any_secrets(found)
 }
 
 // The number of the request that the holder has waiting for that very block.

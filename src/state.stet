@@ -17,7 +17,7 @@ import server/rules
 import server/saved_state
 import server/store
 import ../share/blocks { Address, Block, around }
-import ../share/customers { marked, shown_email }
+import ../share/customers { shown_email }
 import ../share/statuses { Status }
 import ./email_addresses { account_for, mailbox_key }
 import ./mentions { Wording }
