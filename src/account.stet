@@ -3,7 +3,7 @@ import unicode
 import server/backend { Password, Session, User }
 import ../share/customers { Customer, ShownName, shown_email, shown_name }
 import ./account_mail
-import ./email_addresses { account_name, read_email }
+import ./email_addresses { account_address, read_account_address }
 import ./roles { Role }
 import ./state { database, State, is_unjoined }
 
@@ -40,7 +40,7 @@ export mutation join(
   safe to repeat
 
   account_mail.check_can_send()
-  address = account_name(database.members(), read_email(email))
+  address = read_account_address(database.members(), email)
   backend.sign_up_with_code(edit session, address, password, code, database, (draft, user) => {
     draft.state.names.insert(user.id, name)
     draft.state.hand_over_to_caller(draft.tx)
@@ -51,7 +51,7 @@ export mutation sign_in(edit session: Session, email: Text, password: Password) 
   safe to repeat
 
   // This doesn't check the address first, since ADMIN_EMAIL may be one that a list wouldn't take.
-  address = account_name(database.members(), unicode.trim(email))
+  address = account_address(database.members(), unicode.trim(email))
   backend.sign_in(edit session, address, password, database)
 }
 

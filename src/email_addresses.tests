@@ -2,6 +2,15 @@ import server/members
 import server/saved_state
 import ./state { database }
 
+test "an address has the forms that the top of email_addresses.stet lists" {
+  (email, tx) = (read_email(" Noc@Bücher.example "), saved_state.fake_tx("eve", Moment.epoch(), 0))
+  expect email == "Noc@Bücher.example"
+  expect account_address(tx.members, email) == "Noc@xn--bcher-kva.example"
+  expect mailbox_key(email) == "noc@xn--bcher-kva.example"
+  expect searchable(email) == "noc@bücher.example"
+  expect shown_email(email) == "Noc@B[U+00FC]cher.example"
+}
+
 // Whether the keys and the library agree on these two being one address, before the @.
 fn agrees(one: Str, other: Str) -> Bool {
   (joined, typed): (Text, Text) = ("{one}@example.com", "{other}@example.com")

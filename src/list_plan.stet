@@ -65,7 +65,13 @@ pub fn steps_for(db: State, staff: Staff, accounts: Members, listed: [Listed]) -
 }
 
 // The first of these that fits is the line's outcome.
-fn outcome_of(db: State, staff: Staff, saved: RequestsByStatus, routes: [Route], at: Int) -> Outcome {
+fn outcome_of(
+  db: State,
+  staff: Staff,
+  saved: RequestsByStatus,
+  routes: [Route],
+  at: Int,
+) -> Outcome {
   proved require 0 <= at < routes.size
   proved require are_all(saved.approved, db, :approved)
     and are_all(saved.waiting, db, :waiting)
@@ -136,7 +142,9 @@ fn namings_in(listed: [Listed], accounts: Members) -> Map<Text, Naming> {
   for it in listed {
     email = it.email else continue
     ids[email] = holder_id(accounts, email)
-    if it.name is some(name) { _ = first_by_id.get_or_insert(ids[email], Naming { name, email }) }
+    if it.name is some(name) {
+      _ = first_by_id.get_or_insert(ids[email], Naming { name, email })
+    }
   }
 
   // A holder who has no name is only on lines that have a problem, so is never saved.

@@ -2,7 +2,7 @@
 // part of a longer one. Punctuation around it makes no difference.
 import unicode
 import ../share/blocks { Block }
-import ./email_addresses { ascii_label, folded, in_small_letters, unicode_label }
+import ./email_addresses { searchable, searchable_spellings }
 
 // A text as it's searched: in one case, and with the desk's spellings read back.
 pub type Wording { plain: Text }
@@ -14,8 +14,6 @@ pub fn Wording.new(written: Str) -> Wording {
   for part in parts[1..] { plain.add(read_spelling(part) else "[u+{part}") }
   Wording { plain: searchable(plain) }
 }
-
-fn searchable(text: Str) -> Text { folded(in_small_letters(text)) }
 
 // Undoes `shown_email` for one character. `part` is what follows "[U+", as in "0435].example".
 fn read_spelling(part: Str) -> Text? {
@@ -38,7 +36,7 @@ pub fn Wording.has_email(self, email: Str) -> Bool {
 
   // A note is checked against every customer, and nearly all are ruled out here.
   if not @plain.contains(start) { return false }
-  labels = (domain else "").split('.').list().map(label => spellings_of(label))
+  labels = (domain else "").split('.').list().map(label => searchable_spellings(label))
   if not labels.all(spellings => spellings.any(it => @plain.contains(it))) { return false }
 
   @has_whole(start, (before, after) => {
@@ -46,10 +44,6 @@ pub fn Wording.has_email(self, email: Str) -> Bool {
       and not runs_on(before.char_list().reversed(), joiners: ['.', '-', '_', '+', '\''])
       and not runs_on(rest.char_list(), joiners: ['.', '-'])
   })
-}
-
-fn spellings_of(label: Str) -> List<Text> {
-  [searchable(ascii_label(label)), searchable(unicode_label(label))]
 }
 
 // What follows the domain, if the text begins with it.

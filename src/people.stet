@@ -12,7 +12,7 @@ import ../share/customers { ShownEmail, ShownName, shown_email }
 import ./account
 import ./account { UserName }
 import ./account_mail
-import ./email_addresses { account_name, mailbox_key, read_email }
+import ./email_addresses { mailbox_key, read_account_address }
 import ./roles
 import ./roles { Role }
 import ./state { database, State, holder_id }
@@ -75,14 +75,14 @@ fn has_routes(staff: Staff, email: Str) -> Bool {
 // and Invitation's `save` is the transaction.
 export mutation invite(_: Staff, name: UserName, email: Text, role: Role) -> After<Invitation, ()> {
   account_mail.check_can_send()
-  After(Invitation { name, email: read_email(email), role })
+  After(Invitation { name, email, role })
 }
 
 data Invitation { name: UserName, email: Text, role: Role }
 
 Invitation is backend.Change {
   fn save(self, staff: Staff, edit db: State, edit tx: Tx) {
-    address = account_name(tx.members, @email)
+    address = read_account_address(tx.members, @email)
     member = password_reset.invite(edit tx, address, members.as_staff(staff), database)
     members.set_role(edit tx, member.id, @role.rank(), members.as_staff(staff), database)
     db.names.put(member.id, @name)

@@ -2,13 +2,13 @@
 import server/backend { Password, Session }
 import server/backend_password_reset
 import ./account_mail
-import ./email_addresses { account_name, read_email }
+import ./email_addresses { read_account_address }
 import ./state { database }
 
 // This succeeds whether or not the address has an account, so it can't be used to look for members.
 export mutation send_link(edit session: Session, email: Text) by anyone {
   account_mail.check_can_send()
-  address = account_name(database.members(), read_email(email))
+  address = read_account_address(database.members(), email)
   backend_password_reset.request(session, address, database)
 }
 
