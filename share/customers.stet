@@ -1,18 +1,23 @@
 // How the engineer is told who someone is.
 
+// `is_unjoined` means that routes were entered for their address, and that it isn't confirmed.
 pub data Customer { id: Text, name: ShownName, email: ShownEmail, is_unjoined: Bool = false }
 
 // Anyone can join under any name, so a name never goes without the email address.
 pub fn Customer.label(self) -> Text { "{isolated(@name)} ({@marked_email()})" }
 
-// Until they join, nobody has confirmed the address that the engineer typed.
-pub fn Customer.marked_email(self) -> Text {
-  if @is_unjoined { "{@email}, not joined" } else { @email }
-}
+// Whether an email address is shown with its customer's name, or stands by itself.
+pub type Placing = with_name | alone
 
-// The same mark, for an address that stands alone in a sentence.
-pub fn marked(email: ShownEmail, is_unjoined: Bool) -> Text {
-  if is_unjoined { "{email} (not joined)" } else { email }
+// Until they join, nobody has confirmed the address that the engineer typed.
+pub fn Customer.marked_email(self, placing: Placing = :with_name) -> Text {
+  if not @is_unjoined { return @email }
+
+  mark = "not joined"
+  match placing {
+    :with_name => "{@email}, {mark}"
+    :alone => "{@email} ({mark})"
+  }
 }
 
 // Many letters outside ASCII look just like one inside it, or like each other.

@@ -3,11 +3,11 @@ import calls
 import server/backend { Staff }
 import server/members { Members }
 import ../share/blocks { Block }
-import ../share/customers { marked, shown_email }
+import ./account
 import ./giving { Holder }
 import ./mentions { Wording }
 import ./roles { is_engineer }
-import ./state { Secret, State, is_engineer_account, is_unjoined, secret_email }
+import ./state { Secret, State, is_engineer_account, secret_email }
 
 // The note is to this customer, about their request for `block`. `new_holders` are getting a block
 // in the same change, so they're other customers even if they have no request yet.
@@ -34,16 +34,16 @@ pub fn check_note(
   if found.is_empty() { return }
 
   var listed = List<Text>()
-  for secret in found { listed.push_unique(shown(secret)) }
+  for secret in found { listed.push_unique(shown(db, secret)) }
   fail calls.invalid(
     "This note would give another customer away. Leave out {listed.join(", ")}.",
     field: "note",
   )
 }
 
-fn shown(secret: Secret) -> Text {
+fn shown(db: State, secret: Secret) -> Text {
   match secret {
     :block(block) => block.text()
-    :email(customer_id, email) => marked(shown_email(email), is_unjoined(customer_id))
+    :email(customer_id, email) => account.customer(db, customer_id, email).marked_email(:alone)
   }
 }

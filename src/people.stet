@@ -44,7 +44,7 @@ pub data Person {
   email: ShownEmail,
   role: Role,
   is_invited: Bool,
-  is_unjoined: Bool,  // They have entered routes, and haven't accepted their invitation.
+  is_invited_holder: Bool,  // Routes were entered for them, and they haven't accepted yet.
   is_disabled: Bool,
   set_aside: Int,  // how many of their waiting requests are off the desk
   may_change: Bool,
@@ -59,7 +59,7 @@ export query list(staff: Staff) -> List<Person> {
     email: shown_email(member.name),
     role: roles.with_rank(member.role),
     is_invited: member.invited,
-    is_unjoined: member.invited and has_routes(staff, member.name),
+    is_invited_holder: member.invited and has_routes(staff, member.name),
     is_disabled: member.disabled,
     set_aside: if member.disabled { database.state().count_waiting(staff, member.id) } else { 0 },
     may_change: member.id != staff.id,

@@ -33,13 +33,3 @@ pub fn row_for(entry: Entry) -> EntryRow {
     note: entry.note,
   }
 }
-
-pub view BlockCell(row: EntryRow) {
-  <div class="cell">
-    <span class="cidr">{row.block}</span><small class="range muted">{row.range}</small>
-  </div>
-}
-
-pub view CustomerCell(row: EntryRow) {
-  <div class="cell">{row.customer}<small class="muted">{row.email}</small></div>
-}

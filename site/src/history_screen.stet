@@ -2,7 +2,8 @@
 import locale
 import extra/data_table { column }
 import ../../src/desk
-import ./entry_rows { BlockCell, CustomerCell, row_for }
+import ./cells { BlockCell, CustomerCell }
+import ./entry_rows { row_for }
 import ./layout { Shell }
 import ./status_badge { StatusBadge }
 
@@ -27,8 +28,8 @@ view HistoryScreen() at "/history" in Shell {
     <data_table.DataTable table={@table} label="History" empty="Nothing has been decided yet.">
       view cell(row, field) {
         match field {
-          "block" => <BlockCell row={row}/>
-          "customer" => <CustomerCell row={row}/>
+          "block" => <BlockCell block={row.block} range={row.range} is_crowded={true}/>
+          "customer" => <CustomerCell name={row.customer} email={row.email}/>
           "status" => <StatusBadge status={row.status}/>
           "note" => <div class="written">
             <div class="muted">"“{row.reason}”"</div>

@@ -1,9 +1,10 @@
 // What saving a list would do with each of its lines.
 import fields
 import extra/data_table { column }
-import ../../share/blocks { dotted }
 import ../../src/entering { Line }
+import ./cells { BlockCell, CustomerCell }
 import ./sentence { Sentence }
+import ./words
 
 table Kind     | label: Str           | tone: Literal {
   problem      | "Problem"            | "danger"
@@ -38,7 +39,7 @@ fn row_for(line: Line) -> LineRow {
   LineRow {
     line: line.number,
     block: line.block?.text() else "",
-    range: line.block.map(block => Text("{dotted(block.first)} to {dotted(block.last())}")) else "",
+    range: line.block.map(block => words.first_to_last(block)) else "",
     holder: line.holder?.name else "",
     email: line.holder?.marked_email() else "",
     kind,
@@ -106,10 +107,8 @@ view LineTable(rows: List<LineRow>) {
     view cell(row, field) {
       match field {
         "line" => <span class="line-number">"{row.line}"</span>
-        "block" => <div class="cell">
-          <span class="cidr">{row.block}</span><small class="muted">{row.range}</small>
-        </div>
-        "holder" => <div class="cell">{row.holder}<small class="muted">{row.email}</small></div>
+        "block" => <BlockCell block={row.block} range={row.range} is_crowded={false}/>
+        "holder" => <CustomerCell name={row.holder} email={row.email}/>
         else => <div class="cell result">
           <span class="badge {row.kind.tone}">{row.kind.label}</span>
           <small><Sentence text={row.detail}/></small>

@@ -2,7 +2,7 @@
 // page.
 import extra/data_table { column }
 import widgets/dialog
-import ../../share/customers { marked }
+import ../../share/customers { Customer }
 import ../../src/people { Person }
 import ../../src/roles { Role }
 import ./layout { EmailField, Field, Shell }
@@ -31,7 +31,7 @@ view PeopleScreen() at "/people" in Shell {
       view cell(person, field) {
         match field {
           "name" => "{person.name}"
-          "email" => <span class="written">{marked(person.email, person.is_unjoined)}</span>
+          "email" => <span class="written">{as_customer(person).marked_email(:alone)}</span>
           "role" => <RoleBadges person={person}/>
           else => if person.may_change {
             <span class="buttons"><PersonButtons person={person}/></span>
@@ -41,6 +41,16 @@ view PeopleScreen() at "/people" in Shell {
     </data_table.DataTable>
   </div>
   <InviteForm/>
+}
+
+// An invitee who has no routes isn't on her other screens, so "invited" is mark enough.
+fn as_customer(person: Person) -> Customer {
+  Customer {
+    id: person.id,
+    name: person.name,
+    email: person.email,
+    is_unjoined: person.is_invited_holder,
+  }
 }
 
 view RoleBadges(person: Person) {
@@ -61,7 +71,7 @@ view PersonButtons(person: Person) {
   // An engineer sees every customer's blocks, so one slip of the mouse mustn't make one.
   fn change_role(role: Role) {
     if role is :engineer {
-      question: Text = "Make {marked(person.email, person.is_unjoined)} an engineer?"
+      question: Text = "Make {as_customer(person).marked_email(:alone)} an engineer?"
       if not await dialog.confirm(question, engineers_power, accept: "Make engineer") { return }
     }
 

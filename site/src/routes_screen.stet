@@ -7,7 +7,8 @@ import ../../share/blocks { around, dotted }
 import ../../share/reading { read_address }
 import ../../src/decisions { Note }
 import ../../src/desk { Entry }
-import ./entry_rows { BlockCell, CustomerCell, row_for, row_id }
+import ./cells { BlockCell, CustomerCell }
+import ./entry_rows { row_for, row_id }
 import ./impact { nearest_around }
 import ./layout { Shell }
 import ./move_dialog { MoveDialog }
@@ -54,8 +55,8 @@ view RoutesScreen() at "/routes" in Shell {
     <data_table.DataTable table={@table} label="Routes" empty="No block is approved yet.">
       view cell(row, field) {
         match field {
-          "block" => <BlockCell row={row}/>
-          "customer" => <CustomerCell row={row}/>
+          "block" => <BlockCell block={row.block} range={row.range} is_crowded={true}/>
+          "customer" => <CustomerCell name={row.customer} email={row.email}/>
           "reason" => <span class="written">{row.reason}</span>
           "since" => <RelativeTime at={row.since} is_past={true}/>
           else => <span class="buttons">

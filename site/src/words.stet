@@ -7,9 +7,9 @@ pub fn addresses(count: Int) -> Text {
   if count == 1 { "1 address" } else { "{count.with_commas()} addresses" }
 }
 
-pub fn range(block: Block) -> Text {
-  "{dotted(block.first)} to {dotted(block.last())} · {addresses(block.size())}"
-}
+pub fn first_to_last(block: Block) -> Text { "{dotted(block.first)} to {dotted(block.last())}" }
+
+pub fn range(block: Block) -> Text { "{first_to_last(block)} · {addresses(block.size())}" }
 
 // Joins phrases as in "a, b and c".
 pub fn listed(phrases: [Text]) -> Text {
