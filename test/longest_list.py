@@ -1,9 +1,9 @@
 #!/usr/bin/env python3
 """Previews and saves lists of 2,000 routes in the built server, each within ten seconds.
 
-First comes the ticket's list. Then, on top of it, come the lists that cost the most: one that only
-approves requests, one with the longest fields, one whose only holder then joins, and one that's all
-problems.
+First comes a typical list, with one large holder and many small ones. Then, on top of it, come the
+lists that cost the most: one that only approves requests, one with the longest fields, one whose
+only holder then joins, and one that's all problems.
 """
 import sys
 import time
@@ -36,7 +36,7 @@ def enter(engineer, title, lines):
     return preview, status, saved
 
 
-def the_tickets_list(engineer):
+def typical_list(engineer):
     bo = join("bo")
     holders = ["bo"] * 300 + [f"holder{index // 5}" for index in range(ROUTES - 300)]
     lines = [f"{block}, {holder}@example.com, {holder}" for block, holder in zip(blocks(44), holders)]
@@ -44,7 +44,7 @@ def the_tickets_list(engineer):
         status, refusal, _ = call(engineer, export, text="\n".join(lines + ["45.0.0.0/24, bo@example.com, Bo"]))
         assert status == 400 and "too long" in refusal["message"], refusal
 
-    assert enter(engineer, "the ticket's list", lines)[1:] == (200, {"entered": ROUTES, "approved": 0})
+    assert enter(engineer, "a typical list", lines)[1:] == (200, {"entered": ROUTES, "approved": 0})
     approved = timed("reading the desk", lambda: call(engineer, "desk/overview"))[1]["approved"]
     assert sorted((str(network(entry)), entry["customer"]["name"]) for entry in approved) == sorted(zip(blocks(44), holders))
     assert sum(network(entry).num_addresses for entry in approved) == 512_000
@@ -84,7 +84,7 @@ def only_problems(engineer):
 
 def main():
     engineer = wait_for(sign_in_engineer)
-    for scene in [the_tickets_list, only_approvals, longest_fields, one_holder, only_problems]:
+    for scene in [typical_list, only_approvals, longest_fields, one_holder, only_problems]:
         scene(engineer)
 
 
