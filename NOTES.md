@@ -19,14 +19,14 @@
 
 ## Requests and decisions
 - A customer is one account, or one email address that has entered routes and hasn't joined. So two colleagues with their own accounts can't subdivide each other's blocks.
-- A block that doesn't begin at its first address is refused, and never rounded, since that's what a typo looks like.
+- A block is written as an address and a length. One that doesn't begin at its first address is refused, and never rounded, since that's what a typo looks like.
 - A request that overlaps someone else's block is accepted like any other, since refusing it would reveal their block. One that surrounds their block takes nothing, since their more specific route still wins. The desk says so, and approval is still refused.
 - A customer can't ask for a block that they already have waiting or approved. They can have 50 requests waiting, and send 200 in any 24 hours. Entered routes count toward neither.
 - The form and the desk warn of a private or reserved block, or one larger than a /16. They also warn, with up to three suggestions, if a block isn't inside one of the customer's own, and changing one digit of its address or its length would put it there. Exactly a block that they have is never suggested, and gives no warning, since they may want the next one along. No warning stops a block from being sent or approved.
 - An engineer may approve her own request, which is how she protects the provider's own blocks.
 - Revoking a block leaves any that were subdivided from it approved.
 - While an account is disabled, its waiting requests are set aside. They're off the desk, its totals and its warnings, and People counts them. One can still be declined from an old screen. Enabling the account puts them back in their old places, and neither step sends mail or adds history. Its approved blocks still stand in others' way, and can be revoked or moved.
-- A decision's mail has its note. It's tried for three days, or until the relay refuses it. Then it's dropped, and only the log says so. If it's still unsent when that customer's same block is decided again, only the later one goes.
+- A customer who has joined is emailed each decision, with its note. That mail is tried for three days, or until the relay refuses it. Then it's dropped, and only the log says so. If it's still unsent when that customer's same block is decided again, only the later one goes.
 - The samples are the only requests that can be removed, and are never under an id that an account has. None is loaded if one would overlap a real customer's block.
 
 ## Notes to a customer

@@ -171,6 +171,15 @@ test "a note is checked even if its holder will never read it, in a revocation a
   })
 }
 
+test "a note isn't refused for the near misses that README.md lists" {
+  play(() => {
+    Provider { engineer, bo, bos, .. } = with_acme_and_bo()
+    note = each("198.18.0.0 to 198.18.3.255", "198.18.0.0 /22", "詳しくはnoc@acme.exampleまで")
+    engineer.send(declining(bos, note: note))
+    expect statuses_of(bo) == [:declined]
+  })
+}
+
 test "a dialog says that a holder will read the note only if they've joined" {
   play(() => {
     engineer = signed_in("engineer")

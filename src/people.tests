@@ -1,9 +1,10 @@
 import tasks
 import test_tabs
-import server/scenarios { checkpoint }
+import server/scenarios { anonymous, checkpoint }
 import ./account
-import ./helpers { code_sent_to, follow_link, id_of, invite_by_form, invited, signed_in }
+import ./helpers { code_sent_to, follow_link, id_of, invite, invite_by_form, invited, signed_in }
 import ./main { play }
+import ./reset
 
 test "the engineer invites a stand-in, demotes them, and disables them" with scenarios, test_tabs {
   play(() => {
@@ -51,6 +52,21 @@ test "an engineer can disable another, even the first, but not themselves" with 
     ann.send(Server.people.set_disabled(id_of(ann, "engineer@example.com"), true))
     expect first.send(Server.people.list()) fails e and e.kind is :signed_out
     expect ann.send(Server.people.set_disabled(ann_id, true)) fails e and e.kind is :forbidden
+  })
+}
+
+test "a disabled stand-in's invitation works until it's deleted" with scenarios {
+  play(() => {
+    ((ann, ann_id), first) = (invited("ann", :engineer), signed_in("engineer"))
+    link = invite(ann, "cy", "cy@example.com")
+    first.send(Server.people.set_disabled(ann_id, true))
+    is_deleted = each(false, true)
+    if is_deleted {
+      first.send(Server.people.withdraw(id_of(first, "cy@example.com")))
+    }
+
+    reply = anonymous().post_call(Server.reset.set_password(link, "a-password"))
+    expect (reply.status() == 200) == not is_deleted
   })
 }
 
